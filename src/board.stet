@@ -1,0 +1,213 @@
+// Which event each reading belongs to, and the ways to change that.
+import ./reading { Reading }
+
+// A position in `Board.readings`.
+pub type ReadingId = Size
+
+// A position in `Board.event_names`.
+pub type EventId = Size
+
+// A reading as a file lists it, with the name of its event if it has one.
+pub data Listing { reading: Reading, event: Text? }
+
+pub type Board {
+  // Every version of the board shares these, since they never change.
+  pub readonly readings: Frozen<List<Reading>>,
+  // Each reading's one event, or none if it's a leftover.
+  pub readonly homes: List<EventId?>,
+  // An event keeps its place here after its last reading has left.
+  pub readonly event_names: List<Text>,
+}
+  claim @homes.size == @readings.value.size
+  claim every home in @homes {
+    if home is some(event) { event < @event_names.size }
+  }
+  // An event holds at most one reading per station.
+  claim has_no_repeated_station(@readings.value, @homes)
+
+spec fn has_no_repeated_station(readings: [Reading], homes: [EventId?]) -> Bool {
+  every i in 0..homes.size {
+    every j in 0..homes.size {
+      if i != j and homes[i] is not none and homes[i] == homes[j] {
+        readings[i].station != readings[j].station
+      }
+    }
+  }
+}
+
+// A reading becomes a leftover if an earlier one from its station is listed in the same event.
+pub fn Board.new(listings: [Listing]) -> Board {
+  claim result.readings.value.size == listings.size
+  claim every i in 0..listings.size { identical(result.readings.value[i], listings[i].reading) }
+
+  var readings = List<Reading>(), homes = List<EventId?>(), event_names = List<Text>()
+  var ids = Map<Text, EventId>(), taken = Set<(EventId, Text)>()
+  for at, listing in listings {
+    invariant readings.size == at and homes.size == at
+    invariant every i in 0..at { identical(readings[i], listings[i].reading) }
+    invariant every _, event in ids { event < event_names.size }
+    invariant every i in 0..at {
+      if homes[i] is some(event) {
+        event < event_names.size and taken.has((event, readings[i].station))
+      }
+    }
+
+    invariant has_no_repeated_station(readings, homes)
+
+    var home: EventId? = none
+    if listing.event is some(name) {
+      if not ids.has(name) {
+        ids[name] = event_names.size
+        event_names.push(name)
+      }
+
+      event = ids.get(name) else panic("it was just added")
+      if taken.add((event, listing.reading.station)) { home = event }
+    }
+
+    readings.push(listing.reading)
+    homes.push(home)
+  }
+
+  Board { readings: Frozen.of(readings), homes, event_names }
+}
+
+pub fn Board.station(self, id: ReadingId) -> Str { @readings.value[id].station }
+
+// The reading that the event has from this station.
+pub fn Board.holder(self, event: EventId, station: Str) -> ReadingId? {
+  claim if result is some(id) {
+    id < @homes.size and @homes[id] == some(event) and @readings.value[id].station == station
+  }
+
+  claim if result is none {
+    every id in 0..@homes.size {
+      @homes[id] != some(event) or @readings.value[id].station != station
+    }
+  }
+
+  for id, home in @homes {
+    if home == some(event) and @station(id) == station { return id }
+  }
+
+  none
+}
+
+// Adds an event with no readings. It's named "STEM.2", or by the next number that's free.
+pub fn Board.add_event(edit self, stem: Str) -> EventId {
+  claim result == (old @event_names).size and @event_names.size == result + 1
+  claim not (old @event_names).has(@event_names[result])
+  claim identical(@readings, old @readings) and @homes == old @homes
+
+  var number = 1, name = Text(stem)
+  while @event_names.has(name) {
+    number += 1
+    name = "{stem}.{number}"
+  }
+
+  @event_names.push(name)
+  @event_names.size - 1
+}
+
+pub data StationTaken { holder: ReadingId }
+
+// Moves a reading to an event, or to the leftovers.
+pub fn Board.move(edit self, id: ReadingId, home: EventId?) {
+  require id < @homes.size
+  require if home is some(event) { event < @event_names.size }
+
+  // It's refused just when that event has another reading from the station.
+  claim fails
+    == (home is not none and any other in 0..@homes.size {
+      other != id and (old @homes)[other] == home and @station(other) == @station(id)
+    })
+
+  claim if succeeds { @homes[id] == home } else { @homes == old @homes }
+  claim identical(@readings, old @readings)
+  claim every other in 0..@homes.size { other == id or @homes[other] == (old @homes)[other] }
+
+  if home is some(event) and @holder(event, @station(id)) is some(holder) and holder != id {
+    fail StationTaken { holder }
+  }
+
+  @homes[id] = home
+}
+
+// Two readings from one station change places.
+pub fn Board.trade(edit self, first: ReadingId, second: ReadingId) {
+  require first < @homes.size, second < @homes.size
+  require @station(first) == @station(second)
+
+  claim identical(@readings, old @readings)
+  claim @homes[first] == (old @homes)[second] and @homes[second] == (old @homes)[first]
+  claim every id in 0..@homes.size {
+    id == first or id == second or @homes[id] == (old @homes)[id]
+  }
+
+  @homes.swap(first, second)
+}
+
+// Moves those of an event's readings that are in `leaving` to a new event, and returns that.
+pub fn Board.split(edit self, event: EventId, leaving: Set<ReadingId>) -> EventId {
+  require event < @event_names.size
+
+  claim identical(@readings, old @readings)
+  claim result == (old @event_names).size
+  claim every id in 0..@homes.size {
+    was = (old @homes)[id]
+    @homes[id] == if was == some(event) and leaving.has(id) { some(result) } else { was }
+  }
+
+  new_event = @add_event(@event_names[event])
+  @homes = List.filled_by(@homes.size, id => {
+    if @homes[id] == some(event) and leaving.has(id) { some(new_event) } else { @homes[id] }
+  })
+
+  new_event
+}
+
+// Moves the readings of `source` to `target`. Where both have a reading from one station, the
+// target keeps its own and the other becomes a leftover.
+pub fn Board.merge(edit self, source: EventId, target: EventId) {
+  require source != target, target < @event_names.size
+
+  claim identical(@readings, old @readings)
+  claim every id in 0..@homes.size {
+    @homes[id]
+      == if (old @homes)[id] != some(source) {
+        (old @homes)[id]
+      } else if (old self).has_station(target, @readings.value[id].station) {
+        none
+      } else {
+        some(target)
+      }
+  }
+
+  taken = @stations(target)
+  @homes = List.filled_by(@homes.size, id => {
+    if @homes[id] != some(source) {
+      @homes[id]
+    } else if taken.has(@readings.value[id].station) {
+      none
+    } else {
+      some(target)
+    }
+  })
+}
+
+spec fn Board.has_station(self, event: EventId, station: Text) -> Bool {
+  any id in 0..@homes.size {
+    @homes[id] == some(event) and @readings.value[id].station == station
+  }
+}
+
+fn Board.stations(self, event: EventId) -> Set<Text> {
+  claim every station: Text { result.has(station) == @has_station(event, station) }
+
+  var stations = Set<Text>()
+  for id, home in @homes {
+    if home == some(event) { _ = stations.add(@readings.value[id].station) }
+  }
+
+  stations
+}

@@ -1,0 +1,43 @@
+import ./samples { board_of, home_names }
+
+fn two_events() -> Board {
+  board_of([("A", "X", 0), ("A", "Y", 0), ("B", "X", 9000), ("B", "Z", 9000), ("", "Y", 9000)])
+}
+
+test "readings start in the events that they're listed in" {
+  expect home_names(two_events()) == "A A B B -"
+  expect board_of([]).homes.is_empty()
+}
+
+test "a second reading from one station starts as a leftover" {
+  expect home_names(board_of([("A", "X", 0), ("B", "X", 1), ("A", "X", 2)])) == "A B -"
+}
+
+test "a reading moves unless its station is taken" {
+  var board = two_events()
+  expect board.move(4, 0) fails StationTaken { holder: 1 }
+  board.move(4, 1)
+  board.move(0, none)
+  board.move(1, 0)
+  expect home_names(board) == "- A B B B"
+}
+
+test "readings from one station trade places" {
+  var board = two_events()
+  board.trade(0, 2)
+  board.trade(4, 1)
+  expect home_names(board) == "B - A B A"
+}
+
+test "each split gets a name of its own" {
+  var board = two_events()
+  _ = board.split(0, Set.of([1, 2]))
+  _ = board.split(0, Set.of([0]))
+  expect home_names(board) == "A.3 A.2 B B -"
+}
+
+test "in a merge, the target keeps its own reading from a shared station" {
+  var board = two_events()
+  board.merge(1, 0)
+  expect home_names(board) == "A A - A -"
+}
