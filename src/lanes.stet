@@ -1,0 +1,140 @@
+// A board as the analyst sees it: lanes of readings in time order, each with its agreed time.
+import ./board { Board, EventId, ReadingId }
+import ./reading { Reading, SpeedRatio }
+
+// In seconds. No reading's S wave is more than an hour late, so neither is the tolerance.
+pub type Tolerance = Decimal(2) where 0 <= it <= 3600
+
+pub data Entry { id: ReadingId, reading: Reading, implied: Moment }
+
+pub type Lane { pub readonly event: EventId, pub readonly entries: List<Entry> }
+  claim @entries.size > 0
+  claim is_in_time_order(@entries)
+
+// Events that have no readings have no lane. The others are in the order of their agreed times.
+pub data Layout { leftovers: List<Entry>, lanes: List<Lane> }
+
+spec fn is_in_time_order(entries: [Entry]) -> Bool {
+  every i in 0..entries.size {
+    every j in i..entries.size { entries[i].implied <= entries[j].implied }
+  }
+}
+
+pub fn is_within(first: Moment, second: Moment, tolerance: Tolerance) -> Bool {
+  claim result == ((first.micros() - second.micros()).abs() <= tolerance.units * 10_000)
+
+  limit = 10ms * tolerance.units
+  first - second <= limit and second - first <= limit
+}
+
+fn Lane.new(event: EventId, take entries: List<Entry>) -> Lane {
+  require entries.size > 0
+
+  claim result.event == event and is_permutation(result.entries, old entries)
+
+  entries.sort_by(entry => entry.implied)
+  Lane { event, entries }
+}
+
+// The median of the implied times, which a few strays can't drag away. Of two middle times it's the
+// earlier, because halfway between two earthquakes is the time of neither.
+pub fn Lane.agreed_time(self) -> Moment {
+  claim any entry in @entries { entry.implied == result }
+  claim 2 * @entries.count(entry => entry.implied < result) < @entries.size
+  claim 2 * @entries.count(entry => entry.implied > result) <= @entries.size
+
+  @entries[(@entries.size - 1) / 2].implied
+}
+
+pub fn Lane.agrees_with(self, entry: Entry, tolerance: Tolerance) -> Bool {
+  is_within(entry.implied, @agreed_time(), tolerance)
+}
+
+// How many of the lane's own readings are outside the tolerance.
+pub fn Lane.stray_count(self, tolerance: Tolerance) -> Size {
+  @entries.count(entry => not @agrees_with(entry, tolerance))
+}
+
+// The row that follows the widest gap between implied times, which is where a mixed lane most
+// likely changes from one earthquake to the next.
+pub fn Lane.row_after_widest_gap(self) -> Size? {
+  var widest: Size? = none
+  for row in 1..@entries.size {
+    if widest is some(best) and @gap_before(row) <= @gap_before(best) { continue }
+    widest = row
+  }
+
+  widest
+}
+
+fn Lane.gap_before(self, row: Size) -> Duration {
+  @entries[row].implied - @entries[row - 1].implied
+}
+
+// True if the entry is one of the board's readings, unaltered, which has this home.
+spec fn is_true_to(entry: Entry, current: Board, ratio: SpeedRatio, home: EventId?) -> Bool {
+  entry.id < current.homes.size
+    and current.homes[entry.id] == home
+    and identical(entry.reading, current.readings.value[entry.id])
+    and entry.implied == entry.reading.implied_time(ratio)
+}
+
+spec fn holds(entries: [Entry], id: Int) -> Bool {
+  any entry in entries { entry.id == id }
+}
+
+pub fn arrange(current: Board, ratio: SpeedRatio) -> Layout {
+  // No reading is left out, and none is anywhere but in its own lane.
+  claim every id, home in current.homes {
+    if home is none {
+      holds(result.leftovers, id)
+    } else {
+      any lane in result.lanes { holds(lane.entries, id) }
+    }
+  }
+
+  claim every entry in result.leftovers { is_true_to(entry, current, ratio, none) }
+  claim every lane in result.lanes {
+    every entry in lane.entries { is_true_to(entry, current, ratio, lane.event) }
+  }
+
+  var leftovers = List<Entry>(), groups = List.filled(current.event_names.size, List<Entry>())
+  for id, home in current.homes {
+    invariant groups.size == current.event_names.size
+    invariant every done in 0..id {
+      if current.homes[done] is some(event) {
+        holds(groups[event], done)
+      } else {
+        holds(leftovers, done)
+      }
+    }
+
+    invariant every entry in leftovers { is_true_to(entry, current, ratio, none) }
+    invariant every event, group in groups {
+      every entry in group { is_true_to(entry, current, ratio, event) }
+    }
+
+    placed = current.readings.value[id]
+    entry = Entry { id, reading: placed, implied: placed.implied_time(ratio) }
+    if home is some(event) { groups[event].push(entry) } else { leftovers.push(entry) }
+  }
+
+  var lanes = List<Lane>()
+  for event, group in take groups {
+    invariant every id, home in current.homes {
+      if home is some(done) and done < event {
+        any lane in lanes { holds(lane.entries, id) }
+      }
+    }
+
+    invariant every lane in lanes {
+      every entry in lane.entries { is_true_to(entry, current, ratio, lane.event) }
+    }
+
+    if not group.is_empty() { lanes.push(Lane.new(event, group)) }
+  }
+
+  leftovers.sort_by(entry => entry.implied)
+  lanes.sort_by(lane => lane.agreed_time())
+  Layout { leftovers, lanes }
+}

@@ -1,0 +1,55 @@
+import ./samples { at, board_of }
+
+fn lane_of(times: [Int]) -> Lane {
+  stations = List.filled_by(times.size, i => "S{i}")
+  arrange(
+    board_of(List.filled_by(times.size, i => ("A", stations[i][..], times[i]))),
+    1.75,
+  ).lanes[0]
+}
+
+test "a stray doesn't drag the agreed time" {
+  lane = lane_of([200, 60_000, 0, 100, -100])
+  expect lane.agreed_time() == at(100) and lane.stray_count(1.5) == 1
+}
+
+test "an even mix of two earthquakes has the time of the first" {
+  lane = lane_of([9000, 0, 9100, 100])
+  expect lane.agreed_time() == at(100) and lane.stray_count(1.5) == 2
+}
+
+test "the tolerance includes its ends" {
+  expect lane_of([-1500, 0, 1500]).stray_count(1.5) == 0
+  expect lane_of([-1501, 0, 1501]).stray_count(1.5) == 2
+  expect lane_of([0, 0]).stray_count(0) == 0
+}
+
+test "the widest gap is found, and the first of equals" {
+  expect lane_of([0, 300, 9000, 9100, 9200]).row_after_widest_gap() == 2
+  expect lane_of([0, 100, 200]).row_after_widest_gap() == 1
+  expect lane_of([0]).row_after_widest_gap() is none
+}
+
+test "lanes and leftovers are in time order, and an emptied event has no lane" {
+  var current = board_of([("A", "X", 9), ("B", "X", 5), ("C", "X", 7), ("", "X", 8)])
+  current.move(2, none)
+  layout = arrange(current, 1.75)
+  expect layout.lanes.map(lane => lane.event) == [1, 0]
+  expect layout.leftovers.map(entry => entry.id) == [2, 3]
+}
+
+test "every reading is in the one lane that the board gives it" (rows: List<(u8, u8, i16)>) {
+  events: [Str] = ["", "A", "B", "C"]
+  stations: [Str] = ["W", "X", "Y", "Z"]
+  current = board_of(rows.map(row => (events[row.0 % 4], stations[row.1 % 4], Int(row.2))))
+  layout = arrange(current, 1.75)
+
+  var seen = List<(Int, EventId?, Moment)>()
+  for entry in layout.leftovers { seen.push((entry.id, none, entry.implied)) }
+  for lane in layout.lanes {
+    for entry in lane.entries { seen.push((entry.id, lane.event, entry.implied)) }
+  }
+
+  expect seen.sorted_by(row => row.0)
+    == List.filled_by(rows.size, id => (id, current.homes[id], at(Int(rows[id].2))))
+}
