@@ -79,7 +79,7 @@ spec fn is_true_to(entry: Entry, current: Board, ratio: SpeedRatio, home: EventI
     and entry.implied == entry.reading.implied_time(ratio)
 }
 
-spec fn holds(entries: [Entry], id: Int) -> Bool {
+pub spec fn holds(entries: [Entry], id: Int) -> Bool {
   any entry in entries { entry.id == id }
 }
 

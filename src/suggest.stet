@@ -1,0 +1,70 @@
+// Which readings might belong in which lanes.
+import ./lanes { Entry, Lane, Layout, Tolerance }
+
+spec fn micros_apart(entry: Entry, lane: Lane) -> Int {
+  (entry.implied.micros() - lane.agreed_time().micros()).abs()
+}
+
+// The implied time is within the tolerance, and the lane has room for the reading's station.
+spec fn may_be_suggested(entry: Entry, lane: Lane, tolerance: Tolerance) -> Bool {
+  micros_apart(entry, lane) <= tolerance.units * 10_000
+    and every member in lane.entries { member.reading.station != entry.reading.station }
+}
+
+fn suits(entry: Entry, lane: Lane, tolerance: Tolerance) -> Bool {
+  claim result == may_be_suggested(entry, lane, tolerance)
+
+  lane.agrees_with(entry, tolerance)
+    and not lane.entries.any(member => member.reading.station == entry.reading.station)
+}
+
+fn distance(entry: Entry, lane: Lane) -> Duration {
+  max(entry.implied - lane.agreed_time(), lane.agreed_time() - entry.implied)
+}
+
+// The leftovers and other lanes' strays that suit this lane, nearest first.
+pub fn readings_for(lane: Lane, layout: Layout, tolerance: Tolerance) -> List<Entry> {
+  claim every entry in result { may_be_suggested(entry, lane, tolerance) }
+  claim every entry in layout.leftovers {
+    if may_be_suggested(entry, lane, tolerance) { lanes.holds(result, entry.id) }
+  }
+
+  var found = List<Entry>()
+  for other in layout.lanes {
+    invariant every kept in found { may_be_suggested(kept, lane, tolerance) }
+
+    for entry in other.entries {
+      invariant every kept in found { may_be_suggested(kept, lane, tolerance) }
+
+      if suits(entry, lane, tolerance) and not other.agrees_with(entry, tolerance) {
+        found.push(entry)
+      }
+    }
+  }
+
+  found.append(layout.leftovers.filter(entry => suits(entry, lane, tolerance)))
+  found.sorted_by(entry => distance(entry, lane))
+}
+
+// The position in `candidates` of the lane that suits this reading best.
+pub fn lane_for(entry: Entry, candidates: [Lane], tolerance: Tolerance) -> Size? {
+  claim if result is some(at) {
+    at < candidates.size and may_be_suggested(entry, candidates[at], tolerance)
+  }
+
+  claim if result is none {
+    every lane in candidates { not may_be_suggested(entry, lane, tolerance) }
+  }
+
+  var best: Size? = none
+  for at, lane in candidates {
+    if not suits(entry, lane, tolerance) { continue }
+    if best is some(so_far) and distance(entry, candidates[so_far]) <= distance(entry, lane) {
+      continue
+    }
+
+    best = at
+  }
+
+  best
+}
