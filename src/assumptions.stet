@@ -1,0 +1,17 @@
+// What the analyst assumes about the rock, and how closely readings have to agree.
+import ./lanes { Tolerance }
+import ./reading { SpeedRatio }
+
+// In km/s. P waves in any rock are well inside this range.
+pub type Speed = Decimal(2) where 1 <= it <= 15
+
+// In km. The deepest earthquakes are about 700 km down.
+pub type Depth = Int where 0 <= it <= 800
+
+// The defaults suit aftershocks on the fault below Chile's coast.
+pub data Assumptions {
+  tolerance: Tolerance = 1.5,
+  p_speed: Speed = 6.5,
+  ratio: SpeedRatio = 1.75,
+  depth: Depth = 25,
+}

@@ -1,0 +1,56 @@
+import ./board { Board, Listing }
+import ./samples { at }
+
+const source = Place { latitude: -31.5, longitude: -72.0 }
+
+// What a station records of an earthquake 25 km below `source`, which began at `ms`.
+fn recorded(station: Str, latitude: F64, longitude: F64, ms: Int = 0) -> Reading {
+  across = source.km_to(Place { latitude, longitude })
+  travel_ms = ((across * across + 625.0).sqrt() / 6.5 * 1000.0).to_int() else panic("it's near")
+  Reading {
+    station,
+    latitude,
+    longitude,
+    p_time: at(ms + travel_ms),
+    s_time: at(ms + travel_ms * 7 / 4),
+  }
+}
+
+fn located(readings: [Reading]) -> Location? {
+  current = Board.new(readings.map(it => Listing { reading: it, event: "A" }))
+  locate(lanes.arrange(current, 1.75).lanes[0], Assumptions {})
+}
+
+fn two_stations() -> List<Reading> { [recorded("N", -30.7, -71.6), recorded("S", -32.6, -71.4)] }
+
+test "three stations give a location, and two don't" {
+  found = located(two_stations() + [recorded("E", -31.4, -70.3)]) else panic("it has three")
+  expect place_text(found.place) == "31.50S 72.00W" and found.misfit < 0.5 and found.rival is none
+  expect located(two_stations()) is none
+  expect located(two_stations()[..1]) is none
+}
+
+test "a stray doesn't count as a station, or move the location" {
+  stray = Reading { ..recorded("X", -31.5, -71.0, 9000), latitude: -25.0 }
+  expect located(two_stations() + [stray]) is none
+  found = located(two_stations() + [stray, recorded("E", -31.4, -70.3)]) else panic("it has three")
+  expect place_text(found.place) == "31.50S 72.00W"
+}
+
+test "stations in a line give both sides of it" {
+  found = located([
+    recorded("A", -30.5, -71.0),
+    recorded("B", -31.5, -71.0),
+    recorded("C", -33.0, -71.0),
+  ]) else panic("it has three")
+  rival = found.rival else panic("either side fits")
+  expect [place_text(found.place), place_text(rival)].sorted() == ["31.50S 70.00W", "31.50S 72.00W"]
+}
+
+test "three stations on one spot don't give a single place" {
+  found =
+    located([recorded("A", -31.0, -71.0), recorded("B", -31.0, -71.0), recorded("C", -31.0, -71.0)])
+  expect found?.rival is not none
+}
+
+expect place_text(Place { latitude: 38.3, longitude: 142.369 }) == "38.30N 142.37E"
