@@ -25,9 +25,11 @@ type Failure { message: LogLine }
 
 fn load(file: cli.File) -> List<Reading> {
   text = io.read_text(file.path()) catch e { fail Failure { message: "{e}" } }
-  readings_file.parse(text) catch bad {
+  listed = readings_file.parse(text) catch bad {
     fail Failure { message: "{file}, line {bad.line}: {system.unquoted_line(bad.reason)}" }
   }
+
+  listed.map(listing => listing.reading)
 }
 
 fn run_on_screen(edit readings: List<Reading>) -> ui.Ending {

@@ -1,16 +1,16 @@
 // Reads the CSV file that the automatic software wrote.
 import csv
-import ./reading { Reading }
+import ./board { Listing }
+import ./listings { BadLine }
+import ./reading
 
 const required_columns: [Str] = ["station", "latitude", "longitude", "p_time", "s_time"]
-
-pub data BadLine { line: Int, reason: Text }
 
 fn cell(rows: csv.Reader, column: Str) -> Str {
   (rows.get(column) else panic("the header has that column")).trim()
 }
 
-fn read_rows(text: Str) -> List<Reading> {
+fn read_rows(text: Str) -> List<Listing> {
   var rows = csv.named_reader(text, ',')
   rows.rename_columns(name => name.trim().lower_ascii())
   for column in required_columns {
@@ -19,7 +19,7 @@ fn read_rows(text: Str) -> List<Reading> {
     }
   }
 
-  var readings = List<Reading>()
+  var found = List<Listing>()
   while rows.next() {
     parsed = reading.parse(
       cell(rows, "station"),
@@ -31,13 +31,15 @@ fn read_rows(text: Str) -> List<Reading> {
       fail BadLine { line: rows.line, reason: flaw.message }
     }
 
-    readings.push(parsed)
+    // With no event column, every reading starts as a leftover.
+    event = listings.event_name(rows.get("event") else "", rows.line)
+    found.push(Listing { reading: parsed, event })
   }
 
-  readings
+  found
 }
 
-pub fn parse(text: Str) -> List<Reading> {
+pub fn parse(text: Str) -> List<Listing> {
   read_rows(text) catch csv.ParseError(e) {
     fail BadLine { line: e.line, reason: "{e.kind.message()}" }
   }

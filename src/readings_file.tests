@@ -5,7 +5,13 @@ test "columns are found by name, and others are ignored" {
   readings = parse(
     "\u{feff}P_time, S_time,Note,Station,Longitude,Latitude\r\n{times},weak, CO03 ,-70.7,-30.8\r\n"
   )
-  expect readings.map(it => (it.station, it.latitude, it.longitude)) == [("CO03", -30.8, -70.7)]
+  expect readings.map(it => (it.reading.station, it.reading.latitude, it.reading.longitude))
+    == [("CO03", -30.8, -70.7)]
+}
+
+test "a reading with no event is a leftover" {
+  expect parse("event,{header}\nA,X,0,0,{times}\n,Y,0,0,{times}").map(it => it.event) == ["A", none]
+  expect parse("{header}\nX,0,0,{times}")[0].event is none
 }
 
 test "a header alone is no readings" { expect parse(header).is_empty() }
