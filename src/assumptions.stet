@@ -2,8 +2,10 @@
 import ./lanes { Tolerance }
 import ./reading { SpeedRatio }
 
-// In km/s. P waves in any rock are well inside this range.
-pub type Speed = Decimal(2) where 1 <= it <= 15
+pub type KmPerSecond = Decimal(2)
+
+// P waves in any rock are well inside this range.
+pub type Speed = KmPerSecond where 1 <= it <= 15
 
 // In km. The deepest earthquakes are about 700 km down.
 pub type Depth = Int where 0 <= it <= 800

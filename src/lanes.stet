@@ -2,8 +2,10 @@
 import ./board { Board, EventId, ReadingId }
 import ./reading { Reading, SpeedRatio }
 
-// In seconds. No reading's S wave is more than an hour late, so neither is the tolerance.
-pub type Tolerance = Decimal(2) where 0 <= it <= 3600
+pub type Seconds = Decimal(2)
+
+// An hour is far beyond any use, since it's the longest gap that a reading can have.
+pub type Tolerance = Seconds where 0 <= it <= 3600
 
 pub data Entry { id: ReadingId, reading: Reading, implied: Moment }
 
@@ -137,4 +139,17 @@ pub fn arrange(current: Board, ratio: SpeedRatio) -> Layout {
   leftovers.sort_by(entry => entry.implied)
   lanes.sort_by(lane => lane.agreed_time())
   Layout { leftovers, lanes }
+}
+
+// Such as "3 events, 1 leftover".
+pub fn Layout.totals_text(self) -> Text {
+  "{@lanes.size.with_noun("event", "events")}, {@leftovers.size.with_noun("leftover", "leftovers")}"
+}
+
+// How far a reading is from the agreed time, such as "+0.31s". It's rounded away from zero, so a
+// stray never looks as if it were within the tolerance.
+pub fn Lane.offset_text(self, entry: Entry) -> Text {
+  micros = (entry.implied - @agreed_time()).micros()
+  hundredths = micros.abs().ceil_div(10_000)
+  "{if micros < 0 { "-" } else { "+" }}{hundredths / 100}.{(hundredths % 100).zero_pad(2)}s"
 }

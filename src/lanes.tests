@@ -53,3 +53,8 @@ test "every reading is in the one lane that the board gives it" (rows: List<(u8,
   expect seen.sorted_by(row => row.0)
     == List.filled_by(rows.size, id => (id, current.homes[id], at(Int(rows[id].2))))
 }
+
+test "an offset is rounded away from zero" {
+  lane = lane_of([-1501, 0, 1500])
+  expect lane.entries.map(entry => lane.offset_text(entry)) == ["-1.51s", "+0.00s", "+1.50s"]
+}

@@ -6,7 +6,7 @@ pub data BadLine { line: Int, reason: Text }
 // An event's name, or none if the text is blank.
 pub fn event_name(text: Str, line: Int) -> Text? {
   name = text.trim()
-  if name.char_list().any(char => char.is_unsafe_to_print() or char is '\n' | '\t') {
+  if name.char_list().any(char => char.is_unsafe_to_print()) {
     fail BadLine { line, reason: "an event's name can't have a control character" }
   }
 

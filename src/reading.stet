@@ -6,8 +6,10 @@ pub type Station = Text where not it.is_empty() and it.bytes.all(is_code_byte)
 pub type Latitude = F64 where -90.0 <= it <= 90.0
 pub type Longitude = F64 where -180.0 <= it <= 180.0
 
+pub type Ratio = Decimal(3)
+
 // How many times faster the P wave travels than the S wave. Any rock is well inside this range.
-pub type SpeedRatio = Decimal(3) where 1.2 <= it <= 3.0
+pub type SpeedRatio = Ratio where 1.2 <= it <= 3.0
 
 // Even across the whole Earth the S wave is only minutes behind, so a longer gap is a wrong date.
 const max_gap = 1h

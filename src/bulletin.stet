@@ -1,0 +1,131 @@
+// The revised bulletin: plain text for people, which can also be read back to carry on with.
+import time
+import unicode
+import ./assumptions { Assumptions, Depth, Speed }
+import ./board { Board, Listing }
+import ./lanes { Entry, Lane, Tolerance }
+import ./listings { BadLine }
+import ./location
+import ./reading { SpeedRatio }
+
+const first_line = "Revised bulletin"
+const last_line = "End of bulletin"
+
+const headings: List<Text> = [
+  "station", "latitude", "longitude", "p_time", "s_time", "implied_time",
+]
+
+fn cells(entry: Entry) -> List<Text> {
+  [
+    entry.reading.station,
+    "{entry.reading.latitude}",
+    "{entry.reading.longitude}",
+    time.format(entry.reading.p_time),
+    time.format(entry.reading.s_time),
+    time.format_ms(entry.implied),
+  ]
+}
+
+fn add_table(edit text: Text, rows: [List<Text>]) {
+  for line in unicode.format_table(rows, []).lines() { text.add("  {line}\n") }
+}
+
+fn location_text(lane: Lane, assumed: Assumptions) -> Text {
+  found = location.locate(lane, assumed) else return "none, as fewer than three stations agree"
+  rival = if found.rival is some(place) { " or {location.place_text(place)}" } else { "" }
+  "{location.place_text(found.place)}{rival}, misfit {found.misfit.to_fixed(1)} km"
+}
+
+fn add_event(edit text: Text, name: Str, lane: Lane, assumed: Assumptions) {
+  strays = lane.stray_count(assumed.tolerance)
+  text.add("\nEvent {name}\n")
+  text.add("  Began: {time.format_ms(lane.agreed_time())}\n")
+  text.add("  Stations: {lane.entries.size}, of which {strays} outside the tolerance\n")
+  text.add("  Location: {location_text(lane, assumed)}\n")
+
+  var rows: List<List<Text>> = [headings + ["offset"]]
+  for entry in lane.entries {
+    mark = if lane.agrees_with(entry, assumed.tolerance) { "" } else { " stray" }
+    rows.push(cells(entry) + ["{lane.offset_text(entry)}{mark}"])
+  }
+
+  add_table(edit text, rows)
+}
+
+pub fn write(current: Board, assumed: Assumptions) -> Text {
+  layout = lanes.arrange(current, assumed.ratio)
+  var text = "{first_line}\n"
+  text.add("Assumed: tolerance {assumed.tolerance} s, P speed {assumed.p_speed} km/s, ")
+  text.add("Vp/Vs {assumed.ratio}, depth {assumed.depth} km\n")
+  text.add("Totals: {layout.totals_text()}\n")
+  for lane in layout.lanes {
+    add_event(edit text, current.event_names[lane.event], lane, assumed)
+  }
+
+  text.add("\nLeftovers\n")
+  if not layout.leftovers.is_empty() {
+    add_table(edit text, [headings] + layout.leftovers.map(cells))
+  }
+
+  text + "\n{last_line}\n"
+}
+
+pub fn is_bulletin(text: Str) -> Bool { text.cut('\n').0.trim() == first_line }
+
+fn parse_assumptions(line: Str) -> Assumptions? {
+  [
+    "Assumed:",
+    "tolerance",
+    tolerance,
+    "s,",
+    "P",
+    "speed",
+    p_speed,
+    "km/s,",
+    "Vp/Vs",
+    ratio,
+    "depth",
+    depth,
+    "km",
+  ] = line.words().list() else return none
+
+  Assumptions {
+    tolerance: try Tolerance.of(try lanes.Seconds.read(tolerance)),
+    p_speed: try Speed.of(try assumptions.KmPerSecond.read(p_speed)),
+    ratio: try SpeedRatio.of(try reading.Ratio.read(ratio.trim_suffix(","))),
+    depth: try Depth.of(try depth.to_int()),
+  }
+}
+
+// Times and locations that were worked out are skipped. A station's code has no small letters, so
+// it can't be mistaken for a word that begins another kind of line.
+pub fn parse(text: Str) -> (List<Listing>, Assumptions) {
+  lines = text.trim_end().lines()
+  if lines.size < 3 or lines[lines.size - 1] != last_line {
+    fail BadLine { line: lines.size, reason: "the bulletin is cut short" }
+  }
+
+  assumed = parse_assumptions(lines[1])
+    else fail BadLine { line: 2, reason: "the assumptions are damaged or out of range" }
+
+  var found = List<Listing>(), event: Text? = none
+  for index in 2..lines.size - 1 {
+    line = index + 1
+    match lines[index].words().list() {
+      [] | ["Totals:" | "Began:" | "Stations:" | "Location:" | "station", ..] => {}
+      ["Event", _, ..] =>
+        event = listings.event_name(lines[index].trim().trim_prefix("Event"), line)
+      ["Leftovers"] => event = none
+      [station, latitude, longitude, p_time, s_time, ..] => {
+        parsed = reading.parse(station, latitude, longitude, p_time, s_time) catch flaw {
+          fail BadLine { line, reason: flaw.message }
+        }
+
+        found.push(Listing { reading: parsed, event })
+      }
+      else => fail BadLine { line, reason: "this isn't a line of a bulletin" }
+    }
+  }
+
+  (found, assumed)
+}

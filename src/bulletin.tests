@@ -1,0 +1,90 @@
+import ./reading { Latitude, Longitude, Reading }
+import ./samples { board_of }
+
+fn small_bulletin() -> Text {
+  write(board_of([("A", "X", 0), ("", "Z", 5000), ("A", "Y", 9000)]), Assumptions {})
+}
+
+test "a bulletin lists each event and then the leftovers" {
+  expect small_bulletin() == """
+    Revised bulletin
+    Assumed: tolerance 1.50 s, P speed 6.50 km/s, Vp/Vs 1.750, depth 25 km
+    Totals: 1 event, 1 leftover
+
+    Event A
+      Began: 2027-01-05T03:14:00.000Z
+      Stations: 2, of which 1 outside the tolerance
+      Location: none, as fewer than three stations agree
+      station  latitude  longitude  p_time                    s_time                    implied_time              offset
+      X        -31       -71        2027-01-05T03:14:08.000Z  2027-01-05T03:14:14.000Z  2027-01-05T03:14:00.000Z  +0.00s
+      Y        -31       -71        2027-01-05T03:14:17.000Z  2027-01-05T03:14:23.000Z  2027-01-05T03:14:09.000Z  +9.00s stray
+
+    Leftovers
+      station  latitude  longitude  p_time                    s_time                    implied_time
+      Z        -31       -71        2027-01-05T03:14:13.000Z  2027-01-05T03:14:19.000Z  2027-01-05T03:14:05.000Z
+
+    End of bulletin
+
+    """
+}
+
+// Names and codes that look like the bulletin's own words.
+const odd_events: [Str] = ["", "A", "Event  two", "Leftovers", "End of bulletin", "Ñuble"]
+const odd_stations: [Str] = ["X", "EVENT", "LEFTOVERS", "C1.CO03", "#"]
+
+data Row {
+  event: u8,
+  station: u8,
+  latitude: Latitude,
+  longitude: Longitude,
+  p_us: i32,
+  gap_us: u16,
+}
+
+fn Row.listing(self) -> Listing {
+  p_time = samples.at(0) + 1us * Int(@p_us)
+  Listing {
+    reading: Reading {
+      station: odd_stations[@station % odd_stations.size],
+      latitude: @latitude,
+      longitude: @longitude,
+      p_time,
+      s_time: p_time + 1us * (Int(@gap_us) * 999 + 1),
+    },
+    event: listings.event_name(odd_events[@event % odd_events.size], 0),
+  }
+}
+
+fn described(listing: Listing) -> Text { "{listing.event else ""} {listing.reading}" }
+
+test "every reading reads back once, unaltered, in its own event" (
+  rows: List<Row>,
+  assumed: Assumptions,
+) {
+  current = Board.new(rows.map(row => row.listing()))
+  expected = List.filled_by(rows.size, id => Listing {
+    reading: rows[id].listing().reading,
+    event: current.homes[id].map(event => current.event_names[event]),
+  })
+
+  text = write(current, assumed)
+  (found, found_assumed) = parse(text)
+  expect is_bulletin(text) and found_assumed == assumed
+  expect found.map(described).sorted() == expected.map(described).sorted()
+}
+
+test "a bulletin that's cut short anywhere is refused" {
+  text = small_bulletin().trim_end()
+  for size in 0..text.size { expect parse(text.first_bytes(size)) fails BadLine { .. } }
+}
+
+test "a damaged line is reported" {
+  expect parse(small_bulletin().replace("1.750", "1.000")) fails BadLine { line: 2, .. }
+  expect parse(small_bulletin().replace("Event A", "Ask Ana")) fails BadLine { line: 5, .. }
+  expect parse(small_bulletin().replace("14:23", "14:03")) fails BadLine { line: 11, .. }
+}
+
+test "CR LF line endings are read" {
+  text = small_bulletin().replace("\n", "\r\n")
+  expect is_bulletin(text) and parse(text).0.size == 3
+}
