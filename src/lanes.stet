@@ -52,6 +52,11 @@ pub fn Lane.agrees_with(self, entry: Entry, tolerance: Tolerance) -> Bool {
   is_within(entry.implied, @agreed_time(), tolerance)
 }
 
+// How long before or after the agreed time a reading's implied time is.
+pub fn Lane.time_from(self, entry: Entry) -> Duration {
+  max(entry.implied - @agreed_time(), @agreed_time() - entry.implied)
+}
+
 // How many of the lane's own readings are outside the tolerance.
 pub fn Lane.stray_count(self, tolerance: Tolerance) -> Size {
   @entries.count(entry => not @agrees_with(entry, tolerance))

@@ -18,10 +18,6 @@ fn suits(entry: Entry, lane: Lane, tolerance: Tolerance) -> Bool {
     and not lane.entries.any(member => member.reading.station == entry.reading.station)
 }
 
-fn distance(entry: Entry, lane: Lane) -> Duration {
-  max(entry.implied - lane.agreed_time(), lane.agreed_time() - entry.implied)
-}
-
 // The leftovers and other lanes' strays that suit this lane, nearest first.
 pub fn readings_for(lane: Lane, layout: Layout, tolerance: Tolerance) -> List<Entry> {
   claim every entry in result { may_be_suggested(entry, lane, tolerance) }
@@ -43,7 +39,7 @@ pub fn readings_for(lane: Lane, layout: Layout, tolerance: Tolerance) -> List<En
   }
 
   found.append(layout.leftovers.filter(entry => suits(entry, lane, tolerance)))
-  found.sorted_by(entry => distance(entry, lane))
+  found.sorted_by(entry => lane.time_from(entry))
 }
 
 // The position in `candidates` of the lane that suits this reading best.
@@ -59,7 +55,7 @@ pub fn lane_for(entry: Entry, candidates: [Lane], tolerance: Tolerance) -> Size?
   var best: Size? = none
   for at, lane in candidates {
     if not suits(entry, lane, tolerance) { continue }
-    if best is some(so_far) and distance(entry, candidates[so_far]) <= distance(entry, lane) {
+    if best is some(so_far) and candidates[so_far].time_from(entry) <= lane.time_from(entry) {
       continue
     }
 
