@@ -7,13 +7,17 @@ import screen_io { ScreenIo }
 import system
 import terminal
 import extra/term_ui as ui
-import ./reading { Reading }
+import ./app { App }
+import ./assumptions { Assumptions }
+import ./board { Listing }
+import ./bulletin
+import ./listings
 import ./readings_file
 import ./view
 
 // Sorts station readings into earthquakes.
 data Options {
-  file: cli.File,  // readings in CSV
+  file: cli.File,  // readings in CSV, or a bulletin to carry on with
 }
 
 Options is cli.Cli { file as "FILE" }
@@ -23,19 +27,30 @@ const time_to_stop = 5s
 
 type Failure { message: LogLine }
 
-fn load(file: cli.File) -> List<Reading> {
-  text = io.read_text(file.path()) catch e { fail Failure { message: "{e}" } }
-  listed = readings_file.parse(text) catch bad {
-    fail Failure { message: "{file}, line {bad.line}: {system.unquoted_line(bad.reason)}" }
+fn parse(text: Str) -> (List<Listing>, Assumptions) {
+  if bulletin.is_bulletin(text) {
+    bulletin.parse(text)
+  } else {
+    (readings_file.parse(text), Assumptions {})
   }
-
-  listed.map(listing => listing.reading)
 }
 
-fn run_on_screen(edit readings: List<Reading>) -> ui.Ending {
+fn load(options: Options) -> App {
+  text = io.read_text(options.file.path()) catch e { fail Failure { message: "{e}" } }
+  (listed, assumed) = parse(text) catch bad {
+    fail Failure { message: "{options.file}, line {bad.line}: {system.unquoted_line(bad.reason)}" }
+  }
+
+  (loaded, notice) = listings.to_board(listed)
+  var state = App.new(loaded, assumed)
+  state.notice = notice
+  state
+}
+
+fn run_on_screen(edit state: App) -> ui.Ending {
   (ending, received) = terminal.full_screen(time_to_stop, screen => with ScreenIo = screen.io() {
-    ui.run(edit readings, (edit draft, edit provider) => with ui.View = edit provider {
-      view.show(draft)
+    ui.run(edit state, (edit draft, edit provider) => with ui.View = edit provider {
+      view.show(edit draft)
     })
   }) catch e {
     fail Failure { message: "can't use the terminal: {e}" }
@@ -47,8 +62,8 @@ fn run_on_screen(edit readings: List<Reading>) -> ui.Ending {
 }
 
 fn run(options: Options) -> ui.Ending {
-  var readings = load(options.file)
-  run_on_screen(edit readings)
+  var state = load(options)
+  run_on_screen(edit state)
 }
 
 fn main() -> u8 {

@@ -6,7 +6,7 @@ spec fn micros_apart(entry: Entry, lane: Lane) -> Int {
 }
 
 // The implied time is within the tolerance, and the lane has room for the reading's station.
-spec fn may_be_suggested(entry: Entry, lane: Lane, tolerance: Tolerance) -> Bool {
+pub spec fn may_be_suggested(entry: Entry, lane: Lane, tolerance: Tolerance) -> Bool {
   micros_apart(entry, lane) <= tolerance.units * 10_000
     and every member in lane.entries { member.reading.station != entry.reading.station }
 }

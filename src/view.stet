@@ -1,14 +1,67 @@
-// What the screen shows, and what each key does.
+// The whole screen: a title, the lanes, and a few lines about the selected reading and the keys.
+import bytes { Bytes }
+import time
 import extra/term_ui as ui
-import ./reading { Reading }
+import extra/tui { Style }
+import ./app { App }
+import ./keys
+import ./lane_view { clock, hint, muted }
+import ./location
 
-pub fn show(readings: [Reading]) {
-  ui.panel("Readings", height: :fill, () => {
-    ui.scroll_list("readings", readings.size, row => {
-      ui.label("{readings[row].station}  {readings[row].implied_time(1.75)}")
-    })
-  })
+const min_lane_width = 26
 
-  if ui.is_pressed(:char('q'), help: "quit") { ui.quit() }
-  ui.key_help()
+// The leftmost lane on the screen.
+type Scroll { first: Size = 0 }
+Scroll is Bytes
+
+pub fn show(edit state: App) {
+  title(state)
+  ui.with_size((columns, _) => lanes_side_by_side(state, columns))
+  details(state)
+  ui.label(state.notice, style: hint)
+  for line in keys.summary { ui.label(line, style: muted) }
+  keys.handle(edit state)
+}
+
+fn title(state: App) {
+  lanes = state.layout.lanes
+  mixed = lanes.count(lane => lane.stray_count(state.assumed.tolerance) > 0)
+  place = if state.cursor.lane is some(at) { "lane {at + 1}/{lanes.size}" } else { "" }
+  ui.label(
+    " {state.layout.value.totals_text()} │ {mixed} mixed │ tolerance {state.assumed.tolerance}s │ {place}",
+    style: Style { bold: true },
+  )
+}
+
+// The leftovers stay at the left, and the lanes scroll as little as keeps the cursor's in view.
+fn lanes_side_by_side(state: App, columns: Size) {
+  count = state.layout.lanes.size
+  shown = min(max(columns / min_lane_width - 1, 1), count)
+  ui.with_state(
+    "scroll",
+    "lanes",
+    Scroll {},
+    bytes.try_decode<Scroll>,
+    bytes.encode_to<Scroll>,
+    (edit scroll) => {
+      if state.cursor.nearest_lane(state.layout.value) is some(at) {
+        scroll.first = min(max(min(scroll.first, at), at + 1 - shown), count - shown)
+      }
+
+      ui.row(height: :fill, () => {
+        lane_view.leftovers(state)
+        for at in scroll.first..scroll.first + shown { lane_view.event(state, at) }
+      })
+    },
+  )
+}
+
+fn details(state: App) {
+  entry = state.cursor.entry(state.layout.value) else return ui.label("There are no leftovers.")
+  measured = entry.reading
+  ui.label(
+    "{measured.station}  P {clock(measured.p_time)}  S +{measured.gap().float_seconds().to_fixed(2)}s  "
+      + "{location.distance(measured, state.assumed).to_fixed(0)} km away  "
+      + "implies {clock(entry.implied)} on {time.date(entry.implied)}"
+  )
 }

@@ -1,6 +1,71 @@
-test "each reading is shown with the time that it implies" {
-  readings = [reading.parse("CO03", "0", "0", "2027-01-05T03:14:17Z", "2027-01-05T03:14:20Z")]
-  var session = ui.Session.new((80, 24))
-  frame = session.render((edit provider) => with ui.View = edit provider { show(readings) })
-  expect frame.text().contains("CO03  2027-01-05T03:14:13")
+// A Session runs the view with no terminal.
+import extra/tui { Frame }
+import ./assumptions { Assumptions }
+import ./listings
+import ./readings_file
+import ./samples { board_of }
+
+const example: Str = embed "../examples/aftershocks.csv"
+
+fn example_app() -> App {
+  App.new(listings.to_board(readings_file.parse(example)).0, Assumptions {})
+}
+
+fn frame_after(edit state: App, typed: Str, size: (Int, Int) = (80, 24)) -> Frame {
+  var session = ui.Session.new(size)
+  _ = session.render((edit provider) => with ui.View = edit provider { show(edit state) })
+  session.send_keys(typed, uses_alt: false)
+  session.render((edit provider) => with ui.View = edit provider { show(edit state) })
+}
+
+fn screen_after(typed: Str) -> Text {
+  var state = example_app()
+  frame_after(edit state, typed).text()
+}
+
+fn selection_after(typed: Str) -> Text {
+  var state = example_app()
+  ui.highlighted_text(frame_after(edit state, typed)).trim()
+}
+
+test "a mixed lane shows its time, its strays, and where the rest agree on" {
+  screen = screen_after("")
+  expect screen.contains("5 events, 4 leftovers │ 3 mixed")
+  expect screen.contains("03:14:07.31  2027-01-05") and screen.contains("✗ 4 of 9 disagree")
+  expect screen.contains("VA01   +8.14s ✗") and screen.contains("31.45S 71.96W")
+}
+
+test "a suggestion is shown on the reading and under the lane" {
+  expect screen_after("").contains("CO04  03:14:07.22 → A")
+  expect screen_after("").contains("CO04   -0.09s leftover")
+}
+
+test "a lane of two stations shows no location" {
+  var state = App.new(board_of([("A", "X", 0), ("A", "Y", 0)]), Assumptions {})
+  screen = frame_after(edit state, "").text()
+  expect screen.contains("✓ 2 stations agree") and screen.contains("No location")
+}
+
+test "the lanes scroll to keep the cursor in view" {
+  expect screen_after("l").contains("╭ A ") and not screen_after("l").contains("╭ B ")
+  expect screen_after("ll").contains("╭ B ") and screen_after("llh").contains("╭ B ")
+  expect screen_after("\x1b[F").contains("lane 5/5")
+}
+
+test "the keys move the selection" {
+  expect selection_after("j\x1b[B") == "CO03   -0.08s"
+  expect selection_after("\t") == "CO04  03:14:07.22 → A"
+  expect selection_after("d").contains("CO04") and selection_after("d").contains("✗")
+}
+
+test "a long lane scrolls, and says how much is out of sight" {
+  stations = List.filled_by(50, i => "S{i}")
+  var state = App.new(board_of(List.filled_by(50, i => ("A", stations[i][..], i))), Assumptions {})
+  frame = frame_after(edit state, "j".repeat(49))
+  expect ui.highlighted_text(frame).contains("S49") and frame.text().contains("↓ 0 more")
+}
+
+test "a screen of any size can be drawn, even with no readings" (columns: u8, rows: u8) {
+  var state = each(example_app(), App.new(board_of([]), Assumptions {}))
+  expect frame_after(edit state, "lljj", (Int(columns), Int(rows))).rows == rows
 }

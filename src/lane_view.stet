@@ -1,0 +1,172 @@
+// Draws one lane, or the leftovers.
+import time
+import extra/term_ui as ui
+import extra/tui { Frame, Style }
+import ./app { App }
+import ./cursor
+import ./lanes { Entry, Lane }
+import ./location
+import ./suggest
+
+pub const muted = Style { dim: true }
+pub const good = Style { color: :green }
+pub const bad = Style { color: :red }
+pub const hint = Style { color: :yellow }
+
+const max_suggestions_shown = 3
+
+// Such as "03:14:07.21".
+pub fn clock(moment: Moment) -> Text { Text(time.format_ms(moment)[11..22]) }
+
+fn border(state: App, lane: Size?) -> Style {
+  if state.cursor.lane == lane { Style { color: :cyan, bold: true } } else { muted }
+}
+
+pub fn leftovers(state: App) {
+  ui.panel(
+    "Leftovers ({state.layout.leftovers.size})",
+    width: :fill,
+    height: :fill,
+    border_style: border(state, none),
+    () => {
+      rows(state, none, state.cursor.nearest_leftover(state.layout.value))
+    },
+  )
+}
+
+pub fn event(state: App, at: Size) {
+  lane = state.layout.lanes[at]
+  ui.panel(
+    state.lane_name(at),
+    width: :fill,
+    height: :fill,
+    border_style: border(state, at),
+    () => {
+      ui.label("{clock(lane.agreed_time())}  {time.date(lane.agreed_time())}", style: Style {
+        bold: true,
+      })
+
+      verdict(state, lane)
+      whereabouts(state, lane)
+      ui.canvas(height: :fixed(1), (edit frame) => draw_spread(edit frame, state, at))
+      rows(state, at, if state.cursor.lane == at { state.cursor.row } else { 0 })
+      suggestions(state, lane)
+    },
+  )
+}
+
+fn verdict(state: App, lane: Lane) {
+  strays = lane.stray_count(state.assumed.tolerance)
+  if lane.entries.size == 1 {
+    ui.label("1 station, unchecked", style: muted)
+  } else if strays == 0 {
+    ui.label("✓ {lane.entries.size} stations agree", style: good)
+  } else {
+    ui.label(
+      "✗ {strays} of {lane.entries.size} {if strays == 1 { "disagrees" } else { "disagree" }}",
+      style: bad,
+    )
+  }
+}
+
+// Always two rows, so that the lanes line up.
+fn whereabouts(state: App, lane: Lane) {
+  found = location.locate(lane, state.assumed) else {
+    ui.label("No location until", style: muted)
+    return ui.label("3 stations agree", style: muted)
+  }
+
+  ui.label(location.place_text(found.place))
+  if found.rival is some(place) {
+    ui.label("or {location.place_text(place)}", style: hint)
+  } else {
+    ui.label("misfit {found.misfit.to_fixed(1)} km", style: muted)
+  }
+}
+
+// A dot for each implied time, on a line that's solid within the tolerance. Two earthquakes in one
+// lane show as two clusters.
+fn draw_spread(edit frame: Frame, state: App, at: Size) {
+  lane = state.layout.lanes[at]
+  reach = 10ms * state.assumed.tolerance.units
+  (early, late) = (lane.agreed_time() - reach, lane.agreed_time() + reach)
+  first = min(lane.entries[0].implied, early - reach)
+  span = max(max(lane.entries[lane.entries.size - 1].implied, late + reach) - first, 1us)
+
+  band =
+    (column_of(early - first, span, frame.columns), column_of(late - first, span, frame.columns))
+  for column in 0..frame.columns {
+    frame.put(column, 0, if band.0 <= column <= band.1 { "━" } else { "┈" }, muted)
+  }
+
+  for entry in lane.entries {
+    style = if lane.agrees_with(entry, state.assumed.tolerance) { good } else { bad }
+    frame.put(column_of(entry.implied - first, span, frame.columns), 0, "●", style)
+  }
+
+  if state.cursor.lane == at {
+    selected = lane.entries[state.cursor.row]
+    frame.put(column_of(selected.implied - first, span, frame.columns), 0, "◆", Style {
+      color: :cyan,
+    })
+  }
+}
+
+fn column_of(offset: Duration, span: Duration, columns: Size) -> Int {
+  (offset.float_seconds() / span.float_seconds() * F64(columns - 1)).round()
+    .to_int_clamped(0, columns)
+}
+
+// As many readings as fit, around the row `center`.
+fn rows(state: App, lane: Size?, center: Size) {
+  entries = cursor.entries_in(state.layout.value, lane)
+  ui.with_size((_, height) => {
+    room = if entries.size > height and height > 1 { height - 1 } else { height }
+    first = max(min(center - room / 2, entries.size - room), 0)
+    end = min(first + room, entries.size)
+    for row in first..end { reading_row(state, lane, row, entries[row]) }
+    if room < height {
+      ui.label("↑ {first}  ↓ {entries.size - end} more", style: muted)
+    }
+  })
+}
+
+fn reading_row(state: App, lane: Size?, row: Size, entry: Entry) {
+  var text = entry.reading.station.pad_end(5), style = Style {}
+  if lane is some(at) {
+    text.add(" {state.layout.lanes[at].offset_text(entry).pad_start(7)}")
+    if not state.layout.lanes[at].agrees_with(entry, state.assumed.tolerance) {
+      text.add(" ✗")
+      style = bad
+    }
+  } else {
+    text.add(" {clock(entry.implied)}")
+  }
+
+  if state.suggested_lane(entry, lane) is some(better) {
+    text.add(" → {state.lane_name(better)}")
+    style = hint
+  }
+
+  style.reverse = state.cursor.lane == lane and state.cursor.row == row
+  ui.label(text, style: style)
+}
+
+fn suggestions(state: App, lane: Lane) {
+  found = suggest.readings_for(lane, state.layout.value, state.assumed.tolerance)
+  if found.is_empty() { return }
+
+  ui.label("Suggested ({found.size})", style: muted)
+  for entry in found.first_items(max_suggestions_shown) {
+    source = if state.board.homes[entry.id] is some(home) {
+      "in {state.board.event_names[home]}"
+    } else {
+      "leftover"
+    }
+
+    ui.label(
+      "{entry.reading.station.pad_end(5)} {lane.offset_text(entry).pad_start(7)} {source}",
+      style: hint,
+    )
+  }
+}
