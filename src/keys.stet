@@ -1,25 +1,52 @@
 // What each key does.
 import extra/term_ui as ui
 import extra/tui { Key }
-import ./app { App }
+import ./app { App, Mode }
+import ./board { ReadingId }
 import ./cursor
 
 const rows_in_a_page = 10
 
-pub const summary: [Str] = ["arrows move  tab leftovers  d next mixed lane  q quit"]
+// Two rows, for the foot of the screen.
+pub table summary(mode: Mode) -> [Str; 2] {
+  :browsing    => [
+    "space pick up  a accept →  g grab suggested  x leave over",
+    "tab leftovers  d next mixed  u undo  r redo  q quit",
+  ]
+  :carrying(_) => ["← → tab choose a lane  space drop  t trade places  esc cancel", ""]
+}
 
 pub fn handle(edit state: App) {
   ui.intercept_keys(event => {
     :key(key, :plain) = event else return false
     state.notice.clear()
-    browse(edit state, key)
+    match state.mode {
+      :browsing => browse(edit state, key)
+      :carrying(id) => carry(edit state, key, id)
+    }
+
     true
   })
 }
 
 fn browse(edit state: App, key: Key) {
   match key {
+    :char(' ') | :enter => state.pick_up()
+    :char('a') => state.accept_suggestion()
+    :char('g') => state.grab_suggestion()
+    :char('x') | :delete => state.leave_over()
+    :char('u') => state.undo()
+    :char('r') => state.redo()
     :char('q') => ui.quit()
+    else => navigate(edit state, key)
+  }
+}
+
+fn carry(edit state: App, key: Key, id: ReadingId) {
+  match key {
+    :char(' ') | :enter => state.drop(id)
+    :char('t') => state.trade(id)
+    :escape => state.mode = :browsing
     else => navigate(edit state, key)
   }
 }

@@ -148,6 +148,10 @@ fn reading_row(state: App, lane: Size?, row: Size, entry: Entry) {
     style = hint
   }
 
+  if state.mode == :carrying(entry.id) {
+    style = Style { color: :cyan, bold: true, underline: true }
+  }
+
   style.reverse = state.cursor.lane == lane and state.cursor.row == row
   ui.label(text, style: style)
 }

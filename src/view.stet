@@ -4,8 +4,10 @@ import time
 import extra/term_ui as ui
 import extra/tui { Style }
 import ./app { App }
+import ./board { ReadingId }
+import ./cursor
 import ./keys
-import ./lane_view { clock, hint, muted }
+import ./lane_view { bad, clock, good, hint, muted }
 import ./location
 
 const min_lane_width = 26
@@ -17,9 +19,13 @@ Scroll is Bytes
 pub fn show(edit state: App) {
   title(state)
   ui.with_size((columns, _) => lanes_side_by_side(state, columns))
-  details(state)
+  match state.mode {
+    :browsing => details(state)
+    :carrying(id) => drop_preview(state, id)
+  }
+
   ui.label(state.notice, style: hint)
-  for line in keys.summary { ui.label(line, style: muted) }
+  for line in keys.summary(state.mode) { ui.label(line, style: muted) }
   keys.handle(edit state)
 }
 
@@ -64,4 +70,17 @@ fn details(state: App) {
       + "{location.distance(measured, state.assumed).to_fixed(0)} km away  "
       + "implies {clock(entry.implied)} on {time.date(entry.implied)}"
   )
+}
+
+// What dropping the carried reading in the cursor's lane would do.
+fn drop_preview(state: App, id: ReadingId) {
+  entry =
+    cursor.find(state.layout.value, id).entry(state.layout.value) else panic("it was found there")
+  carrying = "Carrying {entry.reading.station} to {state.lane_name(state.cursor.lane)}"
+  at = state.cursor.lane else return ui.label("{carrying}.")
+  lane = state.layout.lanes[at]
+  fits = lane.agrees_with(entry, state.assumed.tolerance)
+  verdict = "{lane.offset_text(entry)}, {if fits { "within" } else { "outside" }} the tolerance"
+  clash = if state.blocker(id) is none { "" } else { " Station taken: t trades." }
+  ui.label("{carrying}: {verdict}.{clash}", style: if fits { good } else { bad })
 }

@@ -69,3 +69,8 @@ test "a screen of any size can be drawn, even with no readings" (columns: u8, ro
   var state = each(example_app(), App.new(board_of([]), Assumptions {}))
   expect frame_after(edit state, "lljj", (Int(columns), Int(rows))).rows == rows
 }
+
+test "a carried reading shows how it would fit" {
+  expect screen_after("\t l").contains("Carrying CO04 to A: -0.09s, within the tolerance.")
+  expect screen_after("\tj l").contains("outside the tolerance. Station taken: t trades.")
+}

@@ -1,0 +1,70 @@
+import ./assumptions { Assumptions }
+import ./samples { board_of, home_names }
+
+const escape = "\x1b"
+
+// A has a stray from station Z, which belongs in B. B has a stray from X, and a leftover suits it.
+fn tangled() -> App {
+  current = board_of([
+    ("A", "V", 0),
+    ("A", "X", 100),
+    ("A", "Z", 9000),
+    ("B", "X", 50),
+    ("B", "V", 9100),
+    ("B", "W", 9200),
+    ("", "Y", 9300),
+  ])
+  App.new(current, Assumptions {})
+}
+
+fn type_into(edit state: App, typed: Str) -> ui.Session {
+  var session = ui.Session.new((80, 24))
+  session.send_keys(typed, uses_alt: false)
+  _ = session.render((edit provider) => with ui.View = edit provider { handle(edit state) })
+  session
+}
+
+fn after(typed: Str) -> App {
+  var state = tangled()
+  _ = type_into(edit state, typed)
+  state
+}
+
+fn homes_after(typed: Str) -> Text { home_names(after(typed).board.value) }
+
+test "a reading is carried to another lane, and the cursor goes with it" {
+  expect homes_after("jj l ") == "A A B B B B -"
+  expect after("jj l ").selected()?.id == 2 and after("jj l ").notice == "Moved Z to B."
+  expect homes_after(" \t\r") == "- A A B B B -"
+}
+
+test "putting a reading back changes nothing" {
+  expect homes_after("jj l{escape}") == homes_after("") and after("jj l{escape}").mode is :browsing
+  expect after("  u").notice == "There's nothing to undo."
+}
+
+test "a drop on a taken station is refused, and the two can trade instead" {
+  refused = after("j l ")
+  expect refused.notice == "B already has a reading from X." and refused.mode is :carrying(1)
+  expect homes_after("j l ") == homes_after("")
+  expect homes_after("j l t") == "A B A A B B -"
+  expect after("j t").notice == "There's nothing to trade with here."
+}
+
+test "a suggestion is accepted from either end" {
+  expect homes_after("jja") == "A A B B B B -"
+  expect homes_after("\ta") == "A A A B B B B"
+  expect homes_after("lgg") == "A A B B B B B"
+  expect after("lggg").notice == "No reading is suggested for this lane."
+  expect after("a").notice == "No lane is suggested for this reading."
+}
+
+test "x works down a lane, which goes when it's empty" {
+  expect homes_after("xx") == "- - A B B B -"
+  expect after("xxx").layout.lanes.size == 1 and after("xxx").cursor.lane is none
+}
+
+test "changes are undone and redone, until a new one is made" {
+  expect homes_after("xxuu") == homes_after("") and homes_after("xxuur") == homes_after("x")
+  expect after("xxuuxr").notice == "There's nothing to redo."
+}
