@@ -5,7 +5,10 @@ import ./cursor { Cursor }
 import ./lanes { Entry, Layout }
 import ./suggest
 
-pub type Mode = browsing | carrying(ReadingId)
+pub type Mode =
+  | browsing
+  | carrying(ReadingId)
+  | merging(Size)  // this lane, into the one at the cursor
 
 // A board to go back or forward to, and the reading to put the cursor on then.
 data Version { board: Frozen<Board>, selected: ReadingId }
@@ -134,4 +137,81 @@ pub fn App.trade(edit self, id: ReadingId) {
   var changed = copy @board.value
   changed.trade(id, other)
   @change_to(changed, id, "The two readings from {@board.value.station(id)} changed places.")
+}
+
+pub fn App.start_lane(edit self) {
+  entry = @selected() else return
+  if @cursor.lane is some(at) and @layout.lanes[at].entries.size == 1 {
+    return @notice.add("This reading already has a lane to itself.")
+  }
+
+  var changed = copy @board.value
+  event = changed.add_event("new")
+  changed.move(entry.id, event) catch _ { panic("a new event has no stations") }
+  notice = "Started {changed.event_names[event]} with {entry.reading.station}."
+  @change_to(changed, entry.id, notice)
+}
+
+// The readings from `row` down go to a new lane.
+fn App.split_at(edit self, at: Size, row: Size) {
+  lane = @layout.lanes[at]
+  leaving = lane.entries[row..].map(entry => entry.id)
+  var changed = copy @board.value
+  event = changed.split(lane.event, Set.of(leaving))
+  notice = "Split {leaving.size.with_noun("reading")} off {@lane_name(at)}, as {changed.event_names[event]}."
+  @change_to(changed, leaving[0], notice)
+}
+
+pub fn App.split_at_widest_gap(edit self) {
+  at = @cursor.lane else return @notice.add("Go to an event's lane first.")
+  row = @layout.lanes[at].row_after_widest_gap()
+    else return @notice.add("One reading can't be split.")
+  @split_at(at, row)
+}
+
+pub fn App.split_at_cursor(edit self) {
+  at = @cursor.lane else return @notice.add("Go to an event's lane first.")
+  if @cursor.row == 0 {
+    return @notice.add("The cut goes above the cursor, so move down first.")
+  }
+
+  @split_at(at, @cursor.row)
+}
+
+pub fn App.pick_up_lane(edit self) {
+  at = @cursor.lane else return @notice.add("Go to an event's lane first.")
+  @mode = :merging(at)
+}
+
+// The board as it would be if this lane joined another, or the leftovers, at the cursor. Also
+// returns how many readings that would add to the leftovers.
+pub fn App.merged(self, source: Size) -> (Board, Size) {
+  require @cursor.lane != some(source)
+
+  lane = @layout.lanes[source]
+  var changed = copy @board.value
+  if @event_of(@cursor.lane) is some(target) {
+    changed.merge(lane.event, target)
+  } else {
+    for entry in lane.entries {
+      changed.move(entry.id, none) catch _ { panic("leftovers take anything") }
+    }
+  }
+
+  left_over = lane.entries.count(entry => changed.homes[entry.id] is none)
+  (changed, left_over)
+}
+
+pub fn App.merge(edit self, source: Size) {
+  if @cursor.lane == some(source) { return @notice.add("Choose another lane to merge into.") }
+
+  (changed, left_over) = @merged(source)
+  var notice = "Merged {@lane_name(source)} into {@lane_name(@cursor.lane)}."
+  if @cursor.lane is not none and left_over > 0 {
+    notice.add(" Left over {left_over.with_noun("reading")} whose station was taken.")
+  }
+
+  // If the cursor has no reading, it's in the empty leftovers, where the lane's readings are going.
+  selected = @selected()?.id else @layout.lanes[source].entries[0].id
+  @change_to(changed, selected, notice)
 }

@@ -10,10 +10,11 @@ const rows_in_a_page = 10
 // Two rows, for the foot of the screen.
 pub table summary(mode: Mode) -> [Str; 2] {
   :browsing    => [
-    "space pick up  a accept →  g grab suggested  x leave over",
-    "tab leftovers  d next mixed  u undo  r redo  q quit",
+    "space pick up  a accept →  g grab suggested  x leave over  n new lane",
+    "s split  c cut  m merge  d next mixed  u undo  q quit",
   ]
   :carrying(_) => ["← → tab choose a lane  space drop  t trade places  esc cancel", ""]
+  :merging(_)  => ["← → tab choose a lane  m or space merge  esc cancel", ""]
 }
 
 pub fn handle(edit state: App) {
@@ -23,6 +24,7 @@ pub fn handle(edit state: App) {
     match state.mode {
       :browsing => browse(edit state, key)
       :carrying(id) => carry(edit state, key, id)
+      :merging(source) => choose_merge(edit state, key, source)
     }
 
     true
@@ -35,6 +37,10 @@ fn browse(edit state: App, key: Key) {
     :char('a') => state.accept_suggestion()
     :char('g') => state.grab_suggestion()
     :char('x') | :delete => state.leave_over()
+    :char('n') => state.start_lane()
+    :char('s') => state.split_at_widest_gap()
+    :char('c') => state.split_at_cursor()
+    :char('m') => state.pick_up_lane()
     :char('u') => state.undo()
     :char('r') => state.redo()
     :char('q') => ui.quit()
@@ -46,6 +52,14 @@ fn carry(edit state: App, key: Key, id: ReadingId) {
   match key {
     :char(' ') | :enter => state.drop(id)
     :char('t') => state.trade(id)
+    :escape => state.mode = :browsing
+    else => navigate(edit state, key)
+  }
+}
+
+fn choose_merge(edit state: App, key: Key, source: Size) {
+  match key {
+    :char('m') | :char(' ') | :enter => state.merge(source)
     :escape => state.mode = :browsing
     else => navigate(edit state, key)
   }

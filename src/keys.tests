@@ -68,3 +68,50 @@ test "changes are undone and redone, until a new one is made" {
   expect homes_after("xxuu") == homes_after("") and homes_after("xxuur") == homes_after("x")
   expect after("xxuuxr").notice == "There's nothing to redo."
 }
+
+test "a lane splits at its widest gap, or above the cursor" {
+  expect homes_after("s") == "A A A.2 B B B -"
+  expect homes_after("jc") == "A A.2 A.2 B B B -"
+  expect homes_after(each("c", "\ts", "\tc", "\tm ")) == homes_after("")
+  expect after("ss").notice == "One reading can't be split."
+}
+
+test "a reading starts a lane of its own, once" {
+  expect homes_after("\tnn") == "A A A B B B new"
+  expect homes_after("\tnhn") == "A A A new.2 B B new"
+}
+
+test "a merge says how many readings it left over" {
+  expect homes_after("mlm") == "- - B B B B -"
+  expect after("mlm").notice == "Merged A into B. Left over 2 readings whose station was taken."
+  expect homes_after("smh ") == "A A A B B B -"
+  expect homes_after(each("mm", "ml{escape}")) == homes_after("")
+}
+
+test "a lane that's merged into the leftovers ends, even if there were none" {
+  expect homes_after("m\tm") == "- - - B B B -"
+  expect homes_after("\tam\tm") == "A A A - - - -"
+}
+
+test "whatever is typed, the rules hold and undo leads back to the start" (choices: List<u8>) {
+  var state = tangled()
+  useful = "hjkl\t  agxnscmmtdur{escape}".char_list()
+  for choice in choices {
+    _ = type_into(edit state, "{useful[choice % useful.size]}")
+
+    var ids = state.layout.leftovers.map(entry => entry.id)
+    for lane in state.layout.lanes {
+      expect Set.of(lane.entries.map(entry => Text(entry.reading.station))).size
+        == lane.entries.size
+      ids.extend(lane.entries.map(entry => entry.id))
+    }
+
+    expect ids.sorted() == [0, 1, 2, 3, 4, 5, 6]
+    names = state.layout.lanes.map(lane => state.board.event_names[lane.event])
+    expect Set.of(names).size == names.size
+    expect state.selected() is not none or state.layout.leftovers.is_empty()
+  }
+
+  _ = type_into(edit state, escape + "u".repeat(choices.size))
+  expect home_names(state.board.value) == homes_after("")
+}

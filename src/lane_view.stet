@@ -19,7 +19,8 @@ const max_suggestions_shown = 3
 pub fn clock(moment: Moment) -> Text { Text(time.format_ms(moment)[11..22]) }
 
 fn border(state: App, lane: Size?) -> Style {
-  if state.cursor.lane == lane { Style { color: :cyan, bold: true } } else { muted }
+  if state.cursor.lane == lane { return Style { color: :cyan, bold: true } }
+  if state.mode is :merging(source) and lane == some(source) { hint } else { muted }
 }
 
 pub fn leftovers(state: App) {

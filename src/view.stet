@@ -22,6 +22,7 @@ pub fn show(edit state: App) {
   match state.mode {
     :browsing => details(state)
     :carrying(id) => drop_preview(state, id)
+    :merging(source) => merge_preview(state, source)
   }
 
   ui.label(state.notice, style: hint)
@@ -83,4 +84,17 @@ fn drop_preview(state: App, id: ReadingId) {
   verdict = "{lane.offset_text(entry)}, {if fits { "within" } else { "outside" }} the tolerance"
   clash = if state.blocker(id) is none { "" } else { " Station taken: t trades." }
   ui.label("{carrying}: {verdict}.{clash}", style: if fits { good } else { bad })
+}
+
+fn merge_preview(state: App, source: Size) {
+  merging = "Merging {state.lane_name(source)} into"
+  if state.cursor.lane == some(source) { return ui.label("{merging} which lane?") }
+  at = state.cursor.lane else return ui.label("{merging} the leftovers, which ends the event.")
+
+  apart = state.layout.lanes[source].agreed_time() - state.layout.lanes[at].agreed_time()
+  (_, left_over) = state.merged(source)
+  clash = if left_over == 0 { "" } else { " {left_over.with_noun("reading")} would be left over." }
+  ui.label(
+    "{merging} {state.lane_name(at)}: {apart.float_seconds().abs().to_fixed(2)}s apart.{clash}"
+  )
 }

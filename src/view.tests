@@ -74,3 +74,14 @@ test "a carried reading shows how it would fit" {
   expect screen_after("\t l").contains("Carrying CO04 to A: -0.09s, within the tolerance.")
   expect screen_after("\tj l").contains("outside the tolerance. Station taken: t trades.")
 }
+
+test "a merge shows what it would do" {
+  expect screen_after("lml").contains("Merging C into B: 0.18s apart.")
+  expect screen_after("ml").contains("3 readings would be left over.")
+}
+
+test "the screen can be drawn after any keys" (choices: List<u8>) {
+  useful = "hjkl\t  agxnscmmtdur".char_list()
+  typed = choices.first_items(40).map(choice => "{useful[choice % useful.size]}").join("")
+  expect screen_after(typed).contains("Leftovers")
+}
