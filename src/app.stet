@@ -2,7 +2,7 @@
 import ./assumptions { Assumptions }
 import ./board { Board, EventId, ReadingId }
 import ./cursor { Cursor }
-import ./lanes { Entry, Layout }
+import ./lanes { Entry, Layout, Seconds, Tolerance }
 import ./suggest
 
 pub type Mode =
@@ -214,4 +214,9 @@ pub fn App.merge(edit self, source: Size) {
   // If the cursor has no reading, it's in the empty leftovers, where the lane's readings are going.
   selected = @selected()?.id else @layout.lanes[source].entries[0].id
   @change_to(changed, selected, notice)
+}
+
+pub fn App.change_tolerance(edit self, step: Seconds) {
+  @assumed.tolerance = Tolerance.of(@assumed.tolerance + step)
+    else return @notice.add("The tolerance can't go any further.")
 }

@@ -41,6 +41,8 @@ fn browse(edit state: App, key: Key) {
     :char('s') => state.split_at_widest_gap()
     :char('c') => state.split_at_cursor()
     :char('m') => state.pick_up_lane()
+    :char('+') | :char('=') => state.change_tolerance(0.1)
+    :char('-') => state.change_tolerance(-0.1)
     :char('u') => state.undo()
     :char('r') => state.redo()
     :char('q') => ui.quit()

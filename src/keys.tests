@@ -115,3 +115,11 @@ test "whatever is typed, the rules hold and undo leads back to the start" (choic
   _ = type_into(edit state, escape + "u".repeat(choices.size))
   expect home_names(state.board.value) == homes_after("")
 }
+
+test "the tolerance changes by tenths, down to zero, and suggestions follow it" {
+  expect after("++-").assumed.tolerance == 1.6
+  expect after("-".repeat(16)).assumed.tolerance == 0
+  expect after("-".repeat(16)).notice == "The tolerance can't go any further."
+  expect homes_after("-".repeat(13) + "\ta") == "A A A B B B B"
+  expect homes_after("-".repeat(14) + "\ta") == homes_after("")
+}

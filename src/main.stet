@@ -8,19 +8,31 @@ import system
 import terminal
 import extra/term_ui as ui
 import ./app { App }
-import ./assumptions { Assumptions }
+import ./assumptions { Assumptions, Depth, Speed }
 import ./board { Listing }
 import ./bulletin
+import ./lanes { Tolerance }
 import ./listings
+import ./reading { SpeedRatio }
 import ./readings_file
 import ./view
 
 // Sorts station readings into earthquakes.
 data Options {
-  file: cli.File,  // readings in CSV, or a bulletin to carry on with
+  file: cli.File,         // readings in CSV, or a bulletin to carry on with
+  tolerance: Tolerance?,  // how far from a lane's time a reading may be (1.5)
+  vp: Speed?,             // the P wave's speed (6.5)
+  vp_vs: SpeedRatio?,     // how many times faster the P wave is than the S wave (1.75)
+  depth: Depth?,          // how deep the earthquakes are taken to be (25)
 }
 
-Options is cli.Cli { file as "FILE" }
+Options is cli.Cli {
+  file as "FILE",
+  tolerance as "--tolerance SECONDS",
+  vp as "--vp KM_PER_S",
+  vp_vs as "--vp-vs RATIO",
+  depth as "--depth KM"
+}
 
 // How long the program has to finish after a signal such as SIGTERM.
 const time_to_stop = 5s
@@ -35,6 +47,15 @@ fn parse(text: Str) -> (List<Listing>, Assumptions) {
   }
 }
 
+fn Options.applied_to(self, assumed: Assumptions) -> Assumptions {
+  Assumptions {
+    tolerance: @tolerance else assumed.tolerance,
+    p_speed: @vp else assumed.p_speed,
+    ratio: @vp_vs else assumed.ratio,
+    depth: @depth else assumed.depth,
+  }
+}
+
 fn load(options: Options) -> App {
   text = io.read_text(options.file.path()) catch e { fail Failure { message: "{e}" } }
   (listed, assumed) = parse(text) catch bad {
@@ -42,7 +63,7 @@ fn load(options: Options) -> App {
   }
 
   (loaded, notice) = listings.to_board(listed)
-  var state = App.new(loaded, assumed)
+  var state = App.new(loaded, options.applied_to(assumed))
   state.notice = notice
   state
 }

@@ -56,3 +56,17 @@ test "it says so if there's no terminal" with scenarios {
     expect ended.exit_code == 1 and ended.stderr.contains("can't use the terminal")
   })
 }
+
+test "options set the assumptions, within their ranges" with scenarios {
+  on_machine(() => {
+    program = start("readings.csv --tolerance 0.5 --vp 6 --vp-vs 2 --depth 10")
+    press(program, "", "tolerance 0.50s")
+    press(program, "", "18 km away  implies 03:14:14.00")
+    program.type_text("q")
+    expect program.wait_for_exit(5s) == 0
+
+    for option in ["--vp-vs 1", "--tolerance -1", "--vp 0", "--depth 7000"] {
+      expect run_command("readings.csv {option}").exit_code == 2
+    }
+  })
+}
