@@ -9,6 +9,10 @@ pub type Mode =
   | browsing
   | carrying(ReadingId)
   | merging(Size)  // this lane, into the one at the cursor
+  | confirming_quit
+  | confirming_replace(SaveRequest)
+
+pub data SaveRequest { then_quit: Bool = false, is_confirmed: Bool = false }
 
 // A board to go back or forward to, and the reading to put the cursor on then.
 data Version { board: Frozen<Board>, selected: ReadingId }
@@ -23,13 +27,35 @@ pub type App {
   // What the last key did, or why it couldn't.
   pub notice: Text = "",
   pub mode: Mode = :browsing,
+  // The work as it was when it was last loaded or saved.
+  saved_board: Frozen<Board>,
+  saved_tolerance: Tolerance,
   past: List<Version> = [],
   future: List<Version> = [],
 }
 
 pub fn App.new(take loaded: Board, assumed: Assumptions) -> App {
   layout = lanes.arrange(loaded, assumed.ratio)
-  App { board: Frozen.of(loaded), assumed, cursor: cursor.start(layout), layout: Frozen.of(layout) }
+  first = Frozen.of(loaded)
+  App {
+    board: first,
+    assumed,
+    cursor: cursor.start(layout),
+    layout: Frozen.of(layout),
+    saved_board: first,
+    saved_tolerance: assumed.tolerance,
+  }
+}
+
+pub fn App.has_unsaved_work(self) -> Bool {
+  @board.homes != @saved_board.homes
+    or @board.event_names != @saved_board.event_names
+    or @assumed.tolerance != @saved_tolerance
+}
+
+pub fn App.mark_saved(edit self) {
+  @saved_board = @board
+  @saved_tolerance = @assumed.tolerance
 }
 
 pub fn App.lane_name(self, lane: Size?) -> Str {

@@ -70,7 +70,7 @@ pub fn write(current: Board, assumed: Assumptions) -> Text {
   text + "\n{last_line}\n"
 }
 
-pub fn is_bulletin(text: Str) -> Bool { text.cut('\n').0.trim() == first_line }
+pub fn is_bulletin(text: [u8]) -> Bool { text.cut('\n').0.trim() == first_line }
 
 fn parse_assumptions(line: Str) -> Assumptions? {
   [

@@ -1,7 +1,7 @@
 // What each key does.
 import extra/term_ui as ui
 import extra/tui { Key }
-import ./app { App, Mode }
+import ./app { App, Mode, SaveRequest }
 import ./board { ReadingId }
 import ./cursor
 
@@ -9,26 +9,44 @@ const rows_in_a_page = 10
 
 // Two rows, for the foot of the screen.
 pub table summary(mode: Mode) -> [Str; 2] {
-  :browsing    => [
+  :browsing              => [
     "space pick up  a accept →  g grab suggested  x leave over  n new lane",
-    "s split  c cut  m merge  d next mixed  u undo  q quit",
+    "s split  c cut  m merge  d next mixed  u undo  w save  q quit",
   ]
-  :carrying(_) => ["← → tab choose a lane  space drop  t trade places  esc cancel", ""]
-  :merging(_)  => ["← → tab choose a lane  m or space merge  esc cancel", ""]
+  :carrying(_)           => ["← → tab choose a lane  space drop  t trade places  esc cancel", ""]
+  :merging(_)            => ["← → tab choose a lane  m or space merge  esc cancel", ""]
+  :confirming_quit       => ["w save and quit  y quit without saving  n stay", ""]
+  :confirming_replace(_) => ["y replace it  n leave it alone", ""]
 }
 
-pub fn handle(edit state: App) {
+// Returns a request to save, for the caller to carry out.
+pub fn handle(edit state: App) -> SaveRequest? {
+  var request: SaveRequest? = none
   ui.intercept_keys(event => {
     :key(key, :plain) = event else return false
     state.notice.clear()
     match state.mode {
+      :browsing if key == :char('w') => request = SaveRequest {}
       :browsing => browse(edit state, key)
       :carrying(id) => carry(edit state, key, id)
       :merging(source) => choose_merge(edit state, key, source)
+      :confirming_quit => match key {
+        :char('w') => request = SaveRequest { then_quit: true }
+        :char('y') => ui.quit()
+        :char('n') | :escape => state.mode = :browsing
+        else => {}
+      }
+      :confirming_replace(waiting) => match key {
+        :char('y') => request = SaveRequest { ..waiting, is_confirmed: true }
+        :char('n') | :escape => state.mode = :browsing
+        else => {}
+      }
     }
 
     true
   })
+
+  request
 }
 
 fn browse(edit state: App, key: Key) {
@@ -45,7 +63,7 @@ fn browse(edit state: App, key: Key) {
     :char('-') => state.change_tolerance(-0.1)
     :char('u') => state.undo()
     :char('r') => state.redo()
-    :char('q') => ui.quit()
+    :char('q') => if state.has_unsaved_work() { state.mode = :confirming_quit } else { ui.quit() }
     else => navigate(edit state, key)
   }
 }

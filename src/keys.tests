@@ -20,7 +20,7 @@ fn tangled() -> App {
 fn type_into(edit state: App, typed: Str) -> ui.Session {
   var session = ui.Session.new((80, 24))
   session.send_keys(typed, uses_alt: false)
-  _ = session.render((edit provider) => with ui.View = edit provider { handle(edit state) })
+  _ = session.render((edit provider) => with ui.View = edit provider { _ = handle(edit state) })
   session
 }
 

@@ -1,13 +1,13 @@
-// quakesort FILE
+// quakesort FILE [BULLETIN]
 //
-// Shows the station readings in FILE, for an analyst to sort into earthquakes.
+// Shows the station readings in FILE, for an analyst to sort into earthquakes and save in BULLETIN.
 import cli
 import io
 import screen_io { ScreenIo }
 import system
 import terminal
 import extra/term_ui as ui
-import ./app { App }
+import ./app { App, SaveRequest }
 import ./assumptions { Assumptions, Depth, Speed }
 import ./board { Listing }
 import ./bulletin
@@ -15,11 +15,13 @@ import ./lanes { Tolerance }
 import ./listings
 import ./reading { SpeedRatio }
 import ./readings_file
+import ./saving
 import ./view
 
 // Sorts station readings into earthquakes.
 data Options {
   file: cli.File,         // readings in CSV, or a bulletin to carry on with
+  bulletin: cli.File?,    // where to save, unless FILE is a bulletin to save in place
   tolerance: Tolerance?,  // how far from a lane's time a reading may be (1.5)
   vp: Speed?,             // the P wave's speed (6.5)
   vp_vs: SpeedRatio?,     // how many times faster the P wave is than the S wave (1.75)
@@ -28,6 +30,7 @@ data Options {
 
 Options is cli.Cli {
   file as "FILE",
+  bulletin as "BULLETIN",
   tolerance as "--tolerance SECONDS",
   vp as "--vp KM_PER_S",
   vp_vs as "--vp-vs RATIO",
@@ -37,7 +40,13 @@ Options is cli.Cli {
 // How long the program has to finish after a signal such as SIGTERM.
 const time_to_stop = 5s
 
+// Esc and a quick second key are two keys, and the mouse is left for selecting text.
+const screen_options = ui.Options { uses_mouse: false, uses_alt: false }
+
 type Failure { message: LogLine }
+
+// `seen` is the text that was last loaded or saved.
+type Sitting { app: App, seen: Frozen<Text> }
 
 fn parse(text: Str) -> (List<Listing>, Assumptions) {
   if bulletin.is_bulletin(text) {
@@ -56,7 +65,7 @@ fn Options.applied_to(self, assumed: Assumptions) -> Assumptions {
   }
 }
 
-fn load(options: Options) -> App {
+fn load(options: Options) -> Sitting {
   text = io.read_text(options.file.path()) catch e { fail Failure { message: "{e}" } }
   (listed, assumed) = parse(text) catch bad {
     fail Failure { message: "{options.file}, line {bad.line}: {system.unquoted_line(bad.reason)}" }
@@ -65,14 +74,50 @@ fn load(options: Options) -> App {
   (loaded, notice) = listings.to_board(listed)
   var state = App.new(loaded, options.applied_to(assumed))
   state.notice = notice
-  state
+  Sitting { app: state, seen: Frozen.of(text) }
 }
 
-fn run_on_screen(edit state: App) -> ui.Ending {
+// She should hear of a file that can never be saved to before she has done any work.
+fn check_destination(file: cli.File) {
+  existing = io.read(file.path()) catch e {
+    if e.reason is :missing { return }
+    fail Failure { message: "{e}" }
+  }
+
+  if saving.refusal(existing, [], is_confirmed: true) is not none {
+    fail Failure { message: "{file} isn't a bulletin, so name another file to save one in" }
+  }
+}
+
+fn save(edit sitting: Sitting, file: cli.File, request: SaveRequest) {
+  edit state = sitting.app
+  state.mode = :browsing
+  text = bulletin.write(state.board.value, state.assumed)
+  saving.save(file.path(), text, sitting.seen.value, request.is_confirmed) catch e {
+    match e {
+      saving.Refusal(:unseen_bulletin) => state.mode = :confirming_replace(request)
+      saving.Refusal(:not_a_bulletin) => state.notice = "Not saved: {file} isn't a bulletin."
+      io.Error(reason) => state.notice = "Not saved: {reason}"
+    }
+
+    return
+  }
+
+  state.mark_saved()
+  state.notice = "Saved {state.layout.value.totals_text()} in {file}."
+  sitting.seen = Frozen.of(text)
+  if request.then_quit { ui.quit() }
+}
+
+fn run_on_screen(edit sitting: Sitting, destination: cli.File) -> ui.Ending {
   (ending, received) = terminal.full_screen(time_to_stop, screen => with ScreenIo = screen.io() {
-    ui.run(edit state, (edit draft, edit provider) => with ui.View = edit provider {
-      view.show(edit draft)
-    })
+    ui.run(
+      edit sitting,
+      screen_options,
+      (edit draft, edit provider) => with ui.View = edit provider {
+        if view.show(edit draft.app) is some(request) { save(edit draft, destination, request) }
+      },
+    )
   }) catch e {
     fail Failure { message: "can't use the terminal: {e}" }
   }
@@ -83,8 +128,10 @@ fn run_on_screen(edit state: App) -> ui.Ending {
 }
 
 fn run(options: Options) -> ui.Ending {
-  var state = load(options)
-  run_on_screen(edit state)
+  var sitting = load(options)
+  destination = options.bulletin else options.file
+  check_destination(destination)
+  run_on_screen(edit sitting, destination)
 }
 
 fn main() -> u8 {

@@ -1,6 +1,8 @@
 // These tests run the real main on a simulated machine.
 import extra/tui
-import server/scenarios { HostProcess, becomes_true, run_command, start_command, write_file }
+import server/scenarios {
+  HostProcess, becomes_true, read_file, run_command, start_command, write_file,
+}
 
 const readings = """
   event,station,latitude,longitude,p_time,s_time
@@ -32,7 +34,7 @@ fn start(arguments: Str) -> HostProcess {
 
 test "the readings are shown until q is pressed" with scenarios {
   on_machine(() => {
-    program = start("readings.csv")
+    program = start("readings.csv out.txt")
     program.type_text("q")
     expect program.wait_for_exit(5s) == 0
   })
@@ -52,14 +54,14 @@ test "a file that can't be used is reported" with scenarios {
 
 test "it says so if there's no terminal" with scenarios {
   on_machine(() => {
-    ended = run_command("readings.csv")
+    ended = run_command("readings.csv out.txt")
     expect ended.exit_code == 1 and ended.stderr.contains("can't use the terminal")
   })
 }
 
 test "options set the assumptions, within their ranges" with scenarios {
   on_machine(() => {
-    program = start("readings.csv --tolerance 0.5 --vp 6 --vp-vs 2 --depth 10")
+    program = start("readings.csv out.txt --tolerance 0.5 --vp 6 --vp-vs 2 --depth 10")
     press(program, "", "tolerance 0.50s")
     press(program, "", "18 km away  implies 03:14:14.00")
     program.type_text("q")
@@ -68,5 +70,91 @@ test "options set the assumptions, within their ranges" with scenarios {
     for option in ["--vp-vs 1", "--tolerance -1", "--vp 0", "--depth 7000"] {
       expect run_command("readings.csv {option}").exit_code == 2
     }
+  })
+}
+
+fn finish(program: HostProcess, keys: Str) {
+  program.type_text(keys)
+  expect program.wait_for_exit(5s) == 0
+}
+
+fn saved() -> Text { read_file("out.txt") else "" }
+
+test "a bulletin is saved, and carried on with under its own assumptions" with scenarios {
+  on_machine(() => {
+    finish(start("readings.csv out.txt --vp-vs 2"), "x+wq")
+    expect saved().contains("1 event, 1 leftover") and read_file("readings.csv") == readings
+
+    program = start("out.txt")
+    press(program, "", "tolerance 1.60s")
+    finish(program, "\tawq")
+    expect saved().contains("1 event, 0 leftovers") and saved().contains("Vp/Vs 2.000")
+  })
+}
+
+test "quitting with unsaved work asks first" with scenarios {
+  on_machine(() => {
+    program = start("readings.csv out.txt")
+    press(program, "xqq", "Quit anyway?")
+    press(program, "n", "w save  q quit")
+    finish(program, "qy")
+    finish(start("readings.csv out.txt"), "xuq")
+    expect read_file("out.txt") is none
+
+    finish(start("readings.csv out.txt"), "xqw")
+    expect saved().contains("1 leftover")
+  })
+}
+
+test "a file that isn't a bulletin is never replaced" with scenarios {
+  on_machine(() => {
+    for arguments in ["readings.csv", "readings.csv ./readings.csv"] {
+      ended = run_command(arguments)
+      expect ended.exit_code == 1 and ended.stderr.contains("isn't a bulletin")
+    }
+
+    program = start("readings.csv out.txt")
+    write_file("out.txt", "shopping list")
+    press(program, "xqw", "Not saved")
+    finish(program, "qy")
+    expect saved() == "shopping list" and read_file("readings.csv") == readings
+  })
+}
+
+test "of two analysts who save at once, the second is asked" with scenarios {
+  on_machine(() => {
+    (first, second) = (start("readings.csv out.txt"), start("readings.csv out.txt"))
+    simulate(only: [], () => {
+      first.type_text("xw")
+      second.type_text("xxw")
+      expect becomes_true(10s, () => [first, second].any(it => screen(it).contains("Replace it?")))
+    })
+
+    is_first_asked = screen(first).contains("Replace it?")
+    (asked, other) = if is_first_asked { (first, second) } else { (second, first) }
+    press(other, "", "Saved")
+    press(asked, "n", "unsaved")
+    expect saved().contains(if is_first_asked { "2 leftovers" } else { "1 leftover" })
+    finish(asked, "qwy")
+    expect saved().contains(if is_first_asked { "1 leftover" } else { "2 leftovers" })
+  })
+}
+
+test "whatever the disk does, a bulletin is whole, and is saved if the screen says so"
+    with scenarios {
+  on_machine(() => {
+    finish(start("readings.csv out.txt"), "wq")
+    before = saved()
+    program = start("out.txt")
+    simulate(() => {
+      program.type_text("xw")
+      _ = becomes_true(
+        60s,
+        () => screen(program).contains("Saved") or screen(program).contains("Not saved"),
+      )
+    })
+
+    is_new = saved().contains("1 leftover") and saved().ends_with("End of bulletin\n")
+    expect is_new or saved() == before and not screen(program).contains("Saved")
   })
 }

@@ -3,7 +3,7 @@ import bytes { Bytes }
 import time
 import extra/term_ui as ui
 import extra/tui { Style }
-import ./app { App }
+import ./app { App, SaveRequest }
 import ./board { ReadingId }
 import ./cursor
 import ./keys
@@ -11,18 +11,25 @@ import ./lane_view { bad, clock, good, hint, muted }
 import ./location
 
 const min_lane_width = 26
+const question = Style { color: :yellow, bold: true, reverse: true }
 
 // The leftmost lane on the screen.
 type Scroll { first: Size = 0 }
 Scroll is Bytes
 
-pub fn show(edit state: App) {
+// Returns a request to save, for the caller to carry out.
+pub fn show(edit state: App) -> SaveRequest? {
   title(state)
   ui.with_size((columns, _) => lanes_side_by_side(state, columns))
   match state.mode {
     :browsing => details(state)
     :carrying(id) => drop_preview(state, id)
     :merging(source) => merge_preview(state, source)
+    :confirming_quit => ui.label(" Your changes aren't saved. Quit anyway?", style: question)
+    :confirming_replace(_) => ui.label(
+      " The file holds a bulletin that you haven't seen here. Replace it?",
+      style: question,
+    )
   }
 
   ui.label(state.notice, style: hint)
@@ -33,11 +40,14 @@ pub fn show(edit state: App) {
 fn title(state: App) {
   lanes = state.layout.lanes
   mixed = lanes.count(lane => lane.stray_count(state.assumed.tolerance) > 0)
-  place = if state.cursor.lane is some(at) { "lane {at + 1}/{lanes.size}" } else { "" }
-  ui.label(
-    " {state.layout.value.totals_text()} │ {mixed} mixed │ tolerance {state.assumed.tolerance}s │ {place}",
-    style: Style { bold: true },
-  )
+  var parts: List<Text> = [
+    state.layout.value.totals_text(),
+    "{mixed} mixed",
+    "tolerance {state.assumed.tolerance}s",
+  ]
+  if state.has_unsaved_work() { parts.push("unsaved") }
+  if state.cursor.lane is some(at) { parts.push("lane {at + 1}/{lanes.size}") }
+  ui.label(" {parts.join(" │ ")}", style: Style { bold: true })
 }
 
 // The leftovers stay at the left, and the lanes scroll as little as keeps the cursor's in view.

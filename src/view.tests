@@ -13,9 +13,9 @@ fn example_app() -> App {
 
 fn frame_after(edit state: App, typed: Str, size: (Int, Int) = (80, 24)) -> Frame {
   var session = ui.Session.new(size)
-  _ = session.render((edit provider) => with ui.View = edit provider { show(edit state) })
+  _ = session.render((edit provider) => with ui.View = edit provider { _ = show(edit state) })
   session.send_keys(typed, uses_alt: false)
-  session.render((edit provider) => with ui.View = edit provider { show(edit state) })
+  session.render((edit provider) => with ui.View = edit provider { _ = show(edit state) })
 }
 
 fn screen_after(typed: Str) -> Text {

@@ -1,0 +1,26 @@
+// Puts a bulletin in its file, without destroying anything else that's there.
+import io
+import ./bulletin
+
+pub type Refusal =
+  | not_a_bulletin
+  | unseen_bulletin  // one that this sitting didn't load or save
+
+// `seen` is what the file held when this sitting last loaded or saved it.
+pub fn refusal(existing: [u8], seen: [u8], is_confirmed: Bool) -> Refusal? {
+  // Nothing is replaced but a bulletin, which she has either seen or agreed to replace.
+  claim (result is none)
+    == (existing.is_empty()
+      or bulletin.is_bulletin(existing) and (is_confirmed or existing == seen))
+
+  if existing.is_empty() { return none }
+  if not bulletin.is_bulletin(existing) { return :not_a_bulletin }
+  if is_confirmed or existing == seen { none } else { :unseen_bulletin }
+}
+
+pub fn save(path: Path, text: Str, seen: Str, is_confirmed: Bool) {
+  io.update(path, wait: 5s, existing => {
+    if refusal(existing else [], seen.bytes, is_confirmed) is some(reason) { fail reason }
+    copy text.bytes
+  })
+}
