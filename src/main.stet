@@ -127,11 +127,32 @@ fn run_on_screen(edit sitting: Sitting, destination: cli.File) -> ui.Ending {
   ending
 }
 
+// Ctrl-C, a signal or a dropped connection gives no chance to ask about unsaved work.
+fn rescue(state: App) {
+  if not state.has_unsaved_work() { return }
+
+  text = bulletin.write(state.board.value, state.assumed)
+  name = saving.rescue(text) catch e {
+    Console.print(text)
+    return io.print_error(
+      "quakesort: your unsaved work is printed above, as it couldn't be kept: {e}"
+    )
+  }
+
+  io.print_error("quakesort: your unsaved work is in {name}")
+}
+
 fn run(options: Options) -> ui.Ending {
   var sitting = load(options)
   destination = options.bulletin else options.file
   check_destination(destination)
-  run_on_screen(edit sitting, destination)
+  ending = run_on_screen(edit sitting, destination) catch failure {
+    rescue(sitting.app)
+    fail failure
+  }
+
+  if ending is :interrupted { rescue(sitting.app) }
+  ending
 }
 
 fn main() -> u8 {

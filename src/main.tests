@@ -158,3 +158,31 @@ test "whatever the disk does, a bulletin is whole, and is saved if the screen sa
     expect is_new or saved() == before and not screen(program).contains("Saved")
   })
 }
+
+test "unsaved work outlives Ctrl-C or a signal" with scenarios {
+  on_machine(() => {
+    program = start("readings.csv out.txt")
+    press(program, "x", "unsaved")
+    match each(0..3) {
+      0 => program.type_text("\x03")
+      1 => program.signal(:term)
+      else => program.signal(:hup)
+    }
+
+    expect program.wait_for_exit(10s) is some(code) and code != 0
+    output = program.stderr()
+    name = output.cut_text("your unsaved work is in ").1 else panic("it didn't say: {output}")
+    expect (read_file(name.trim()) else "").contains("1 event, 1 leftover")
+    expect read_file("out.txt") is none
+  })
+}
+
+test "unsaved work is printed if it can't be kept" with scenarios {
+  on_machine(() => {
+    write_file("quakesort-unsaved", "in the way")
+    program = start("readings.csv out.txt")
+    program.type_text("x\x03")
+    expect program.wait_for_exit(10s) == 130
+    expect program.terminal_output().contains("Totals: 1 event, 1 leftover")
+  })
+}

@@ -1,5 +1,6 @@
 // Puts a bulletin in its file, without destroying anything else that's there.
 import io
+import time
 import ./bulletin
 
 pub type Refusal =
@@ -23,4 +24,13 @@ pub fn save(path: Path, text: Str, seen: Str, is_confirmed: Bool) {
     if refusal(existing else [], seen.bytes, is_confirmed) is some(reason) { fail reason }
     copy text.bytes
   })
+}
+
+// Keeps unfinished work in a new file, where it can't be taken for the bulletin that she meant to
+// publish. Returns the file's name.
+pub fn rescue(text: Str) -> Text {
+  now = time.format(Clock.now()).replace(":", "")
+  io.make_folders("quakesort-unsaved")
+  io.save_new("quakesort-unsaved/{now}.txt", text)
+  "quakesort-unsaved/{now}.txt"
 }
