@@ -9,6 +9,7 @@ pub type Mode =
   | browsing
   | carrying(ReadingId)
   | merging(Size)  // this lane, into the one at the cursor
+  | reading_help
   | confirming_quit
   | confirming_replace(SaveRequest)
 

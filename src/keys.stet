@@ -7,15 +7,36 @@ import ./cursor
 
 const rows_in_a_page = 10
 
+pub const help = """
+  ← ↑ ↓ →  move (or h j k l), and Home, End, Page Up and Page Down
+  tab      cross between a lane and the leftovers nearest it in time
+  d        go to the next lane that disagrees
+  space    pick up a reading, and drop it in another lane, or t to trade
+  a        accept the lane that's suggested for this reading (its →)
+  g        grab the reading at the top of this lane's suggestions
+  x        leave this reading over
+  n        start a new lane with this reading
+  s        split this lane at its widest gap in time
+  c        cut this lane just above the cursor
+  m        pick up this lane, and merge it into another or the leftovers
+  u r      undo, redo
+  + -      widen or narrow the tolerance
+  w q      save the bulletin, quit
+
+  A lane's time is the median of the times that its readings imply. Its dots
+  are those times, on a line that's solid within the tolerance.
+  """
+
 // Two rows, for the foot of the screen.
 pub table summary(mode: Mode) -> [Str; 2] {
   :browsing              => [
     "space pick up  a accept →  g grab suggested  x leave over  n new lane",
-    "s split  c cut  m merge  d next mixed  u undo  w save  q quit",
+    "s split  c cut  m merge  d next mixed  u undo  w save  q quit  ? help",
   ]
   :carrying(_)           => ["← → tab choose a lane  space drop  t trade places  esc cancel", ""]
   :merging(_)            => ["← → tab choose a lane  m or space merge  esc cancel", ""]
   :confirming_quit       => ["w save and quit  y quit without saving  n stay", ""]
+  :reading_help          => ["any key closes the help", ""]
   :confirming_replace(_) => ["y replace it  n leave it alone", ""]
 }
 
@@ -30,6 +51,7 @@ pub fn handle(edit state: App) -> SaveRequest? {
       :browsing => browse(edit state, key)
       :carrying(id) => carry(edit state, key, id)
       :merging(source) => choose_merge(edit state, key, source)
+      :reading_help => state.mode = :browsing
       :confirming_quit => match key {
         :char('w') => request = SaveRequest { then_quit: true }
         :char('y') => ui.quit()
@@ -61,6 +83,7 @@ fn browse(edit state: App, key: Key) {
     :char('m') => state.pick_up_lane()
     :char('+') | :char('=') => state.change_tolerance(0.1)
     :char('-') => state.change_tolerance(-0.1)
+    :char('?') => state.mode = :reading_help
     :char('u') => state.undo()
     :char('r') => state.redo()
     :char('q') => if state.has_unsaved_work() { state.mode = :confirming_quit } else { ui.quit() }

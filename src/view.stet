@@ -20,9 +20,16 @@ Scroll is Bytes
 // Returns a request to save, for the caller to carry out.
 pub fn show(edit state: App) -> SaveRequest? {
   title(state)
-  ui.with_size((columns, _) => lanes_side_by_side(state, columns))
+  ui.with_size((columns, _) => {
+    if state.mode is :reading_help {
+      ui.panel("Keys", height: :fill, () => ui.text(keys.help))
+    } else {
+      lanes_side_by_side(state, columns)
+    }
+  })
+
   match state.mode {
-    :browsing => details(state)
+    :browsing | :reading_help => details(state)
     :carrying(id) => drop_preview(state, id)
     :merging(source) => merge_preview(state, source)
     :confirming_quit => ui.label(" Your changes aren't saved. Quit anyway?", style: question)

@@ -85,3 +85,8 @@ test "the screen can be drawn after any keys" (choices: List<u8>) {
   typed = choices.first_items(40).map(choice => "{useful[choice % useful.size]}").join("")
   expect screen_after(typed).contains("Leftovers")
 }
+
+test "the help fits on the screen, and the key that closes it does nothing else" {
+  expect screen_after("?").contains("solid within the tolerance.")
+  expect screen_after("?x") == screen_after("")
+}
