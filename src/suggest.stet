@@ -32,7 +32,7 @@ pub fn readings_for(lane: Lane, layout: Layout, tolerance: Tolerance) -> List<En
     for entry in other.entries {
       invariant every kept in found { may_be_suggested(kept, lane, tolerance) }
 
-      if suits(entry, lane, tolerance) and not other.agrees_with(entry, tolerance) {
+      if not other.agrees_with(entry, tolerance) and suits(entry, lane, tolerance) {
         found.push(entry)
       }
     }

@@ -15,7 +15,7 @@ const question = Style { color: :yellow, bold: true, reverse: true }
 
 // The leftmost lane on the screen.
 type Scroll { first: Size = 0 }
-Scroll is Bytes
+Scroll is Bytes { is_saved = false }
 
 // Returns a request to save, for the caller to carry out.
 pub fn show(edit state: App) -> SaveRequest? {
