@@ -94,10 +94,12 @@ fn save(edit sitting: Sitting, file: cli.File, request: SaveRequest) {
   state.mode = :browsing
   text = bulletin.write(state.board.value, state.assumed)
   saving.save(file.path(), text, sitting.seen.value, request.is_confirmed) catch e {
+    way_out = "Ctrl-C quits and keeps your changes in another file."
     match e {
       saving.Refusal(:unseen_bulletin) => state.mode = :confirming_replace(request)
-      saving.Refusal(:not_a_bulletin) => state.notice = "Not saved: {file} isn't a bulletin."
-      io.Error(reason) => state.notice = "Not saved: {reason}"
+      saving.Refusal(:not_a_bulletin) =>
+        state.notice = "Not saved: {file} isn't a bulletin. {way_out}"
+      io.Error(reason) => state.notice = "Not saved: {reason}. {way_out}"
     }
 
     return

@@ -1,7 +1,7 @@
 // These tests run the real main on a simulated machine.
 import extra/tui
 import server/scenarios {
-  HostProcess, becomes_true, read_file, run_command, start_command, write_file,
+  HostProcess, becomes_true, read_file, run_command, start_command, wait, write_file,
 }
 
 const readings = """
@@ -148,10 +148,7 @@ test "whatever the disk does, a bulletin is whole, and is saved if the screen sa
     program = start("out.txt")
     simulate(() => {
       program.type_text("xw")
-      _ = becomes_true(
-        60s,
-        () => screen(program).contains("Saved") or screen(program).contains("Not saved"),
-      )
+      wait(60s)
     })
 
     is_new = saved().contains("1 leftover") and saved().ends_with("End of bulletin\n")
@@ -184,5 +181,14 @@ test "unsaved work is printed if it can't be kept" with scenarios {
     program.type_text("x\x03")
     expect program.wait_for_exit(10s) == 130
     expect program.terminal_output().contains("Totals: 1 event, 1 leftover")
+  })
+}
+
+test "a save that fails says how to keep the work" with scenarios {
+  on_machine(() => {
+    program = start("readings.csv missing/out.txt")
+    press(program, "xw", "another file.")
+    expect screen(program).contains("Not saved") and screen(program).contains("unsaved")
+    finish(program, "qy")
   })
 }

@@ -15,7 +15,7 @@ const question = Style { color: :yellow, bold: true, reverse: true }
 
 // The leftmost lane on the screen.
 type Scroll { first: Size = 0 }
-Scroll is Bytes { is_saved = false }
+Scroll is Bytes
 
 // Returns a request to save, for the caller to carry out.
 pub fn show(edit state: App) -> SaveRequest? {
@@ -39,7 +39,8 @@ pub fn show(edit state: App) -> SaveRequest? {
     )
   }
 
-  ui.label(state.notice, style: hint)
+  // A long notice wraps, and an empty one still has its row.
+  ui.text(if state.notice.is_empty() { " " } else { state.notice }, style: hint)
   for line in keys.summary(state.mode) { ui.label(line, style: muted) }
   keys.handle(edit state)
 }
