@@ -22,7 +22,6 @@ data Version { board: Frozen<Board>, selected: ReadingId }
 pub type App {
   pub readonly board: Frozen<Board>,
   pub readonly assumed: Assumptions,
-  // Always the board, arranged.
   pub readonly layout: Frozen<Layout>,
   pub cursor: Cursor,
   // What the last key did, or why it couldn't.
@@ -34,6 +33,8 @@ pub type App {
   past: List<Version> = [],
   future: List<Version> = [],
 }
+  // The lanes on the screen are never out of date.
+  claim identical(@layout.value, lanes.arrange(@board.value, @assumed.ratio))
 
 pub fn App.new(take loaded: Board, assumed: Assumptions) -> App {
   layout = lanes.arrange(loaded, assumed.ratio)

@@ -18,6 +18,9 @@ import ./readings_file
 import ./saving
 import ./view
 
+// Nothing is written to a file except by the two functions in saving.stet.
+claim never uses files except [io.read, io.read_text, saving.save, saving.rescue]
+
 // Sorts station readings into earthquakes.
 data Options {
   file: cli.File,         // readings in CSV, or a bulletin to carry on with
