@@ -13,3 +13,17 @@
 4. A reading is suggested for a lane only if its implied time falls within the tolerance.
 5. No reading is lost or altered: the bulletin lists each once, in its event or as a leftover.
 6. My readings file is never changed, and no work is thrown away or overwritten unless I say so.
+
+## Other rules that a user would notice
+- A file with a bad row isn't loaded, and the line is named. The S wave must come after the P wave, and within an hour.
+- A station's code is ASCII with no spaces, and is put in capitals. Each row has its own coordinates.
+- Rows with the same station, P time and S time are one reading, which stays in the first event that lists it. The analyst is told.
+- A reading exactly at the tolerance is within it. One outside its own lane's is a stray, and makes the lane "mixed".
+- Only leftovers and strays are suggested. A reading can be moved by hand to any lane that lacks its station, whatever its time.
+- Lanes are in the order of their times, and a lane goes when its last reading leaves.
+- In a merge, the lane at the cursor keeps its name and its own reading from a shared station. The other reading becomes a leftover.
+- A lane split from A is A.2, then A.3. A lane started from one reading is "new", then "new.2".
+- A mixed lane can be saved, and the bulletin marks its strays.
+- A bulletin records the four options, and they hold when it's reopened unless they're given again. Its times and locations are worked out afresh, so hand edits to those are lost.
+- Changing the tolerance counts as unsaved work, and isn't undone by `u`.
+- `q` asks first if there's unsaved work. Ctrl-C, SIGTERM or a hangup keeps it as a new bulletin in quakesort-unsaved/, in the working folder, or prints it if that fails.
