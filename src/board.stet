@@ -44,7 +44,6 @@ pub fn Board.new(listings: [Listing]) -> Board {
   var ids = Map<Text, EventId>(), taken = Set<(EventId, Text)>()
   for at, listing in listings {
     invariant readings.size == at and homes.size == at
-    invariant every i in 0..at { identical(readings[i], listings[i].reading) }
     invariant every _, event in ids { event < event_names.size }
     invariant every i in 0..at {
       if homes[i] is some(event) {

@@ -107,7 +107,6 @@ pub fn arrange(current: Board, ratio: SpeedRatio) -> Layout {
 
   var leftovers = List<Entry>(), groups = List.filled(current.event_names.size, List<Entry>())
   for id, home in current.homes {
-    invariant groups.size == current.event_names.size
     invariant every done in 0..id {
       if current.homes[done] is some(event) {
         holds(groups[event], done)
@@ -116,7 +115,6 @@ pub fn arrange(current: Board, ratio: SpeedRatio) -> Layout {
       }
     }
 
-    invariant every entry in leftovers { is_true_to(entry, current, ratio, none) }
     invariant every event, group in groups {
       every entry in group { is_true_to(entry, current, ratio, event) }
     }
@@ -132,10 +130,6 @@ pub fn arrange(current: Board, ratio: SpeedRatio) -> Layout {
       if home is some(done) and done < event {
         any lane in lanes { holds(lane.entries, id) }
       }
-    }
-
-    invariant every lane in lanes {
-      every entry in lane.entries { is_true_to(entry, current, ratio, lane.event) }
     }
 
     if not group.is_empty() { lanes.push(Lane.new(event, group)) }

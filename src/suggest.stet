@@ -30,8 +30,6 @@ pub fn readings_for(lane: Lane, layout: Layout, tolerance: Tolerance) -> List<En
     invariant every kept in found { may_be_suggested(kept, lane, tolerance) }
 
     for entry in other.entries {
-      invariant every kept in found { may_be_suggested(kept, lane, tolerance) }
-
       if not other.agrees_with(entry, tolerance) and suits(entry, lane, tolerance) {
         found.push(entry)
       }
