@@ -37,8 +37,8 @@ A location is rough: it takes straight rays through uniform rock, at that one de
 
 ## What's proved
 - A reading belongs to at most one event, and an event holds at most one reading per station.
-- A move, trade, split or merge changes only the readings that it should, and alters or drops none. A move is refused only if the station is taken.
-- The lanes follow the latest change, and every reading is in its own lane and no other.
+- A move, trade, split or merge changes only the readings that it should, and alters or drops none. A move is refused only if the station is taken. That each key asks for the right change is only tested.
+- The lanes follow the latest change, and every reading is in its own event's lane, or the leftovers, and in no other event's. That it's there just once is only tested.
 - A reading's implied time is right to a microsecond, and a lane's time is the median of its readings'.
 - A lane has a location exactly when three different stations agree with its time.
 - A reading is suggested for a lane only if its implied time is within the tolerance and the lane lacks its station. Every leftover that meets both is suggested.
