@@ -71,8 +71,31 @@ pub fn App.suggested_lane(self, entry: Entry, home: Size?) -> Size? {
       and suggest.may_be_suggested(entry, @layout.lanes[at], @assumed.tolerance)
   }
 
+  claim if result is none and home is none {
+    every lane in @layout.lanes {
+      not suggest.may_be_suggested(entry, lane, @assumed.tolerance)
+    }
+  }
+
   if home is some(at) and @layout.lanes[at].agrees_with(entry, @assumed.tolerance) { return none }
   suggest.lane_for(entry, @layout.lanes, @assumed.tolerance)
+}
+
+// The leftovers and other lanes' strays that are suggested for a lane, nearest first.
+pub fn App.suggested_readings(self, at: Size) -> List<Entry> {
+  require at < @layout.lanes.size
+
+  claim every entry in result {
+    suggest.may_be_suggested(entry, @layout.lanes[at], @assumed.tolerance)
+  }
+
+  claim every entry in @layout.leftovers {
+    if suggest.may_be_suggested(entry, @layout.lanes[at], @assumed.tolerance) {
+      lanes.holds(result, entry.id)
+    }
+  }
+
+  suggest.readings_for(@layout.lanes[at], @layout.value, @assumed.tolerance)
 }
 
 pub fn App.selected(self) -> read Entry? { @cursor.entry(@layout.value) }
@@ -143,7 +166,7 @@ pub fn App.accept_suggestion(edit self) {
 // One at a time, since each reading can shift the agreed time that the next has to meet.
 pub fn App.grab_suggestion(edit self) {
   at = @cursor.lane else return @notice.add("Go to an event's lane first.")
-  found = suggest.readings_for(@layout.lanes[at], @layout.value, @assumed.tolerance)
+  found = @suggested_readings(at)
   best = found.first() else return @notice.add("No reading is suggested for this lane.")
   @move(best.id, at, best.id)
 }

@@ -123,3 +123,15 @@ test "the tolerance changes by tenths, down to zero, and suggestions follow it" 
   expect homes_after("-".repeat(13) + "\ta") == "A A A B B B B"
   expect homes_after("-".repeat(14) + "\ta") == homes_after("")
 }
+
+test "g grabs by the tolerance that's in force" {
+  // Z is 0.1 s from B's time, and once Z has joined, Y is 0.3 s from it.
+  expect homes_after("-".repeat(12) + "lgg") == "A A B B B B B"
+  expect homes_after("-".repeat(13) + "lgg") == "A A B B B B -"
+  expect homes_after("-".repeat(14) + "lgg") == "A A B B B B -"
+  expect homes_after("-".repeat(15) + "lgg") == homes_after("")
+
+  // Y is 9.2 s from A's time.
+  expect homes_after("+".repeat(76) + "g") == homes_after("")
+  expect homes_after("+".repeat(77) + "g") == "A A A B B B A"
+}

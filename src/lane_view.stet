@@ -6,7 +6,6 @@ import ./app { App }
 import ./cursor
 import ./lanes { Entry, Lane }
 import ./location
-import ./suggest
 
 pub const muted = Style { dim: true }
 pub const good = Style { color: :green }
@@ -51,7 +50,7 @@ pub fn event(state: App, at: Size) {
       whereabouts(state, lane)
       ui.canvas(height: :fixed(1), (edit frame) => draw_spread(edit frame, state, at))
       rows(state, at, if state.cursor.lane == at { state.cursor.row } else { 0 })
-      suggestions(state, lane)
+      suggestions(state, at)
     },
   )
 }
@@ -157,8 +156,9 @@ fn reading_row(state: App, lane: Size?, row: Size, entry: Entry) {
   ui.label(text, style: style)
 }
 
-fn suggestions(state: App, lane: Lane) {
-  found = suggest.readings_for(lane, state.layout.value, state.assumed.tolerance)
+fn suggestions(state: App, at: Size) {
+  lane = state.layout.lanes[at]
+  found = state.suggested_readings(at)
   if found.is_empty() { return }
 
   ui.label("Suggested ({found.size})", style: muted)

@@ -16,10 +16,15 @@ import ./listings
 import ./reading { SpeedRatio }
 import ./readings_file
 import ./saving
+import ./suggest
 import ./view
 
 // Nothing is written to a file except by the two functions in saving.stet.
 claim never uses files except [io.read, io.read_text, saving.save, saving.rescue]
+
+// Every suggestion comes from one of the two methods that are proved to use the tolerance in force.
+claim never uses suggest.readings_for except [App.suggested_readings]
+claim never uses suggest.lane_for except [App.suggested_lane]
 
 // Sorts station readings into earthquakes.
 data Options {

@@ -40,6 +40,15 @@ test "a suggestion is shown on the reading and under the lane" {
   expect screen_after("").contains("CO04   -0.09s leftover")
 }
 
+test "the suggestions on the screen follow the tolerance" {
+  current = board_of([("A", "X", 0), ("", "NEAR", 1500), ("", "FAR", 1600)])
+  for (typed, expected) in [("-", 0), ("", 1), ("+", 2)] {
+    var state = App.new(current, Assumptions {})
+    screen = frame_after(edit state, typed).text()
+    expect screen.count("→ A") == expected and screen.count("s leftover") == expected
+  }
+}
+
 test "a lane of two stations shows no location" {
   var state = App.new(board_of([("A", "X", 0), ("A", "Y", 0)]), Assumptions {})
   screen = frame_after(edit state, "").text()
