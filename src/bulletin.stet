@@ -53,6 +53,9 @@ fn add_event(edit text: Text, name: Str, lane: Lane, assumed: Assumptions) {
 }
 
 pub fn write(current: Board, assumed: Assumptions) -> Text {
+  // Every location is worked out under the assumptions that the bulletin was given.
+  claim before location.locate(_, used) { used == assumed }
+
   layout = lanes.arrange(current, assumed.ratio)
   var text = "{first_line}\n"
   text.add("Assumed: tolerance {assumed.tolerance} s, P speed {assumed.p_speed} km/s, ")

@@ -28,6 +28,17 @@ test "a bulletin lists each event and then the leftovers" {
     """
 }
 
+test "an event is located just when the bulletin's own tolerance lets a third station agree" {
+  (tolerance, tolerance_ms): (Tolerance, Int) = each((1.4, 1400), (1.5, 1500), (1.6, 1600))
+  third_ms = each(1500, 1600)
+  current = board_of([("A", "X", 0), ("A", "Y", 0), ("A", "Z", third_ms)])
+  text = write(current, Assumptions { tolerance })
+  is_stray = third_ms > tolerance_ms
+  expect text.contains("Location: none") == is_stray and text.contains("misfit") == not is_stray
+  expect text.contains("of which {if is_stray { 1 } else { 0 }} outside")
+  expect text.count(" stray\n") == if is_stray { 1 } else { 0 }
+}
+
 // Names and codes that look like the bulletin's own words.
 const odd_events: [Str] = ["", "A", "Event  two", "Leftovers", "End of bulletin", "Ñuble"]
 const odd_stations: [Str] = ["X", "EVENT", "LEFTOVERS", "C1.CO03", "#"]

@@ -35,6 +35,13 @@ pub fn leftovers(state: App) {
 }
 
 pub fn event(state: App, at: Size) {
+  // The location is this lane's, under the assumptions that are in force.
+  claim before location.locate(located, assumed) {
+    at < state.layout.lanes.size
+      and identical(located, state.layout.lanes[at])
+      and assumed == state.assumed
+  }
+
   lane = state.layout.lanes[at]
   ui.panel(
     state.lane_name(at),

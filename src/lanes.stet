@@ -49,6 +49,9 @@ pub fn Lane.agreed_time(self) -> Moment {
 }
 
 pub fn Lane.agrees_with(self, entry: Entry, tolerance: Tolerance) -> Bool {
+  claim result
+    == ((entry.implied.micros() - @agreed_time().micros()).abs() <= tolerance.units * 10_000)
+
   is_within(entry.implied, @agreed_time(), tolerance)
 }
 

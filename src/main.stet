@@ -11,8 +11,10 @@ import ./app { App, SaveRequest }
 import ./assumptions { Assumptions, Depth, Speed }
 import ./board { Listing }
 import ./bulletin
+import ./lane_view
 import ./lanes { Tolerance }
 import ./listings
+import ./location
 import ./reading { SpeedRatio }
 import ./readings_file
 import ./saving
@@ -25,6 +27,9 @@ claim never uses files except [io.read, io.read_text, saving.save, saving.rescue
 // Every suggestion comes from one of the two methods that are proved to use the tolerance in force.
 claim never uses suggest.readings_for except [App.suggested_readings]
 claim never uses suggest.lane_for except [App.suggested_lane]
+
+// The same goes for every location, on the screen or in a bulletin.
+claim never uses location.locate except [lane_view.event, bulletin.write]
 
 // Sorts station readings into earthquakes.
 data Options {

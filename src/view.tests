@@ -55,6 +55,16 @@ test "a lane of two stations shows no location" {
   expect screen.contains("✓ 2 stations agree") and screen.contains("No location")
 }
 
+test "a location is shown just when the tolerance in force lets a third station agree" {
+  (typed, tolerance_ms) = each(("-", 1400), ("", 1500), ("+", 1600))
+  third_ms = each(1500, 1600)
+  var state =
+    App.new(board_of([("A", "X", 0), ("A", "Y", 0), ("A", "Z", third_ms)]), Assumptions {})
+  screen = frame_after(edit state, typed).text()
+  expect screen.contains("No location") == (third_ms > tolerance_ms)
+  expect screen.contains("W ") == (third_ms <= tolerance_ms)
+}
+
 test "the lanes scroll to keep the cursor in view" {
   expect screen_after("l").contains("╭ A ") and not screen_after("l").contains("╭ B ")
   expect screen_after("ll").contains("╭ B ") and screen_after("llh").contains("╭ B ")
