@@ -39,6 +39,12 @@ test "an event is located just when the bulletin's own tolerance lets a third st
   expect text.count(" stray\n") == if is_stray { 1 } else { 0 }
 }
 
+test "a place that fits as well is listed too" {
+  // The samples' stations are all on one spot.
+  text = write(board_of([("A", "X", 0), ("A", "Y", 0), ("A", "Z", 0)]), Assumptions {})
+  expect text.contains("W or ")
+}
+
 // Names and codes that look like the bulletin's own words.
 const odd_events: [Str] = ["", "A", "Event  two", "Leftovers", "End of bulletin", "Ñuble"]
 const odd_stations: [Str] = ["X", "EVENT", "LEFTOVERS", "C1.CO03", "#"]

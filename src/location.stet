@@ -49,6 +49,12 @@ fn spans_three_stations(entries: [Entry]) -> Bool {
   )
 }
 
+spec fn is_range_of(range: Range, measured: Reading, assumed: Assumptions) -> Bool {
+  identical(range.station.latitude, measured.latitude)
+    and identical(range.station.longitude, measured.longitude)
+    and identical(range.km, distance(measured, assumed))
+}
+
 fn rivals(other: Fit, best: Fit) -> Bool {
   other.place.km_to(best.place) > same_place and other.misfit <= 1.5 * best.misfit + 2.0
 }
@@ -58,6 +64,15 @@ pub fn locate(lane: Lane, assumed: Assumptions) -> Location? {
   // There's a location just when three different stations agree with the lane's time.
   claim (result is not none)
     == has_three_stations(lane.entries, entry => lane.agrees_with(entry, assumed.tolerance))
+
+  // The search is at the assumed depth, and every range in it is from a reading that agrees.
+  claim before trilaterate.fits(ranges, depth) {
+    identical(depth, F64(assumed.depth)) and every range in ranges {
+      any entry in lane.entries {
+        lane.agrees_with(entry, assumed.tolerance) and is_range_of(range, entry.reading, assumed)
+      }
+    }
+  }
 
   agreeing = lane.entries.filter(entry => lane.agrees_with(entry, assumed.tolerance))
   if not spans_three_stations(agreeing) { return none }

@@ -30,6 +30,38 @@ test "three stations give a location, and two don't" {
   expect located(two_stations()[..1]) is none
 }
 
+// A station's reading of `source`, by the haversine formula and the law of cosines.
+fn recorded_under(assumed: Assumptions, station: Str, latitude: F64, longitude: F64) -> Reading {
+  (from, to) = (latitude.to_radians(), source.latitude.to_radians())
+  across = (longitude - source.longitude).to_radians()
+  haversine =
+    ((to - from) / 2.0).sin().powi(2) + from.cos() * to.cos() * (across / 2.0).sin().powi(2)
+  depth = F64(assumed.depth)
+  km = (depth * depth + 4.0 * 6371.0 * (6371.0 - depth) * haversine).sqrt()
+  travel = 1us * ((km / F64(assumed.p_speed.units) * 1e8).to_int() else panic("it's near"))
+  Reading {
+    station,
+    latitude,
+    longitude,
+    p_time: at(0) + travel,
+    s_time: at(0) + travel * assumed.ratio.units / 1000,
+  }
+}
+
+test "a source is found at any depth and in any rock, if those are what's assumed" (
+  given: Assumptions,
+) {
+  assumed = Assumptions { ..given, tolerance: 0.01 }
+  current = Board.new([
+    Listing { reading: recorded_under(assumed, "N", -30.7, -71.6), event: "A" },
+    Listing { reading: recorded_under(assumed, "S", -32.6, -71.4), event: "A" },
+    Listing { reading: recorded_under(assumed, "E", -31.4, -70.3), event: "A" },
+  ])
+
+  found = locate(lanes.arrange(current, assumed.ratio).lanes[0], assumed) else panic("it has three")
+  expect found.place.km_to(source) < 1.0 and found.misfit < 0.1
+}
+
 test "a stray doesn't count as a station, or move the location" {
   stray = Reading { ..recorded("X", -31.5, -71.0, 9000), latitude: -25.0 }
   expect located(two_stations() + [stray]) is none

@@ -192,3 +192,45 @@ test "a save that fails says how to keep the work" with scenarios {
     finish(program, "qy")
   })
 }
+
+// An earthquake at 03:14:00, 80 km below 31.50S 72.00W, where P goes at 7.8 km/s and Vp/Vs is 1.8.
+const deep_readings = """
+  event,station,latitude,longitude,p_time,s_time
+  A,CO03,-30.8,-70.7,2027-01-05T03:14:21.258Z,2027-01-05T03:14:38.264Z
+  A,VA01,-33.0,-71.6,2027-01-05T03:14:24.076Z,2027-01-05T03:14:43.337Z
+  A,CO06,-30.7,-71.6,2027-01-05T03:14:16.036Z,2027-01-05T03:14:28.865Z
+  A,CO02,-31.2,-71.0,2027-01-05T03:14:16.420Z,2027-01-05T03:14:29.555Z
+  """
+
+const deep_options = "--tolerance 0.5 --vp 7.8 --vp-vs 1.8 --depth 80"
+const deep_line = "Assumed: tolerance 0.50 s, P speed 7.80 km/s, Vp/Vs 1.800, depth 80 km"
+
+test "the options decide the location, on the screen and in the bulletin" with scenarios {
+  on_machine(() => {
+    write_file("deep.csv", deep_readings)
+    for arguments in ["deep.csv out.txt {deep_options}", "out.txt"] {
+      program = start(arguments)
+      press(program, "", "31.50S 72.00W")
+      finish(program, "wq")
+      expect saved().contains(deep_line)
+      expect saved().contains("Location: 31.50S 72.00W, misfit 0.0 km")
+    }
+  })
+}
+
+test "an option that's given again overrides the bulletin's, and leaves the others" with scenarios {
+  on_machine(() => {
+    write_file("deep.csv", deep_readings)
+    finish(start("deep.csv out.txt {deep_options}"), "wq")
+    (option, was, becomes) = each(
+      ("--tolerance 0", "0.50", "0.00"),
+      ("--vp 6.5", "7.80", "6.50"),
+      ("--vp-vs 1.75", "1.800", "1.750"),
+      ("--depth 25", "depth 80", "depth 25"),
+    )
+
+    finish(start("out.txt {option}"), "wq")
+    expect saved().contains(deep_line.replace(was, becomes))
+    expect not saved().contains("31.50S 72.00W")
+  })
+}
