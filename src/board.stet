@@ -35,16 +35,51 @@ spec fn has_no_repeated_station(readings: [Reading], homes: [EventId?]) -> Bool 
   }
 }
 
+spec fn starts_as_listed(listings: [Listing], at: Int, home: EventId?, names: [Text]) -> Bool {
+  if not (0 <= at < listings.size) { return false }
+  is_displaced = any earlier in 0..at {
+    listings[earlier].event == listings[at].event
+      and listings[earlier].reading.station == listings[at].reading.station
+  }
+
+  if home is some(event) {
+    event < names.size and listings[at].event == some(names[event]) and not is_displaced
+  } else {
+    listings[at].event is none or is_displaced
+  }
+}
+
 // A reading becomes a leftover if an earlier one from its station is listed in the same event.
 pub fn Board.new(listings: [Listing]) -> Board {
   claim result.readings.value.size == listings.size
   claim every i in 0..listings.size { identical(result.readings.value[i], listings[i].reading) }
 
+  // Each reading starts in the event that it's listed in, unless an earlier one takes its place.
+  claim every i in 0..listings.size {
+    starts_as_listed(listings, i, result.homes[i], result.event_names)
+  }
+
+  claim result.event_names.all_distinct(name => name)
+
   var readings = List<Reading>(), homes = List<EventId?>(), event_names = List<Text>()
   var ids = Map<Text, EventId>(), taken = Set<(EventId, Text)>()
   for at, listing in listings {
     invariant readings.size == at and homes.size == at
-    invariant every _, event in ids { event < event_names.size }
+    invariant every name, event in ids { event < event_names.size and event_names[event] == name }
+    invariant every event, name in event_names { ids.get(name) == some(event) }
+    invariant every i in 0..at { starts_as_listed(listings, i, homes[i], event_names) }
+    invariant every i in 0..at {
+      if listings[i].event is some(name) {
+        ids.get(name) is some(event) and taken.has((event, listings[i].reading.station))
+      }
+    }
+
+    invariant every pair in taken {
+      pair.0 < event_names.size and any i in 0..at {
+        listings[i].event == some(event_names[pair.0]) and listings[i].reading.station == pair.1
+      }
+    }
+
     invariant every i in 0..at {
       if homes[i] is some(event) {
         event < event_names.size and taken.has((event, readings[i].station))

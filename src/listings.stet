@@ -1,5 +1,6 @@
 // What's done with a file's readings on their way to the board, whatever its format.
 import ./board { Board, Listing }
+import ./reading { Reading }
 
 pub data BadLine { line: Int, reason: Text }
 
@@ -13,17 +14,40 @@ pub fn event_name(text: Str, line: Int) -> Text? {
   if name.is_empty() { none } else { Text(name) }
 }
 
+spec fn is_same_reading(first: Reading, second: Reading) -> Bool {
+  first.station == second.station
+    and first.p_time == second.p_time
+    and first.s_time == second.s_time
+}
+
+fn key_of(measured: Reading) -> (Text, Int, Int) {
+  (measured.station, measured.p_time.micros(), measured.s_time.micros())
+}
+
 // Rows with one station and the same two times are one reading, which would otherwise be in two
 // events at once. It stays in the first event that lists it.
 fn without_repeats(listings: [Listing]) -> List<Listing> {
+  claim every listing in listings {
+    any one in result { is_same_reading(one.reading, listing.reading) }
+  }
+
+  claim every one in result {
+    any listing in listings { identical(one.reading, listing.reading) }
+  }
+
+  claim every i in 0..result.size {
+    every j in 0..i { not is_same_reading(result[i].reading, result[j].reading) }
+  }
+
   var kept = Map<(Text, Int, Int), Listing>()
-  for listing in listings {
-    key = (
-      Text(listing.reading.station),
-      listing.reading.p_time.micros(),
-      listing.reading.s_time.micros(),
-    )
-    edit first = kept.get_or_insert(key, listing)
+  for at, listing in listings {
+    invariant every key, one in kept { key == key_of(one.reading) }
+    invariant every i in 0..at { kept.has(key_of(listings[i].reading)) }
+    invariant every _, one in kept {
+      any i in 0..at { identical(one.reading, listings[i].reading) }
+    }
+
+    edit first = kept.get_or_insert(key_of(listing.reading), listing)
     if first.event is none { first.event = listing.event }
   }
 
@@ -32,6 +56,20 @@ fn without_repeats(listings: [Listing]) -> List<Listing> {
 
 // Also returns what the analyst should be told about rows that couldn't stay as they were listed.
 pub fn to_board(listings: [Listing]) -> (Board, Text) {
+  // No reading is lost, none is altered or made up, and none is on the board twice.
+  spec loaded = result.0.readings.value
+  claim every listing in listings {
+    any one in loaded { is_same_reading(one, listing.reading) }
+  }
+
+  claim every one in loaded {
+    any listing in listings { identical(one, listing.reading) }
+  }
+
+  claim every i in 0..loaded.size {
+    every j in 0..i { not is_same_reading(loaded[i], loaded[j]) }
+  }
+
   distinct = without_repeats(listings)
   built = Board.new(distinct)
   repeats = listings.size - distinct.size

@@ -14,6 +14,27 @@ test "a reading that's listed in two events stays in the first" {
   expect home_names(built) == "A" and notice == "Read 2 repeated rows only once."
 }
 
+test "rows that differ in the station or in either time, however little, are two readings" {
+  first = implying("X", 0)
+  second = each(
+    Reading { ..first, station: "Y" },
+    Reading { ..first, p_time: first.p_time + 1us },
+    Reading { ..first, s_time: first.s_time + 1us },
+  )
+
+  (built, notice) =
+    to_board([Listing { reading: first, event: "A" }, Listing { reading: second, event: "B" }])
+  expect built.readings.value == [first, second] and home_names(built) == "A B" and notice == ""
+}
+
+test "a repeated row doesn't change the first one's coordinates or event" {
+  first = implying("X", 0)
+  again = Listing { reading: Reading { ..first, latitude: -32.0 }, event: each<Text?>(none, "B") }
+  (built, notice) = to_board([Listing { reading: first, event: "A" }, again])
+  expect built.readings.value == [first] and home_names(built) == "A"
+  expect notice == "Read 1 repeated row only once."
+}
+
 test "the analyst is told of a station's second reading in an event" {
   (built, notice) = to_board([listed("A", "X", 0), listed("A", "X", 9000)])
   expect home_names(built) == "A -"
