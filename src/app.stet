@@ -28,15 +28,27 @@ pub type App {
   pub notice: Text = "",
   pub mode: Mode = :browsing,
   // The work as it was when it was last loaded or saved.
-  saved_board: Frozen<Board>,
-  saved_tolerance: Tolerance,
+  pub readonly saved_board: Frozen<Board>,
+  pub readonly saved_assumed: Assumptions,
   past: List<Version> = [],
   future: List<Version> = [],
 }
   // The lanes on the screen are never out of date.
   claim identical(@layout.value, lanes.arrange(@board.value, @assumed.ratio))
+  // Every version of the board has the readings that were loaded, so undo can't lose one either.
+  claim every method { identical(@board.readings, old @board.readings) }
+  claim identical(@saved_board.readings, @board.readings)
+  claim every version in @past { identical(version.board.readings, @board.readings) }
+  claim every version in @future { identical(version.board.readings, @board.readings) }
+  // Nothing else makes work count as saved.
+  claim every method except [mark_saved] {
+    identical(@saved_board, old @saved_board) and @saved_assumed == old @saved_assumed
+  }
 
 pub fn App.new(take loaded: Board, assumed: Assumptions) -> App {
+  claim identical(result.board.value, old loaded) and result.assumed == assumed
+  claim result.is_as_saved()
+
   layout = lanes.arrange(loaded, assumed.ratio)
   first = Frozen.of(loaded)
   App {
@@ -45,19 +57,28 @@ pub fn App.new(take loaded: Board, assumed: Assumptions) -> App {
     cursor: cursor.start(layout),
     layout: Frozen.of(layout),
     saved_board: first,
-    saved_tolerance: assumed.tolerance,
+    saved_assumed: assumed,
   }
 }
 
+// Nothing that a bulletin is made from has changed since it was last loaded or saved.
+pub spec fn App.is_as_saved(self) -> Bool {
+  identical(@board.value, @saved_board.value) and identical(@assumed, @saved_assumed)
+}
+
 pub fn App.has_unsaved_work(self) -> Bool {
+  claim result == not @is_as_saved()
+
   @board.homes != @saved_board.homes
     or @board.event_names != @saved_board.event_names
-    or @assumed.tolerance != @saved_tolerance
+    or @assumed != @saved_assumed
 }
 
 pub fn App.mark_saved(edit self) {
+  claim identical(@board, old @board) and @assumed == old @assumed and @is_as_saved()
+
   @saved_board = @board
-  @saved_tolerance = @assumed.tolerance
+  @saved_assumed = @assumed
 }
 
 pub fn App.lane_name(self, lane: Size?) -> Str {
@@ -103,6 +124,8 @@ pub fn App.selected(self) -> read Entry? { @cursor.entry(@layout.value) }
 fn App.event_of(self, lane: Size?) -> EventId? { lane.map(at => @layout.lanes[at].event) }
 
 fn App.show_version(edit self, version: Version) {
+  proved require identical(version.board.readings, @board.readings)
+
   @layout = Frozen.of(lanes.arrange(version.board.value, @assumed.ratio))
   @board = version.board
   @cursor = cursor.find(@layout.value, version.selected)
@@ -111,6 +134,8 @@ fn App.show_version(edit self, version: Version) {
 
 // Every change to the board comes through here, so each can be undone.
 fn App.change_to(edit self, take changed: Board, selected: ReadingId, take notice: Text) {
+  proved require identical(changed.readings, @board.readings)
+
   @past.push(Version { board: @board, selected })
   @future.clear()
   @show_version(Version { board: Frozen.of(changed), selected })
@@ -238,6 +263,8 @@ pub fn App.pick_up_lane(edit self) {
 // returns how many readings that would add to the leftovers.
 pub fn App.merged(self, source: Size) -> (Board, Size) {
   require @cursor.lane != some(source)
+
+  claim identical(result.0.readings, @board.readings)
 
   lane = @layout.lanes[source]
   var changed = copy @board.value

@@ -106,6 +106,25 @@ test "quitting with unsaved work asks first" with scenarios {
   })
 }
 
+test "any kind of change is unsaved work, before a save or after one" with scenarios {
+  on_machine(() => {
+    earlier = each("", "w", "+w", "-w")
+    change = each("-", "+", "x", "n", "s", "m\tm")
+    program = start("readings.csv out.txt")
+    press(program, "{earlier}{change}q", "Quit anyway?")
+    finish(program, "y")
+  })
+}
+
+test "undoing or redoing past a save is unsaved work, and coming back to it isn't" with scenarios {
+  on_machine(() => {
+    (away, back) = each(("xwu", "r"), ("xuwr", "u"), ("-w+", "-"))
+    program = start("readings.csv out.txt")
+    press(program, "{away}q", "Quit anyway?")
+    finish(program, "n{back}q")
+  })
+}
+
 test "a file that isn't a bulletin is never replaced" with scenarios {
   on_machine(() => {
     for arguments in ["readings.csv", "readings.csv ./readings.csv"] {
