@@ -101,6 +101,12 @@ test "a damaged line is reported" {
   expect parse(small_bulletin().replace("14:23", "14:03")) fails BadLine { line: 11, .. }
 }
 
+test "only its first line makes a file a bulletin, and so one that a save may replace" {
+  expect not is_bulletin(
+    each("", "Revised", "Revised bulletin,station\n", "notes\nRevised bulletin\n")
+  )
+}
+
 test "CR LF line endings are read" {
   text = small_bulletin().replace("\n", "\r\n")
   expect is_bulletin(text) and parse(text).0.size == 3

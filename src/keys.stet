@@ -45,30 +45,45 @@ pub fn handle(edit state: App) -> SaveRequest? {
   var request: SaveRequest? = none
   ui.intercept_keys(event => {
     :key(key, :plain) = event else return false
-    state.notice.clear()
-    match state.mode {
-      :browsing if key == :char('w') => request = SaveRequest {}
-      :browsing => browse(edit state, key)
-      :carrying(id) => carry(edit state, key, id)
-      :merging(source) => choose_merge(edit state, key, source)
-      :reading_help => state.mode = :browsing
-      :confirming_quit => match key {
-        :char('w') => request = SaveRequest { then_quit: true }
-        :char('y') => ui.quit()
-        :char('n') | :escape => state.mode = :browsing
-        else => {}
-      }
-      :confirming_replace(waiting) => match key {
-        :char('y') => request = SaveRequest { ..waiting, is_confirmed: true }
-        :char('n') | :escape => state.mode = :browsing
-        else => {}
-      }
-    }
-
+    request = press(edit state, key)
     true
   })
 
   request
+}
+
+fn press(edit state: App, key: Key) -> SaveRequest? {
+  // A key quits only if there's nothing to lose, or if it's her answer to the question.
+  claim before ui.quit() {
+    (old state).is_as_saved() or (old state.mode) is :confirming_quit and key == :char('y')
+  }
+
+  // Only her answer to the other question lets a save replace a bulletin that she hasn't seen.
+  claim if result is some(request) and request.is_confirmed {
+    (old state.mode) is :confirming_replace(_) and key == :char('y')
+  }
+
+  state.notice.clear()
+  match state.mode {
+    :browsing if key == :char('w') => return SaveRequest {}
+    :browsing => browse(edit state, key)
+    :carrying(id) => carry(edit state, key, id)
+    :merging(source) => choose_merge(edit state, key, source)
+    :reading_help => state.mode = :browsing
+    :confirming_quit => match key {
+      :char('w') => return SaveRequest { then_quit: true }
+      :char('y') => ui.quit()
+      :char('n') | :escape => state.mode = :browsing
+      else => {}
+    }
+    :confirming_replace(waiting) => match key {
+      :char('y') => return SaveRequest { ..waiting, is_confirmed: true }
+      :char('n') | :escape => state.mode = :browsing
+      else => {}
+    }
+  }
+
+  none
 }
 
 fn browse(edit state: App, key: Key) {

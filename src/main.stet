@@ -11,6 +11,7 @@ import ./app { App, SaveRequest }
 import ./assumptions { Assumptions, Depth, Speed }
 import ./board { Listing }
 import ./bulletin
+import ./keys
 import ./lane_view
 import ./lanes { Tolerance }
 import ./listings
@@ -23,6 +24,10 @@ import ./view
 
 // Nothing is written to a file except by the two functions in saving.stet.
 claim never uses files except [io.read, io.read_text, saving.save, saving.rescue]
+
+// Only `save` says that work is saved, and only it and a key can quit.
+claim never uses App.mark_saved except [save]
+claim never uses ui.quit except [save, keys.press]
 
 // Every suggestion comes from one of the two methods that are proved to use the tolerance in force.
 claim never uses suggest.readings_for except [App.suggested_readings]
@@ -103,6 +108,22 @@ fn check_destination(file: cli.File) {
 }
 
 fn save(edit sitting: Sitting, file: cli.File, request: SaveRequest) {
+  // What's saved is the work as it stands, and it replaces only what she has seen or agreed to.
+  claim before bulletin.write(current, assumed) {
+    identical(current, (old sitting).app.board.value) and assumed == (old sitting).app.assumed
+  }
+
+  claim before saving.save(_, text, seen, is_confirmed) {
+    last bulletin.write returned written
+      and written == text
+      and seen == (old sitting).seen.value
+      and is_confirmed == request.is_confirmed
+  }
+
+  // Unless that succeeds, the work stays unsaved and the program stays open.
+  claim before App.mark_saved(_) { saving.save returned _ }
+  claim before ui.quit() { saving.save returned _ }
+
   edit state = sitting.app
   state.mode = :browsing
   text = bulletin.write(state.board.value, state.assumed)
@@ -144,6 +165,14 @@ fn run_on_screen(edit sitting: Sitting, destination: cli.File) -> ui.Ending {
 
 // Ctrl-C, a signal or a dropped connection gives no chance to ask about unsaved work.
 fn rescue(state: App) {
+  claim before bulletin.write(current, assumed) {
+    identical(current, state.board.value) and assumed == state.assumed
+  }
+
+  claim before saving.rescue(text) { last bulletin.write returned written and written == text }
+  claim before Console.print(text) { last bulletin.write returned written and written == text }
+  claim state.is_as_saved() or saving.rescue returned _ or Console.print called
+
   if not state.has_unsaved_work() { return }
 
   text = bulletin.write(state.board.value, state.assumed)
@@ -158,6 +187,9 @@ fn rescue(state: App) {
 }
 
 fn run(options: Options) -> ui.Ending {
+  // However the screen closes, unless she quit, there's a try at keeping her work.
+  claim not run_on_screen called or run_on_screen returned :quit or rescue called
+
   var sitting = load(options)
   destination = options.bulletin else options.file
   check_destination(destination)

@@ -140,6 +140,42 @@ test "a file that isn't a bulletin is never replaced" with scenarios {
   })
 }
 
+test "a bulletin that has changed since her last save is replaced only if she says y"
+    with scenarios {
+  on_machine(() => {
+    program = start("readings.csv out.txt")
+    press(program, "w", "Saved 1 event, 0 leftovers")
+    press(program, "xw", "Saved 1 event, 1 leftover")
+    edited = saved().replace("Event A", "Event Illapel")
+    write_file("out.txt", edited)
+
+    press(program, "wwq \rx", "Replace it?")
+    press(program, each("n", "\x1b"), "w save  q quit")
+    expect saved() == edited
+
+    press(program, "wy", "Saved")
+    expect saved().contains("Event A")
+
+    // Her answer doesn't cover the next time, or a file that has stopped being a bulletin.
+    write_file("out.txt", edited)
+    press(program, "w", "Replace it?")
+    write_file("out.txt", readings)
+    press(program, "y", "isn't a bulletin")
+    expect saved() == readings
+    finish(program, "q")
+  })
+}
+
+test "a place that could never be saved to is reported before any work is done" with scenarios {
+  on_machine(() => {
+    write_file("folder/notes.txt", "notes")
+    for arguments in ["readings.csv folder", "readings.csv folder/notes.txt"] {
+      ended = run_command(arguments)
+      expect ended.exit_code == 1 and ended.stderr.contains("folder")
+    }
+  })
+}
+
 test "of two analysts who save at once, the second is asked" with scenarios {
   on_machine(() => {
     (first, second) = (start("readings.csv out.txt"), start("readings.csv out.txt"))
@@ -190,6 +226,27 @@ test "unsaved work outlives Ctrl-C or a signal" with scenarios {
     name = output.cut_text("your unsaved work is in ").1 else panic("it didn't say: {output}")
     expect (read_file(name.trim()) else "").contains("1 event, 1 leftover")
     expect read_file("out.txt") is none
+  })
+}
+
+test "the work that's kept is the bulletin that w would have saved" with scenarios {
+  on_machine(() => {
+    keys = each("-", "x", "s+")
+    finish(start("readings.csv out.txt {deep_options}"), "{keys}wq")
+    program = start("readings.csv other.txt {deep_options}")
+    program.type_text("{keys}{each("", "q", " l", "?")}\x03")
+    expect program.wait_for_exit(10s) == 130
+    name = program.stderr().cut_text("your unsaved work is in ").1 else panic("it didn't say")
+    expect read_file(name.trim()) == saved()
+  })
+}
+
+test "nothing is kept if it's all saved, or if she chose to throw it away" with scenarios {
+  on_machine(() => {
+    program = start("readings.csv out.txt")
+    (keys, exit_code) = each(("\x03", 130), ("xw\x03", 130), ("xqy", 0))
+    program.type_text(keys)
+    expect program.wait_for_exit(10s) == exit_code and program.stderr() == ""
   })
 }
 

@@ -20,7 +20,14 @@ pub fn refusal(existing: [u8], seen: [u8], is_confirmed: Bool) -> Refusal? {
 }
 
 pub fn save(path: Path, text: Str, seen: Str, is_confirmed: Bool) {
+  claim never uses files except [io.update]
+  claim if succeeds { io.update returned _ }
+
   io.update(path, wait: 5s, existing => {
+    // This is asked while other saves wait, of what the file holds then.
+    claim succeeds == (refusal(existing else [], seen.bytes, is_confirmed) is none)
+    claim if succeeds { result == text.bytes }
+
     if refusal(existing else [], seen.bytes, is_confirmed) is some(reason) { fail reason }
     copy text.bytes
   })
@@ -29,6 +36,11 @@ pub fn save(path: Path, text: Str, seen: Str, is_confirmed: Bool) {
 // Keeps unfinished work in a new file, where it can't be taken for the bulletin that she meant to
 // publish. Returns the file's name.
 pub fn rescue(text: Str) -> Text {
+  claim never uses files except [io.make_folders, io.save_new]
+  claim if succeeds {
+    any io.save_new(_, kept, _) returned _ { kept == text.bytes }
+  }
+
   now = time.format(Clock.now()).replace(":", "")
   io.make_folders("quakesort-unsaved")
   io.save_new("quakesort-unsaved/{now}.txt", text)
