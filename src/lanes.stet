@@ -108,6 +108,14 @@ pub fn arrange(current: Board, ratio: SpeedRatio) -> Layout {
     every entry in lane.entries { is_true_to(entry, current, ratio, lane.event) }
   }
 
+  // No event has two lanes, and no reading is listed twice.
+  claim result.lanes.all_distinct(lane => lane.event)
+  claim result.leftovers.all_distinct(entry => entry.id)
+  claim every lane in result.lanes { lane.entries.all_distinct(entry => entry.id) }
+
+  // No lane shows two readings from one station.
+  claim every lane in result.lanes { lane.entries.all_distinct(entry => entry.reading.station) }
+
   var leftovers = List<Entry>(), groups = List.filled(current.event_names.size, List<Entry>())
   for id, home in current.homes {
     invariant every done in 0..id {
@@ -122,6 +130,14 @@ pub fn arrange(current: Board, ratio: SpeedRatio) -> Layout {
       every entry in group { is_true_to(entry, current, ratio, event) }
     }
 
+    invariant every entry in leftovers { entry.id < id }
+    invariant leftovers.all_distinct(entry => entry.id)
+    invariant every group in groups {
+      every entry in group { entry.id < id }
+    }
+
+    invariant every group in groups { group.all_distinct(entry => entry.id) }
+
     placed = current.readings.value[id]
     entry = Entry { id, reading: placed, implied: placed.implied_time(ratio) }
     if home is some(event) { groups[event].push(entry) } else { leftovers.push(entry) }
@@ -134,6 +150,10 @@ pub fn arrange(current: Board, ratio: SpeedRatio) -> Layout {
         any lane in lanes { holds(lane.entries, id) }
       }
     }
+
+    invariant every lane in lanes { lane.event < event }
+    invariant lanes.all_distinct(lane => lane.event)
+    invariant every lane in lanes { lane.entries.all_distinct(entry => entry.id) }
 
     if not group.is_empty() { lanes.push(Lane.new(event, group)) }
   }
