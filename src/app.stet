@@ -35,6 +35,7 @@ pub type App {
 }
   // The lanes on the screen are never out of date.
   claim identical(@layout.value, lanes.arrange(@board.value, @assumed.ratio))
+  claim @layout.value.is_true_to(@board.value, @assumed.ratio)
   // Every version of the board has the readings that were loaded, so undo can't lose one either.
   claim every method { identical(@board.readings, old @board.readings) }
   claim identical(@saved_board.readings, @board.readings)
@@ -110,6 +111,10 @@ pub fn App.suggested_readings(self, at: Size) -> List<Entry> {
     suggest.may_be_suggested(entry, @layout.lanes[at], @assumed.tolerance)
   }
 
+  claim every entry in result {
+    suggest.is_unplaced(entry, @layout.value, @assumed.tolerance)
+  }
+
   claim every entry in @layout.leftovers {
     if suggest.may_be_suggested(entry, @layout.lanes[at], @assumed.tolerance) {
       lanes.holds(result, entry.id)
@@ -156,7 +161,22 @@ pub fn App.redo(edit self) {
   @notice = "Redone."
 }
 
+// Since `earlier`, no reading has moved, or else just this one, to this lane or the leftovers.
+spec fn App.moved_only(self, earlier: App, id: Int, lane: Size?) -> Bool {
+  @board.homes.size == earlier.board.homes.size and every other, home in @board.homes {
+    home == earlier.board.homes[other]
+      or other == id
+        and if lane is some(at) {
+          at < earlier.layout.lanes.size and home == some(earlier.layout.lanes[at].event)
+        } else {
+          home is none
+        }
+  }
+}
+
 fn App.move(edit self, id: ReadingId, lane: Size?, selected: ReadingId) {
+  claim @moved_only(old self, id, lane)
+
   (station, name) = (Text(@board.value.station(id)), Text(@lane_name(lane)))
   if @board.homes[id] == @event_of(lane) {
     @mode = :browsing
@@ -173,6 +193,12 @@ fn App.move(edit self, id: ReadingId, lane: Size?, selected: ReadingId) {
 
 // Moves the selected reading, and keeps the cursor behind so that she can work down a lane.
 fn App.send_to(edit self, lane: Size?) {
+  claim if (old self).selected() is some(entry) {
+    @moved_only(old self, entry.id, lane)
+  } else {
+    identical(@board, old @board)
+  }
+
   entry = @selected() else return
   entries = cursor.entries_in(@layout.value, @cursor.lane)
   neighbor = entries.get(@cursor.row + 1) else entries[max(@cursor.row - 1, 0)]
@@ -181,18 +207,39 @@ fn App.send_to(edit self, lane: Size?) {
 
 pub fn App.leave_over(edit self) { @send_to(none) }
 
+// Each reading that has moved since `earlier` went to a lane whose time was within the tolerance of
+// its own. This is worked out from the board's readings, and not from what was suggested.
+spec fn App.moved_within_tolerance(self, earlier: App) -> Bool {
+  @board.homes.size == earlier.board.homes.size and every id, home in @board.homes {
+    home == earlier.board.homes[id] or any lane in earlier.layout.lanes {
+      implied = earlier.board.readings.value[id].implied_time(earlier.assumed.ratio)
+      home == some(lane.event)
+        and (implied.micros() - lane.agreed_time().micros()).abs()
+          <= earlier.assumed.tolerance.units * 10_000
+    }
+  }
+}
+
 pub fn App.accept_suggestion(edit self) {
+  claim @moved_within_tolerance(old self)
+
   entry = @selected() else return
   lane = @suggested_lane(entry, @cursor.lane)
     else return @notice.add("No lane is suggested for this reading.")
+  prove entry.id < @board.homes.size
+    and entry.implied == @board.readings.value[entry.id].implied_time(@assumed.ratio)
   @send_to(lane)
 }
 
 // One at a time, since each reading can shift the agreed time that the next has to meet.
 pub fn App.grab_suggestion(edit self) {
+  claim @moved_within_tolerance(old self)
+
   at = @cursor.lane else return @notice.add("Go to an event's lane first.")
   found = @suggested_readings(at)
   best = found.first() else return @notice.add("No reading is suggested for this lane.")
+  prove best.id < @board.homes.size
+    and best.implied == @board.readings.value[best.id].implied_time(@assumed.ratio)
   @move(best.id, at, best.id)
 }
 

@@ -89,6 +89,12 @@ spec fn is_true_to(entry: Entry, current: Board, ratio: SpeedRatio, home: EventI
     and entry.implied == entry.reading.implied_time(ratio)
 }
 
+pub spec fn Layout.is_true_to(self, current: Board, ratio: SpeedRatio) -> Bool {
+  every entry in @leftovers { is_true_to(entry, current, ratio, none) } and every lane in @lanes {
+    every entry in lane.entries { is_true_to(entry, current, ratio, lane.event) }
+  }
+}
+
 pub spec fn holds(entries: [Entry], id: Int) -> Bool {
   any entry in entries { entry.id == id }
 }
@@ -103,10 +109,7 @@ pub fn arrange(current: Board, ratio: SpeedRatio) -> Layout {
     }
   }
 
-  claim every entry in result.leftovers { is_true_to(entry, current, ratio, none) }
-  claim every lane in result.lanes {
-    every entry in lane.entries { is_true_to(entry, current, ratio, lane.event) }
-  }
+  claim result.is_true_to(current, ratio)
 
   // No event has two lanes, and no reading is listed twice.
   claim result.lanes.all_distinct(lane => lane.event)

@@ -11,6 +11,17 @@ pub spec fn may_be_suggested(entry: Entry, lane: Lane, tolerance: Tolerance) -> 
     and every member in lane.entries { member.reading.station != entry.reading.station }
 }
 
+pub spec fn is_stray(entry: Entry, home: Lane, tolerance: Tolerance) -> Bool {
+  micros_apart(entry, home) > tolerance.units * 10_000
+}
+
+// A leftover, or a stray in its own lane.
+pub spec fn is_unplaced(entry: Entry, layout: Layout, tolerance: Tolerance) -> Bool {
+  any leftover in layout.leftovers { identical(leftover, entry) } or any home in layout.lanes {
+    is_stray(entry, home, tolerance) and any member in home.entries { identical(member, entry) }
+  }
+}
+
 fn suits(entry: Entry, lane: Lane, tolerance: Tolerance) -> Bool {
   claim result == may_be_suggested(entry, lane, tolerance)
 
@@ -25,8 +36,27 @@ pub fn readings_for(lane: Lane, layout: Layout, tolerance: Tolerance) -> List<En
     if may_be_suggested(entry, lane, tolerance) { lanes.holds(result, entry.id) }
   }
 
+  claim every other in layout.lanes {
+    every entry in other.entries {
+      if is_stray(entry, other, tolerance) and may_be_suggested(entry, lane, tolerance) {
+        lanes.holds(result, entry.id)
+      }
+    }
+  }
+
+  claim every entry in result { is_unplaced(entry, layout, tolerance) }
+
   var found = List<Entry>()
-  for other in layout.lanes {
+  for at, other in layout.lanes {
+    invariant every kept in found { is_unplaced(kept, layout, tolerance) }
+    invariant every done in layout.lanes[..at] {
+      every entry in done.entries {
+        if is_stray(entry, done, tolerance) and may_be_suggested(entry, lane, tolerance) {
+          lanes.holds(found, entry.id)
+        }
+      }
+    }
+
     invariant every kept in found { may_be_suggested(kept, lane, tolerance) }
 
     for entry in other.entries {
