@@ -1,3 +1,4 @@
+import ./model { Start }
 import ./reading { Latitude, Longitude, Reading }
 import ./samples { board_of }
 
@@ -37,6 +38,22 @@ test "an event is located just when the bulletin's own tolerance lets a third st
   expect text.contains("Location: none") == is_stray and text.contains("misfit") == not is_stray
   expect text.contains("of which {if is_stray { 1 } else { 0 }} outside")
   expect text.count(" stray\n") == if is_stray { 1 } else { 0 }
+}
+
+test "each event has the time, strays and location that the model gives" (start: Start) {
+  plain = start.model()
+  sections = write(start.board(), start.assumed()).split_text("\n\n").list()
+  expect sections.size == plain.events().size + 3
+  for at, event in plain.events() {
+    lines = sections[at + 1].lines().map(line => line.trim())
+    members = plain.members(event)
+    strays = members.count(id => plain.is_stray(id))
+    expect lines[1] == "Began: {time.format_ms(samples.at(plain.agreed_ms(event)))}"
+    expect lines[2] == "Stations: {members.size}, of which {strays} outside the tolerance"
+    expect lines[3].starts_with("Location: none") == not plain.is_located(event)
+    expect lines[5..].map(line => (Text(line.cut(' ').0), line.ends_with(" stray")))
+      == members.map(id => (plain.stations[id], plain.is_stray(id)))
+  }
 }
 
 test "a place that fits as well is listed too" {

@@ -1,0 +1,65 @@
+import ./model { Model, Start }
+
+// The words on each row of one panel, without its border.
+fn drawn(state: App, lane: Size?) -> List<Text> {
+  var session = ui.Session.new((40, 24))
+  frame = session.render((edit provider) => with ui.View = edit provider {
+    if lane is some(at) { event(state, at) } else { leftovers(state) }
+  })
+
+  frame.text().lines().map(line => line.replace("│", "").words().list().join(" "))
+}
+
+// Each row that begins with a station, as that station and the marks that follow its time.
+fn reading_rows(rows: [Text], plain: Model) -> List<Text> {
+  rows.filter_map(row => {
+    [station, _, ..] = row.words().list() else return none
+    if not plain.stations.has(station) { return none }
+    "{station} {row.words().list()[2..].join(" ")}".trim()
+  })
+}
+
+fn event_name(state: App, plain: Model, event: Int) -> Text {
+  home = state.board.homes[plain.members(event)[0]] else panic("it's in an event")
+  state.board.event_names[home]
+}
+
+fn expected_row(state: App, plain: Model, id: Int) -> Text {
+  var row = plain.stations[id]
+  if plain.is_stray(id) { row.add(" ✗") }
+  if plain.suggested_event(id) is some(better) { row.add(" → {event_name(state, plain, better)}") }
+  row
+}
+
+fn expected_suggestion(state: App, plain: Model, id: Int) -> Text {
+  home = plain.homes[id] else return "{plain.stations[id]} leftover"
+  "{plain.stations[id]} in {event_name(state, plain, home)}"
+}
+
+test "each lane shows the time, strays, suggestions and location that the model gives" (
+  start: Start,
+) {
+  (state, plain) = (App.new(start.board(), start.assumed()), start.model())
+  expect reading_rows(drawn(state, none), plain)
+    == plain.members(none).map(id => expected_row(state, plain, id))
+
+  expect state.layout.lanes.size == plain.events().size
+  for at, event in plain.events() {
+    rows = drawn(state, at)
+    (members, suggested) = (plain.members(event), plain.suggested_readings(event))
+    expect reading_rows(rows, plain)
+      == members.map(id => expected_row(state, plain, id))
+        + suggested.first_items(3).map(id => expected_suggestion(state, plain, id))
+    expect rows.has("Suggested ({suggested.size})") == not suggested.is_empty()
+
+    ms = plain.agreed_ms(event)
+    expect rows[1] == "03:14:0{ms / 1000}.{ms % 1000 / 100}0 2027-01-05"
+
+    strays = members.count(id => plain.is_stray(id))
+    expect rows[2].starts_with("✗ {strays} of {members.size} ") == (strays > 0)
+    expect (rows[2] == "✓ {members.size} stations agree") == (strays == 0 and members.size > 1)
+
+    expect rows[3].ends_with("W") == plain.is_located(event)
+    expect (rows[3] == "No location until") == not plain.is_located(event)
+  }
+}
