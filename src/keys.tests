@@ -1,4 +1,5 @@
 import ./assumptions { Assumptions }
+import ./model { Change, Start, grouping }
 import ./samples { board_of, home_names }
 
 const escape = "\x1b"
@@ -134,4 +135,88 @@ test "g grabs by the tolerance that's in force" {
   // Y is 9.2 s from A's time.
   expect homes_after("+".repeat(76) + "g") == homes_after("")
   expect homes_after("+".repeat(77) + "g") == "A A A B B B A"
+}
+
+test "the cursor goes by pages, and to the first lane or the last" {
+  stations = List.filled_by(25, i => "S{i}")
+  rows = List.filled_by(25, i => ("A", stations[i][..], i)) + [("B", "X", 9000)]
+  (page_up, page_down, home, end) = ("\x1b[5~", "\x1b[6~", "\x1b[H", "\x1b[F")
+  var state = App.new(board_of(rows), Assumptions {})
+  for (key, id) in [
+    (page_down, 10),
+    (page_down, 20),
+    ("k", 19),
+    (page_up, 9),
+    (end, 25),
+    (home, 0),
+  ] {
+    _ = type_into(edit state, key)
+    expect state.selected()?.id == id
+  }
+}
+
+test "a key that needs a reading does nothing where there's none" {
+  var state = App.new(board_of([("A", "X", 0)]), Assumptions {})
+  _ = type_into(edit state, "\t" + each(" ", "a", "g", "x", "n", "s", "c", "m"))
+  expect state.mode is :browsing and not state.has_unsaved_work()
+}
+
+fn type_at(edit state: App, id: u8, typed: Str) {
+  state.cursor = cursor.find(state.layout.value, id % 8)
+  _ = type_into(edit state, typed)
+}
+
+fn type_change(edit state: App, change: Change) {
+  match change {
+    :carry(id, to) | :trade(id, to) => {
+      type_at(edit state, id, " ")
+      type_at(edit state, to, if change is :carry(_, _) { " " } else { "t" })
+    }
+    :merge(id, to) => {
+      type_at(edit state, id, "m")
+      if state.mode is :merging(_) { type_at(edit state, to, "m") }
+    }
+    :accept(id) => type_at(edit state, id, "a")
+    :grab(id) => type_at(edit state, id, "g")
+    :leave_over(id) => type_at(edit state, id, "x")
+    :start_lane(id) => type_at(edit state, id, "n")
+    :split(id) => type_at(edit state, id, "s")
+    :cut(id) => type_at(edit state, id, "c")
+  }
+
+  _ = type_into(edit state, escape)  // A refused reading or lane is still in her hand.
+}
+
+type Step = change(Change) | undo | redo | widen | narrow
+
+test "the keys do just what the model does" (start: Start, steps: List<Step>) {
+  var state = App.new(start.board(), start.assumed()), plain = start.model()
+
+  // Every version so far, and the one that's showing.
+  var history: List<List<Int?>> = [plain.homes], now = 0
+  for step in steps {
+    match step {
+      :change(change) => {
+        type_change(edit state, change)
+        plain.apply(change)
+        if plain.homes != history[now] {
+          history = history[..=now] + [plain.homes]
+          now += 1
+        }
+      }
+      :undo | :redo => {
+        _ = type_into(edit state, if step is :undo { "u" } else { "r" })
+        now = (now + if step is :undo { -1 } else { 1 }).clamp(0, history.size - 1)
+        plain.homes = history[now]
+      }
+      :widen | :narrow => {
+        _ = type_into(edit state, if step is :widen { "+" } else { "-" })
+        plain.tolerance_ms = max(plain.tolerance_ms + if step is :widen { 100 } else { -100 }, 0)
+      }
+    }
+
+    homes = state.board.homes.map(home => home.map(event => Int(event)))
+    expect grouping(homes) == grouping(plain.homes)
+    expect state.assumed.tolerance.units * 10 == plain.tolerance_ms
+  }
 }

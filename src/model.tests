@@ -91,3 +91,67 @@ pub fn Model.suggested_readings(self, event: Int) -> List<Int> {
 pub fn Model.suggested_event(self, id: Int) -> Int? {
   @events().filter(event => @suits(event, id)).min_by(event => @ms_from(event, id))
 }
+
+// Each reading's earliest companion, which tells the events apart whatever their numbers are.
+pub fn grouping(homes: [Int?]) -> List<Int?> {
+  homes.map(home => if home is none { none } else { homes.find(home) })
+}
+
+// Each of these names readings by their positions. The first is the one at the cursor.
+pub type Change =
+  | carry(u8, u8)  // to the lane that the second is in
+  | trade(u8, u8)
+  | merge(u8, u8)
+  | accept(u8)
+  | grab(u8)
+  | leave_over(u8)
+  | start_lane(u8)
+  | split(u8)
+  | cut(u8)
+
+fn Model.move(edit self, id: Int, home: Int?) {
+  if home is some(event) and @holder(event, @stations[id]) is not none { return }
+  @homes[id] = home
+}
+
+fn Model.move_to_new_event(edit self, ids: [Int]) {
+  event = (@events().max() else 0) + 1
+  for id in ids { @homes[id] = event }
+}
+
+pub fn Model.apply(edit self, change: Change) {
+  match change {
+    :carry(id, to) => @move(id % 8, @homes[to % 8])
+    :trade(id, to) => {
+      event = @homes[to % 8] else return
+      if @holder(event, @stations[id % 8]) is some(other) { @homes.swap(id % 8, other) }
+    }
+    :merge(id, to) => {
+      (source, target) = (@homes[id % 8], @homes[to % 8])
+      if source is none or source == target { return }
+      for member in @members(source) {
+        @move(member, none)
+        @move(member, target)
+      }
+    }
+    :accept(id) => if @suggested_event(id % 8) is some(event) { @move(id % 8, event) }
+    :grab(id) => {
+      event = @homes[id % 8] else return
+      if @suggested_readings(event).first() is some(nearest) { @move(nearest, event) }
+    }
+    :leave_over(id) => @move(id % 8, none)
+    :start_lane(id) => if @homes[id % 8] is none or @members(@homes[id % 8]).size > 1 {
+      @move_to_new_event([id % 8])
+    }
+    :split(id) => {
+      members = @members(@homes[id % 8] else return)
+      gaps = List.filled_by(members.size - 1, row => times[members[row + 1]] - times[members[row]])
+      if gaps.find_max_by(gap => gap) is some(row) { @move_to_new_event(members[row + 1..]) }
+    }
+    :cut(id) => {
+      members = @members(@homes[id % 8] else return)
+      if members[0] == id % 8 { return }
+      @move_to_new_event(members.filter(member => times[member] >= times[id % 8]))
+    }
+  }
+}
