@@ -23,6 +23,7 @@
 - Lanes are in the order of their times, and a lane goes when its last reading leaves.
 - In a merge, the lane at the cursor keeps its name and its own reading from a shared station. The other reading becomes a leftover.
 - A lane split from A is A.2, then A.3. A lane started from one reading is "new", then "new.2".
+- A second place is shown if it's over 20 km from the best, and its misfit is at most 1.5 times the best's, plus 2 km.
 - A mixed lane can be saved, and the bulletin marks its strays.
 - A bulletin records the four options, and they hold when it's reopened unless they're given again. Its times and locations are worked out afresh, so hand edits to those are lost.
 - Changing the tolerance counts as unsaved work, and isn't undone by `u`.

@@ -53,8 +53,11 @@ fn add_event(edit text: Text, name: Str, lane: Lane, assumed: Assumptions) {
 }
 
 pub fn write(current: Board, assumed: Assumptions) -> Text {
-  // Every location is worked out under the assumptions that the bulletin was given.
+  // Every time and location is worked out under the assumptions that the bulletin was given.
   claim before location.locate(_, used) { used == assumed }
+  claim before lanes.arrange(arranged, ratio) {
+    identical(arranged, current) and ratio == assumed.ratio
+  }
 
   layout = lanes.arrange(current, assumed.ratio)
   var text = "{first_line}\n"

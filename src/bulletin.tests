@@ -57,9 +57,15 @@ test "each event has the time, strays and location that the model gives" (start:
 }
 
 test "a place that fits as well is listed too" {
-  // The samples' stations are all on one spot.
-  text = write(board_of([("A", "X", 0), ("A", "Y", 0), ("A", "Z", 0)]), Assumptions {})
-  expect text.contains("W or ")
+  text = write(samples.board_in_a_line(), Assumptions {})
+  expect text.contains("31.50S 70.00W")
+    and text.contains("31.50S 72.00W")
+    and text.contains("W or ")
+}
+
+test "the times are worked out with the bulletin's own Vp/Vs" {
+  text = write(board_of([("A", "X", 0)]), Assumptions { ratio: 2 })
+  expect text.contains("Began: 2027-01-05T03:14:02.000Z")
 }
 
 // Names and codes that look like the bulletin's own words.

@@ -155,6 +155,11 @@ test "the cursor goes by pages, and to the first lane or the last" {
   }
 }
 
+test "Delete leaves a reading over, and Esc answers no to quitting" {
+  expect homes_after("\x1b[3~") == homes_after("x")
+  expect after("xq").mode is :confirming_quit and after("xq{escape}").mode is :browsing
+}
+
 test "a key that needs a reading does nothing where there's none" {
   var state = App.new(board_of([("A", "X", 0)]), Assumptions {})
   _ = type_into(edit state, "\t" + each(" ", "a", "g", "x", "n", "s", "c", "m"))

@@ -1,13 +1,17 @@
+import ./assumptions { Assumptions }
 import ./model { Model, Start }
+import ./samples { board_of, board_in_a_line }
+
+fn frame_of(state: App, lane: Size?) -> Frame {
+  var session = ui.Session.new((40, 24))
+  session.render((edit provider) => with ui.View = edit provider {
+    if lane is some(at) { event(state, at) } else { leftovers(state) }
+  })
+}
 
 // The words on each row of one panel, without its border.
 fn drawn(state: App, lane: Size?) -> List<Text> {
-  var session = ui.Session.new((40, 24))
-  frame = session.render((edit provider) => with ui.View = edit provider {
-    if lane is some(at) { event(state, at) } else { leftovers(state) }
-  })
-
-  frame.text().lines().map(line => line.replace("│", "").words().list().join(" "))
+  frame_of(state, lane).text().lines().map(line => line.replace("│", "").words().list().join(" "))
 }
 
 // Each row that begins with a station, as that station and the marks that follow its time.
@@ -61,5 +65,22 @@ test "each lane shows the time, strays, suggestions and location that the model 
 
     expect rows[3].ends_with("W") == plain.is_located(event)
     expect (rows[3] == "No location until") == not plain.is_located(event)
+  }
+}
+
+test "both places are shown when the stations are in a line" {
+  rows = drawn(App.new(board_in_a_line(), Assumptions {}), 0)
+  expect [rows[3], rows[4].trim_prefix("or ")].sorted() == ["31.50S 70.00W", "31.50S 72.00W"]
+}
+
+test "the line of dots is solid, and a dot is green, just within the tolerance" {
+  current = board_of([("A", "X", -4000), ("A", "Y", 0), ("A", "Z", 1600)])
+  narrow = App.new(current, Assumptions { tolerance: 0.5 })
+  wide = App.new(current, Assumptions { tolerance: 2 })
+  expect drawn(narrow, 0)[5] == "◆┈┈┈┈┈┈┈┈┈┈┈┈┈┈┈┈┈┈┈┈┈┈━━━●━━━━┈┈┈┈┈┈●"
+  expect drawn(wide, 0)[5] == "◆┈┈┈┈┈┈┈┈━━━━━━━━━━●━━━━━━●━━┈┈┈┈┈┈┈┈┈"
+  for (state, colors) in [(narrow, [good, bad]), (wide, [good, good])] {
+    dots = frame_of(state, 0).runs()[5].filter(run => run.text == "●")
+    expect dots.map(run => run.style) == colors
   }
 }

@@ -85,4 +85,26 @@ test "three stations on one spot don't give a single place" {
   expect found?.rival is not none
 }
 
+test "the misfit is the root mean square of the errors in the distances" {
+  // The stations are 25 km above the source, and their readings say 13, 19.5 and 19.5 km.
+  readings = [("A", 2000), ("B", 3000), ("C", 3000)].map(((station, ms)) => Reading {
+    station,
+    latitude: -31.5,
+    longitude: -72.0,
+    p_time: at(ms),
+    s_time: at(ms * 7 / 4),
+  })
+
+  found = located(readings) else panic("it has three")
+  expect (found.misfit - ((12.0 * 12.0 + 2.0 * 5.5 * 5.5) / 3.0).sqrt()).abs() < 0.01
+}
+
+test "a rival is another place, whose misfit is at most half as large again, plus 2 km" {
+  best = Fit { place: source, misfit: 4.0 }
+  (near, far) = (Place { ..source, latitude: -31.67 }, Place { ..source, latitude: -31.69 })
+  expect rivals(Fit { place: far, misfit: 8.0 }, best)
+  expect not rivals(Fit { place: far, misfit: 8.1 }, best)
+  expect not rivals(Fit { place: near, misfit: 4.0 }, best)
+}
+
 expect place_text(Place { latitude: 38.3, longitude: 142.369 }) == "38.30N 142.37E"

@@ -33,3 +33,21 @@ pub fn home_names(current: Board) -> Text {
     .map(home => if home is some(event) { current.event_names[event] } else { "-" })
     .join(" ")
 }
+
+// One event, at 31.50S 72.00W under the default assumptions. Its stations are all at 71.00W.
+pub fn board_in_a_line() -> Board {
+  Board.new(
+    [("N", -30.5, 22813), ("M", -31.5, 15057), ("S", -33.0, 29649)].map(
+      ((station, latitude, ms)) => Listing {
+        reading: Reading {
+          station,
+          latitude,
+          longitude: -71.0,
+          p_time: at(ms),
+          s_time: at(ms * 7 / 4),
+        },
+        event: "A",
+      }
+    )
+  )
+}

@@ -65,6 +65,24 @@ test "a location is shown just when the tolerance in force lets a third station 
   expect screen.contains("W ") == (third_ms <= tolerance_ms)
 }
 
+test "the title, the search for strays and a drop's preview follow the tolerance" {
+  (typed, is_within) = each(("-", false), ("+", true))
+  ms = if is_within { 1600 } else { 1500 }
+  var state = App.new(board_of([("A", "X", 0), ("A", "Y", ms), ("", "Z", ms)]), Assumptions {})
+  screen = frame_after(edit state, "{typed}d").text()
+  expect screen.contains(if is_within { "│ 0 mixed" } else { "│ 1 mixed" })
+  expect screen.contains("Every lane agrees.") == is_within
+
+  preview = frame_after(edit state, "\t l").text()
+  expect preview.contains(if is_within { "within the tolerance" } else { "outside the tolerance" })
+}
+
+test "a wider screen shows more lanes" {
+  var state = example_app()
+  expect frame_after(edit state, "", (104, 24)).text().count("╭") == 4
+  expect frame_after(edit state, "", (160, 24)).text().count("╭") == 6
+}
+
 test "the lanes scroll to keep the cursor in view" {
   expect screen_after("l").contains("╭ A ") and not screen_after("l").contains("╭ B ")
   expect screen_after("ll").contains("╭ B ") and screen_after("llh").contains("╭ B ")
