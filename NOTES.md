@@ -15,9 +15,9 @@
 6. My readings file is never changed, and no work is thrown away or overwritten unless I say so.
 
 ## Other rules that a user would notice
-- A file with a bad row isn't loaded, and the line is named. The S wave must come after the P wave, and within an hour.
+- A file with a bad row isn't loaded, and the line is named. The S wave must come after the P wave, and within an hour. Times are kept to the microsecond, and anything finer is dropped.
 - A station's code is ASCII with no spaces, and is put in capitals. Each row has its own coordinates.
-- Rows with the same station, P time and S time are one reading, which stays in the first event that lists it. The analyst is told.
+- Rows with the same station, P time and S time are one reading, which stays in the first event that lists it, with the first row's coordinates. The analyst is told.
 - A reading exactly at the tolerance is within it. One outside its own lane's is a stray, and makes the lane "mixed".
 - Only leftovers and strays are suggested. A reading can be moved by hand to any lane that lacks its station, whatever its time.
 - Lanes are in the order of their times, and a lane goes when its last reading leaves.

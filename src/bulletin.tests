@@ -113,6 +113,18 @@ test "every reading reads back once, unaltered, in its own event" (
   expect found.map(described).sorted() == expected.map(described).sorted()
 }
 
+test "the earliest and latest times that can be loaded read back, even from one lane" {
+  listed = [
+    ("X", "0001-01-01T00:00:00Z", "0001-01-01T01:00:00Z"),
+    ("Y", "9999-12-31T23:59:59.999998Z", "9999-12-31T23:59:59.999999Z"),
+  ].map(((station, p, s)) => Listing {
+    reading: reading.parse(station, "0", "0", p, s),
+    event: "A",
+  })
+
+  expect parse(write(Board.new(listed), Assumptions { ratio: 1.2 })).0 == listed
+}
+
 test "a bulletin that's cut short anywhere is refused" {
   text = small_bulletin().trim_end()
   for size in 0..text.size { expect parse(text.first_bytes(size)) fails BadLine { .. } }
@@ -120,6 +132,7 @@ test "a bulletin that's cut short anywhere is refused" {
 
 test "a damaged line is reported" {
   expect parse(small_bulletin().replace("1.750", "1.000")) fails BadLine { line: 2, .. }
+  expect parse(small_bulletin().replace(" km/s", "")) fails BadLine { line: 2, .. }
   expect parse(small_bulletin().replace("Event A", "Ask Ana")) fails BadLine { line: 5, .. }
   expect parse(small_bulletin().replace("14:23", "14:03")) fails BadLine { line: 11, .. }
 }

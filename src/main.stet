@@ -84,6 +84,12 @@ fn Options.applied_to(self, assumed: Assumptions) -> Assumptions {
 }
 
 fn load(options: Options) -> Sitting {
+  // Every row that's read goes to the board.
+  claim before listings.to_board(rows) { last parse returned parsed and identical(parsed.0, rows) }
+  claim if succeeds {
+    last listings.to_board returned built and identical(result.app.board.value, built.0)
+  }
+
   text = io.read_text(options.file.path()) catch e { fail Failure { message: "{e}" } }
   (listed, assumed) = parse(text) catch bad {
     fail Failure { message: "{options.file}, line {bad.line}: {system.unquoted_line(bad.reason)}" }

@@ -125,6 +125,33 @@ test "undoing or redoing past a save is unsaved work, and coming back to it isn'
   })
 }
 
+test "she's told of rows that couldn't stay as listed, and each is saved once" with scenarios {
+  on_machine(() => {
+    write_file(
+      "repeats.csv",
+      """
+        {readings}
+        B,VA01,-33.0,-71.6,2027-01-05T03:14:21Z,2027-01-05T03:14:27Z
+        A,va01,-33.0,-71.6,2027-01-05T03:14:21Z,2027-01-05T03:14:28Z
+        """,
+    )
+    program = start("repeats.csv out.txt")
+    press(program, "", "Read 1 repeated row only once. Left over 1 reading")
+    finish(program, "wq")
+    expect saved().contains("1 event, 1 leftover") and saved().count("VA01") == 2
+  })
+}
+
+test "a damaged bulletin isn't loaded, so it can't be saved without its readings" with scenarios {
+  on_machine(() => {
+    finish(start("readings.csv out.txt"), "wq")
+    damaged = saved().replace(each("End of bulletin", "03:14:27", "Event"), "?")
+    write_file("out.txt", damaged)
+    ended = run_command("out.txt")
+    expect ended.exit_code == 1 and ended.stderr.contains(", line ") and saved() == damaged
+  })
+}
+
 test "a file that isn't a bulletin is never replaced" with scenarios {
   on_machine(() => {
     for arguments in ["readings.csv", "readings.csv ./readings.csv"] {

@@ -25,6 +25,15 @@ test "a station's code is put in capitals" {
     == "C1.CO03"
 }
 
+test "the ends of each range are allowed" {
+  (p, s) = ("2027-01-05T03:14:17Z", "2027-01-05T03:14:20Z")
+  (north, east) = each((90.0, 180.0), (-90.0, -180.0))
+  edge = parse("A", "{north}", "{east}", p, s)
+  expect edge.latitude == north and edge.longitude == east
+  expect arriving(p, "2027-01-05T04:14:17Z").gap() == 1h
+  expect arriving(p, "2027-01-05T03:14:17.0000019Z").gap() == 1us
+}
+
 test "a reading that makes no sense is refused" {
   (p, s) = ("2027-01-05T03:14:17Z", "2027-01-05T03:14:20Z")
   expect parse(each("", "CO 03", "CÑ03", "C\x1b"), "0", "0", p, s) fails Flaw.station

@@ -1,3 +1,7 @@
+import time
+import ./reading { Latitude, Longitude, Reading }
+import ./samples
+
 const header = "station,latitude,longitude,p_time,s_time"
 const times = "2027-01-05T03:14:17Z,2027-01-05T03:14:20Z"
 
@@ -12,6 +16,32 @@ test "columns are found by name, and others are ignored" {
 test "a reading with no event is a leftover" {
   expect parse("event,{header}\nA,X,0,0,{times}\n,Y,0,0,{times}").map(it => it.event) == ["A", none]
   expect parse("{header}\nX,0,0,{times}")[0].event is none
+}
+
+type GapMicros = Int where 1 <= it <= 3_600_000_000
+
+data Row { is_placed: Bool, latitude: Latitude, longitude: Longitude, p_us: i32, gap_us: GapMicros }
+
+test "every row is read, in order and unaltered" (rows: List<Row>) {
+  var text = "{header},event\n", expected = List<Listing>()
+  for at, row in rows {
+    p_time = samples.at(0) + 1us * Int(row.p_us)
+    s_time = p_time + 1us * row.gap_us
+    text.add("S{at},{row.latitude},{row.longitude},{time.format(p_time)},{time.format(s_time)},")
+    text.add(if row.is_placed { "\"Illapel, {at}\"\n" } else { "\n" })
+    expected.push(Listing {
+      reading: Reading {
+        station: "S{at}",
+        latitude: row.latitude,
+        longitude: row.longitude,
+        p_time,
+        s_time,
+      },
+      event: if row.is_placed { "Illapel, {at}" } else { none },
+    })
+  }
+
+  expect parse(text) == expected
 }
 
 test "a header alone is no readings" { expect parse(header).is_empty() }
