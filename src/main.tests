@@ -193,6 +193,19 @@ test "a bulletin that has changed since her last save is replaced only if she sa
   })
 }
 
+test "saving on the way out asks too, and stays open if the save doesn't happen" with scenarios {
+  on_machine(() => {
+    finish(start("readings.csv out.txt"), "wq")
+    before = saved()
+    program = start("readings.csv out.txt")
+    press(program, "xqw", "Replace it?")
+    press(program, "nq", "Quit anyway?")
+    expect saved() == before
+    finish(program, "wy")
+    expect saved().contains("1 leftover")
+  })
+}
+
 test "a place that could never be saved to is reported before any work is done" with scenarios {
   on_machine(() => {
     write_file("folder/notes.txt", "notes")
@@ -242,13 +255,15 @@ test "unsaved work outlives Ctrl-C or a signal" with scenarios {
   on_machine(() => {
     program = start("readings.csv out.txt")
     press(program, "x", "unsaved")
-    match each(0..3) {
+    way = each(0..4)
+    match way {
       0 => program.type_text("\x03")
       1 => program.signal(:term)
-      else => program.signal(:hup)
+      2 => program.signal(:hup)
+      else => program.close_input()
     }
 
-    expect program.wait_for_exit(10s) is some(code) and code != 0
+    expect program.wait_for_exit(10s) == [130, 143, 129, 130][way]
     output = program.stderr()
     name = output.cut_text("your unsaved work is in ").1 else panic("it didn't say: {output}")
     expect (read_file(name.trim()) else "").contains("1 event, 1 leftover")

@@ -43,6 +43,16 @@ pub fn rescue(text: Str) -> Text {
 
   now = time.format(Clock.now()).replace(":", "")
   io.make_folders("quakesort-unsaved")
-  io.save_new("quakesort-unsaved/{now}.txt", text)
-  "quakesort-unsaved/{now}.txt"
+
+  // One hangup can stop several sittings at the same instant.
+  var name = "{now}.txt", number = 1
+  loop {
+    io.save_new("quakesort-unsaved/{name}", text) catch io.Error { reason: :exists, .. } {
+      number += 1
+      name = "{now}-{number}.txt"
+      continue
+    }
+
+    return "quakesort-unsaved/{name}"
+  }
 }
