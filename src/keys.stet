@@ -42,6 +42,10 @@ pub table summary(mode: Mode) -> [Str; 2] {
 
 // Returns a request to save, for the caller to carry out.
 pub fn handle(edit state: App) -> SaveRequest? {
+  claim if result is some(asked) {
+    any press returned some(made) { made == asked }
+  }
+
   var request: SaveRequest? = none
   ui.intercept_keys(event => {
     :key(key, :plain) = event else return false

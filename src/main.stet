@@ -29,6 +29,10 @@ claim never uses files except [io.read, io.read_text, saving.save, saving.rescue
 claim never uses App.mark_saved except [save]
 claim never uses ui.quit except [save, keys.press]
 
+// Nothing gets around the claims on `save` and its one caller.
+claim never uses saving.save except [save]
+claim never uses save except [run_on_screen]
+
 // Every suggestion comes from one of the two methods that are proved to use the tolerance in force.
 claim never uses suggest.readings_for except [App.suggested_readings]
 claim never uses suggest.lane_for except [App.suggested_lane]
@@ -152,6 +156,11 @@ fn save(edit sitting: Sitting, file: cli.File, request: SaveRequest) {
 }
 
 fn run_on_screen(edit sitting: Sitting, destination: cli.File) -> ui.Ending {
+  // Every save is one that a key asked for, with the answer that she gave.
+  claim before save(_, _, request) {
+    any view.show returned some(asked) { asked == request }
+  }
+
   (ending, received) = terminal.full_screen(time_to_stop, screen => with ScreenIo = screen.io() {
     ui.run(
       edit sitting,

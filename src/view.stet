@@ -19,6 +19,8 @@ Scroll is Bytes
 
 // Returns a request to save, for the caller to carry out.
 pub fn show(edit state: App) -> SaveRequest? {
+  claim last keys.handle returned asked and asked == result
+
   title(state)
   ui.with_size((columns, _) => {
     if state.mode is :reading_help {
