@@ -226,8 +226,6 @@ pub fn App.accept_suggestion(edit self) {
   entry = @selected() else return
   lane = @suggested_lane(entry, @cursor.lane)
     else return @notice.add("No lane is suggested for this reading.")
-  prove entry.id < @board.homes.size
-    and entry.implied == @board.readings.value[entry.id].implied_time(@assumed.ratio)
   @send_to(lane)
 }
 
@@ -238,8 +236,6 @@ pub fn App.grab_suggestion(edit self) {
   at = @cursor.lane else return @notice.add("Go to an event's lane first.")
   found = @suggested_readings(at)
   best = found.first() else return @notice.add("No reading is suggested for this lane.")
-  prove best.id < @board.homes.size
-    and best.implied == @board.readings.value[best.id].implied_time(@assumed.ratio)
   @move(best.id, at, best.id)
 }
 

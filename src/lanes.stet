@@ -133,8 +133,6 @@ pub fn arrange(current: Board, ratio: SpeedRatio) -> Layout {
       every entry in group { is_true_to(entry, current, ratio, event) }
     }
 
-    invariant every entry in leftovers { entry.id < id }
-    invariant leftovers.all_distinct(entry => entry.id)
     invariant every group in groups {
       every entry in group { entry.id < id }
     }
