@@ -121,6 +121,15 @@ pub fn App.suggested_readings(self, at: Size) -> List<Entry> {
     }
   }
 
+  claim every home in @layout.lanes {
+    every entry in home.entries {
+      if suggest.is_stray(entry, home, @assumed.tolerance)
+          and suggest.may_be_suggested(entry, @layout.lanes[at], @assumed.tolerance) {
+        lanes.holds(result, entry.id)
+      }
+    }
+  }
+
   suggest.readings_for(@layout.lanes[at], @layout.value, @assumed.tolerance)
 }
 

@@ -25,7 +25,8 @@ import ./view
 // Nothing is written to a file except by the two functions in saving.stet.
 claim never uses files except [io.read, io.read_text, saving.save, saving.rescue]
 
-// Only `save` says that work is saved, and only it and a key can quit.
+// Only loading and saving make work count as saved, and only a save or a key can quit.
+claim never uses App.new except [load]
 claim never uses App.mark_saved except [save]
 claim never uses ui.quit except [save, keys.press]
 
