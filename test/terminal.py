@@ -8,34 +8,63 @@ import subprocess
 import termios
 
 
-def type_into(arguments, keys):
-    """Types the keys once the lanes are on the screen, and expects them to end the program."""
-    keyboard, terminal = pty.openpty()
-    fcntl.ioctl(terminal, termios.TIOCSWINSZ, struct.pack("4H", 40, 160, 0, 0))
-    program = subprocess.Popen([os.environ["PROGRAM"], *arguments], stdin=terminal, stdout=terminal)
-    os.close(terminal)
+class Sitting:
+    """The program on a terminal of its own, for as long as a `with` block lasts."""
 
-    def read():
-        assert select.select([keyboard], [], [], 60)[0], "the program has gone quiet"
+    def __init__(self, arguments):
+        self.keyboard, terminal = pty.openpty()
+        fcntl.ioctl(terminal, termios.TIOCSWINSZ, struct.pack("4H", 40, 160, 0, 0))
+        self.program = subprocess.Popen(
+            [os.environ["PROGRAM"], *arguments],
+            stdin=terminal,
+            stdout=terminal,
+            stderr=terminal,
+            start_new_session=True,
+            preexec_fn=lambda: fcntl.ioctl(0, termios.TIOCSCTTY, 0),
+        )
+        os.close(terminal)
+
+    def __enter__(self):
+        return self
+
+    def __exit__(self, *_):
+        self.program.kill()
+        self.hang_up()
+
+    def read(self):
+        assert select.select([self.keyboard], [], [], 60)[0], "the program has gone quiet"
         try:
-            return os.read(keyboard, 65536)
+            return os.read(self.keyboard, 65536)
         except OSError:
             return b""  # On Linux, this is how a read says that the program has ended.
 
-    try:
+    def wait_for(self, text):
         screen = b""
-        while b"Leftovers" not in screen:
-            output = read()
-            assert output, "the program ended before it drew anything"
+        while text.encode() not in screen:
+            output = self.read()
+            assert output, f"the program ended before it drew {text!r}: {screen[-500:]}"
             screen += output
 
-        os.write(keyboard, keys.encode())
-        while read():
+    def type(self, keys):
+        os.write(self.keyboard, keys.encode())
+
+    def hang_up(self):
+        if self.keyboard is not None:
+            os.close(self.keyboard)
+            self.keyboard = None
+
+    def wait_for_exit(self):
+        while self.keyboard is not None and self.read():
             pass
-        assert program.wait(60) == 0
-    finally:
-        program.kill()
-        os.close(keyboard)
+        return self.program.wait(60)
+
+
+def type_into(arguments, keys):
+    """Types the keys once the lanes are on the screen, and expects them to end the program."""
+    with Sitting(arguments) as sitting:
+        sitting.wait_for("Leftovers")
+        sitting.type(keys)
+        assert sitting.wait_for_exit() == 0
 
 
 def read_bulletin(name):
