@@ -4,6 +4,7 @@
 import cli
 import io
 import screen_io { ScreenIo }
+import sockets
 import system
 import terminal
 import extra/term_ui as ui
@@ -33,6 +34,12 @@ claim never uses ui.quit except [save, keys.press]
 // Nothing gets around the claims on `save` and its one caller.
 claim never uses saving.save except [save]
 claim never uses save except [run_on_screen]
+
+// No signal that asks the program to stop can end it while it's keeping her work.
+claim before rescue(_) inside sockets.ignore_signals { true }
+claim before sockets.ignore_signals(these, _) {
+  these.has(:int) and these.has(:quit) and these.has(:term) and these.has(:hup)
+}
 
 // Every suggestion comes from one of the two methods that are proved to use the tolerance in force.
 claim never uses suggest.readings_for except [App.suggested_readings]

@@ -1,6 +1,7 @@
 #!/usr/bin/env python3
 """Interrupts work on 100,000 readings, where keeping it takes long enough for more to go wrong."""
 import pathlib
+import signal
 import time
 
 from sequence import write_sequence
@@ -24,11 +25,25 @@ def check_work_is_kept(case, interrupt):
     kept[0].unlink()
 
 
-def ctrl_c_twice(sitting):
-    sitting.type("\x03")
-    sitting.wait_for("\x1b[?1049l")  # This leaves the full screen.
-    time.sleep(0.1)
-    sitting.type("\x03")
+ways_to_stop = {
+    "Ctrl-C": lambda sitting: sitting.type("\x03"),
+    "SIGINT": lambda sitting: sitting.program.send_signal(signal.SIGINT),
+    "SIGQUIT": lambda sitting: sitting.program.send_signal(signal.SIGQUIT),
+    "SIGTERM": lambda sitting: sitting.program.send_signal(signal.SIGTERM),
+    "a hangup": Sitting.hang_up,
+}
 
 
-check_work_is_kept("Ctrl-C twice", ctrl_c_twice)
+def one_after_another(first, second):
+    def interrupt(sitting):
+        ways_to_stop[first](sitting)
+        sitting.wait_for("\x1b[?1049l")  # This leaves the full screen.
+        time.sleep(0.25)  # The runtime takes a quicker SIGINT for an echo of the first.
+        ways_to_stop[second](sitting)
+
+    return interrupt
+
+
+for first in ["Ctrl-C", "SIGTERM"]:
+    for second in ways_to_stop:
+        check_work_is_kept(f"{first} and then {second}", one_after_another(first, second))
