@@ -34,9 +34,11 @@ claim never uses ui.quit except [save, keys.press]
 // Nothing gets around the claims on `save` and its one caller.
 claim never uses saving.save except [save]
 claim never uses save except [run_on_screen]
+claim never uses run_on_screen except [work_on]
 
 // No signal that asks the program to stop can end it while it's keeping her work.
 claim before rescue(_) inside sockets.ignore_signals { true }
+
 claim before sockets.ignore_signals(these, _) {
   these.has(:int) and these.has(:quit) and these.has(:term) and these.has(:hup)
 }
@@ -209,13 +211,10 @@ fn rescue(state: App) {
   io.print_error("quakesort: your unsaved work is in {name}")
 }
 
-fn run(options: Options) -> ui.Ending {
+fn work_on(edit sitting: Sitting, destination: cli.File) -> ui.Ending {
   // However the screen closes, unless she quit, there's a try at keeping her work.
-  claim not run_on_screen called or run_on_screen returned :quit or rescue called
+  claim run_on_screen returned :quit or rescue called
 
-  var sitting = load(options)
-  destination = options.bulletin else options.file
-  check_destination(destination)
   ending = run_on_screen(edit sitting, destination) catch failure {
     rescue(sitting.app)
     fail failure
@@ -223,6 +222,15 @@ fn run(options: Options) -> ui.Ending {
 
   if ending is :interrupted { rescue(sitting.app) }
   ending
+}
+
+fn run(options: Options) -> ui.Ending {
+  var sitting = load(options)
+  destination = options.bulletin else options.file
+  check_destination(destination)
+
+  // The screen catches these itself while it's open. This covers them from the instant it closes.
+  sockets.ignore_signals([:int, :quit, :term, :hup], () => work_on(edit sitting, destination))
 }
 
 fn main() -> u8 {
