@@ -47,3 +47,15 @@ def one_after_another(first, second):
 for first in ["Ctrl-C", "SIGTERM"]:
     for second in ways_to_stop:
         check_work_is_kept(f"{first} and then {second}", one_after_another(first, second))
+
+
+def with_keys_waiting(way):
+    def interrupt(sitting):
+        sitting.type("jk" * 1000)  # Drawing after each of these would take most of a minute.
+        time.sleep(0.25)
+        ways_to_stop[way](sitting)
+
+    return interrupt
+
+
+check_work_is_kept("a hangup with keys waiting", with_keys_waiting("a hangup"))
