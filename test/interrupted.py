@@ -12,13 +12,19 @@ type_into(["large.csv", "saved.txt"], "nwq")
 saved = pathlib.Path("saved.txt").read_bytes()
 
 
+def make_a_change(sitting):
+    sitting.wait_for("Leftovers")
+    sitting.type("n")
+    sitting.wait_for("unsaved")
+
+
 def check_work_is_kept(case, interrupt):
     with Sitting(["large.csv", "large.txt"]) as sitting:
-        sitting.wait_for("Leftovers")
-        sitting.type("n")
-        sitting.wait_for("unsaved")
+        make_a_change(sitting)
         interrupt(sitting)
+        interrupted = time.monotonic()
         sitting.wait_for_exit()
+        assert time.monotonic() - interrupted < 20, f"{case} took too long to stop it"
 
     kept = list(pathlib.Path().glob("quakesort-unsaved/*"))
     assert len(kept) == 1 and kept[0].read_bytes() == saved, f"{case} lost her work"
@@ -51,11 +57,22 @@ for first in ["Ctrl-C", "SIGTERM"]:
 
 def with_keys_waiting(way):
     def interrupt(sitting):
-        sitting.type("jk" * 1000)  # Drawing after each of these would take most of a minute.
+        sitting.type("jk" * 2000)  # To carry out all of these would take about a minute.
         time.sleep(0.25)
         ways_to_stop[way](sitting)
 
     return interrupt
 
 
-check_work_is_kept("a hangup with keys waiting", with_keys_waiting("a hangup"))
+# Ctrl-C is left out, since it's a key that waits its turn.
+for way in ["SIGINT", "SIGQUIT", "SIGTERM", "a hangup"]:
+    check_work_is_kept(f"{way} with keys waiting", with_keys_waiting(way))
+
+# Keeping the work may take its time. Here it has to be printed, to a terminal that's slow to read.
+pathlib.Path("quakesort-unsaved").rmdir()
+pathlib.Path("quakesort-unsaved").touch()
+with Sitting(["large.csv", "large.txt"]) as sitting:
+    make_a_change(sitting)
+    ways_to_stop["SIGTERM"](sitting)
+    time.sleep(8)
+    sitting.wait_for("End of bulletin")

@@ -43,7 +43,7 @@ class Sitting:
         while text.encode() not in screen:
             output = self.read()
             assert output, f"the program ended before it drew {text!r}: {screen[-500:]}"
-            screen += output
+            screen = screen[-500:] + output
 
     def type(self, keys):
         os.write(self.keyboard, keys.encode())
