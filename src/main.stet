@@ -6,6 +6,7 @@ import io
 import screen_io { ScreenIo }
 import sockets
 import system
+import tasks
 import terminal
 import extra/term_ui as ui
 import ./app { App, SaveRequest }
@@ -69,8 +70,9 @@ Options is cli.Cli {
   depth as "--depth KM"
 }
 
-// How long the program has to finish after a signal such as SIGTERM.
-const time_to_stop = 5s
+// This long after a signal such as SIGTERM, the program is killed even if her work isn't kept yet.
+// So it's only for a program that's stuck.
+const time_to_stop = 10m
 
 // Esc and a quick second key are two keys, and the mouse is left for selecting text.
 const screen_options = ui.Options { uses_mouse: false, uses_alt: false }
@@ -176,6 +178,9 @@ fn run_on_screen(edit sitting: Sitting, destination: cli.File) -> ui.Ending {
       edit sitting,
       screen_options,
       (edit draft, edit provider) => with ui.View = edit provider {
+        // After a signal, the keys that are still waiting would only hold up keeping her work.
+        if tasks.is_canceled() { return }
+
         if view.show(edit draft.app) is some(request) { save(edit draft, destination, request) }
       },
     )
