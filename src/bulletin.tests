@@ -137,6 +137,10 @@ test "a damaged line is reported" {
   expect parse(small_bulletin().replace("14:23", "14:03")) fails BadLine { line: 11, .. }
 }
 
+test "a row that was joined to the one above it is reported, and not dropped" {
+  expect parse(small_bulletin().replace("+0.00s\n", "+0.00s")) fails BadLine { line: 10, .. }
+}
+
 test "only its first line makes a file a bulletin, and so one that a save may replace" {
   expect not is_bulletin(
     each("", "Revised", "Revised bulletin,station\n", "notes\nRevised bulletin\n")
