@@ -141,6 +141,56 @@ test "a row that was joined to the one above it is reported, and not dropped" {
   expect parse(small_bulletin().replace("+0.00s\n", "+0.00s")) fails BadLine { line: 10, .. }
 }
 
+// It has every kind of line, and an event with no place, one with one and one with two.
+fn varied_lines() -> List<Text> {
+  line_up = samples.board_in_a_line().readings.value
+  listed = line_up.map(it => Listing { reading: it, event: "Two" })
+    + line_up.map(it => Listing {
+      reading: Reading { ..it, longitude: if it.station == "M" { -71.1 } else { -70.0 } },
+      event: "One",
+    })
+    + [("X", 0), ("Y", 9000)].map(((station, ms)) => Listing {
+      reading: samples.implying(station, ms),
+      event: "None",
+    })
+    + [Listing { reading: samples.implying("Z", 0), event: none }]
+
+  write(Board.new(listed), Assumptions {}).lines().map(line => Text(line))
+}
+
+test "whatever is added to a line, except to an event's name, is reported and not dropped" {
+  lines = varied_lines()
+  expect lines.count(line => line.contains("misfit")) == 2
+  expect lines.count(line => line.contains("W or ")) == 1
+
+  additions = lines.filter(line => not line.is_empty()) + ["noisy", "clock drift, ask Ana", "0.5"]
+  for at in 1..lines.size {
+    if lines[at].is_empty() or lines[at].starts_with("Event") { continue }
+    for added in additions {
+      edited = lines[..at] + ["{lines[at]} {added}"] + lines[at + 1..]
+      expect parse(edited.join("\n")) fails BadLine { .. }
+    }
+  }
+}
+
+test "a note is reported, even if it begins like one of the bulletin's own lines" {
+  lines = varied_lines()
+  for line in lines.filter(line => not line.starts_with("Event")) {
+    note = "{line.trim().cut(' ').0} as Ana said on the phone"
+    expect parse((lines[..4] + [note] + lines[4..]).join("\n")) fails BadLine { line: 5, .. }
+  }
+}
+
+test "rows can be added by hand, and what was worked out can be changed" {
+  added = "W -31 -71 2027-01-05T03:14:08Z 2027-01-05T03:14:14Z"
+  edited = small_bulletin()
+    .replace("\nLeftovers", "{added}\nLeftovers")
+    .replace("Began: 2027-01-05T03:14:00.000Z", "Began: 03:14")
+    .replace("none, as fewer than three stations agree", "31.5S 72W, misfit 0 km")
+  expect parse(edited).0.map(it => "{it.reading.station} {it.event else "-"}")
+    == ["X A", "Y A", "W A", "Z -"]
+}
+
 test "only its first line makes a file a bulletin, and so one that a save may replace" {
   expect not is_bulletin(
     each("", "Revised", "Revised bulletin,station\n", "notes\nRevised bulletin\n")
