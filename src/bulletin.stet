@@ -103,8 +103,33 @@ fn parse_assumptions(line: Str) -> Assumptions? {
   }
 }
 
-// Times and locations that were worked out are skipped. A station's code has no small letters, so
-// it can't be mistaken for a word that begins another kind of line.
+// True if the line has only what `write` works out afresh, so that skipping it loses nothing.
+fn is_worked_out(words: [Str]) -> Bool {
+  match words {
+    []
+      | ["Totals:", _, "event," | "events,", _, "leftover" | "leftovers"]
+      | ["Began:", _]
+      | ["Stations:", _, "of", "which", _, "outside", "the", "tolerance"]
+      | ["Location:", "none,", "as", "fewer", "than", "three", "stations", "agree"]
+      | ["Location:", _, _, "misfit", _, "km"]
+      | ["Location:", _, _, "or", _, _, "misfit", _, "km"] => true
+    else => words.join(" ").trim_suffix(" offset") == headings.join(" ")
+  }
+}
+
+// The same, for what follows a reading in its row.
+fn is_worked_out_ending(words: [Str]) -> Bool {
+  match words {
+    [] => true
+    [implied] => time.parse(implied) is not none
+    [implied, offset] | [implied, offset, "stray"] =>
+      time.parse(implied) is not none and offset.strip_suffix("s")?.to_float() is not none
+    else => false
+  }
+}
+
+// Anything that the next save would drop is refused, unless it was only worked out. A station's
+// code has no small letters, so it can't be mistaken for a word that begins another kind of line.
 pub fn parse(text: Str) -> (List<Listing>, Assumptions) {
   lines = text.trim_end().lines()
   if lines.size < 3 or lines[lines.size - 1] != last_line {
@@ -117,14 +142,24 @@ pub fn parse(text: Str) -> (List<Listing>, Assumptions) {
   var found = List<Listing>(), event: Text? = none
   for index in 2..lines.size - 1 {
     line = index + 1
-    match lines[index].words().list() {
-      [] | ["Totals:" | "Began:" | "Stations:" | "Location:" | "station", ..] => {}
+    words = lines[index].words().list()
+    if is_worked_out(words) { continue }
+
+    match words {
       ["Event", _, ..] =>
         event = listings.event_name(lines[index].trim().trim_prefix("Event"), line)
       ["Leftovers"] => event = none
+      ["Totals:" | "Began:" | "Stations:" | "Location:" | "station", ..] => fail BadLine {
+        line,
+        reason: "words have been added to this line, or taken from it",
+      }
       [station, latitude, longitude, p_time, s_time, ..] => {
         parsed = reading.parse(station, latitude, longitude, p_time, s_time) catch flaw {
           fail BadLine { line, reason: flaw.message }
+        }
+
+        if not is_worked_out_ending(words[5..]) {
+          fail BadLine { line, reason: "something has been added after this reading" }
         }
 
         found.push(Listing { reading: parsed, event })
