@@ -352,3 +352,12 @@ test "an option that's given again overrides the bulletin's, and leaves the othe
     expect not saved().contains("31.50S 72.00W")
   })
 }
+
+test "an option that differs from the bulletin's is unsaved work" with scenarios {
+  on_machine(() => {
+    finish(start("readings.csv out.txt"), "wq")
+    program = start("out.txt --tolerance 0.1")
+    press(program, "q", "Quit anyway?")
+    finish(program, "y")
+  })
+}
