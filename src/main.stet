@@ -106,6 +106,11 @@ fn load(options: Options) -> Sitting {
     last listings.to_board returned built and identical(result.app.board.value, built.0)
   }
 
+  // The assumptions that count as saved are the ones that the bulletin has, whatever the options.
+  claim if succeeds {
+    every bulletin.parse returned parsed { result.app.saved_assumed == parsed.1 }
+  }
+
   text = io.read_text(options.file.path()) catch e { fail Failure { message: "{e}" } }
   (listed, assumed) = parse(text) catch bad {
     fail Failure { message: "{options.file}, line {bad.line}: {system.unquoted_line(bad.reason)}" }

@@ -356,8 +356,17 @@ test "an option that's given again overrides the bulletin's, and leaves the othe
 test "an option that differs from the bulletin's is unsaved work" with scenarios {
   on_machine(() => {
     finish(start("readings.csv out.txt"), "wq")
-    program = start("out.txt --tolerance 0.1")
+    program = start("out.txt {each("--tolerance 0.1", "--vp 7", "--vp-vs 2", "--depth 80")}")
     press(program, "q", "Quit anyway?")
     finish(program, "y")
+  })
+}
+
+test "an option isn't unsaved work if the bulletin has it too, or there's none yet" with scenarios {
+  on_machine(() => {
+    finish(start("readings.csv out.txt {deep_options}"), "q")
+    finish(start("readings.csv out.txt {deep_options}"), "wq")
+    finish(start("out.txt {deep_options}"), "q")
+    finish(start("out.txt --tolerance 0.6"), "-q")
   })
 }
