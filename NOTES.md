@@ -27,5 +27,5 @@
 - A mixed lane can be saved, and the bulletin marks its strays.
 - A bulletin records the four options, and they hold when it's reopened unless they're given again. Its times and locations are worked out afresh, so hand edits to those are lost.
 - Rows can be moved, added or deleted by hand, and events renamed. A bulletin with any other added words, such as a note or two rows on one line, isn't loaded, and the line is named.
-- Changing the tolerance counts as unsaved work, and isn't undone by `u`.
+- Changing the tolerance counts as unsaved work, and isn't undone by `u`. So does reopening a bulletin with an option that differs from its own.
 - `q` asks first if there's unsaved work. Ctrl-C, SIGTERM or a hangup keeps it as a new bulletin in quakesort-unsaved/, in the working folder, or prints it if that fails. A further Ctrl-C or signal is ignored until that's done. A signal drops any keys that were still waiting their turn.

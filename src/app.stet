@@ -46,9 +46,11 @@ pub type App {
     identical(@saved_board, old @saved_board) and @saved_assumed == old @saved_assumed
   }
 
-pub fn App.new(take loaded: Board, assumed: Assumptions) -> App {
+// `recorded` is what the loaded file says was assumed, if it says.
+pub fn App.new(take loaded: Board, assumed: Assumptions, recorded: Assumptions? = none) -> App {
   claim identical(result.board.value, old loaded) and result.assumed == assumed
-  claim result.is_as_saved()
+  claim identical(result.saved_board.value, old loaded)
+  claim result.saved_assumed == (recorded else assumed)
 
   layout = lanes.arrange(loaded, assumed.ratio)
   first = Frozen.of(loaded)
@@ -58,7 +60,7 @@ pub fn App.new(take loaded: Board, assumed: Assumptions) -> App {
     cursor: cursor.start(layout),
     layout: Frozen.of(layout),
     saved_board: first,
-    saved_assumed: assumed,
+    saved_assumed: recorded else assumed,
   }
 }
 

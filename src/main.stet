@@ -82,12 +82,12 @@ type Failure { message: LogLine }
 // `seen` is the text that was last loaded or saved.
 type Sitting { app: App, seen: Frozen<Text> }
 
-fn parse(text: Str) -> (List<Listing>, Assumptions) {
-  if bulletin.is_bulletin(text) {
-    bulletin.parse(text)
-  } else {
-    (readings_file.parse(text), Assumptions {})
-  }
+// Only a bulletin records its assumptions.
+fn parse(text: Str) -> (List<Listing>, Assumptions?) {
+  if not bulletin.is_bulletin(text) { return (readings_file.parse(text), none) }
+
+  (listed, recorded) = bulletin.parse(text)
+  (listed, recorded)
 }
 
 fn Options.applied_to(self, assumed: Assumptions) -> Assumptions {
@@ -112,12 +112,12 @@ fn load(options: Options) -> Sitting {
   }
 
   text = io.read_text(options.file.path()) catch e { fail Failure { message: "{e}" } }
-  (listed, assumed) = parse(text) catch bad {
+  (listed, recorded) = parse(text) catch bad {
     fail Failure { message: "{options.file}, line {bad.line}: {system.unquoted_line(bad.reason)}" }
   }
 
   (loaded, notice) = listings.to_board(listed)
-  var state = App.new(loaded, options.applied_to(assumed))
+  var state = App.new(loaded, options.applied_to(recorded else Assumptions {}), recorded)
   state.notice = notice
   Sitting { app: state, seen: Frozen.of(text) }
 }
