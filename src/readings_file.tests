@@ -13,6 +13,10 @@ test "columns are found by name, and others are ignored" {
     == [("CO03", -30.8, -70.7)]
 }
 
+test "columns that are ignored may share a name" {
+  expect parse("{header},weight,weight\nX,0,0,{times},1,2").size == 1
+}
+
 test "a reading with no event is a leftover" {
   expect parse("event,{header}\nA,X,0,0,{times}\n,Y,0,0,{times}").map(it => it.event) == ["A", none]
   expect parse("{header}\nX,0,0,{times}")[0].event is none
