@@ -17,6 +17,25 @@ test "columns that are ignored may share a name" {
   expect parse("{header},weight,weight\nX,0,0,{times},1,2").size == 1
 }
 
+const other_names: [Str] = ["weight", "Weight ", "", "events", "p_time_error"]
+
+test "other columns change nothing, wherever they are" (others: List<(u8, u8)>) {
+  (plain_header, plain_row) = ("event,{header}", "A,X,-31,-71,{times}")
+  var names = plain_header.split(',').list(), cells = plain_row.split(',').list()
+  for (name, position) in others {
+    at = Int(position) % (names.size + 1)
+    names.insert(at, other_names[name % other_names.size])
+    cells.insert(at, "7")
+  }
+
+  expect parse("{names.join(",")}\n{cells.join(",")}") == parse("{plain_header}\n{plain_row}")
+}
+
+test "a column that's read can't be there twice, since either might be meant" {
+  column = each("event", "station", "Latitude", "longitude", " p_time", "s_time")
+  expect parse("event,{header},{column}\nA,X,0,0,{times},0") fails BadLine { line: 1, .. }
+}
+
 test "a reading with no event is a leftover" {
   expect parse("event,{header}\nA,X,0,0,{times}\n,Y,0,0,{times}").map(it => it.event) == ["A", none]
   expect parse("{header}\nX,0,0,{times}")[0].event is none
@@ -63,6 +82,8 @@ test "a mistake is reported with its line" {
   }
 
   expect parse("{header}\nA,0,{times}\n") fails BadLine { line: 2, .. }
+  expect parse("{header}\nA,0,0,{times},0\n") fails BadLine { line: 2, .. }
+  expect parse("{header},note\nA,0,0,{times}\n") fails BadLine { line: 2, .. }
 }
 
 test "any text is read or refused" (text: Text) {
