@@ -4,35 +4,46 @@ import ./board { Listing }
 import ./listings { BadLine }
 import ./reading
 
-const required_columns: [Str] = ["station", "latitude", "longitude", "p_time", "s_time"]
+fn find_column(names: [Text], name: Str) -> Size? {
+  if names.count(it => it == name) > 1 {
+    fail BadLine { line: 1, reason: "there's more than one column called {name}" }
+  }
 
-fn cell(rows: csv.Reader, column: Str) -> Str {
-  (rows.get(column) else panic("the header has that column")).trim()
+  names.find_where(it => it == name)
+}
+
+fn column(names: [Text], name: Str) -> Size {
+  find_column(names, name) else fail BadLine { line: 1, reason: "there's no column called {name}" }
 }
 
 fn read_rows(text: Str) -> List<Listing> {
-  var rows = csv.named_reader(text, ',')
-  rows.rename_columns(name => name.trim().lower_ascii())
-  for column in required_columns {
-    if not rows.names.any(name => name == column) {
-      fail BadLine { line: 1, reason: "there's no column called {column}" }
-    }
-  }
+  // A named reader would refuse two columns with one name, even if they're ignored.
+  var rows = csv.reader(text, ',')
+  names: List<Text> = if rows.next() { rows.row.map(name => name.trim().lower_ascii()) } else { [] }
+  station = column(names, "station")
+  (latitude, longitude) = (column(names, "latitude"), column(names, "longitude"))
+  (p_time, s_time) = (column(names, "p_time"), column(names, "s_time"))
+  event_column = find_column(names, "event")
 
   var found = List<Listing>()
   while rows.next() {
+    cells = rows.row
+    if cells.size != names.size {
+      fail csv.ParseError { line: rows.line, kind: :wrong_cell_count }
+    }
+
     parsed = reading.parse(
-      cell(rows, "station"),
-      cell(rows, "latitude"),
-      cell(rows, "longitude"),
-      cell(rows, "p_time"),
-      cell(rows, "s_time"),
+      cells[station].trim(),
+      cells[latitude].trim(),
+      cells[longitude].trim(),
+      cells[p_time].trim(),
+      cells[s_time].trim(),
     ) catch flaw {
       fail BadLine { line: rows.line, reason: flaw.message }
     }
 
     // With no event column, every reading starts as a leftover.
-    event = listings.event_name(rows.get("event") else "", rows.line)
+    event = if event_column is some(at) { listings.event_name(cells[at], rows.line) } else { none }
     found.push(Listing { reading: parsed, event })
   }
 
