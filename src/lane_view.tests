@@ -1,5 +1,7 @@
 import ./assumptions { Assumptions }
+import ./board { Board, Listing }
 import ./model { Model, Start }
+import ./reading { Reading }
 import ./samples { board_of, board_in_a_line }
 
 fn frame_of(state: App, lane: Size?) -> Frame {
@@ -71,6 +73,26 @@ test "each lane shows the time, strays, suggestions and location that the model 
 test "both places are shown when the stations are in a line" {
   rows = drawn(App.new(board_in_a_line(), Assumptions {}), 0)
   expect [rows[3], rows[4].trim_prefix("or ")].sorted() == ["31.50S 70.00W", "31.50S 72.00W"]
+}
+
+// Three stations at these longitudes agree on a time, and P took this many ms to reach each.
+fn board_with(stations: [(F64, Int); 3]) -> Board {
+  Board.new(List.filled_by(3, i => Listing {
+    reading: Reading {
+      station: ["N", "M", "S"][i],
+      latitude: [-30.5, -31.5, -33.0][i],
+      longitude: stations[i].0,
+      p_time: samples.at(stations[i].1),
+      s_time: samples.at(stations[i].1 * 7 / 4),
+    },
+    event: "A",
+  }))
+}
+
+test "a bad misfit is shown, even when there are two places" {
+  current = board_with([(-71.0, 40_000), (-71.0, 12_000), (-71.0, 48_000)])
+  rows = drawn(App.new(current, Assumptions {}), 0)
+  expect rows[4].starts_with("or ") and rows.has("misfit 74.7 km")
 }
 
 test "the line of dots is solid, and a dot is green, just within the tolerance" {
