@@ -1,5 +1,7 @@
+import arrays
 import ./assumptions { Assumptions }
 import ./board { Board, Listing }
+import ./bulletin
 import ./model { Model, Start }
 import ./reading { Reading }
 import ./samples { board_of, board_in_a_line }
@@ -93,6 +95,16 @@ test "a bad misfit is shown, even when there are two places" {
   current = board_with([(-71.0, 40_000), (-71.0, 12_000), (-71.0, 48_000)])
   rows = drawn(App.new(current, Assumptions {}), 0)
   expect rows[4].starts_with("or ") and rows.has("misfit 74.7 km")
+}
+
+test "a lane shows all that the bulletin says of its location" (stations: [(u8, u8); 3]) {
+  current = board_with(arrays.map(stations, ((east, travel)) => {
+    (-71.0 + F64(east % 4) / 4.0, 4000 + 200 * Int(travel))
+  }))
+
+  listed = bulletin.write(current, Assumptions {}).cut_text("Location: ").1 else panic("it has one")
+  rows = drawn(App.new(current, Assumptions {}), 0)
+  for part in listed.lines()[0].replace(" or ", ", or ").split_text(", ") { expect rows.has(part) }
 }
 
 test "the line of dots is solid, and a dot is green, just within the tolerance" {
