@@ -76,19 +76,18 @@ fn verdict(state: App, lane: Lane) {
   }
 }
 
-// Always two rows, so that the lanes line up.
+// Always three rows, so that the lanes line up.
 fn whereabouts(state: App, lane: Lane) {
-  found = location.locate(lane, state.assumed) else {
-    ui.label("No location until", style: muted)
-    return ui.label("3 stations agree", style: muted)
-  }
+  ui.column(height: :fixed(3), () => {
+    found = location.locate(lane, state.assumed) else {
+      ui.label("No location until", style: muted)
+      return ui.label("3 stations agree", style: muted)
+    }
 
-  ui.label(location.place_text(found.place))
-  if found.rival is some(place) {
-    ui.label("or {location.place_text(place)}", style: hint)
-  } else {
+    ui.label(location.place_text(found.place))
+    if found.rival is some(place) { ui.label("or {location.place_text(place)}", style: hint) }
     ui.label("misfit {found.misfit.to_fixed(1)} km", style: muted)
-  }
+  })
 }
 
 // A dot for each implied time, on a line that's solid within the tolerance. Two earthquakes in one

@@ -111,10 +111,10 @@ test "the line of dots is solid, and a dot is green, just within the tolerance" 
   current = board_of([("A", "X", -4000), ("A", "Y", 0), ("A", "Z", 1600)])
   narrow = App.new(current, Assumptions { tolerance: 0.5 })
   wide = App.new(current, Assumptions { tolerance: 2 })
-  expect drawn(narrow, 0)[5] == "◆┈┈┈┈┈┈┈┈┈┈┈┈┈┈┈┈┈┈┈┈┈┈━━━●━━━━┈┈┈┈┈┈●"
-  expect drawn(wide, 0)[5] == "◆┈┈┈┈┈┈┈┈━━━━━━━━━━●━━━━━━●━━┈┈┈┈┈┈┈┈┈"
+  expect drawn(narrow, 0)[6] == "◆┈┈┈┈┈┈┈┈┈┈┈┈┈┈┈┈┈┈┈┈┈┈━━━●━━━━┈┈┈┈┈┈●"
+  expect drawn(wide, 0)[6] == "◆┈┈┈┈┈┈┈┈━━━━━━━━━━●━━━━━━●━━┈┈┈┈┈┈┈┈┈"
   for (state, colors) in [(narrow, [good, bad]), (wide, [good, good])] {
-    dots = frame_of(state, 0).runs()[5].filter(run => run.text == "●")
+    dots = frame_of(state, 0).runs()[6].filter(run => run.text == "●")
     expect dots.map(run => run.style) == colors
   }
 }
