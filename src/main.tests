@@ -1,4 +1,5 @@
 // These tests run the real main on a simulated machine.
+import sim
 import extra/tui
 import server/scenarios {
   HostProcess, becomes_true, read_file, run_command, start_command, wait, write_file,
@@ -219,6 +220,9 @@ test "a place that could never be saved to is reported before any work is done" 
 test "of two analysts who save at once, the second is asked" with scenarios {
   on_machine(() => {
     (first, second) = (start("readings.csv out.txt"), start("readings.csv out.txt"))
+
+    // A save that's held up for 5 s rightly gives up, and isn't asked.
+    sim.set_max_delay(200ms)
     simulate(only: [], () => {
       first.type_text("xw")
       second.type_text("xxw")
