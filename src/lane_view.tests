@@ -1,4 +1,3 @@
-import arrays
 import ./assumptions { Assumptions }
 import ./board { Board, Listing }
 import ./bulletin
@@ -78,7 +77,7 @@ test "both places are shown when the stations are in a line" {
 }
 
 // Three stations at these longitudes agree on a time, and P took this many ms to reach each.
-fn board_with(stations: [(F64, Int); 3]) -> Board {
+fn board_with(stations: [(F64, Int)]) -> Board {
   Board.new(List.filled_by(3, i => Listing {
     reading: Reading {
       station: ["N", "M", "S"][i],
@@ -98,7 +97,7 @@ test "a bad misfit is shown, even when there are two places" {
 }
 
 test "a lane shows all that the bulletin says of its location" (stations: [(u8, u8); 3]) {
-  current = board_with(arrays.map(stations, ((east, travel)) => {
+  current = board_with(stations.map(((east, travel)) => {
     (-71.0 + F64(east % 4) / 4.0, 4000 + 200 * Int(travel))
   }))
 
