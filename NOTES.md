@@ -5,6 +5,13 @@
 - **Which stations count toward a location?** Only those that agree with the lane's time, so a lane of three stations of which one disagrees has no location.
 - **What if the automatic software gave one event two readings from one station?** The file still loads. The first stays, the second becomes a leftover, and the analyst is told.
 - **Which file formats?** The spec names none. Readings come as CSV, and the bulletin is plain text.
+- **Should a location say how uncertain it is?** It doesn't. With three to six of the example's stations and 0.15 s of noise, about 1 in 80 made-up earthquakes was over 25 km from every place shown, though the true place fitted about as well. One was 73 km out, with a misfit of 0.6 km. The alternative is to show how far the good fits reach.
+- **Where else may unsaved work be kept?** If the working folder can't be written to, it's printed, and after a hangup nobody sees that, so it's lost. It's also lost at SIGKILL or a power cut. The alternatives are to keep it beside the bulletin or in the home folder, and to do so after each change.
+- **Is a row that's missing from a bulletin a mistake?** It's taken as deleted on purpose, and nothing is said, though the bulletin's counts no longer add up. The alternative is to warn, or refuse the file.
+- **May the readings file still be growing when it's loaded?** It's taken to be whole. If it's cut off in its last time, as at 03:21:12 for 03:21:12.09Z, that time is accepted. The alternative is to insist on a final line break.
+- **How long are real events' names?** A leftover's arrow has room for about four characters, so 1041A and 1041A.2 both show as "104…", and she has to look at the lanes' own suggestions. The alternative is wider lanes, and fewer of them.
+- **How far back must undo go?** It has no limit. With 100,000 readings each change takes about 1.3 MB, so 600 took 860 MB. The alternative is to forget the oldest changes.
+- **What if a third person saves while "Replace it?" is showing?** `y` replaces whichever bulletin is there by then. The alternative is to ask again.
 
 ## Rules that must always hold
 1. A reading belongs to at most one event.
@@ -17,15 +24,15 @@
 ## Other rules that a user would notice
 - A file with a bad row isn't loaded, and the line is named. The S wave must come after the P wave, and within an hour. Times are kept to the microsecond, and anything finer is dropped.
 - A station's code is ASCII with no spaces, and is put in capitals. Each row has its own coordinates.
-- Rows with the same station, P time and S time are one reading, which stays in the first event that lists it, with the first row's coordinates. The analyst is told.
+- Rows with the same station, P time and S time are one reading, which stays in the first event that lists it, with the first row's coordinates. It takes that first row's place in the file, too. If its event has an earlier reading from the station, it's left over, even if another event lists it. The analyst is told.
 - A reading exactly at the tolerance is within it. One outside its own lane's is a stray, and makes the lane "mixed".
 - Only leftovers and strays are suggested. A reading can be moved by hand to any lane that lacks its station, whatever its time.
 - Lanes are in the order of their times, and a lane goes when its last reading leaves.
 - In a merge, the lane at the cursor keeps its name and its own reading from a shared station. The other reading becomes a leftover.
 - A lane split from A is A.2, then A.3. A lane started from one reading is "new", then "new.2".
-- A second place is shown if it's over 20 km from the best, and its misfit is at most 1.5 times the best's, plus 2 km.
+- A second place is shown if it fits better than the places around it, is over 20 km from the best, and has a misfit of at most 1.5 times the best's, plus 2 km.
 - A mixed lane can be saved, and the bulletin marks its strays.
 - A bulletin records the four options, and they hold when it's reopened unless they're given again. Its times and locations are worked out afresh, so hand edits to those are lost.
 - Rows can be moved, added or deleted by hand, and events renamed. A bulletin with any other added words, such as a note or two rows on one line, isn't loaded, and the line is named.
 - Changing the tolerance counts as unsaved work, and isn't undone by `u`. So does reopening a bulletin with an option that differs from its own.
-- `q` asks first if there's unsaved work. Ctrl-C, SIGTERM or a hangup keeps it as a new bulletin in quakesort-unsaved/, in the working folder, or prints it if that fails. A further Ctrl-C or signal is ignored until that's done. A signal drops any keys that were still waiting their turn.
+- `q` asks first if there's unsaved work. Ctrl-C, SIGTERM or a hangup keeps it as a new bulletin in quakesort-unsaved/, in the working folder, or prints it if that fails. A further Ctrl-C or signal is ignored meanwhile. A signal drops any keys that were still waiting, and ends the program after 10 minutes if it's stuck.

@@ -33,27 +33,27 @@ They come as CSV, with these columns in any order. Others are ignored. A reading
 | `--vp KM_PER_S` | 6.5 | The P wave's speed, and so each station's distance |
 | `--depth KM` | 25 | How deep every earthquake is taken to be |
 
-A location is rough: it takes straight rays through uniform rock, at that one depth. Its misfit says how well the stations' distances agree with it, and isn't an error bar. If a second place fits about as well, as when the stations are nearly in a line, both are shown.
+A location is rough: it takes straight rays through uniform rock, at that one depth. Its misfit says how well the stations' distances agree with it, and isn't an error bar: if the stations are all far off in one direction, a place with a small misfit can still be tens of km out. If a separate place fits about as well, as on the other side of a line of stations, both are shown.
 
 ## What's proved
 These hold for every input, of calls that return.
 - A reading belongs to at most one event, and an event holds at most one reading per station.
 - Once a file's rows have been read, loading them loses no reading, alters none and doubles none. Rows are one reading only if they have the same station, P time and S time. Reading the rows, and the events that they start in, are only tested.
-- No key, undo or redo alters or drops a reading. A move, trade, split or merge moves only the readings that it should, and a move is refused only if the station is taken. That each key asks for the right change is only tested.
+- No key, undo or redo alters or drops a reading. A move, a trade, a split or a merge of two events moves only the readings that it should, and a move is refused only if the station is taken. That each key makes the right change, or makes one at all, is only tested.
 - The lanes follow the latest change. Every reading is in its own event's lane, or the leftovers, just once, and nowhere else.
 - A reading's implied time is right to a microsecond, and a lane's time is the median of its readings'.
 - A lane has a location exactly when three different stations agree with its time, under the tolerance that's in force. The search uses only readings that agree, and the depth that's in force. That goes for the screen and the bulletin. The distances, and the place that's found, are only tested.
 - A reading is suggested for a lane only if its implied time is within the tolerance that's in force and the lane lacks its station. A lane's suggestions are all of the leftovers and strays that meet both, and no others. `a` and `g` never move a reading to a lane whose time is outside the tolerance. That the nearest comes first is only tested.
-- Work counts as unsaved exactly when the events or the assumptions differ from those last loaded or saved, and only a save that succeeds changes what counts as saved.
+- Work counts as unsaved if the events or the assumptions differ from those last loaded or saved, even by an option given when a bulletin is reopened. Only a save that succeeds changes what counts as saved.
 - A key quits only if nothing is unsaved, a save has just succeeded, or it's `y` at "Quit anyway?".
-- A save replaces only an empty file or a bulletin, and only a bulletin that you loaded, saved or agreed with `y` to replace. How a bulletin is recognized, remembering the one that you last saw, and which file is saved to are only tested.
+- A save replaces only an empty file or a bulletin, and that bulletin is the one you last loaded or saved, unless you answer `y` to "Replace it?". How a bulletin is recognized, remembering the one that you last saw, and which file is saved to are only tested.
 
 ## What's only tested
 The proofs stop where the screen is drawn and where a file's text is read or written.
 - What each lane shows, what the bulletin says of it, and what the keys and undo do are compared with a plain model, src/model.tests, on generated boards.
-- Generated readings read back once, unaltered, from CSV and from a bulletin. A known source is found under generated depths and wave speeds.
+- Generated readings read back once, unaltered, from CSV and from a bulletin. Words added to a bulletin are refused, except in an event's name. A known source is found under generated depths and wave speeds.
 - Saving is tested with a failing disk, a power cut and several analysts at once. Keeping unsaved work is tested after Ctrl-C, a signal or the end of the input.
-- The scripts in test/ run the built program on the example and on 100,000 readings.
+- The scripts in test/ run the built program on the example and on 100,000 readings, where they also interrupt it twice, and while it's busy.
 
 Indexes and arithmetic are checked at run time, and if a check fails during a key, that key is undone.
 
