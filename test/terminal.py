@@ -2,10 +2,21 @@
 import fcntl
 import os
 import pty
+import resource
 import select
+import signal
 import struct
 import subprocess
 import termios
+
+
+def start_as_from_a_shell():
+    fcntl.ioctl(0, termios.TIOCSCTTY, 0)
+    resource.setrlimit(resource.RLIMIT_CORE, (0, 0))  # SIGQUIT would leave a core file.
+
+    # A script that's run in the background inherits these as ignored.
+    for kind in [signal.SIGINT, signal.SIGQUIT, signal.SIGHUP]:
+        signal.signal(kind, signal.SIG_DFL)
 
 
 class Sitting:
@@ -20,7 +31,7 @@ class Sitting:
             stdout=terminal,
             stderr=terminal,
             start_new_session=True,
-            preexec_fn=lambda: fcntl.ioctl(0, termios.TIOCSCTTY, 0),
+            preexec_fn=start_as_from_a_shell,
         )
         os.close(terminal)
 
