@@ -2,8 +2,9 @@
 import sim
 import extra/tui
 import server/scenarios {
-  HostProcess, becomes_true, read_file, run_command, start_command, wait, write_file,
+  HostProcess, becomes_true, main_host, read_file, run_command, start_command, wait, write_file,
 }
+import ./samples { example }
 
 const readings = """
   event,station,latitude,longitude,p_time,s_time
@@ -12,7 +13,12 @@ const readings = """
   """
 
 fn on_machine(story: fn()) {
-  scenarios.run(main, autostart: false, files: [("readings.csv", readings)], story)
+  scenarios.run(
+    main,
+    autostart: false,
+    files: [("readings.csv", readings), ("example.csv", example)],
+    story,
+  )
 }
 
 fn screen(program: HostProcess) -> Text {
@@ -303,6 +309,55 @@ test "unsaved work is printed if it can't be kept" with scenarios {
     program.type_text("x\x03")
     expect program.wait_for_exit(10s) == 130
     expect program.terminal_output().contains("Totals: 1 event, 1 leftover")
+  })
+}
+
+// Each file's text, by its path from the working folder, which is /here, or else from the root.
+fn all_files() -> Map<Text, Text> {
+  main_host()
+    .edit_disk(disk => Map.of_pairs(disk.files.map((path, held) => { (path, held.utf8_lossy()) })))
+}
+
+// Expects that all of the `earlier` files are as they were, and returns the others.
+fn files_added_to(earlier: Map<Text, Text>) -> List<(Text, Text)> {
+  now = all_files()
+  for path, text in earlier { expect now.get(path) == text }
+  now.map((path, text) => (path, text)).filter(((path, _)) => not earlier.has(path))
+}
+
+test "after a hangup, work that the working folder can't take is beside the bulletin"
+    with scenarios {
+  on_machine(() => {
+    main_host().edit_disk(disk => disk.folders["/out"] = true)
+    is_blocked = each(true, false)
+    if is_blocked { write_file("quakesort-unsaved", "in the way") }
+    earlier = all_files()
+
+    program = start("example.csv ../out/b.txt")
+    press(program, "s", "unsaved")
+    program.signal(:hup)
+    expect program.wait_for_exit(10s) == 129
+
+    [(path, text)] = files_added_to(earlier) else panic("her work isn't in one new file")
+    expect path.starts_with(
+      if is_blocked { "/out/quakesort-unsaved/" } else { "quakesort-unsaved/" }
+    )
+    expect text.contains("6 events, 4 leftovers")
+    expect main_host().edit_disk(disk => disk.is_folder("/out/quakesort-unsaved")) == is_blocked
+  })
+}
+
+test "unsaved work is printed if it can't be kept beside the bulletin either" with scenarios {
+  on_machine(() => {
+    write_file("quakesort-unsaved", "in the way")
+    write_file("/out/quakesort-unsaved", "also in the way")
+    earlier = all_files()
+
+    program = start("example.csv ../out/b.txt")
+    program.type_text("s\x03")
+    expect program.wait_for_exit(10s) == 130
+    expect program.terminal_output().contains("6 events, 4 leftovers\r\n")
+    expect files_added_to(earlier).is_empty()
   })
 }
 

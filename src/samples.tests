@@ -3,6 +3,8 @@ import time
 import ./board { Board, Listing }
 import ./reading { Reading }
 
+pub const example: Str = embed "../examples/aftershocks.csv"
+
 // Tests count their times in milliseconds from 03:14:00.
 pub fn at(ms: Int) -> Moment {
   (time.parse("2027-01-05T03:14:00Z") else panic("that's a time")) + Duration.from_ms(ms)

@@ -3,9 +3,7 @@ import extra/tui { Frame }
 import ./assumptions { Assumptions }
 import ./listings
 import ./readings_file
-import ./samples { board_of }
-
-const example: Str = embed "../examples/aftershocks.csv"
+import ./samples { board_of, example }
 
 fn example_app() -> App {
   App.new(listings.to_board(readings_file.parse(example)).0, Assumptions {})
