@@ -261,19 +261,24 @@ test "whatever the disk does, a bulletin is whole, and is saved if the screen sa
   })
 }
 
+type Interruption = ctrl_c | sigterm | hangup | end_of_input
+
+fn interrupt(program: HostProcess, way: Interruption) {
+  match way {
+    :ctrl_c => program.type_text("\x03")
+    :sigterm => program.signal(:term)
+    :hangup => program.signal(:hup)
+    :end_of_input => program.close_input()
+  }
+
+  expect program.wait_for_exit(10s) == [130, 143, 129, 130][Int(way)]
+}
+
 test "unsaved work outlives Ctrl-C or a signal" with scenarios {
   on_machine(() => {
     program = start("readings.csv out.txt")
     press(program, "x", "unsaved")
-    way = each(0..4)
-    match way {
-      0 => program.type_text("\x03")
-      1 => program.signal(:term)
-      2 => program.signal(:hup)
-      else => program.close_input()
-    }
-
-    expect program.wait_for_exit(10s) == [130, 143, 129, 130][way]
+    interrupt(program, each(Interruption.all))
     output = program.stderr()
     name = output.cut_text("your unsaved work is in ").1 else panic("it didn't say: {output}")
     expect (read_file(name.trim()) else "").contains("1 event, 1 leftover")
@@ -358,6 +363,53 @@ test "unsaved work is printed if it can't be kept beside the bulletin either" wi
     expect program.wait_for_exit(10s) == 130
     expect program.terminal_output().contains("6 events, 4 leftovers\r\n")
     expect files_added_to(earlier).is_empty()
+  })
+}
+
+type Obstacle = nothing | earlier_work | plain_file | closed_folder
+
+// Puts the obstacle where a folder for unsaved work would be. Returns true if it's in the way.
+fn set_up(obstacle: Obstacle, folder: Str) -> Bool {
+  match obstacle {
+    :nothing => {}
+    :earlier_work | :closed_folder => write_file("{folder}/earlier.txt", "earlier work")
+    :plain_file => write_file(folder, "in the way")
+  }
+
+  if obstacle is :closed_folder { main_host().edit_disk(disk => disk.denied.push(folder)) }
+  obstacle is :plain_file | :closed_folder
+}
+
+test "work is kept in the first place that can take it, or else printed, and no file is changed"
+    with scenarios {
+  on_machine(() => {
+    // Where it saves to is all that counts, however that's named, and whether or not it's there.
+    (arguments, beside) = each(
+      ("readings.csv out/b.txt", "out/quakesort-unsaved"),
+      ("/old/b.txt", "/old/quakesort-unsaved"),
+      ("/old/b.txt ../new/b.txt", "/new/quakesort-unsaved"),
+    )
+
+    finish(start("readings.csv out.txt"), "wq")
+    write_file("/old/b.txt", saved())
+    finish(start("out.txt"), "xwq")
+    usable = ["quakesort-unsaved", beside].filter(folder => not set_up(each(Obstacle.all), folder))
+    earlier = all_files()
+
+    program = start(arguments)
+    press(program, "x", "unsaved")
+    interrupt(program, each(Interruption.all))
+
+    added = files_added_to(earlier)
+    is_printed = program.terminal_output().contains(saved().replace("\n", "\r\n"))
+    expect is_printed == usable.is_empty()
+    if usable.first() is some(folder) {
+      expect added.size == 1 and added[0].0.starts_with("{folder}/") and added[0].1 == saved()
+      name = program.stderr().cut_text("your unsaved work is in ").1 else panic("it didn't say")
+      expect read_file(name.trim()) == saved()
+    } else {
+      expect added.is_empty()
+    }
   })
 }
 

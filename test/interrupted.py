@@ -2,6 +2,7 @@
 """Interrupts work on 100,000 readings, where keeping it takes long enough for more to go wrong."""
 import pathlib
 import signal
+import tempfile
 import time
 
 from sequence import write_sequence
@@ -18,15 +19,15 @@ def make_a_change(sitting):
     sitting.wait_for("unsaved")
 
 
-def check_work_is_kept(case, interrupt):
-    with Sitting(["large.csv", "large.txt"]) as sitting:
+def check_work_is_kept(case, interrupt, folder=pathlib.Path()):
+    with Sitting(["large.csv", folder / "large.txt"]) as sitting:
         make_a_change(sitting)
         interrupt(sitting)
         interrupted = time.monotonic()
         sitting.wait_for_exit()
         assert time.monotonic() - interrupted < 20, f"{case} took too long to stop it"
 
-    kept = list(pathlib.Path().glob("quakesort-unsaved/*"))
+    kept = list(folder.glob("quakesort-unsaved/*"))
     assert len(kept) == 1 and kept[0].read_bytes() == saved, f"{case} lost her work"
     kept[0].unlink()
 
@@ -68,9 +69,15 @@ def with_keys_waiting(way):
 for way in ["SIGINT", "SIGQUIT", "SIGTERM", "a hangup"]:
     check_work_is_kept(f"{way} with keys waiting", with_keys_waiting(way))
 
-# Keeping the work may take its time. Here it has to be printed, to a terminal that's slow to read.
+# With the working folder blocked, it's kept beside the bulletin. Only the built program has the
+# limits in package.stet, which have to allow that.
 pathlib.Path("quakesort-unsaved").rmdir()
 pathlib.Path("quakesort-unsaved").touch()
+with tempfile.TemporaryDirectory() as elsewhere:
+    for way, interrupt in ways_to_stop.items():
+        check_work_is_kept(f"{way} in a blocked folder", interrupt, pathlib.Path(elsewhere))
+
+# Keeping the work may take its time. Here it has to be printed, to a terminal that's slow to read.
 with Sitting(["large.csv", "large.txt"]) as sitting:
     make_a_change(sitting)
     ways_to_stop["SIGTERM"](sitting)
