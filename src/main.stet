@@ -38,7 +38,7 @@ claim never uses save except [run_on_screen]
 claim never uses run_on_screen except [work_on]
 
 // No signal that asks the program to stop can end it while it's keeping her work.
-claim before rescue(_) inside sockets.ignore_signals { true }
+claim before rescue(_, _) inside sockets.ignore_signals { true }
 
 claim before sockets.ignore_signals(these, _) {
   these.has(:int) and these.has(:quit) and these.has(:term) and these.has(:hup)
@@ -199,26 +199,34 @@ fn run_on_screen(edit sitting: Sitting, destination: cli.File) -> ui.Ending {
 }
 
 // Ctrl-C, a signal or a dropped connection gives no chance to ask about unsaved work.
-fn rescue(state: App) {
+fn rescue(state: App, destination: cli.File) {
   claim before bulletin.write(current, assumed) {
     identical(current, state.board.value) and assumed == state.assumed
   }
 
-  claim before saving.rescue(text) { last bulletin.write returned written and written == text }
+  claim before saving.rescue(_, text) { last bulletin.write returned written and written == text }
   claim before Console.print(text) { last bulletin.write returned written and written == text }
   claim state.is_as_saved() or saving.rescue returned _ or Console.print called
+
+  // After a hangup nobody sees what's printed, so that waits until both folders have failed.
+  claim before Console.print(_) {
+    saving.rescue.calls.size == 2 and saving.rescue never returned _
+  }
 
   if not state.has_unsaved_work() { return }
 
   text = bulletin.write(state.board.value, state.assumed)
-  name = saving.rescue(text) catch e {
-    Console.print(text)
-    return io.print_error(
-      "quakesort: your unsaved work is printed above, as it couldn't be kept: {e}"
-    )
+  beside: Path = "{destination.setting().parent_folder()}/quakesort-unsaved"
+  kept = saving.rescue("quakesort-unsaved", text) catch first {
+    saving.rescue(beside, text) catch second {
+      Console.print(text)
+      return io.print_error(
+        "quakesort: your unsaved work is printed above, as it couldn't be kept: {first}; {second}"
+      )
+    }
   }
 
-  io.print_error("quakesort: your unsaved work is in {name}")
+  io.print_error("quakesort: your unsaved work is in {kept.display()}")
 }
 
 fn work_on(edit sitting: Sitting, destination: cli.File) -> ui.Ending {
@@ -226,11 +234,11 @@ fn work_on(edit sitting: Sitting, destination: cli.File) -> ui.Ending {
   claim run_on_screen returned :quit or rescue called
 
   ending = run_on_screen(edit sitting, destination) catch failure {
-    rescue(sitting.app)
+    rescue(sitting.app, destination)
     fail failure
   }
 
-  if ending is :interrupted { rescue(sitting.app) }
+  if ending is :interrupted { rescue(sitting.app, destination) }
   ending
 }
 

@@ -34,25 +34,25 @@ pub fn save(path: Path, text: Str, seen: Str, is_confirmed: Bool) {
 }
 
 // Keeps unfinished work in a new file, where it can't be taken for the bulletin that she meant to
-// publish. Returns the file's name.
-pub fn rescue(text: Str) -> Text {
+// publish. Returns that file.
+pub fn rescue(folder: Path, text: Str) -> Path {
   claim never uses files except [io.make_folders, io.save_new]
   claim if succeeds {
     any io.save_new(_, kept, _) returned _ { kept == text.bytes }
   }
 
   now = time.format(Clock.now()).replace(":", "")
-  io.make_folders("quakesort-unsaved")
+  io.make_folders(folder)
 
   // One hangup can stop several sittings at the same instant.
   var name = "{now}.txt", number = 1
   loop {
-    io.save_new("quakesort-unsaved/{name}", text) catch io.Error { reason: :exists, .. } {
+    io.save_new("{folder}/{name}", text) catch io.Error { reason: :exists, .. } {
       number += 1
       name = "{now}-{number}.txt"
       continue
     }
 
-    return "quakesort-unsaved/{name}"
+    return "{folder}/{name}"
   }
 }

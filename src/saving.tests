@@ -39,6 +39,7 @@ test "a power cut leaves a whole bulletin, which is the new one if the save succ
 
 test "work that's rescued never replaces other work, even at the same instant" {
   analysts: [Str] = ["Ana", "Bea", "Cata"]
-  names = simulate(only: [], () => tasks.map(analysts, analyst => rescue(revision(analyst))))
-  for at, name in names { expect Fs.files.get(name) == revision(analysts[at]).bytes }
+  names =
+    simulate(only: [], () => tasks.map(analysts, analyst => rescue("kept", revision(analyst))))
+  for at, name in names { expect io.read_text(name) == revision(analysts[at]) }
 }
