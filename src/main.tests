@@ -200,6 +200,33 @@ test "a bulletin that has changed since her last save is replaced only if she sa
   })
 }
 
+test "y doesn't cover a bulletin that was saved while she was being asked" with scenarios {
+  on_machine(() => {
+    finish(start("example.csv out.txt"), "wq")
+    (first, second, third) = (start("out.txt"), start("out.txt"), start("out.txt"))
+    press(second, "xw", "Saved 5 events, 5 leftovers")
+    press(first, "sqw", "Replace it?")
+    expect not screen(first).contains("It has changed again.")
+    press(third, "xxwy", "Saved 5 events, 6 leftovers")
+    thirds = saved()
+
+    press(first, "y", "It has changed again.")
+    expect saved() == thirds
+    expect screen(first).contains("Replace it?") and screen(first).contains("unsaved")
+
+    if each(true, false) {
+      finish(first, "y")
+      expect saved().contains("6 events, 4 leftovers")
+    } else {
+      press(first, "n", "w save  q quit")
+      expect saved() == thirds and screen(first).contains("unsaved")
+      finish(first, "qy")
+    }
+
+    for other in [second, third] { finish(other, "q") }
+  })
+}
+
 test "saving on the way out asks too, and stays open if the save doesn't happen" with scenarios {
   on_machine(() => {
     finish(start("readings.csv out.txt"), "wq")
