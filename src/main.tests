@@ -227,6 +227,45 @@ test "y doesn't cover a bulletin that was saved while she was being asked" with 
   })
 }
 
+test "no bulletin is replaced unless she loaded it, saved it or said y about that very one"
+    with scenarios {
+  on_machine(() => {
+    finish(start("readings.csv out.txt"), "wq")
+    original = saved()
+    program = start("out.txt")
+    press(program, "+", "unsaved")
+    hers = original.replace("tolerance 1.50", "tolerance 1.60")
+
+    // What she last loaded or saved, and what was there when the question on the screen came up.
+    var known = original, asked_about: Text? = none
+    for _ in 0..3 {
+      // Before each of her tries, anything may have happened to the file.
+      there = each(
+        saved(),
+        "",
+        original,
+        original.replace(" A\n", " B\n"),
+        original.replace(" A\n", " C\n"),
+      )
+      write_file("out.txt", there)
+      typed = if asked_about is none { "w" } else { each("y", "nw") }
+      program.type_text(typed)
+      wait(1s)
+
+      is_allowed = there == "" or there == known or typed == "y" and asked_about == there
+      expect saved() == if is_allowed { hers } else { there }
+      (known, asked_about) = if is_allowed { (hers, none) } else { (known, there) }
+
+      shown = screen(program)
+      expect shown.contains("Replace it?") == not is_allowed
+      expect shown.contains("It has changed again.") == (typed == "y" and not is_allowed)
+      expect shown.contains("unsaved") == (known != hers)
+    }
+
+    interrupt(program, :ctrl_c)
+  })
+}
+
 test "saving on the way out asks too, and stays open if the save doesn't happen" with scenarios {
   on_machine(() => {
     finish(start("readings.csv out.txt"), "wq")
