@@ -10,7 +10,6 @@
 - **May the readings file still be growing when it's loaded?** It's taken to be whole. If it's cut off in its last time, as at 03:21:12 for 03:21:12.09Z, that time is accepted. The alternative is to insist on a final line break.
 - **How long are real events' names?** A leftover's arrow has room for about four characters, so 1041A and 1041A.2 both show as "104…", and she has to look at the lanes' own suggestions. The alternative is wider lanes, and fewer of them.
 - **How far back must undo go?** It has no limit. With 100,000 readings each change takes about 1.3 MB, so 600 took 860 MB. The alternative is to forget the oldest changes.
-- **What if a third person saves while "Replace it?" is showing?** `y` replaces whichever bulletin is there by then. The alternative is to ask again.
 
 ## Rules that must always hold
 1. A reading belongs to at most one event.
@@ -20,6 +19,7 @@
 5. No reading is lost or altered: the bulletin lists each once, in its event or as a leftover.
 6. My readings file is never changed, and no work is thrown away or overwritten unless I say so.
 7. Keeping my unsaved work never changes a file that's already there.
+8. No bulletin is replaced unless I loaded it, saved it, or said `y` about that very one.
 
 ## Other rules that a user would notice
 - A file with a bad row isn't loaded, and the line is named. The S wave must come after the P wave, and within an hour. Times are kept to the microsecond, and anything finer is dropped.
@@ -35,4 +35,5 @@
 - A bulletin records the four options, and they hold when it's reopened unless they're given again. Its times and locations are worked out afresh, so hand edits to those are lost.
 - Rows can be moved, added or deleted by hand, and events renamed. A bulletin with any other added words, such as a note or two rows on one line, isn't loaded, and the line is named.
 - Changing the tolerance counts as unsaved work, and isn't undone by `u`. So does reopening a bulletin with an option that differs from its own.
+- `y` at "Replace it?" covers only the bulletin that was there when the question came up. If another that she hasn't seen has taken its place, nothing is written, and it says "It has changed again." and asks again. A save on the way to quitting still quits once it succeeds. Two bulletins are the same one if their bytes are.
 - `q` asks first if there's unsaved work. Ctrl-C, SIGTERM or a hangup keeps it as a new bulletin in quakesort-unsaved/, in the working folder. If that fails, it goes in a quakesort-unsaved/ beside the bulletin that `w` saves to, whose folder is made if it's missing. The message names the file. The work is printed only if both fail. A further Ctrl-C or signal is ignored meanwhile. A signal drops any keys that were still waiting, and ends the program after 10 minutes if it's stuck.

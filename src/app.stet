@@ -11,9 +11,10 @@ pub type Mode =
   | merging(Size)  // this lane, into the one at the cursor
   | reading_help
   | confirming_quit
-  | confirming_replace(SaveRequest)
+  | confirming_replace(SaveRequest)  // the one that a yes would make
 
-pub data SaveRequest { then_quit: Bool = false, is_confirmed: Bool = false }
+// `agreed_to` is what the file held when she was asked whether to replace it.
+pub data SaveRequest { then_quit: Bool = false, agreed_to: Frozen<List<u8>>? = none }
 
 // A board to go back or forward to, and the reading to put the cursor on then.
 data Version { board: Frozen<Board>, selected: ReadingId }

@@ -62,9 +62,10 @@ fn press(edit state: App, key: Key) -> SaveRequest? {
     (old state).is_as_saved() or (old state.mode) is :confirming_quit and key == :char('y')
   }
 
-  // Only her answer to the other question lets a save replace a bulletin that she hasn't seen.
-  claim if result is some(request) and request.is_confirmed {
-    (old state.mode) is :confirming_replace(_) and key == :char('y')
+  // Only her answer to the other question lets a save replace a bulletin that she hasn't seen, and
+  // then just the one that the question was about.
+  claim if result is some(request) and request.agreed_to is not none {
+    (old state.mode) == :confirming_replace(request) and key == :char('y')
   }
 
   state.notice.clear()
@@ -81,7 +82,7 @@ fn press(edit state: App, key: Key) -> SaveRequest? {
       else => {}
     }
     :confirming_replace(waiting) => match key {
-      :char('y') => return SaveRequest { ..waiting, is_confirmed: true }
+      :char('y') => return waiting
       :char('n') | :escape => state.mode = :browsing
       else => {}
     }

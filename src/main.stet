@@ -129,7 +129,7 @@ fn check_destination(file: cli.File) {
     fail Failure { message: "{e}" }
   }
 
-  if saving.refusal(existing, [], is_confirmed: true) is not none {
+  if saving.refusal(existing, [], none) is some(:not_a_bulletin) {
     fail Failure { message: "{file} isn't a bulletin, so name another file to save one in" }
   }
 }
@@ -140,11 +140,19 @@ fn save(edit sitting: Sitting, file: cli.File, request: SaveRequest) {
     identical(current, (old sitting).app.board.value) and assumed == (old sitting).app.assumed
   }
 
-  claim before saving.save(_, text, seen, is_confirmed) {
+  claim before saving.save(_, text, seen, agreed_to) {
     last bulletin.write returned written
       and written == text
       and seen == (old sitting).seen.value
-      and is_confirmed == request.is_confirmed
+      and agreed_to == request.agreed_to
+  }
+
+  // A question is about the bulletin that this save found, and a yes would still quit if it was to.
+  claim if sitting.app.mode is :confirming_replace(next) {
+    next.then_quit == request.then_quit
+      and any saving.save failed saving.Refusal(:unseen_bulletin(found)) {
+        next.agreed_to == some(found)
+      }
   }
 
   // Unless that succeeds, the work stays unsaved and the program stays open.
@@ -154,10 +162,13 @@ fn save(edit sitting: Sitting, file: cli.File, request: SaveRequest) {
   edit state = sitting.app
   state.mode = :browsing
   text = bulletin.write(state.board.value, state.assumed)
-  saving.save(file.path(), text, sitting.seen.value, request.is_confirmed) catch e {
+  saving.save(file.path(), text, sitting.seen.value, request.agreed_to) catch e {
     way_out = "Ctrl-C quits and keeps your changes in another file."
     match e {
-      saving.Refusal(:unseen_bulletin) => state.mode = :confirming_replace(request)
+      saving.Refusal(:unseen_bulletin(found)) => {
+        state.mode = :confirming_replace(SaveRequest { ..request, agreed_to: found })
+        if request.agreed_to is not none { state.notice = "It has changed again." }
+      }
       saving.Refusal(:not_a_bulletin) =>
         state.notice = "Not saved: {file} isn't a bulletin. {way_out}"
       io.Error(reason) => state.notice = "Not saved: {reason}. {way_out}"

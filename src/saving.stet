@@ -5,30 +5,35 @@ import ./bulletin
 
 pub type Refusal =
   | not_a_bulletin
-  | unseen_bulletin  // one that this sitting didn't load or save
+  | unseen_bulletin(Frozen<List<u8>>)  // this one, which this sitting didn't load or save
 
-// `seen` is what the file held when this sitting last loaded or saved it.
-pub fn refusal(existing: [u8], seen: [u8], is_confirmed: Bool) -> Refusal? {
-  // Nothing is replaced but a bulletin, which she has either seen or agreed to replace.
+// `seen` is what the file held when this sitting last loaded or saved it, and `agreed_to` is what
+// it held when she was asked, if she has said to replace that.
+pub fn refusal(existing: [u8], seen: [u8], agreed_to: Frozen<List<u8>>?) -> Refusal? {
+  // Nothing is replaced but a bulletin, and the very one that she has seen or agreed to replace.
   claim (result is none)
     == (existing.is_empty()
-      or bulletin.is_bulletin(existing) and (is_confirmed or existing == seen))
+      or bulletin.is_bulletin(existing)
+        and (existing == seen or agreed_to is some(agreed) and existing == agreed.value))
+  claim if result is some(:unseen_bulletin(found)) { found.value == existing }
 
   if existing.is_empty() { return none }
   if not bulletin.is_bulletin(existing) { return :not_a_bulletin }
-  if is_confirmed or existing == seen { none } else { :unseen_bulletin }
+  if existing == seen or agreed_to is some(agreed) and existing == agreed.value { return none }
+  :unseen_bulletin(Frozen.of(copy existing))
 }
 
-pub fn save(path: Path, text: Str, seen: Str, is_confirmed: Bool) {
+pub fn save(path: Path, text: Str, seen: Str, agreed_to: Frozen<List<u8>>?) {
   claim never uses files except [io.update]
   claim if succeeds { io.update returned _ }
 
   io.update(path, wait: 5s, existing => {
     // This is asked while other saves wait, of what the file holds then.
-    claim succeeds == (refusal(existing else [], seen.bytes, is_confirmed) is none)
+    claim succeeds == (refusal(existing else [], seen.bytes, agreed_to) is none)
     claim if succeeds { result == text.bytes }
+    claim if fails Refusal(:unseen_bulletin(found)) { found.value == (existing else []) }
 
-    if refusal(existing else [], seen.bytes, is_confirmed) is some(reason) { fail reason }
+    if refusal(existing else [], seen.bytes, agreed_to) is some(reason) { fail reason }
     copy text.bytes
   })
 }

@@ -11,8 +11,8 @@ test "of three who save at once, one succeeds and the others are refused" {
   io.save("out.txt", original)
   analysts: [Str] = ["Ana", "Bea", "Cata"]
   outcomes = simulate(only: [], () => tasks.map(analysts, analyst => {
-    save("out.txt", revision(analyst), original, false) catch e {
-      return if e is Refusal(:unseen_bulletin) { "refused" } else { "failed" }
+    save("out.txt", revision(analyst), original, none) catch e {
+      return if e is Refusal(:unseen_bulletin(_)) { "refused" } else { "failed" }
     }
 
     "saved"
@@ -24,7 +24,7 @@ test "of three who save at once, one succeeds and the others are refused" {
 }
 
 fn is_saved(text: Str) -> Bool {
-  save("out.txt", text, original, false) catch _ { return false }
+  save("out.txt", text, original, none) catch _ { return false }
   true
 }
 
