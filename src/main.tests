@@ -159,6 +159,72 @@ test "a damaged bulletin isn't loaded, so it can't be saved without its readings
   })
 }
 
+// Opens the files and quits, which is only a q away if nothing is unsaved. Returns the notice.
+fn notice_at_start(arguments: Str) -> Text {
+  program = start_command(arguments, has_terminal: true)
+  press(program, "", "q quit")
+  rows = screen(program).lines().map(row => Text(row.trim()))
+  finish(program, "q")
+
+  // It's between the selected reading's row, which is under the lanes, and the two rows of keys.
+  lanes_end = rows.find_where(row => row.starts_with("╰")) else panic("there are no lanes")
+  rows[lanes_end + 2..rows.size - 2].join(" ")
+}
+
+// The first row in out.txt that's from this station.
+fn saved_row(station: Str) -> Text {
+  row = saved().lines().first_where(line => line.starts_with("  {station} "))
+    else panic("no such row")
+  "{row}\n"
+}
+
+test "a bulletin that has lost readings says so, until it's saved again" with scenarios {
+  on_machine(() => {
+    finish(start("example.csv out.txt"), "wq")
+    whole = saved()
+    event_b =
+      whole.split_text("\n\n").first_where(it => it.starts_with("Event B")) else panic("no B")
+    (deleted, missing) = each((saved_row("CO06"), 1), (Text(event_b), 2))
+    write_file("out.txt", whole.replace(deleted, ""))
+    expect notice_at_start("out.txt")
+      == "Missing {missing} of the 28 readings that this bulletin was saved with."
+    expect whole.lines()[2] == "Totals: 28 readings, 5 events, 4 leftovers"
+
+    finish(start("out.txt"), "wq")
+    expect saved().contains("Totals: {28 - missing} readings, ")
+      and notice_at_start("out.txt") == ""
+  })
+}
+
+test "a moved row brings no notice, and nor does a bulletin without the count" with scenarios {
+  on_machine(() => {
+    finish(start("example.csv out.txt"), "wq")
+    row = saved_row("CO06")
+    short = saved().replace(row, "")
+    (edited, totals) = each(
+      (short.replace("\nLeftovers\n", "\nLeftovers\n{row}"), "5 events, 5 leftovers"),
+      (short.replace("Totals: 28 readings, ", "Totals: "), "5 events, 4 leftovers"),
+    )
+
+    write_file("out.txt", edited)
+    expect notice_at_start("out.txt") == ""
+    finish(start("out.txt"), "wq")
+    expect saved().contains(totals)
+  })
+}
+
+const cut_short = "The last line has no line break, so it may be cut short."
+
+test "a readings file that's cut off in its last time loads, with a notice" with scenarios {
+  on_machine(() => {
+    write_file("cut.csv", example.first_bytes(example.size - 5))
+    expect notice_at_start("cut.csv out.txt") == cut_short
+    expect notice_at_start("example.csv out.txt") == ""
+    finish(start("cut.csv out.txt"), "wq")
+    expect saved().contains("5 events, 4 leftovers") and saved().contains("03:21:12.000Z")
+  })
+}
+
 test "a file that isn't a bulletin is never replaced" with scenarios {
   on_machine(() => {
     for arguments in ["readings.csv", "readings.csv ./readings.csv"] {
