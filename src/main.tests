@@ -145,6 +145,7 @@ test "she's told of rows that couldn't stay as listed, and each is saved once" w
     program = start("repeats.csv out.txt")
     press(program, "", "Read 1 repeated row only once. Left over 1 reading")
     finish(program, "wq")
+    expect notice_at_start("repeats.csv out.txt").ends_with("had that station. {cut_short}")
     expect saved().contains("1 event, 1 leftover") and saved().count("VA01") == 2
   })
 }
@@ -222,6 +223,64 @@ test "a readings file that's cut off in its last time loads, with a notice" with
     expect notice_at_start("example.csv out.txt") == ""
     finish(start("cut.csv out.txt"), "wq")
     expect saved().contains("5 events, 4 leftovers") and saved().contains("03:21:12.000Z")
+  })
+}
+
+type RowEdit = keep | delete | move | repeat
+
+test "however a bulletin's rows are edited, she's told just when it has fewer readings"
+    with scenarios {
+  on_machine(() => {
+    write_file("three.csv", deep_readings.lines()[..4].join("\n"))
+    finish(start("three.csv out.txt"), "wq")
+
+    var edited = saved(), leftovers = "", count = 3, repeats = 0
+    for station in ["CO03", "VA01", "CO06"] {
+      (row, change) = (saved_row(station), each(RowEdit.all))
+      if change is :delete | :move { edited = edited.replace(row, "") }
+      if change is :move | :repeat { leftovers.add(row) }
+      if change is :delete { count -= 1 }
+      if change is :repeat { repeats += 1 }
+    }
+
+    if each(false, true) {
+      leftovers.add("NEW -31 -71 2027-01-05T03:14:08Z 2027-01-05T03:14:14Z\n")
+      count += 1
+    }
+
+    var expected = List<Text>()
+    if repeats > 0 {
+      expected.push("Read {repeats.with_noun("repeated row")} only once.")
+    }
+
+    if count < 3 {
+      expected.push("Missing {3 - count} of the 3 readings that this bulletin was saved with.")
+    }
+
+    // A bulletin has its own last line to show that it's whole, so it needs no line break.
+    write_file("out.txt", edited.replace("\nLeftovers\n", "\nLeftovers\n{leftovers}").trim_end())
+    expect notice_at_start("out.txt") == expected.join(" ")
+  })
+}
+
+test "a readings file that's cut off anywhere inside a line is refused, or brings a notice"
+    with scenarios {
+  on_machine(() => {
+    // With the event last, even a name that's cut short or missing makes a row that loads.
+    line_break = each("\n", "\r\n")
+    whole = [
+      "station,latitude,longitude,p_time,s_time,event",
+      "CO03,-30.8,-70.7,2027-01-05T03:14:17Z,2027-01-05T03:14:20Z,A.2",
+    ]
+      .map(line => "{line}{line_break}")
+      .join("")
+
+    cut = whole.first_bytes(each(0..=whole.size))
+    write_file("cut.csv", cut)
+    if not run_command("cut.csv out.txt").stderr.contains("cut.csv, line ") {
+      expect notice_at_start("cut.csv out.txt")
+        == if cut.ends_with(line_break) { "" } else { cut_short }
+    }
   })
 }
 
