@@ -6,8 +6,6 @@
 - **What if the automatic software gave one event two readings from one station?** The file still loads. The first stays, the second becomes a leftover, and the analyst is told.
 - **Which file formats?** The spec names none. Readings come as CSV, and the bulletin is plain text.
 - **Should a location say how uncertain it is?** It doesn't. With three to six of the example's stations and 0.15 s of noise, about 1 in 80 made-up earthquakes was over 25 km from every place shown, though the true place fitted about as well. One was 73 km out, with a misfit of 0.6 km. The alternative is to show how far the good fits reach.
-- **Is a row that's missing from a bulletin a mistake?** It's taken as deleted on purpose, and nothing is said, though the bulletin's counts no longer add up. The alternative is to warn, or refuse the file.
-- **May the readings file still be growing when it's loaded?** It's taken to be whole. If it's cut off in its last time, as at 03:21:12 for 03:21:12.09Z, that time is accepted. The alternative is to insist on a final line break.
 - **How long are real events' names?** A leftover's arrow has room for about four characters, so 1041A and 1041A.2 both show as "104…", and she has to look at the lanes' own suggestions. The alternative is wider lanes, and fewer of them.
 - **How far back must undo go?** It has no limit. With 100,000 readings each change takes about 1.3 MB, so 600 took 860 MB. The alternative is to forget the oldest changes.
 
@@ -20,6 +18,7 @@
 6. My readings file is never changed, and no work is thrown away or overwritten unless I say so.
 7. Keeping my unsaved work never changes a file that's already there.
 8. No bulletin is replaced unless I loaded it, saved it, or said `y` about that very one.
+9. Every file that loads today still loads, with the same readings in the same events.
 
 ## Other rules that a user would notice
 - A file with a bad row isn't loaded, and the line is named. The S wave must come after the P wave, and within an hour. Times are kept to the microsecond, and anything finer is dropped.
@@ -34,6 +33,8 @@
 - A mixed lane can be saved, and the bulletin marks its strays.
 - A bulletin records the four options, and they hold when it's reopened unless they're given again. Its times and locations are worked out afresh, so hand edits to those are lost.
 - Rows can be moved, added or deleted by hand, and events renamed. A bulletin with any other added words, such as a note or two rows on one line, isn't loaded, and the line is named.
+- A bulletin's totals count its readings, as in "Totals: 28 readings, 5 events, 4 leftovers". One with fewer different readings than that loads, with "Missing 1 of the 28 readings that this bulletin was saved with." Only the number is compared, so an added row hides a deleted one. An older bulletin has no count, and brings no notice. If the count isn't a number, the bulletin isn't loaded, and if there are several, the first holds.
+- A readings file whose last line has no line break loads, with "The last line has no line break, so it may be cut short." This notice and the one above follow any others from loading, and neither makes the work unsaved.
 - Changing the tolerance counts as unsaved work, and isn't undone by `u`. So does reopening a bulletin with an option that differs from its own.
 - `y` at "Replace it?" covers only the bulletin that was there when the question came up. If another that she hasn't seen has taken its place, nothing is written, and it says "It has changed again." and asks again. A save on the way to quitting still quits once it succeeds. Two bulletins are the same one if their bytes are.
 - `q` asks first if there's unsaved work. Ctrl-C, SIGTERM or a hangup keeps it as a new bulletin in quakesort-unsaved/, in the working folder. If that fails, it goes in a quakesort-unsaved/ beside the bulletin that `w` saves to, whose folder is made if it's missing. The message names the file. The work is printed only if both fail. A further Ctrl-C or signal is ignored meanwhile. A signal drops any keys that were still waiting, and ends the program after 10 minutes if it's stuck.

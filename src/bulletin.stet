@@ -63,7 +63,7 @@ pub fn write(current: Board, assumed: Assumptions) -> Text {
   var text = "{first_line}\n"
   text.add("Assumed: tolerance {assumed.tolerance} s, P speed {assumed.p_speed} km/s, ")
   text.add("Vp/Vs {assumed.ratio}, depth {assumed.depth} km\n")
-  text.add("Totals: {layout.totals_text()}\n")
+  text.add("Totals: {current.homes.size.with_noun("reading")}, {layout.totals_text()}\n")
   for lane in layout.lanes {
     add_event(edit text, current.event_names[lane.event], lane, assumed)
   }
@@ -107,7 +107,7 @@ fn parse_assumptions(line: Str) -> Assumptions? {
 fn is_worked_out(words: [Str]) -> Bool {
   match words {
     []
-      | ["Totals:", _, "event," | "events,", _, "leftover" | "leftovers"]
+      | ["Totals:", _, "event," | "events,", _, "leftover" | "leftovers"]  // in older bulletins
       | ["Began:", _]
       | ["Stations:", _, "of", "which", _, "outside", "the", "tolerance"]
       | ["Location:", "none,", "as", "fewer", "than", "three", "stations", "agree"]
@@ -130,7 +130,8 @@ fn is_worked_out_ending(words: [Str]) -> Bool {
 
 // Anything that the next save would drop is refused, unless it was only worked out. A station's
 // code has no small letters, so it can't be mistaken for a word that begins another kind of line.
-pub fn parse(text: Str) -> (List<Listing>, Assumptions) {
+// Also returns how many readings the bulletin was saved with, if it says.
+pub fn parse(text: Str) -> (List<Listing>, Assumptions, Int?) {
   lines = text.trim_end().lines()
   if lines.size < 3 or lines[lines.size - 1] != last_line {
     fail BadLine { line: lines.size, reason: "the bulletin is cut short" }
@@ -139,7 +140,7 @@ pub fn parse(text: Str) -> (List<Listing>, Assumptions) {
   assumed = parse_assumptions(lines[1])
     else fail BadLine { line: 2, reason: "the assumptions are damaged or out of range" }
 
-  var found = List<Listing>(), event: Text? = none
+  var found = List<Listing>(), event: Text? = none, saved_count: Int? = none
   for index in 2..lines.size - 1 {
     line = index + 1
     words = lines[index].words().list()
@@ -149,6 +150,19 @@ pub fn parse(text: Str) -> (List<Listing>, Assumptions) {
       ["Event", _, ..] =>
         event = listings.event_name(lines[index].trim().trim_prefix("Event"), line)
       ["Leftovers"] => event = none
+      [
+        "Totals:",
+        digits,
+        "reading," | "readings,",
+        _,
+        "event," | "events,",
+        _,
+        "leftover" | "leftovers",
+      ] => {
+        count = digits.replace(",", "").parse_digits(10)
+          else fail BadLine { line, reason: "the count of readings isn't a number" }
+        saved_count = saved_count else count
+      }
       ["Totals:" | "Began:" | "Stations:" | "Location:" | "station", ..] => fail BadLine {
         line,
         reason: "words have been added to this line, or taken from it",
@@ -168,5 +182,5 @@ pub fn parse(text: Str) -> (List<Listing>, Assumptions) {
     }
   }
 
-  (found, assumed)
+  (found, assumed, saved_count)
 }

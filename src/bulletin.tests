@@ -10,7 +10,7 @@ test "a bulletin lists each event and then the leftovers" {
   expect small_bulletin() == """
     Revised bulletin
     Assumed: tolerance 1.50 s, P speed 6.50 km/s, Vp/Vs 1.750, depth 25 km
-    Totals: 1 event, 1 leftover
+    Totals: 3 readings, 1 event, 1 leftover
 
     Event A
       Began: 2027-01-05T03:14:00.000Z
@@ -108,8 +108,8 @@ test "every reading reads back once, unaltered, in its own event" (
   })
 
   text = write(current, assumed)
-  (found, found_assumed) = parse(text)
-  expect is_bulletin(text) and found_assumed == assumed
+  (found, found_assumed, saved_count) = parse(text)
+  expect is_bulletin(text) and found_assumed == assumed and saved_count == rows.size
   expect found.map(described).sorted() == expected.map(described).sorted()
 }
 
@@ -135,6 +135,34 @@ test "a damaged line is reported" {
   expect parse(small_bulletin().replace(" km/s", "")) fails BadLine { line: 2, .. }
   expect parse(small_bulletin().replace("Event A", "Ask Ana")) fails BadLine { line: 5, .. }
   expect parse(small_bulletin().replace("14:23", "14:03")) fails BadLine { line: 11, .. }
+}
+
+test "a count of readings in the thousands reads back" {
+  current = Board.new(List.filled_by(1001, ms => Listing {
+    reading: samples.implying("X", ms),
+    event: none,
+  }))
+
+  text = write(current, Assumptions {})
+  expect text.contains("Totals: 1,001 readings, ") and parse(text).2 == 1001
+}
+
+test "an older bulletin has no count of readings, and loads the same" {
+  (found, assumed, _) = parse(small_bulletin())
+  expect parse(small_bulletin().replace("3 readings, ", "")) == (found, assumed, none)
+}
+
+test "the totals that were pasted in from another bulletin don't replace its own" {
+  pasted = each("Totals: 1 reading, 1 event, 0 leftovers", "Totals: 1 event, 0 leftovers")
+  expect parse(small_bulletin().replace("\nLeftovers", "{pasted}\nLeftovers")).2 == 3
+}
+
+test "a count of readings that isn't a number is reported" {
+  count = each("three", "-3", ",", "3.5", "99999999999999999999")
+  expect parse(small_bulletin().replace("3 readings", "{count} readings")) fails BadLine {
+    line: 3,
+    ..,
+  }
 }
 
 test "a row that was joined to the one above it is reported, and not dropped" {

@@ -82,12 +82,24 @@ type Failure { message: LogLine }
 // `seen` is the text that was last loaded or saved.
 type Sitting { app: App, seen: Frozen<Text> }
 
-// Only a bulletin records its assumptions.
-fn parse(text: Str) -> (List<Listing>, Assumptions?) {
-  if not bulletin.is_bulletin(text) { return (readings_file.parse(text), none) }
+// Only a bulletin records its assumptions, and how many readings it was saved with.
+fn parse(text: Str) -> (List<Listing>, Assumptions?, Int?) {
+  if not bulletin.is_bulletin(text) { return (readings_file.parse(text), none, none) }
 
-  (listed, recorded) = bulletin.parse(text)
-  (listed, recorded)
+  (listed, recorded, saved_count) = bulletin.parse(text)
+  (listed, recorded, saved_count)
+}
+
+// What to tell her if a file that has loaded may have lost something, or else nothing.
+fn damage_notice(text: Str, saved_count: Int?, loaded_count: Size) -> Text {
+  if saved_count is some(count) and loaded_count < count {
+    missing = (count - loaded_count).with_commas()
+    "Missing {missing} of the {count.with_noun("reading")} that this bulletin was saved with."
+  } else if not bulletin.is_bulletin(text) and not text.ends_with("\n") {
+    "The last line has no line break, so it may be cut short."
+  } else {
+    ""
+  }
 }
 
 fn Options.applied_to(self, assumed: Assumptions) -> Assumptions {
@@ -112,13 +124,14 @@ fn load(options: Options) -> Sitting {
   }
 
   text = io.read_text(options.file.path()) catch e { fail Failure { message: "{e}" } }
-  (listed, recorded) = parse(text) catch bad {
+  (listed, recorded, saved_count) = parse(text) catch bad {
     fail Failure { message: "{options.file}, line {bad.line}: {system.unquoted_line(bad.reason)}" }
   }
 
   (loaded, notice) = listings.to_board(listed)
+  damage = damage_notice(text, saved_count, loaded.readings.value.size)
   var state = App.new(loaded, options.applied_to(recorded else Assumptions {}), recorded)
-  state.notice = notice
+  state.notice = "{notice} {damage}".trim()
   Sitting { app: state, seen: Frozen.of(text) }
 }
 

@@ -504,7 +504,7 @@ test "unsaved work is printed if it can't be kept" with scenarios {
     program = start("readings.csv out.txt")
     program.type_text("x\x03")
     expect program.wait_for_exit(10s) == 130
-    expect program.terminal_output().contains("Totals: 1 event, 1 leftover")
+    expect program.terminal_output().contains("Totals: 2 readings, 1 event, 1 leftover")
   })
 }
 

@@ -1,9 +1,10 @@
 #!/usr/bin/env python3
 """Works on a year-long sequence of 100,000 readings, and checks that none is lost or doubled."""
+import pathlib
 import time
 
 from sequence import readings_in, write_sequence
-from terminal import type_into
+from terminal import Sitting, type_into
 
 expected = write_sequence("large.csv")
 for arguments in (["large.csv", "large.txt"], ["large.txt"]):
@@ -11,3 +12,11 @@ for arguments in (["large.csv", "large.txt"], ["large.txt"]):
     type_into(arguments, "sghg" + "dxjcmlm" * 3 + "\tnm\tm" + "+uuurwq")
     print(f"{arguments[0]}: {time.monotonic() - began:.1f} s")
     assert readings_in("large.txt") == expected
+
+# One row that's missing among so many is noticed.
+bulletin = pathlib.Path("large.txt")
+lines = bulletin.read_text().splitlines(keepends=True)
+del lines[-3]  # This is the last leftover.
+bulletin.write_text("".join(lines))
+with Sitting(["large.txt"]) as sitting:
+    sitting.wait_for("Missing 1 of the 100,000 readings")
