@@ -1,13 +1,16 @@
 // A Session runs the view with no terminal.
 import extra/tui { Frame }
 import ./assumptions { Assumptions }
+import ./bulletin
 import ./listings
 import ./readings_file
 import ./samples { board_of, example }
 
-fn example_app() -> App {
-  App.new(listings.to_board(readings_file.parse(example)).0, Assumptions {})
+fn app_of(readings: Str) -> App {
+  App.new(listings.to_board(readings_file.parse(readings)).0, Assumptions {})
 }
+
+fn example_app() -> App { app_of(example) }
 
 fn frame_after(edit state: App, typed: Str, size: (Int, Int) = (80, 24)) -> Frame {
   var session = ui.Session.new(size)
@@ -124,4 +127,34 @@ test "the screen can be drawn after any keys" (choices: List<u8>) {
 test "the help fits on the screen, and the key that closes it does nothing else" {
   expect screen_after("?").contains("solid within the tolerance.")
   expect screen_after("?x") == screen_after("")
+}
+
+// It's above the two rows of keys, unless it has wrapped.
+fn notice_row(frame: Frame) -> Text { frame.text().lines()[frame.rows - 3].trim() }
+
+test "the arrows to two halves of a lane differ, and the notice's row has the whole name" {
+  var state = app_of(example.replace("\nA,", "\ncsn2027ablkqe,"))
+  first = frame_after(edit state, "shh")
+  expect ui.highlighted_text(first).trim() == "CO04  03:14:07.22 → …kqe"
+  expect notice_row(first) == "Suggested for csn2027ablkqe."
+
+  second = frame_after(edit state, "j")
+  expect ui.highlighted_text(second).trim() == "CO02  03:14:16.07 → …e.2"
+  expect notice_row(second) == "Suggested for csn2027ablkqe.2."
+}
+
+test "a long title keeps its end, and the bulletin has the whole name" {
+  name = "smi:org.gfz-potsdam.de/geofon/gfz2027ablk"
+  var state = app_of(example.replace("\nA,", "\n{name},"))
+  screen = frame_after(edit state, "shh").text()
+  expect screen.contains("╭ ….de/geofon/gfz2027ablk ")
+    and screen.contains("╭ …e/geofon/gfz2027ablk.2 ")
+
+  text = bulletin.write(state.board.value, state.assumed)
+  expect text.contains("Event {name}\n") and text.contains("Event {name}.2\n")
+}
+
+test "a long code doesn't push the arrow off its row" {
+  var state = app_of(example.replace("CO04", "C1.CO04.00.HHZ"))
+  expect ui.highlighted_text(frame_after(edit state, "\t")).trim() == "C1.CO04.00.HHZ → A"
 }
