@@ -1,3 +1,4 @@
+import extra/tui
 import ./assumptions { Assumptions }
 import ./board { Board, Listing }
 import ./bulletin
@@ -5,8 +6,8 @@ import ./model { Model, Start }
 import ./reading { Reading }
 import ./samples { board_of, board_in_a_line }
 
-fn frame_of(state: App, lane: Size?) -> Frame {
-  var session = ui.Session.new((40, 24))
+fn frame_of(state: App, lane: Size?, columns: Size = 40) -> Frame {
+  var session = ui.Session.new((columns, 24))
   session.render((edit provider) => with ui.View = edit provider {
     if lane is some(at) { event(state, at) } else { leftovers(state) }
   })
@@ -116,4 +117,63 @@ test "the line of dots is solid, and a dot is green, just within the tolerance" 
     dots = frame_of(state, 0).runs()[6].filter(run => run.text == "●")
     expect dots.map(run => run.style) == colors
   }
+}
+
+// What follows `marker` in the one row of a panel that has it, without the border.
+fn text_after(frame: Frame, marker: Str) -> Text {
+  [row] = frame.text().lines().filter(row => row.contains(marker))
+    else panic("no one row has {marker} in {frame.text()}")
+  (row.cut_text(marker).1 else "").replace("│", "").replace("─", "").replace("╮", "").trim()
+}
+
+// True for the whole name, or for at least its last two columns behind a mark.
+fn is_end_of(shown: Str, name: Str) -> Bool {
+  end = shown.strip_prefix("…") else return shown == name
+  name.ends_with(end) and end != name and tui.display_width(end) >= 2
+}
+
+// Some of these are two columns wide, or are made of several characters.
+const name_parts: [Str] = ["a", "7", ".2", "csn2027", "Ñ", "n\u{303}", "地", "🇨🇱"]
+
+type PanelWidth = Size where 12 <= it <= 80
+type CodeSize = Size where 1 <= it <= 40
+
+test "every title, arrow and suggestion shows the end of its name, whatever else is in the row" (
+  parts: List<u8>,
+  code_size: CodeSize,
+  columns: PanelWidth,
+) {
+  name = "e" + parts.map(part => name_parts[part % name_parts.size]).join("")
+  (other, code) = ("{name}.2", "C".repeat(code_size))
+
+  // A leftover and a stray of the second lane are suggested for the first.
+  current = board_of([
+    (name, "X", 0),
+    (other, "Y", 9000),
+    (other, "Z", 9000),
+    (other, code, 100),
+    ("", code, 200),
+  ])
+  state = App.new(current, Assumptions {})
+  (left, first, second) =
+    (frame_of(state, none, columns), frame_of(state, 0, columns), frame_of(state, 1, columns))
+
+  for (shown, whole) in [
+    (text_after(first, "╭ "), name),
+    (text_after(second, "╭ "), other),
+    (text_after(left, "→ "), name),
+    (text_after(second, "✗ → "), name),
+    (text_after(first, " in "), other),
+  ] {
+    expect is_end_of(shown, whole)
+
+    // 22 columns hold the borders, the longest time and the arrow.
+    if 22 + max(code_size, 5) + tui.display_width(whole) <= columns { expect shown == whole }
+  }
+
+  // The time gives way before the code does, and neither does without need.
+  row = left.text().lines()[1]
+  needed = code_size + min(tui.display_width(name), 4) + 5
+  expect row.starts_with("│{code} ") == (needed <= columns)
+  expect row.contains("03:14:00.20") == (needed + max(5 - code_size, 0) + 12 <= columns)
 }

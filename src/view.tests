@@ -143,6 +143,23 @@ test "the arrows to two halves of a lane differ, and the notice's row has the wh
   expect notice_row(second) == "Suggested for csn2027ablkqe.2."
 }
 
+test "the notice's row names the selected reading's arrow, while she browses with no notice" (
+  choices: List<u8>,
+) {
+  useful = "hhjjkl\t\t sxmdu?q".char_list()
+  var state = example_app()
+  for choice in choices.first_items(20) {
+    frame = frame_after(edit state, "{useful[choice % useful.size]}")
+    if not state.notice.is_empty() {
+      expect notice_row(frame) == state.notice
+    } else if state.mode is :browsing and ui.highlighted_text(frame).cut_text("→").1 is some(name) {
+      expect notice_row(frame) == "Suggested for {name.trim()}."
+    } else {
+      expect notice_row(frame) == ""
+    }
+  }
+}
+
 test "a long title keeps its end, and the bulletin has the whole name" {
   name = "smi:org.gfz-potsdam.de/geofon/gfz2027ablk"
   var state = app_of(example.replace("\nA,", "\n{name},"))
