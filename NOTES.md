@@ -6,7 +6,6 @@
 - **What if the automatic software gave one event two readings from one station?** The file still loads. The first stays, the second becomes a leftover, and the analyst is told.
 - **Which file formats?** The spec names none. Readings come as CSV, and the bulletin is plain text.
 - **Should a location say how uncertain it is?** It doesn't. With three to six of the example's stations and 0.15 s of noise, about 1 in 80 made-up earthquakes was over 25 km from every place shown, though the true place fitted about as well. One was 73 km out, with a misfit of 0.6 km. The alternative is to show how far the good fits reach.
-- **How long are real events' names?** A leftover's arrow has room for about four characters, so 1041A and 1041A.2 both show as "104…", and she has to look at the lanes' own suggestions. The alternative is wider lanes, and fewer of them.
 - **How far back must undo go?** It has no limit. With 100,000 readings each change takes about 1.3 MB, so 600 took 860 MB. The alternative is to forget the oldest changes.
 
 ## Rules that must always hold
@@ -29,6 +28,8 @@
 - Lanes are in the order of their times, and a lane goes when its last reading leaves.
 - In a merge, the lane at the cursor keeps its name and its own reading from a shared station. The other reading becomes a leftover.
 - A lane split from A is A.2, then A.3. A lane started from one reading is "new", then "new.2".
+- An event's name that doesn't fit in a lane's title, an arrow or a suggestion loses its start, marked by "…". A row always shows its arrow. If the name would get fewer than four columns, the row loses its time, and then the end of its code. The same goes for a suggestion that names a lane.
+- While she's browsing, if the selected reading has an arrow and there's no notice, the notice's row gives the whole name: "Suggested for csn2027ablkqe.2."
 - A second place is shown if it fits better than the places around it, is over 20 km from the best, and has a misfit of at most 1.5 times the best's, plus 2 km.
 - A mixed lane can be saved, and the bulletin marks its strays.
 - A bulletin records the four options, and they hold when it's reopened unless they're given again. Its times and locations are worked out afresh, so hand edits to those are lost.

@@ -1,5 +1,6 @@
 // Draws one lane, or the leftovers.
 import time
+import unicode
 import extra/term_ui as ui
 import extra/tui { Frame, Style }
 import ./app { App }
@@ -13,6 +14,13 @@ pub const bad = Style { color: :red }
 pub const hint = Style { color: :yellow }
 
 const max_suggestions_shown = 3
+
+// What a panel's border takes from each row, and from its title.
+const border_columns = 2
+const title_border_columns = 4
+
+// This is enough to tell "…kqe" from "…e.2", and is what a leftover's row has on 80 columns.
+const min_name_columns = 4
 
 // Such as "03:14:07.21".
 pub fn clock(moment: Moment) -> Text { Text(time.format_ms(moment)[11..22]) }
@@ -43,22 +51,24 @@ pub fn event(state: App, at: Size) {
   }
 
   lane = state.layout.lanes[at]
-  ui.panel(
-    state.lane_name(at),
-    width: :fill,
-    height: :fill,
-    border_style: border(state, at),
-    () => {
-      ui.label("{clock(lane.agreed_time())}  {time.date(lane.agreed_time())}", style: Style {
-        bold: true,
-      })
+  ui.with_size(
+    (columns, _) => ui.panel(
+      unicode.truncate_start(state.lane_name(at), columns - title_border_columns),
+      width: :fill,
+      height: :fill,
+      border_style: border(state, at),
+      () => {
+        ui.label("{clock(lane.agreed_time())}  {time.date(lane.agreed_time())}", style: Style {
+          bold: true,
+        })
 
-      verdict(state, lane)
-      whereabouts(state, lane)
-      ui.canvas(height: :fixed(1), (edit frame) => draw_spread(edit frame, state, at))
-      rows(state, at, if state.cursor.lane == at { state.cursor.row } else { 0 })
-      suggestions(state, at)
-    },
+        verdict(state, lane)
+        whereabouts(state, lane)
+        ui.canvas(height: :fixed(1), (edit frame) => draw_spread(edit frame, state, at))
+        rows(state, at, if state.cursor.lane == at { state.cursor.row } else { 0 })
+        suggestions(state, at, columns - border_columns)
+      },
+    )
   )
 }
 
@@ -126,31 +136,44 @@ fn column_of(offset: Duration, span: Duration, columns: Size) -> Int {
 // As many readings as fit, around the row `center`.
 fn rows(state: App, lane: Size?, center: Size) {
   entries = cursor.entries_in(state.layout.value, lane)
-  ui.with_size((_, height) => {
+  ui.with_size((columns, height) => {
     room = if entries.size > height and height > 1 { height - 1 } else { height }
     first = max(min(center - room / 2, entries.size - room), 0)
     end = min(first + room, entries.size)
-    for row in first..end { reading_row(state, lane, row, entries[row]) }
+    for row in first..end { reading_row(state, lane, row, entries[row], columns) }
     if room < height {
       ui.label("↑ {first}  ↓ {entries.size - end} more", style: muted)
     }
   })
 }
 
-fn reading_row(state: App, lane: Size?, row: Size, entry: Entry) {
-  var text = entry.reading.station.pad_end(5), style = Style {}
-  if lane is some(at) {
-    text.add(" {state.layout.lanes[at].offset_text(entry).pad_start(7)}")
-    if not state.layout.lanes[at].agrees_with(entry, state.assumed.tolerance) {
-      text.add(" ✗")
-      style = bad
-    }
+// A reading's code, and then its time: from the lane's, or else by the clock.
+fn code_and_time(state: App, lane: Size?, entry: Entry) -> Text {
+  code = entry.reading.station.pad_end(5)
+  at = lane else return "{code} {clock(entry.implied)}"
+  "{code} {state.layout.lanes[at].offset_text(entry).pad_start(7)}"
+}
+
+// A row that ends in `link` and an event's name. Names differ at the end, so one that doesn't fit
+// loses its start. If too little of it would be left, the row loses its time, and then its code.
+fn row_naming(whole_start: Str, code: Str, link: Str, name: Str, columns: Int) -> Text {
+  room = columns - unicode.display_width(link) - min(unicode.display_width(name), min_name_columns)
+  start = if unicode.display_width(whole_start) <= room {
+    "{whole_start}{link}"
   } else {
-    text.add(" {clock(entry.implied)}")
+    "{unicode.truncate(code, room)}{link}"
   }
 
+  start + unicode.truncate_start(name, columns - unicode.display_width(start))
+}
+
+fn reading_row(state: App, lane: Size?, row: Size, entry: Entry, columns: Size) {
+  is_stray =
+    lane is some(at) and not state.layout.lanes[at].agrees_with(entry, state.assumed.tolerance)
+  (start, mark) = (code_and_time(state, lane, entry), if is_stray { " ✗" } else { "" })
+  var text = "{start}{mark}", style = if is_stray { bad } else { Style {} }
   if state.suggested_lane(entry, lane) is some(better) {
-    text.add(" → {state.lane_name(better)}")
+    text = row_naming(start, entry.reading.station, "{mark} → ", state.lane_name(better), columns)
     style = hint
   }
 
@@ -162,22 +185,19 @@ fn reading_row(state: App, lane: Size?, row: Size, entry: Entry) {
   ui.label(text, style: style)
 }
 
-fn suggestions(state: App, at: Size) {
-  lane = state.layout.lanes[at]
+fn suggestions(state: App, at: Size, columns: Int) {
   found = state.suggested_readings(at)
   if found.is_empty() { return }
 
   ui.label("Suggested ({found.size})", style: muted)
   for entry in found.first_items(max_suggestions_shown) {
-    source = if state.board.homes[entry.id] is some(home) {
-      "in {state.board.event_names[home]}"
+    start = code_and_time(state, at, entry)
+    text = if state.board.homes[entry.id] is some(home) {
+      row_naming(start, entry.reading.station, " in ", state.board.event_names[home], columns)
     } else {
-      "leftover"
+      "{start} leftover"
     }
 
-    ui.label(
-      "{entry.reading.station.pad_end(5)} {lane.offset_text(entry).pad_start(7)} {source}",
-      style: hint,
-    )
+    ui.label(text, style: hint)
   }
 }

@@ -42,7 +42,7 @@ pub fn show(edit state: App) -> SaveRequest? {
   }
 
   // A long notice wraps, and an empty one still has its row.
-  ui.text(if state.notice.is_empty() { " " } else { state.notice }, style: hint)
+  ui.text(notice(state) else " ", style: hint)
   for line in keys.summary(state.mode) { ui.label(line, style: muted) }
   keys.handle(edit state)
 }
@@ -91,6 +91,15 @@ fn details(state: App) {
       + "{location.distance(measured, state.assumed).to_fixed(0)} km away  "
       + "implies {clock(entry.implied)} on {time.date(entry.implied)}"
   )
+}
+
+// With nothing else to say, this gives the whole name that the selected reading's arrow points to.
+fn notice(state: App) -> Text? {
+  if not state.notice.is_empty() { return state.notice }
+  if state.mode is not :browsing { return none }
+
+  better = try state.suggested_lane(try state.selected(), state.cursor.lane)
+  "Suggested for {state.lane_name(better)}."
 }
 
 // What dropping the carried reading in the cursor's lane would do.
