@@ -1,12 +1,7 @@
 # Notes
 
 ## Open questions
-- **What is a lane's "agreed time"?** The spec doesn't say. It's the median of the implied times, and the earlier of the middle two, so it's never a time between two earthquakes that no reading supports.
-- **Which stations count toward a location?** Only those that agree with the lane's time, so a lane of three stations of which one disagrees has no location.
-- **What if the automatic software gave one event two readings from one station?** The file still loads. The first stays, the second becomes a leftover, and the analyst is told.
-- **Which file formats?** The spec names none. Readings come as CSV, and the bulletin is plain text.
-- **Should a location say how uncertain it is?** It doesn't. With three to six of the example's stations and 0.15 s of noise, about 1 in 80 made-up earthquakes was over 25 km from every place shown, though the true place fitted about as well. One was 73 km out, with a misfit of 0.6 km. The alternative is to show how far the good fits reach.
-- **How far back must undo go?** It has no limit. With 100,000 readings each change takes about 1.3 MB, so 600 took 860 MB. The alternative is to forget the oldest changes.
+None.
 
 ## Rules that must always hold
 1. A reading belongs to at most one event.
@@ -22,7 +17,9 @@
 ## Other rules that a user would notice
 - A file with a bad row isn't loaded, and the line is named. The S wave must come after the P wave, and within an hour. Times are kept to the microsecond, and anything finer is dropped.
 - A station's code is ASCII with no spaces, and is put in capitals. Each row has its own coordinates.
+- If a file gives one event two readings from one station, the first stays, the second becomes a leftover, and the analyst is told.
 - Rows with the same station, P time and S time are one reading, which stays in the first event that lists it, with the first row's coordinates. It takes that first row's place in the file, too. If its event has an earlier reading from the station, it's left over, even if another event lists it. The analyst is told.
+- A lane's time is the median of its implied times, and the earlier of the middle two. Only the stations that agree with it count toward a location.
 - A reading exactly at the tolerance is within it. One outside its own lane's is a stray, and makes the lane "mixed".
 - Only leftovers and strays are suggested. A reading can be moved by hand to any lane that lacks its station, whatever its time.
 - Lanes are in the order of their times, and a lane goes when its last reading leaves.

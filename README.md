@@ -1,5 +1,5 @@
 # Earthquake Reading Sorter
-`quakesort` is a full-screen terminal program for untangling aftershocks that automatic software has mixed together. The gap between a reading's fast P wave and its slower S wave implies when the earthquake began. Each event is a lane, which shows whether its readings agree on one time, and roughly where it was. You move readings, split and merge lanes, and save a revised bulletin that lists the leftovers.
+`quakesort` is a full-screen terminal program for untangling aftershocks that automatic software has mixed together. The gap between a reading's fast P wave and its slower S wave implies when the earthquake began. Each event is a lane, which shows whether its readings agree on one time, and roughly where it was. You move readings, split and merge lanes, and save a revised bulletin, in plain text, that lists the leftovers.
 
     stet build
     tmp/main examples/aftershocks.csv bulletin.txt    # start from the automatic readings
@@ -35,6 +35,13 @@ They come as CSV, with these columns in any order. Others are ignored. A reading
 
 A location is rough: it takes straight rays through uniform rock, at that one depth. Its misfit says how well the stations' distances agree with it, and isn't an error bar: if the stations are all far off in one direction, a place with a small misfit can still be tens of km out. If a separate place fits about as well, as on the other side of a line of stations, both are shown.
 
+## Unsaved work, and the limits
+Ctrl-C, SIGTERM or a hangup keeps your unsaved work as a new bulletin in quakesort-unsaved/, in the working folder or, if that fails, beside the bulletin that `w` saves to. If both fail it's printed, which nobody sees after a hangup.
+
+- SIGKILL or a power cut loses unsaved work.
+- Undo has no limit, so its memory grows with each change. With 100,000 readings that's about 1.3 MB a change, and 600 changes took 860 MB.
+- You're told if a bulletin has fewer readings than it was saved with, or if a readings file's last line has no line break. A readings file that has lost whole lines can't be told from a shorter one.
+
 ## What's proved
 These hold for every input, of calls that return.
 - A reading belongs to at most one event, and an event holds at most one reading per station.
@@ -46,13 +53,16 @@ These hold for every input, of calls that return.
 - A reading is suggested for a lane only if its implied time is within the tolerance that's in force and the lane lacks its station. A lane's suggestions are all of the leftovers and strays that meet both, and no others. `a` and `g` never move a reading to a lane whose time is outside the tolerance. That the nearest comes first is only tested.
 - Work counts as unsaved if the events or the assumptions differ from those last loaded or saved, even by an option given when a bulletin is reopened. Only a save that succeeds changes what counts as saved.
 - A key quits only if nothing is unsaved, a save has just succeeded, or it's `y` at "Quit anyway?".
-- A save replaces only an empty file or a bulletin, and that bulletin is the one you last loaded or saved, unless you answer `y` to "Replace it?". How a bulletin is recognized, remembering the one that you last saw, and which file is saved to are only tested.
+- A save replaces only an empty file or a bulletin, and that bulletin is the one you last loaded or saved, or the very one that was there when you were asked "Replace it?" and answered `y`. How a bulletin is recognized, remembering the one that you last saw or were asked about, and which file is saved to are only tested.
+- Keeping unsaved work only makes folders and new files, so it changes no file that's already there. The work is printed only after two tries at keeping it have failed. Which folders are tried is only tested.
 
 ## What's only tested
 The proofs stop where the screen is drawn and where a file's text is read or written.
 - What each lane shows, what the bulletin says of it, and what the keys and undo do are compared with a plain model, src/model.tests, on generated boards.
 - Generated readings read back once, unaltered, from CSV and from a bulletin. Words added to a bulletin are refused, except in an event's name. A known source is found under generated depths and wave speeds.
-- Saving is tested with a failing disk, a power cut and several analysts at once. Keeping unsaved work is tested after Ctrl-C, a signal or the end of the input.
+- The notices for a damaged file are tested with a bulletin's rows deleted, moved, repeated and added, and with a readings file cut at each byte.
+- Titles, arrows and suggestions are tested with generated names, codes and widths.
+- Saving is tested with a failing disk, a power cut, several analysts at once, and a file that changes while you're being asked. Keeping unsaved work is tested after Ctrl-C, a signal or the end of the input, with either folder or both blocked.
 - The scripts in test/ run the built program on the example and on 100,000 readings, where they also interrupt it twice, and while it's busy.
 
 Indexes and arithmetic are checked at run time, and if a check fails during a key, that key is undone.
