@@ -153,11 +153,24 @@ test "the notice's row names the selected reading's arrow, while she browses wit
     if not state.notice.is_empty() {
       expect notice_row(frame) == state.notice
     } else if state.mode is :browsing and ui.highlighted_text(frame).cut_text("→").1 is some(name) {
-      expect notice_row(frame) == "Suggested for {name.trim()}."
+      // A lane that has been split twice has too long a name for a leftover's arrow.
+      shown = name.trim()
+      meant = state.board.event_names.filter(whole => {
+        if shown.strip_prefix("…") is some(end) { whole.ends_with(end) } else { whole == shown }
+      })
+
+      expect meant.any(whole => notice_row(frame) == "Suggested for {whole}.")
     } else {
       expect notice_row(frame) == ""
     }
   }
+}
+
+test "the notice's row has the whole name of a lane that has been split twice" {
+  var state = example_app()
+  frame = frame_after(edit state, "ss\t")
+  expect ui.highlighted_text(frame).trim().ends_with("→ …2.2")
+  expect notice_row(frame) == "Suggested for A.2.2."
 }
 
 test "a long title keeps its end, and the bulletin has the whole name" {
