@@ -13,22 +13,31 @@ None.
 7. Keeping my unsaved work never changes a file that's already there.
 8. No bulletin is replaced unless I loaded it, saved it, or said `y` about that very one.
 9. Every file that loads today still loads, with the same readings in the same events.
+10. A lane's time and location are always what they'd be without its P-only readings.
+11. A P-only reading never agrees with, strays from or is suggested for a lane that has no location.
+12. With no P-only readings, the lanes, the keys and the bulletin are just as they were before there could be any.
 
 ## Other rules that a user would notice
 - A file with a bad row isn't loaded, and the line is named. The S wave must come after the P wave, and within an hour. Times are kept to the microsecond, and anything finer is dropped.
+- A row whose S time is blank is a P-only reading, and the others are full. The s_time column has to be there, and "none" or "-" in it is a bad row.
 - A station's code is ASCII with no spaces, and is put in capitals. Each row has its own coordinates.
-- If a file gives one event two readings from one station, the first stays, the second becomes a leftover, and the analyst is told.
-- Rows with the same station, P time and S time are one reading, which stays in the first event that lists it, with the first row's coordinates. It takes that first row's place in the file, too. If its event has an earlier reading from the station, it's left over, even if another event lists it. The analyst is told.
-- A lane's time is the median of its implied times, and the earlier of the middle two. Only the stations that agree with it count toward a location.
+- If a file gives one event two readings from one station, the first full one stays, or the first if none is full. The other becomes a leftover, and the analyst is told.
+- Rows with the same station, P time and S time are one reading, and so are P-only rows with the same station and P time. A P-only row is never the same reading as a full one. A repeated reading stays in the first event that lists it, with the first row's coordinates. It takes that first row's place in the file, too. If its event keeps another reading from the station, it's left over, even if another event lists it. The analyst is told.
+- A lane's time is the median of its full readings' implied times, and the earlier of the middle two. Only the full readings that agree with it count toward a location. A lane with no full reading says "No time without S", and nothing is checked against it or suggested for it.
+- Against a lane with a location, a P-only reading implies its P time less the wave's travel time, in a straight line from that place and the assumed depth. Of two places, the one that brings it nearer the lane's time is used, or the first in a tie. In any other lane it's unchecked, and neither agrees nor strays.
+- A lane's verdict leaves out its unchecked readings, as in "✗ 1 of 2 disagrees" for a lane of four. The bulletin's "Stations:" counts them all.
+- A lane lists its full readings by implied time, and then its P-only ones by P time, marked "P". Only those that are checked have a dot.
 - A reading exactly at the tolerance is within it. One outside its own lane's is a stray, and makes the lane "mixed".
-- Only leftovers and strays are suggested. A reading can be moved by hand to any lane that lacks its station, whatever its time.
-- Lanes are in the order of their times, and a lane goes when its last reading leaves.
-- In a merge, the lane at the cursor keeps its name and its own reading from a shared station. The other reading becomes a leftover.
+- Only leftovers, strays and unchecked readings are suggested, nearest first, whatever their kind. A P-only reading holds its station as a full one does. A reading can be moved by hand to any lane that lacks its station, whatever its time.
+- Lanes are in the order of their times, and a lane goes when its last reading leaves. A lane with no time is placed by its earliest P time, and a P-only leftover by its P time. Tab goes by those times too.
+- In a merge, the lane at the cursor keeps its name and its own reading from a shared station, unless that's P-only and the other is full. The one that isn't kept becomes a leftover, and the cursor stays in the lane.
+- `s` looks for the widest gap among the full readings, and needs two. After that, or `c` on a full reading, a P-only reading goes to the new lane if it agrees with that one, unless it agrees at least as closely with what's left of the old. `c` on a P-only row takes that row and those below it. As ever, `c` does nothing on a lane's top row.
 - A lane split from A is A.2, then A.3. A lane started from one reading is "new", then "new.2".
-- An event's name that doesn't fit in a lane's title, an arrow or a suggestion loses its start, marked by "…". A row always shows its arrow. If the name would get fewer than four columns, the row loses its time, and then the end of its code. The same goes for a suggestion that names a lane.
+- An event's name that doesn't fit in a lane's title, an arrow or a suggestion loses its start, marked by "…". A row always shows its arrow. If the name would get fewer than four columns, the row loses its time, and then the end of its code, but not its "P". The same goes for a suggestion that names a lane.
 - While she's browsing, if the selected reading has an arrow and there's no notice, the notice's row gives the whole name: "Suggested for csn2027ablkqe.2."
 - A second place is shown if it fits better than the places around it, is over 20 km from the best, and has a misfit of at most 1.5 times the best's, plus 2 km.
 - A mixed lane can be saved, and the bulletin marks its strays.
+- In a bulletin, a P-only row has "-" for its S time. In an event it ends as a full row does, or in "unchecked", and among the leftovers it ends at the "-". A lane with no time has "Began: unknown".
 - A bulletin records the four options, and they hold when it's reopened unless they're given again. Its times and locations are worked out afresh, so hand edits to those are lost.
 - Rows can be moved, added or deleted by hand, and events renamed. A bulletin with any other added words, such as a note or two rows on one line, isn't loaded, and the line is named.
 - A bulletin's totals count its readings, as in "Totals: 28 readings, 5 events, 4 leftovers". One with fewer different readings than that loads, with "Missing 1 of the 28 readings that this bulletin was saved with." Only the number is compared, so an added row hides a deleted one. An older bulletin has no count, and brings no notice. If the count isn't a number, the bulletin isn't loaded, and if there are several, the first holds.
