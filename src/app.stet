@@ -224,10 +224,10 @@ pub fn App.leave_over(edit self) { @send_to(none) }
 spec fn App.moved_within_tolerance(self, earlier: App) -> Bool {
   @board.homes.size == earlier.board.homes.size and every id, home in @board.homes {
     home == earlier.board.homes[id] or any lane in earlier.layout.lanes {
-      implied = earlier.board.readings.value[id].implied_time(earlier.assumed.ratio)
       home == some(lane.event)
-        and (implied.micros() - lane.agreed_time().micros()).abs()
-          <= earlier.assumed.tolerance.units * 10_000
+        and earlier.board.readings.value[id].implied_time(earlier.assumed.ratio) is some(implied)
+        and lane.agreed_time() is some(began)
+        and (implied.micros() - began.micros()).abs() <= earlier.assumed.tolerance.units * 10_000
     }
   }
 }
@@ -295,8 +295,10 @@ fn App.split_at(edit self, at: Size, row: Size) {
 
 pub fn App.split_at_widest_gap(edit self) {
   at = @cursor.lane else return @notice.add("Go to an event's lane first.")
+  if @layout.lanes[at].entries.size == 1 { return @notice.add("One reading can't be split.") }
+
   row = @layout.lanes[at].row_after_widest_gap()
-    else return @notice.add("One reading can't be split.")
+    else return @notice.add("It takes two readings with an S time to find a gap.")
   @split_at(at, row)
 }
 

@@ -6,7 +6,7 @@ import ./board { Board, Listing }
 import ./lanes { Entry, Lane, Tolerance }
 import ./listings { BadLine }
 import ./location
-import ./reading { SpeedRatio }
+import ./reading { Reading, SpeedRatio }
 
 const first_line = "Revised bulletin"
 const last_line = "End of bulletin"
@@ -15,15 +15,20 @@ const headings: List<Text> = [
   "station", "latitude", "longitude", "p_time", "s_time", "implied_time",
 ]
 
+// A P-only reading has this for its S time.
+const no_s_time = "-"
+
 fn cells(entry: Entry) -> List<Text> {
-  [
+  var row: List<Text> = [
     entry.reading.station,
     "{entry.reading.latitude}",
     "{entry.reading.longitude}",
     time.format(entry.reading.p_time),
-    time.format(entry.reading.s_time),
-    time.format_ms(entry.implied),
+    entry.reading.s_time.map(s_time => time.format(s_time)) else no_s_time,
   ]
+
+  if entry.implied is some(implied) { row.push(time.format_ms(implied)) }
+  row
 }
 
 fn add_table(edit text: Text, rows: [List<Text>]) {
@@ -39,13 +44,13 @@ fn location_text(lane: Lane, assumed: Assumptions) -> Text {
 fn add_event(edit text: Text, name: Str, lane: Lane, assumed: Assumptions) {
   strays = lane.stray_count(assumed.tolerance)
   text.add("\nEvent {name}\n")
-  text.add("  Began: {time.format_ms(lane.agreed_time())}\n")
+  text.add("  Began: {lane.agreed_time().map(began => time.format_ms(began)) else "unknown"}\n")
   text.add("  Stations: {lane.entries.size}, of which {strays} outside the tolerance\n")
   text.add("  Location: {location_text(lane, assumed)}\n")
 
   var rows: List<List<Text>> = [headings + ["offset"]]
   for entry in lane.entries {
-    mark = if lane.agrees_with(entry, assumed.tolerance) { "" } else { " stray" }
+    mark = if lane.disagrees_with(entry, assumed.tolerance) { " stray" } else { "" }
     rows.push(cells(entry) + ["{lane.offset_text(entry)}{mark}"])
   }
 
@@ -118,9 +123,10 @@ fn is_worked_out(words: [Str]) -> Bool {
 }
 
 // The same, for what follows a reading in its row.
-fn is_worked_out_ending(words: [Str]) -> Bool {
+fn is_worked_out_ending(words: [Str], measured: Reading) -> Bool {
   match words {
     [] => true
+    ["unchecked"] => not measured.is_full()
     [implied] => time.parse(implied) is not none
     [implied, offset] | [implied, offset, "stray"] =>
       time.parse(implied) is not none and offset.strip_suffix("s")?.to_float() is not none
@@ -168,11 +174,12 @@ pub fn parse(text: Str) -> (List<Listing>, Assumptions, Int?) {
         reason: "words have been added to this line, or taken from it",
       }
       [station, latitude, longitude, p_time, s_time, ..] => {
-        parsed = reading.parse(station, latitude, longitude, p_time, s_time) catch flaw {
+        given: Str? = if s_time == no_s_time { none } else { s_time }
+        parsed = reading.parse(station, latitude, longitude, p_time, given) catch flaw {
           fail BadLine { line, reason: flaw.message }
         }
 
-        if not is_worked_out_ending(words[5..]) {
+        if not is_worked_out_ending(words[5..], parsed) {
           fail BadLine { line, reason: "something has been added after this reading" }
         }
 

@@ -29,6 +29,40 @@ test "a bulletin lists each event and then the leftovers" {
     """
 }
 
+test "a P-only row has a dash for its S time" {
+  current = board_of([("A", "Y P", -9000), ("A", "X", 0), ("B", "X P", 1000), ("", "Z P", 0)])
+  expect write(current, Assumptions {}).cut_text("km\n").1 == """
+    Totals: 4 readings, 2 events, 1 leftover
+
+    Event A
+      Began: 2027-01-05T03:14:00.000Z
+      Stations: 2, of which 0 outside the tolerance
+      Location: none, as fewer than three stations agree
+      station  latitude  longitude  p_time                    s_time                    implied_time              offset
+      X        -31       -71        2027-01-05T03:14:08.000Z  2027-01-05T03:14:14.000Z  2027-01-05T03:14:00.000Z  +0.00s
+      Y        -31       -71        2027-01-05T03:13:59.000Z  -                         unchecked
+
+    Event B
+      Began: unknown
+      Stations: 1, of which 0 outside the tolerance
+      Location: none, as fewer than three stations agree
+      station  latitude  longitude  p_time                    s_time  implied_time  offset
+      X        -31       -71        2027-01-05T03:14:09.000Z  -       unchecked
+
+    Leftovers
+      station  latitude  longitude  p_time                    s_time  implied_time
+      Z        -31       -71        2027-01-05T03:14:08.000Z  -
+
+    End of bulletin
+
+    """
+}
+
+test "only a P-only row may end in unchecked" {
+  edited = small_bulletin().replace("2027-01-05T03:14:05.000Z", "unchecked")
+  expect parse(edited) fails BadLine { line: 15, .. }
+}
+
 test "an event is located just when the bulletin's own tolerance lets a third station agree" {
   (tolerance, tolerance_ms): (Tolerance, Int) = each((1.4, 1400), (1.5, 1500), (1.6, 1600))
   third_ms = each(1500, 1600)
@@ -78,7 +112,7 @@ data Row {
   latitude: Latitude,
   longitude: Longitude,
   p_us: i32,
-  gap_us: u16,
+  gap_us: u16?,
 }
 
 fn Row.listing(self) -> Listing {
@@ -89,7 +123,7 @@ fn Row.listing(self) -> Listing {
       latitude: @latitude,
       longitude: @longitude,
       p_time,
-      s_time: p_time + 1us * (Int(@gap_us) * 999 + 1),
+      s_time: @gap_us.map(gap => p_time + 1us * (Int(gap) * 999 + 1)),
     },
     event: listings.event_name(odd_events[@event % odd_events.size], 0),
   }
@@ -182,6 +216,8 @@ fn varied_lines() -> List<Text> {
       event: "None",
     })
     + [Listing { reading: samples.implying("Z", 0), event: none }]
+    + ["Two", "None", "Timeless"].map(event => Listing { reading: samples.p_only("P", 0), event })
+    + [Listing { reading: samples.p_only("P", 1), event: none }]
 
   write(Board.new(listed), Assumptions {}).lines().map(line => Text(line))
 }

@@ -80,7 +80,7 @@ pub fn Cursor.go_to_next_stray(edit self, layout: Layout, tolerance: Tolerance) 
   for step in 0..layout.lanes.size {
     at = (next + step) % layout.lanes.size
     lane = layout.lanes[at]
-    if lane.entries.find_where(entry => not lane.agrees_with(entry, tolerance)) is some(row) {
+    if lane.entries.find_where(entry => lane.disagrees_with(entry, tolerance)) is some(row) {
       @go_to(layout, at, row)
       return true
     }

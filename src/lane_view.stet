@@ -7,6 +7,7 @@ import ./app { App }
 import ./cursor
 import ./lanes { Entry, Lane }
 import ./location
+import ./reading { Reading }
 
 pub const muted = Style { dim: true }
 pub const good = Style { color: :green }
@@ -58,10 +59,8 @@ pub fn event(state: App, at: Size) {
       height: :fill,
       border_style: border(state, at),
       () => {
-        ui.label("{clock(lane.agreed_time())}  {time.date(lane.agreed_time())}", style: Style {
-          bold: true,
-        })
-
+        heading = lane.agreed_time().map(began => "{clock(began)}  {time.date(began)}")
+        ui.label(heading else "No time without S", style: Style { bold: true })
         verdict(state, lane)
         whereabouts(state, lane)
         ui.canvas(height: :fixed(1), (edit frame) => draw_spread(edit frame, state, at))
@@ -74,13 +73,16 @@ pub fn event(state: App, at: Size) {
 
 fn verdict(state: App, lane: Lane) {
   strays = lane.stray_count(state.assumed.tolerance)
-  if lane.entries.size == 1 {
+  counted = lane.entries.count(entry => lane.offset(entry) is not none)
+  if counted == 0 {
+    ui.label(" ")
+  } else if counted == 1 {
     ui.label("1 station, unchecked", style: muted)
   } else if strays == 0 {
-    ui.label("✓ {lane.entries.size} stations agree", style: good)
+    ui.label("✓ {counted} stations agree", style: good)
   } else {
     ui.label(
-      "✗ {strays} of {lane.entries.size} {if strays == 1 { "disagrees" } else { "disagree" }}",
+      "✗ {strays} of {counted} {if strays == 1 { "disagrees" } else { "disagree" }}",
       style: bad,
     )
   }
@@ -105,26 +107,26 @@ fn whereabouts(state: App, lane: Lane) {
 fn draw_spread(edit frame: Frame, state: App, at: Size) {
   lane = state.layout.lanes[at]
   reach = 10ms * state.assumed.tolerance.units
-  (early, late) = (lane.agreed_time() - reach, lane.agreed_time() + reach)
-  first = min(lane.entries[0].implied, early - reach)
-  span = max(max(lane.entries[lane.entries.size - 1].implied, late + reach) - first, 1us)
+  offsets = lane.entries.filter_map(entry => lane.offset(entry))
+  first = min(offsets.min() else return, reach * -2)
+  span = max(max(offsets.max() else return, reach * 2) - first, 1us)
 
-  band =
-    (column_of(early - first, span, frame.columns), column_of(late - first, span, frame.columns))
+  band = (
+    column_of(reach * -1 - first, span, frame.columns),
+    column_of(reach - first, span, frame.columns),
+  )
   for column in 0..frame.columns {
     frame.put(column, 0, if band.0 <= column <= band.1 { "━" } else { "┈" }, muted)
   }
 
   for entry in lane.entries {
+    offset = lane.offset(entry) else continue
     style = if lane.agrees_with(entry, state.assumed.tolerance) { good } else { bad }
-    frame.put(column_of(entry.implied - first, span, frame.columns), 0, "●", style)
+    frame.put(column_of(offset - first, span, frame.columns), 0, "●", style)
   }
 
-  if state.cursor.lane == at {
-    selected = lane.entries[state.cursor.row]
-    frame.put(column_of(selected.implied - first, span, frame.columns), 0, "◆", Style {
-      color: :cyan,
-    })
+  if state.cursor.lane == at and lane.offset(lane.entries[state.cursor.row]) is some(selected) {
+    frame.put(column_of(selected - first, span, frame.columns), 0, "◆", Style { color: :cyan })
   }
 }
 
@@ -147,21 +149,28 @@ fn rows(state: App, lane: Size?, center: Size) {
   })
 }
 
+fn kind_mark(measured: Reading) -> Str {
+  if measured.is_full() { "" } else { " P" }
+}
+
 // A reading's code, and then its time: from the lane's, or else by the clock.
 fn code_and_time(state: App, lane: Size?, entry: Entry) -> Text {
-  code = entry.reading.station.pad_end(5)
-  at = lane else return "{code} {clock(entry.implied)}"
-  "{code} {state.layout.lanes[at].offset_text(entry).pad_start(7)}"
+  // The mark goes where the padding would, so that both kinds' offsets line up.
+  (code_columns, offset_columns) = if entry.reading.is_full() { (5, 7) } else { (4, 6) }
+  code = "{entry.reading.station.pad_end(code_columns)}{kind_mark(entry.reading)}"
+  at = lane else return "{code} {clock(entry.time())}"
+  "{code} {state.layout.lanes[at].offset_text(entry).pad_start(offset_columns)}"
 }
 
 // A row that ends in `link` and an event's name. Names differ at the end, so one that doesn't fit
 // loses its start. If too little of it would be left, the row loses its time, and then its code.
-fn row_naming(whole_start: Str, code: Str, link: Str, name: Str, columns: Int) -> Text {
+fn row_naming(whole_start: Str, measured: Reading, link: Str, name: Str, columns: Int) -> Text {
   room = columns - unicode.display_width(link) - min(unicode.display_width(name), min_name_columns)
   start = if unicode.display_width(whole_start) <= room {
     "{whole_start}{link}"
   } else {
-    "{unicode.truncate(code, room)}{link}"
+    mark = kind_mark(measured)
+    "{unicode.truncate(measured.station, room - mark.size)}{mark}{link}"
   }
 
   start + unicode.truncate_start(name, columns - unicode.display_width(start))
@@ -169,11 +178,11 @@ fn row_naming(whole_start: Str, code: Str, link: Str, name: Str, columns: Int) -
 
 fn reading_row(state: App, lane: Size?, row: Size, entry: Entry, columns: Size) {
   is_stray =
-    lane is some(at) and not state.layout.lanes[at].agrees_with(entry, state.assumed.tolerance)
+    lane is some(at) and state.layout.lanes[at].disagrees_with(entry, state.assumed.tolerance)
   (start, mark) = (code_and_time(state, lane, entry), if is_stray { " ✗" } else { "" })
   var text = "{start}{mark}", style = if is_stray { bad } else { Style {} }
   if state.suggested_lane(entry, lane) is some(better) {
-    text = row_naming(start, entry.reading.station, "{mark} → ", state.lane_name(better), columns)
+    text = row_naming(start, entry.reading, "{mark} → ", state.lane_name(better), columns)
     style = hint
   }
 
@@ -193,7 +202,7 @@ fn suggestions(state: App, at: Size, columns: Int) {
   for entry in found.first_items(max_suggestions_shown) {
     start = code_and_time(state, at, entry)
     text = if state.board.homes[entry.id] is some(home) {
-      row_naming(start, entry.reading.station, " in ", state.board.event_names[home], columns)
+      row_naming(start, entry.reading, " in ", state.board.event_names[home], columns)
     } else {
       "{start} leftover"
     }

@@ -7,18 +7,32 @@ pub type Seconds = Decimal(2)
 // An hour is far beyond any use, since it's the longest gap that a reading can have.
 pub type Tolerance = Seconds where 0 <= it <= 3600
 
-pub data Entry { id: ReadingId, reading: Reading, implied: Moment }
+// `implied` is the time that the reading implies by itself, which a P-only one doesn't.
+pub data Entry { id: ReadingId, reading: Reading, implied: Moment? }
 
-pub type Lane { pub readonly event: EventId, pub readonly entries: List<Entry> }
-  claim @entries.size > 0
+// The time that a reading is listed by.
+pub fn Entry.time(self) -> Moment { @implied else @reading.p_time }
+
+// The full readings come first, and then the P-only ones.
+pub type Lane {
+  pub readonly event: EventId,
+  pub readonly entries: List<Entry>,
+  pub readonly full_count: Size,
+}
+  claim @entries.size > 0 and @full_count <= @entries.size
+  claim every row, entry in @entries { (entry.implied is not none) == (row < @full_count) }
   claim is_in_time_order(@entries)
 
-// Events that have no readings have no lane. The others are in the order of their agreed times.
+// Events that have no readings have no lane. The others are in the order of their times.
 pub data Layout { leftovers: List<Entry>, lanes: List<Lane> }
 
 spec fn is_in_time_order(entries: [Entry]) -> Bool {
   every i in 0..entries.size {
-    every j in i..entries.size { entries[i].implied <= entries[j].implied }
+    every j in i..entries.size {
+      if (entries[i].implied is none) == (entries[j].implied is none) {
+        entries[i].time() <= entries[j].time()
+      }
+    }
   }
 }
 
@@ -34,42 +48,64 @@ fn Lane.new(event: EventId, take entries: List<Entry>) -> Lane {
 
   claim result.event == event and is_permutation(result.entries, old entries)
 
-  entries.sort_by(entry => entry.implied)
-  Lane { event, entries }
+  entries.sort_by(entry => (entry.implied is none, entry.time()))
+  full_count = entries.find_where(entry => entry.implied is none) else entries.size
+  Lane { event, entries, full_count }
 }
 
-// The median of the implied times, which a few strays can't drag away. Of two middle times it's the
-// earlier, because halfway between two earthquakes is the time of neither.
-pub fn Lane.agreed_time(self) -> Moment {
-  claim any entry in @entries { entry.implied == result }
-  claim 2 * @entries.count(entry => entry.implied < result) < @entries.size
-  claim 2 * @entries.count(entry => entry.implied > result) <= @entries.size
+pub fn Lane.full(self) -> [Entry] { @entries[..@full_count] }
 
-  @entries[(@entries.size - 1) / 2].implied
+// The median of the full readings' implied times, which a few strays can't drag away. Of two middle
+// times it's the earlier, because halfway between two earthquakes is the time of neither.
+pub fn Lane.agreed_time(self) -> Moment? {
+  claim (result is not none) == @entries.any(entry => entry.implied is not none)
+  claim if result is some(median) {
+    any entry in @full() { entry.implied == some(median) }
+      and 2 * @full().count(entry => entry.time() < median) < @full_count
+      and 2 * @full().count(entry => entry.time() > median) <= @full_count
+  }
+
+  if @full_count == 0 { none } else { @entries[(@full_count - 1) / 2].implied }
 }
+
+// The time that a lane is placed by. If it has none of its own, that's its earliest P time.
+pub fn Lane.time(self) -> Moment { @agreed_time() else @entries[0].time() }
+
+// How far apart the lane and a reading are placed.
+pub fn Lane.time_from(self, entry: Entry) -> Duration {
+  max(entry.time() - @time(), @time() - entry.time())
+}
+
+// How long after the agreed time a reading's implied time is, or none if it can't be checked here.
+pub fn Lane.offset(self, entry: Entry) -> Duration? { (try entry.implied) - (try @agreed_time()) }
 
 pub fn Lane.agrees_with(self, entry: Entry, tolerance: Tolerance) -> Bool {
   claim result
-    == ((entry.implied.micros() - @agreed_time().micros()).abs() <= tolerance.units * 10_000)
+    == (@offset(entry) is some(offset) and offset.micros().abs() <= tolerance.units * 10_000)
 
-  is_within(entry.implied, @agreed_time(), tolerance)
+  entry.implied is some(implied)
+    and @agreed_time() is some(began)
+    and is_within(implied, began, tolerance)
 }
 
-// How long before or after the agreed time a reading's implied time is.
-pub fn Lane.time_from(self, entry: Entry) -> Duration {
-  max(entry.implied - @agreed_time(), @agreed_time() - entry.implied)
+// A reading that can't be checked here neither agrees nor disagrees.
+pub fn Lane.disagrees_with(self, entry: Entry, tolerance: Tolerance) -> Bool {
+  claim result
+    == (@offset(entry) is some(offset) and offset.micros().abs() > tolerance.units * 10_000)
+
+  not @agrees_with(entry, tolerance) and @offset(entry) is not none
 }
 
 // How many of the lane's own readings are outside the tolerance.
 pub fn Lane.stray_count(self, tolerance: Tolerance) -> Size {
-  @entries.count(entry => not @agrees_with(entry, tolerance))
+  @entries.count(entry => @disagrees_with(entry, tolerance))
 }
 
-// The row that follows the widest gap between implied times, which is where a mixed lane most
+// The row that follows the widest gap between full readings, which is where a mixed lane most
 // likely changes from one earthquake to the next.
 pub fn Lane.row_after_widest_gap(self) -> Size? {
   var widest: Size? = none
-  for row in 1..@entries.size {
+  for row in 1..@full_count {
     if widest is some(best) and @gap_before(row) <= @gap_before(best) { continue }
     widest = row
   }
@@ -77,9 +113,7 @@ pub fn Lane.row_after_widest_gap(self) -> Size? {
   widest
 }
 
-fn Lane.gap_before(self, row: Size) -> Duration {
-  @entries[row].implied - @entries[row - 1].implied
-}
+fn Lane.gap_before(self, row: Size) -> Duration { @entries[row].time() - @entries[row - 1].time() }
 
 // True if the entry is one of the board's readings, unaltered, which has this home.
 spec fn is_true_to(entry: Entry, current: Board, ratio: SpeedRatio, home: EventId?) -> Bool {
@@ -159,8 +193,8 @@ pub fn arrange(current: Board, ratio: SpeedRatio) -> Layout {
     if not group.is_empty() { lanes.push(Lane.new(event, group)) }
   }
 
-  leftovers.sort_by(entry => entry.implied)
-  lanes.sort_by(lane => lane.agreed_time())
+  leftovers.sort_by(entry => entry.time())
+  lanes.sort_by(lane => lane.time())
   Layout { leftovers, lanes }
 }
 
@@ -172,7 +206,7 @@ pub fn Layout.totals_text(self) -> Text {
 // How far a reading is from the agreed time, such as "+0.31s". It's rounded away from zero, so a
 // stray never looks as if it were within the tolerance.
 pub fn Lane.offset_text(self, entry: Entry) -> Text {
-  micros = (entry.implied - @agreed_time()).micros()
+  micros = @offset(entry)?.micros() else return "unchecked"
   hundredths = micros.abs().ceil_div(10_000)
   "{if micros < 0 { "-" } else { "+" }}{hundredths / 100}.{(hundredths % 100).zero_pad(2)}s"
 }

@@ -44,17 +44,41 @@ test "every reading is in the one lane that the board gives it" (rows: List<(u8,
   current = board_of(rows.map(row => (events[row.0 % 4], stations[row.1 % 4], Int(row.2))))
   layout = arrange(current, 1.75)
 
-  var seen = List<(Int, EventId?, Moment)>()
+  var seen = List<(Int, EventId?, Moment?)>()
   for entry in layout.leftovers { seen.push((entry.id, none, entry.implied)) }
   for lane in layout.lanes {
     for entry in lane.entries { seen.push((entry.id, lane.event, entry.implied)) }
   }
 
   expect seen.sorted_by(row => row.0)
-    == List.filled_by(rows.size, id => (id, current.homes[id], at(Int(rows[id].2))))
+    == List.filled_by(rows.size, id => (id, current.homes[id], some(at(Int(rows[id].2)))))
 }
 
 test "an offset is rounded away from zero" {
   lane = lane_of([-1501, 0, 1500])
   expect lane.entries.map(entry => lane.offset_text(entry)) == ["-1.51s", "+0.00s", "+1.50s"]
+}
+
+test "P-only readings follow the full ones, and place only a lane that has no time" {
+  layout = arrange(
+    board_of([
+      ("A", "W P", 2),
+      ("A", "X", 9000),
+      ("A", "Y P", -60_000),
+      ("A", "Z", 9100),
+      ("B", "X P", 5000),
+      ("B", "Y P", 0),
+      ("C", "X", 7999),
+      ("", "X", 8001),
+      ("", "Y P", 0),
+      ("", "Z", 7999),
+    ]),
+    1.75,
+  )
+
+  expect layout.lanes.map(lane => lane.entries.map(entry => entry.id))
+    == [[6], [5, 4], [1, 3, 2, 0]]
+  expect layout.lanes.map(lane => lane.agreed_time()) == [at(7999), none, at(9000)]
+  expect layout.lanes.map(lane => lane.row_after_widest_gap()) == [none, none, 1]
+  expect layout.leftovers.map(entry => entry.id) == [9, 8, 7]
 }

@@ -20,11 +20,11 @@ spec fn is_same_reading(first: Reading, second: Reading) -> Bool {
     and first.s_time == second.s_time
 }
 
-fn key_of(measured: Reading) -> (Text, Int, Int) {
-  (measured.station, measured.p_time.micros(), measured.s_time.micros())
+fn key_of(measured: Reading) -> (Text, Int, Int?) {
+  (measured.station, measured.p_time.micros(), measured.s_time?.micros())
 }
 
-// Rows with one station and the same two times are one reading, which would otherwise be in two
+// Rows with one station and the same times are one reading, which would otherwise be in two
 // events at once. It stays in the first event that lists it.
 fn without_repeats(listings: [Listing]) -> List<Listing> {
   claim every listing in listings {
@@ -39,7 +39,7 @@ fn without_repeats(listings: [Listing]) -> List<Listing> {
     every j in 0..i { not is_same_reading(result[i].reading, result[j].reading) }
   }
 
-  var kept = Map<(Text, Int, Int), Listing>()
+  var kept = Map<(Text, Int, Int?), Listing>()
   for at, listing in listings {
     invariant every key, one in kept { key == key_of(one.reading) }
     invariant every i in 0..at { kept.has(key_of(listings[i].reading)) }

@@ -19,7 +19,8 @@ test "rows that differ in the station or in either time, however little, are two
   second = each(
     Reading { ..first, station: "Y" },
     Reading { ..first, p_time: first.p_time + 1us },
-    Reading { ..first, s_time: first.s_time + 1us },
+    Reading { ..first, s_time: first.s_time.map(s_time => s_time + 1us) },
+    Reading { ..first, s_time: none },
   )
 
   (built, notice) =
@@ -44,4 +45,10 @@ test "the analyst is told of a station's second reading in an event" {
 test "a name is trimmed, and has to fit on a line" {
   expect event_name(" Illapel 1 ", 2) == "Illapel 1" and event_name("  ", 2) is none
   expect event_name(each("a\nb", "a\rb", "a\x1b[2J"), 2) fails BadLine { line: 2, .. }
+}
+
+test "P-only rows with one station and P time are one reading" {
+  (first, later) = (samples.p_only("X", 0), samples.p_only("X", 1))
+  (built, notice) = to_board([first, later, first].map(it => Listing { reading: it, event: none }))
+  expect built.readings.value == [first, later] and notice == "Read 1 repeated row only once."
 }

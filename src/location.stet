@@ -17,9 +17,9 @@ pub type Location {
   pub readonly rival: Place?,
 }
 
-// In km.
-pub fn distance(measured: Reading, assumed: Assumptions) -> F64 {
-  p_travel = measured.p_time - measured.implied_time(assumed.ratio)
+// In km, if the earthquake began at that time.
+pub fn distance(measured: Reading, began: Moment, assumed: Assumptions) -> F64 {
+  p_travel = measured.p_time - began
   p_travel.float_seconds() * F64(assumed.p_speed.units) / 100.0
 }
 
@@ -49,10 +49,11 @@ fn spans_three_stations(entries: [Entry]) -> Bool {
   )
 }
 
-spec fn is_range_of(range: Range, measured: Reading, assumed: Assumptions) -> Bool {
-  identical(range.station.latitude, measured.latitude)
-    and identical(range.station.longitude, measured.longitude)
-    and identical(range.km, distance(measured, assumed))
+spec fn is_range_of(range: Range, entry: Entry, assumed: Assumptions) -> Bool {
+  entry.implied is some(began)
+    and identical(range.station.latitude, entry.reading.latitude)
+    and identical(range.station.longitude, entry.reading.longitude)
+    and identical(range.km, distance(entry.reading, began, assumed))
 }
 
 fn rivals(other: Fit, best: Fit) -> Bool {
@@ -69,7 +70,7 @@ pub fn locate(lane: Lane, assumed: Assumptions) -> Location? {
   claim before trilaterate.fits(ranges, depth) {
     identical(depth, F64(assumed.depth)) and every range in ranges {
       any entry in lane.entries {
-        lane.agrees_with(entry, assumed.tolerance) and is_range_of(range, entry.reading, assumed)
+        lane.agrees_with(entry, assumed.tolerance) and is_range_of(range, entry, assumed)
       }
     }
   }
@@ -79,7 +80,7 @@ pub fn locate(lane: Lane, assumed: Assumptions) -> Location? {
 
   ranges = agreeing.map(entry => Range {
     station: Place { latitude: entry.reading.latitude, longitude: entry.reading.longitude },
-    km: distance(entry.reading, assumed),
+    km: distance(entry.reading, entry.time(), assumed),
   })
 
   fits = trilaterate.fits(ranges, F64(assumed.depth))

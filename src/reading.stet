@@ -23,8 +23,14 @@ pub data Reading {
   latitude: Latitude,
   longitude: Longitude,
   p_time: Moment,
-  s_time: Moment,
-} where earliest_arrival <= p_time < s_time and s_time - p_time <= max_gap
+  s_time: Moment?,  // A reading that has one is full, and the others are P-only.
+}
+  where earliest_arrival <= p_time
+    and if s_time is some(s_arrival) {
+      p_time < s_arrival and s_arrival - p_time <= max_gap
+    } else {
+      true
+    }
 
 pub table Flaw  | message: Str {
   station       | "a station's code must be ASCII, with no spaces"
@@ -44,31 +50,42 @@ fn parse_time(text: Str) -> Moment? {
   if moment < earliest_arrival { none } else { moment }
 }
 
-pub fn parse(station: Str, latitude: Str, longitude: Str, p_time: Str, s_time: Str) -> Reading {
+fn parse_s_time(text: Str, p_arrival: Moment) -> Moment {
+  s_arrival = parse_time(text) else fail Flaw.s_time
+  if s_arrival <= p_arrival { fail Flaw.s_not_after_p }
+  if s_arrival - p_arrival > max_gap { fail Flaw.gap_too_long }
+  s_arrival
+}
+
+pub fn parse(station: Str, latitude: Str, longitude: Str, p_time: Str, s_time: Str?) -> Reading {
   code = Station.of(station.upper_ascii()) else fail Flaw.station
   north = Latitude.of(latitude.to_float() else fail Flaw.latitude) else fail Flaw.latitude
   east = Longitude.of(longitude.to_float() else fail Flaw.longitude) else fail Flaw.longitude
   p_arrival = parse_time(p_time) else fail Flaw.p_time
-  s_arrival = parse_time(s_time) else fail Flaw.s_time
-  if s_arrival <= p_arrival { fail Flaw.s_not_after_p }
-  if s_arrival - p_arrival > max_gap { fail Flaw.gap_too_long }
+  s_arrival = if s_time is some(text) { some(parse_s_time(text, p_arrival)) } else { none }
 
   Reading { station: code, latitude: north, longitude: east, p_time: p_arrival, s_time: s_arrival }
 }
 
-pub fn Reading.gap(self) -> Duration { @s_time - @p_time }
+pub fn Reading.is_full(self) -> Bool { @s_time is not none }
 
-// When the earthquake began, by this reading alone.
-pub fn Reading.implied_time(self, ratio: SpeedRatio) -> Moment {
+pub fn Reading.gap(self) -> Duration? { (try @s_time) - @p_time }
+
+// When the earthquake began, by this reading alone. A P-only reading can't say.
+pub fn Reading.implied_time(self, ratio: SpeedRatio) -> Moment? {
+  claim (result is not none) == @is_full()
+
   // Both waves cover one path, so from that time the S wave took `ratio` times as long as the P
   // wave did. That's true of the answer, to within a microsecond.
-  spec p_travel = @p_time.micros() - result.micros()
-  spec gap = @s_time.micros() - @p_time.micros()
-  claim p_travel * ratio.units <= (p_travel + gap) * 1000
-  claim (p_travel + 1) * ratio.units > (p_travel + 1 + gap) * 1000
+  claim if result is some(began) and @s_time is some(s_time) {
+    p_travel = @p_time.micros() - began.micros()
+    gap = s_time.micros() - @p_time.micros()
+    p_travel * ratio.units <= (p_travel + gap) * 1000
+      and (p_travel + 1) * ratio.units > (p_travel + 1 + gap) * 1000
+  }
 
   // An earthquake never begins after it's felt.
-  claim result <= @p_time
+  claim if result is some(began) { began <= @p_time }
 
-  @p_time - @gap() * 1000 / (ratio.units - 1000)
+  @p_time - (try @gap()) * 1000 / (ratio.units - 1000)
 }

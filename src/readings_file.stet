@@ -37,7 +37,7 @@ fn read_rows(text: Str) -> List<Listing> {
       cells[latitude].trim(),
       cells[longitude].trim(),
       cells[p_time].trim(),
-      cells[s_time].trim(),
+      if cells[s_time].is_blank() { none } else { cells[s_time].trim() },
     ) catch flaw {
       fail BadLine { line: rows.line, reason: flaw.message }
     }

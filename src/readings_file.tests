@@ -43,14 +43,21 @@ test "a reading with no event is a leftover" {
 
 type GapMicros = Int where 1 <= it <= 3_600_000_000
 
-data Row { is_placed: Bool, latitude: Latitude, longitude: Longitude, p_us: i32, gap_us: GapMicros }
+data Row {
+  is_placed: Bool,
+  latitude: Latitude,
+  longitude: Longitude,
+  p_us: i32,
+  gap_us: GapMicros?,
+}
 
 test "every row is read, in order and unaltered" (rows: List<Row>) {
   var text = "{header},event\n", expected = List<Listing>()
   for at, row in rows {
     p_time = samples.at(0) + 1us * Int(row.p_us)
-    s_time = p_time + 1us * row.gap_us
-    text.add("S{at},{row.latitude},{row.longitude},{time.format(p_time)},{time.format(s_time)},")
+    s_time = row.gap_us.map(gap => p_time + 1us * gap)
+    s_cell = s_time.map(given => time.format(given)) else ""
+    text.add("S{at},{row.latitude},{row.longitude},{time.format(p_time)},{s_cell},")
     text.add(if row.is_placed { "\"Illapel, {at}\"\n" } else { "\n" })
     expected.push(Listing {
       reading: Reading {
@@ -65,6 +72,12 @@ test "every row is read, in order and unaltered" (rows: List<Row>) {
   }
 
   expect parse(text) == expected
+}
+
+test "only a blank S time makes a reading P-only" {
+  start = "{header}\nX,0,0,2027-01-05T03:14:17Z"
+  expect parse("{start},{each("", " ", "\"\"")}")[0].reading.s_time is none
+  expect parse("{start}{each(",none", ",-", "")}") fails BadLine { line: 2, .. }
 }
 
 test "a header alone is no readings" { expect parse(header).is_empty() }

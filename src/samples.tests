@@ -5,6 +5,21 @@ import ./reading { Reading }
 
 pub const example: Str = embed "../examples/aftershocks.csv"
 
+// The example, and then some readings that have only a P wave.
+pub fn example_with_p_only() -> Text {
+  example + """
+    A,CO01,-29.98,-70.09,2027-01-05T03:14:44.90Z,
+    A,MT05,-33.39,-70.74,2027-01-05T03:14:41.60Z,
+    B,CO02,-31.20,-71.00,2027-01-05T03:16:56.30Z,
+    B,CO04,-32.04,-70.97,2027-01-05T03:17:06.50Z,
+    ,VA03,-32.76,-70.55,2027-01-05T03:19:29.90Z,
+    F,CO05,-29.92,-71.24,2027-01-05T03:18:02.00Z,
+    F,CO06,-30.67,-71.63,2027-01-05T03:18:00.00Z,
+    F,GO04,-30.17,-70.80,2027-01-05T03:18:05.00Z,
+
+    """
+}
+
 // Tests count their times in milliseconds from 03:14:00.
 pub fn at(ms: Int) -> Moment {
   (time.parse("2027-01-05T03:14:00Z") else panic("that's a time")) + Duration.from_ms(ms)
@@ -21,10 +36,20 @@ pub fn implying(station: Str, ms: Int) -> Reading {
   }
 }
 
+// The same reading without its S wave.
+pub fn p_only(station: Str, ms: Int) -> Reading {
+  Reading { ..implying(station, ms), s_time: none }
+}
+
 // Each row is an event's name, or "" for a leftover, then a station and the time that it implies.
+// A station that ends in " P" has lost its S wave.
 pub fn board_of(rows: [(Str, Str, Int)]) -> Board {
   Board.new(rows.map(((event, station, ms)) => Listing {
-    reading: implying(station, ms),
+    reading: if station.strip_suffix(" P") is some(code) {
+      p_only(code, ms)
+    } else {
+      implying(station, ms)
+    },
     event: if event.is_empty() { none } else { Text(event) },
   }))
 }

@@ -1,18 +1,18 @@
 // Which readings might belong in which lanes.
 import ./lanes { Entry, Lane, Layout, Tolerance }
 
-spec fn micros_apart(entry: Entry, lane: Lane) -> Int {
-  (entry.implied.micros() - lane.agreed_time().micros()).abs()
+spec fn is_near(entry: Entry, lane: Lane, tolerance: Tolerance) -> Bool {
+  lane.offset(entry) is some(offset) and offset.micros().abs() <= tolerance.units * 10_000
 }
 
 // The implied time is within the tolerance, and the lane has room for the reading's station.
 pub spec fn may_be_suggested(entry: Entry, lane: Lane, tolerance: Tolerance) -> Bool {
-  micros_apart(entry, lane) <= tolerance.units * 10_000
+  is_near(entry, lane, tolerance)
     and every member in lane.entries { member.reading.station != entry.reading.station }
 }
 
 pub spec fn is_stray(entry: Entry, home: Lane, tolerance: Tolerance) -> Bool {
-  micros_apart(entry, home) > tolerance.units * 10_000
+  not is_near(entry, home, tolerance)
 }
 
 // A leftover, or a stray in its own lane.

@@ -86,10 +86,12 @@ fn lanes_side_by_side(state: App, columns: Size) {
 fn details(state: App) {
   entry = state.cursor.entry(state.layout.value) else return ui.label("There are no leftovers.")
   measured = entry.reading
+  s_wave = measured.gap().map(gap => "S +{gap.float_seconds().to_fixed(2)}s") else "no S"
+  arrivals = "{measured.station}  P {clock(measured.p_time)}  {s_wave}"
+  implied = entry.implied else return ui.label("{arrivals}  on {time.date(measured.p_time)}")
   ui.label(
-    "{measured.station}  P {clock(measured.p_time)}  S +{measured.gap().float_seconds().to_fixed(2)}s  "
-      + "{location.distance(measured, state.assumed).to_fixed(0)} km away  "
-      + "implies {clock(entry.implied)} on {time.date(entry.implied)}"
+    "{arrivals}  {location.distance(measured, implied, state.assumed).to_fixed(0)} km away  "
+      + "implies {clock(implied)} on {time.date(implied)}"
   )
 }
 
@@ -109,9 +111,13 @@ fn drop_preview(state: App, id: ReadingId) {
   carrying = "Carrying {entry.reading.station} to {state.lane_name(state.cursor.lane)}"
   at = state.cursor.lane else return ui.label("{carrying}.")
   lane = state.layout.lanes[at]
+  clash = if state.blocker(id) is none { "" } else { " Station taken: t trades." }
+  if lane.offset(entry) is none {
+    return ui.label("{carrying}: it can't be checked there.{clash}")
+  }
+
   fits = lane.agrees_with(entry, state.assumed.tolerance)
   verdict = "{lane.offset_text(entry)}, {if fits { "within" } else { "outside" }} the tolerance"
-  clash = if state.blocker(id) is none { "" } else { " Station taken: t trades." }
   ui.label("{carrying}: {verdict}.{clash}", style: if fits { good } else { bad })
 }
 
@@ -120,10 +126,12 @@ fn merge_preview(state: App, source: Size) {
   if state.cursor.lane == some(source) { return ui.label("{merging} which lane?") }
   at = state.cursor.lane else return ui.label("{merging} the leftovers, which ends the event.")
 
-  apart = state.layout.lanes[source].agreed_time() - state.layout.lanes[at].agreed_time()
+  apart = match (state.layout.lanes[source].agreed_time(), state.layout.lanes[at].agreed_time()) {
+    (some(first), some(second)) => "{(first - second).float_seconds().abs().to_fixed(2)}s apart"
+    else => "no times to compare"
+  }
+
   (_, left_over) = state.merged(source)
   clash = if left_over == 0 { "" } else { " {left_over.with_noun("reading")} would be left over." }
-  ui.label(
-    "{merging} {state.lane_name(at)}: {apart.float_seconds().abs().to_fixed(2)}s apart.{clash}"
-  )
+  ui.label("{merging} {state.lane_name(at)}: {apart}.{clash}")
 }

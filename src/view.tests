@@ -188,3 +188,29 @@ test "a long code doesn't push the arrow off its row" {
   var state = app_of(example.replace("CO04", "C1.CO04.00.HHZ"))
   expect ui.highlighted_text(frame_after(edit state, "\t")).trim() == "C1.CO04.00.HHZ → A"
 }
+
+fn p_only_screen(typed: Str) -> Text {
+  var state = app_of(samples.example_with_p_only())
+  frame_after(edit state, typed).text()
+}
+
+test "a lane with only P waves has no time, and can't be split at a gap" {
+  screen = p_only_screen("llls")
+  expect screen.contains("No time without S") and screen.contains("CO06 P unchecked")
+  expect screen.contains("It takes two readings with an S time") and not screen.contains("unsaved")
+  expect screen.contains("CO06  P 03:18:00.00  no S  on 2027-01-05")
+}
+
+test "unchecked readings are left out of a lane's verdict" {
+  (second, verdict) = each(("Y P", "1 station, unchecked"), ("Y", "✗ 1 of 2 disagrees"))
+  var state =
+    App.new(board_of([("A", "X", 0), ("A", second, 9000), ("A", "Z P", 0)]), Assumptions {})
+  expect frame_after(edit state, "").text().contains(verdict)
+}
+
+test "nothing is compared with a lane that has no time" {
+  expect p_only_screen("ll l")
+    .contains("Carrying CO05 to F: it can't be checked there. Station taken: t trades.")
+  expect p_only_screen("lllmh")
+    .contains("Merging F into B: no times to compare. 2 readings would be left over.")
+}
