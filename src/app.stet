@@ -333,7 +333,8 @@ pub fn App.merged(self, source: Size) -> (Board, Size) {
     }
   }
 
-  left_over = lane.entries.count(entry => changed.homes[entry.id] is none)
+  // Some may be the other lane's, whose P-only readings give way to full ones.
+  left_over = changed.homes.count(home => home is none) - @layout.leftovers.size
   (changed, left_over)
 }
 
@@ -347,7 +348,14 @@ pub fn App.merge(edit self, source: Size) {
   }
 
   // If the cursor has no reading, it's in the empty leftovers, where the lane's readings are going.
-  selected = @selected()?.id else @layout.lanes[source].entries[0].id
+  var selected = @selected()?.id else @layout.lanes[source].entries[0].id
+
+  // It stays in the merged lane, even if its own reading gives way.
+  if @event_of(@cursor.lane) is some(target) {
+    selected =
+      changed.holder(target, changed.station(selected)) else panic("a merge keeps every station")
+  }
+
   @change_to(changed, selected, notice)
 }
 

@@ -35,13 +35,26 @@ spec fn has_no_repeated_station(readings: [Reading], homes: [EventId?]) -> Bool 
   }
 }
 
-spec fn starts_as_listed(listings: [Listing], at: Int, home: EventId?, names: [Text]) -> Bool {
-  if not (0 <= at < listings.size) { return false }
-  is_displaced = any earlier in 0..at {
-    listings[earlier].event == listings[at].event
-      and listings[earlier].reading.station == listings[at].reading.station
-  }
+// Of two listings, the first is in the way of the second: it has the same event and station, and is
+// the only full one, or the earlier of one kind.
+spec fn is_in_the_way(listings: [Listing], other: Int, at: Int) -> Bool {
+  if not (0 <= other < listings.size and 0 <= at < listings.size) { return false }
+  is_full = listings[other].reading.s_time is not none
+  listings[other].event == listings[at].event
+    and listings[other].reading.station == listings[at].reading.station
+    and if is_full == (listings[at].reading.s_time is not none) { other < at } else { is_full }
+}
 
+// Only the first `count` listings are looked at.
+spec fn starts_as_listed(
+  listings: [Listing],
+  count: Int,
+  at: Int,
+  home: EventId?,
+  names: [Text],
+) -> Bool {
+  if not (0 <= at < listings.size) { return false }
+  is_displaced = any other in 0..count { is_in_the_way(listings, other, at) }
   if home is some(event) {
     event < names.size and listings[at].event == some(names[event]) and not is_displaced
   } else {
@@ -49,40 +62,42 @@ spec fn starts_as_listed(listings: [Listing], at: Int, home: EventId?, names: [T
   }
 }
 
-// A reading becomes a leftover if an earlier one from its station is listed in the same event.
+// Of a station's readings in one event, the first full one stays, or the first if none is full. The
+// others become leftovers.
 pub fn Board.new(listings: [Listing]) -> Board {
   claim result.readings.value.size == listings.size
   claim every i in 0..listings.size { identical(result.readings.value[i], listings[i].reading) }
 
-  // Each reading starts in the event that it's listed in, unless an earlier one takes its place.
+  // Each reading starts in the event that it's listed in, unless another takes its place.
   claim every i in 0..listings.size {
-    starts_as_listed(listings, i, result.homes[i], result.event_names)
+    starts_as_listed(listings, listings.size, i, result.homes[i], result.event_names)
   }
 
   claim result.event_names.all_distinct(name => name)
 
   var readings = List<Reading>(), homes = List<EventId?>(), event_names = List<Text>()
-  var ids = Map<Text, EventId>(), taken = Set<(EventId, Text)>()
+  var ids = Map<Text, EventId>(), holders = Map<(EventId, Text), ReadingId>()
   for at, listing in listings {
     invariant readings.size == at and homes.size == at
     invariant every name, event in ids { event < event_names.size and event_names[event] == name }
     invariant every event, name in event_names { ids.get(name) == some(event) }
-    invariant every i in 0..at { starts_as_listed(listings, i, homes[i], event_names) }
+    invariant every i in 0..at { starts_as_listed(listings, at, i, homes[i], event_names) }
+    invariant every i in 0..at { identical(readings[i], listings[i].reading) }
     invariant every i in 0..at {
       if listings[i].event is some(name) {
-        ids.get(name) is some(event) and taken.has((event, listings[i].reading.station))
+        ids.get(name) is some(event)
+          and holders.get((event, listings[i].reading.station)) is some(holder)
+          and (holder == i or is_in_the_way(listings, holder, i))
       }
     }
 
-    invariant every pair in taken {
-      pair.0 < event_names.size and any i in 0..at {
-        listings[i].event == some(event_names[pair.0]) and listings[i].reading.station == pair.1
-      }
+    invariant every pair, holder in holders {
+      holder < at and homes[holder] == some(pair.0) and readings[holder].station == pair.1
     }
 
     invariant every i in 0..at {
       if homes[i] is some(event) {
-        event < event_names.size and taken.has((event, readings[i].station))
+        event < event_names.size and holders.get((event, readings[i].station)) == some(i)
       }
     }
 
@@ -96,7 +111,13 @@ pub fn Board.new(listings: [Listing]) -> Board {
       }
 
       event = ids.get(name) else panic("it was just added")
-      if taken.add((event, listing.reading.station)) { home = event }
+      edit holder = holders.get_or_insert((event, listing.reading.station), at)
+      if holder != at and listing.reading.is_full() and not readings[holder].is_full() {
+        homes[holder] = none
+        holder = at
+      }
+
+      if holder == at { home = event }
     }
 
     readings.push(listing.reading)
@@ -201,46 +222,60 @@ pub fn Board.split(edit self, event: EventId, leaving: Set<ReadingId>) -> EventI
 }
 
 // Moves the readings of `source` to `target`. Where both have a reading from one station, the
-// target keeps its own and the other becomes a leftover.
+// target keeps its own, unless only the other is full. The one that isn't kept becomes a leftover.
 pub fn Board.merge(edit self, source: EventId, target: EventId) {
   require source != target, target < @event_names.size
 
   claim identical(@readings, old @readings)
   claim every id in 0..@homes.size {
-    @homes[id]
-      == if (old @homes)[id] != some(source) {
-        (old @homes)[id]
-      } else if (old self).has_station(target, @readings.value[id].station) {
-        none
-      } else {
-        some(target)
-      }
+    (was, station) = ((old @homes)[id], @readings.value[id].station)
+    is_full = @readings.value[id].s_time is not none
+    is_left_over = if was == some(source) {
+      (old self).has_station(target, station, true)
+        or not is_full and (old self).has_station(target, station, false)
+    } else {
+      was == some(target) and not is_full and (old self).has_station(source, station, true)
+    }
+
+    @homes[id] == if is_left_over { none } else if was == some(source) { some(target) } else { was }
   }
 
-  taken = @stations(target)
+  (arriving, taken) = (@stations(source), @stations(target))
   @homes = List.filled_by(@homes.size, id => {
-    if @homes[id] != some(source) {
-      @homes[id]
-    } else if taken.has(@readings.value[id].station) {
-      none
+    if @homes[id] != some(source) and @homes[id] != some(target) { return @homes[id] }
+
+    measured = @readings.value[id]
+    is_kept = if @homes[id] == some(source) {
+      not taken.has((measured.station, true))
+        and (measured.is_full() or not taken.has((measured.station, false)))
     } else {
-      some(target)
+      measured.is_full() or not arriving.has((measured.station, true))
     }
+
+    if is_kept { some(target) } else { none }
   })
 }
 
-spec fn Board.has_station(self, event: EventId, station: Text) -> Bool {
+spec fn Board.has_station(self, event: EventId, station: Text, is_full: Bool) -> Bool {
   any id in 0..@homes.size {
-    @homes[id] == some(event) and @readings.value[id].station == station
+    @homes[id] == some(event)
+      and @readings.value[id].station == station
+      and (@readings.value[id].s_time is not none) == is_full
   }
 }
 
-fn Board.stations(self, event: EventId) -> Set<Text> {
-  claim every station: Text { result.has(station) == @has_station(event, station) }
+// Each of an event's stations, and whether its reading is full.
+fn Board.stations(self, event: EventId) -> Set<(Text, Bool)> {
+  claim every station: Text {
+    result.has((station, true)) == @has_station(event, station, true)
+      and result.has((station, false)) == @has_station(event, station, false)
+  }
 
-  var stations = Set<Text>()
+  var stations = Set<(Text, Bool)>()
   for id, home in @homes {
-    if home == some(event) { _ = stations.add(@readings.value[id].station) }
+    if home == some(event) {
+      _ = stations.add((@readings.value[id].station, @readings.value[id].is_full()))
+    }
   }
 
   stations

@@ -41,3 +41,22 @@ test "in a merge, the target keeps its own reading from a shared station" {
   board.merge(1, 0)
   expect home_names(board) == "A A - A -"
 }
+
+test "a station's first full reading stays in its event, wherever the P-only ones are listed" {
+  (stations, homes): (List<Text>, Str) = each(
+    (["X P", "X"], "- A"),
+    (["X", "X P"], "A -"),
+    (["X P", "X P"], "A -"),
+    (["X P", "X P", "X", "X", "X P"], "- - A - -"),
+  )
+
+  expect home_names(board_of(List.filled_by(stations.size, i => ("A", stations[i][..], i))))
+    == homes
+}
+
+test "in a merge, the target's reading gives way only if it's P-only and the other is full" {
+  (kept, arriving) = (each("X", "X P"), each("X", "X P"))
+  var board = board_of([("A", kept, 0), ("B", arriving, 1), ("C", "X P", 2)])
+  board.merge(1, 0)
+  expect home_names(board) == if kept == "X P" and arriving == "X" { "- A C" } else { "A - C" }
+}

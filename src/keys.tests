@@ -89,6 +89,13 @@ test "a merge says how many readings it left over" {
   expect homes_after(each("mm", "ml{escape}")) == homes_after("")
 }
 
+test "a merge counts a P-only reading that gives way, and the cursor stays in the lane" {
+  var state = App.new(board_of([("A", "X", 0), ("B", "X P", 0), ("", "Y", 0)]), Assumptions {})
+  _ = type_into(edit state, "mlm")
+  expect home_names(state.board.value) == "B - -" and state.selected()?.id == 0
+  expect state.notice == "Merged A into B. Left over 1 reading whose station was taken."
+}
+
 test "a lane that's merged into the leftovers ends, even if there were none" {
   expect homes_after("m\tm") == "- - - B B B -"
   expect homes_after("\tam\tm") == "A A A - - - -"
