@@ -92,48 +92,41 @@ pub fn App.lane_name(self, lane: Size?) -> Str {
 // The lane that's suggested for a leftover, or for a stray of the lane `home`.
 pub fn App.suggested_lane(self, entry: Entry, home: Size?) -> Size? {
   claim if result is some(at) {
-    at < @layout.lanes.size
-      and suggest.may_be_suggested(entry, @layout.lanes[at], @assumed.tolerance)
+    at < @layout.lanes.size and suggest.may_be_suggested(entry, @layout.lanes[at], @assumed)
   }
 
   claim if result is none and home is none {
-    every lane in @layout.lanes {
-      not suggest.may_be_suggested(entry, lane, @assumed.tolerance)
-    }
+    every lane in @layout.lanes { not suggest.may_be_suggested(entry, lane, @assumed) }
   }
 
-  if home is some(at) and @layout.lanes[at].agrees_with(entry, @assumed.tolerance) { return none }
-  suggest.lane_for(entry, @layout.lanes, @assumed.tolerance)
+  if home is some(at) and @layout.lanes[at].agrees_with(entry, @assumed) { return none }
+  suggest.lane_for(entry, @layout.lanes, @assumed)
 }
 
 // The leftovers and other lanes' strays that are suggested for a lane, nearest first.
 pub fn App.suggested_readings(self, at: Size) -> List<Entry> {
   require at < @layout.lanes.size
 
-  claim every entry in result {
-    suggest.may_be_suggested(entry, @layout.lanes[at], @assumed.tolerance)
-  }
+  claim every entry in result { suggest.may_be_suggested(entry, @layout.lanes[at], @assumed) }
 
-  claim every entry in result {
-    suggest.is_unplaced(entry, @layout.value, @assumed.tolerance)
-  }
+  claim every entry in result { suggest.is_unplaced(entry, @layout.value, @assumed) }
 
   claim every entry in @layout.leftovers {
-    if suggest.may_be_suggested(entry, @layout.lanes[at], @assumed.tolerance) {
+    if suggest.may_be_suggested(entry, @layout.lanes[at], @assumed) {
       lanes.holds(result, entry.id)
     }
   }
 
   claim every home in @layout.lanes {
     every entry in home.entries {
-      if suggest.is_stray(entry, home, @assumed.tolerance)
-          and suggest.may_be_suggested(entry, @layout.lanes[at], @assumed.tolerance) {
+      if suggest.is_stray(entry, home, @assumed)
+          and suggest.may_be_suggested(entry, @layout.lanes[at], @assumed) {
         lanes.holds(result, entry.id)
       }
     }
   }
 
-  suggest.readings_for(@layout.lanes[at], @layout.value, @assumed.tolerance)
+  suggest.readings_for(@layout.lanes[at], @layout.value, @assumed)
 }
 
 pub fn App.selected(self) -> read Entry? { @cursor.entry(@layout.value) }

@@ -42,7 +42,7 @@ fn location_text(lane: Lane, assumed: Assumptions) -> Text {
 }
 
 fn add_event(edit text: Text, name: Str, lane: Lane, assumed: Assumptions) {
-  strays = lane.stray_count(assumed.tolerance)
+  strays = lane.stray_count(assumed)
   text.add("\nEvent {name}\n")
   text.add("  Began: {lane.agreed_time().map(began => time.format_ms(began)) else "unknown"}\n")
   text.add("  Stations: {lane.entries.size}, of which {strays} outside the tolerance\n")
@@ -50,7 +50,7 @@ fn add_event(edit text: Text, name: Str, lane: Lane, assumed: Assumptions) {
 
   var rows: List<List<Text>> = [headings + ["offset"]]
   for entry in lane.entries {
-    mark = if lane.disagrees_with(entry, assumed.tolerance) { " stray" } else { "" }
+    mark = if lane.disagrees_with(entry, assumed) { " stray" } else { "" }
     rows.push(cells(entry) + ["{lane.offset_text(entry)}{mark}"])
   }
 

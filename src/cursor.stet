@@ -1,6 +1,7 @@
 // The analyst's place among the lanes.
+import ./assumptions { Assumptions }
 import ./board { ReadingId }
-import ./lanes { Entry, Layout, Tolerance }
+import ./lanes { Entry, Layout }
 
 // `lane` is a position in `Layout.lanes`, or none for the leftovers.
 pub data Cursor { lane: Size?, row: Size }
@@ -75,12 +76,12 @@ pub fn Cursor.go_to_last_lane(edit self, layout: Layout) {
 
 // Goes to the first stray of the next lane that has one, and on from the last lane to the first.
 // Returns false if every lane agrees.
-pub fn Cursor.go_to_next_stray(edit self, layout: Layout, tolerance: Tolerance) -> Bool {
+pub fn Cursor.go_to_next_stray(edit self, layout: Layout, assumed: Assumptions) -> Bool {
   next = if @lane is some(at) { at + 1 } else { 0 }
   for step in 0..layout.lanes.size {
     at = (next + step) % layout.lanes.size
     lane = layout.lanes[at]
-    if lane.entries.find_where(entry => lane.disagrees_with(entry, tolerance)) is some(row) {
+    if lane.entries.find_where(entry => lane.disagrees_with(entry, assumed)) is some(row) {
       @go_to(layout, at, row)
       return true
     }

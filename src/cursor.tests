@@ -37,9 +37,10 @@ test "crossing to the leftovers and back stays at the same time" {
 test "the search for strays skips lanes that agree, and goes round" {
   layout = three_lanes()
   var place = start(layout)
-  expect place.go_to_next_stray(layout, 1.5) and place == find(layout, 4)
-  expect place.go_to_next_stray(layout, 1.5) and place == find(layout, 1)
-  expect not place.go_to_next_stray(layout, 9) and place == find(layout, 1)
+  expect place.go_to_next_stray(layout, Assumptions {}) and place == find(layout, 4)
+  expect place.go_to_next_stray(layout, Assumptions {}) and place == find(layout, 1)
+  expect not place.go_to_next_stray(layout, Assumptions { tolerance: 9 })
+    and place == find(layout, 1)
 }
 
 test "with no readings, the cursor stays where it is" {

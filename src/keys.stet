@@ -140,7 +140,7 @@ fn navigate(edit state: App, key: Key) {
     :home => state.cursor = cursor.start(layout)
     :end => state.cursor.go_to_last_lane(layout)
     :tab => state.cursor.cross(layout)
-    :char('d') => if not state.cursor.go_to_next_stray(layout, state.assumed.tolerance) {
+    :char('d') => if not state.cursor.go_to_next_stray(layout, state.assumed) {
       state.notice = "Every lane agrees."
     }
     else => {}

@@ -72,7 +72,7 @@ pub fn event(state: App, at: Size) {
 }
 
 fn verdict(state: App, lane: Lane) {
-  strays = lane.stray_count(state.assumed.tolerance)
+  strays = lane.stray_count(state.assumed)
   counted = lane.entries.count(entry => lane.offset(entry) is not none)
   if counted == 0 {
     ui.label(" ")
@@ -121,7 +121,7 @@ fn draw_spread(edit frame: Frame, state: App, at: Size) {
 
   for entry in lane.entries {
     offset = lane.offset(entry) else continue
-    style = if lane.agrees_with(entry, state.assumed.tolerance) { good } else { bad }
+    style = if lane.agrees_with(entry, state.assumed) { good } else { bad }
     frame.put(column_of(offset - first, span, frame.columns), 0, "●", style)
   }
 
@@ -177,8 +177,7 @@ fn row_naming(whole_start: Str, measured: Reading, link: Str, name: Str, columns
 }
 
 fn reading_row(state: App, lane: Size?, row: Size, entry: Entry, columns: Size) {
-  is_stray =
-    lane is some(at) and state.layout.lanes[at].disagrees_with(entry, state.assumed.tolerance)
+  is_stray = lane is some(at) and state.layout.lanes[at].disagrees_with(entry, state.assumed)
   (start, mark) = (code_and_time(state, lane, entry), if is_stray { " ✗" } else { "" })
   var text = "{start}{mark}", style = if is_stray { bad } else { Style {} }
   if state.suggested_lane(entry, lane) is some(better) {

@@ -1,4 +1,5 @@
 // A board as the analyst sees it: lanes of readings in time order, each with its agreed time.
+import ./assumptions { Assumptions }
 import ./board { Board, EventId, ReadingId }
 import ./reading { Reading, SpeedRatio }
 
@@ -79,26 +80,27 @@ pub fn Lane.time_from(self, entry: Entry) -> Duration {
 // How long after the agreed time a reading's implied time is, or none if it can't be checked here.
 pub fn Lane.offset(self, entry: Entry) -> Duration? { (try entry.implied) - (try @agreed_time()) }
 
-pub fn Lane.agrees_with(self, entry: Entry, tolerance: Tolerance) -> Bool {
+pub fn Lane.agrees_with(self, entry: Entry, assumed: Assumptions) -> Bool {
   claim result
-    == (@offset(entry) is some(offset) and offset.micros().abs() <= tolerance.units * 10_000)
+    == (@offset(entry) is some(offset)
+      and offset.micros().abs() <= assumed.tolerance.units * 10_000)
 
   entry.implied is some(implied)
     and @agreed_time() is some(began)
-    and is_within(implied, began, tolerance)
+    and is_within(implied, began, assumed.tolerance)
 }
 
 // A reading that can't be checked here neither agrees nor disagrees.
-pub fn Lane.disagrees_with(self, entry: Entry, tolerance: Tolerance) -> Bool {
+pub fn Lane.disagrees_with(self, entry: Entry, assumed: Assumptions) -> Bool {
   claim result
-    == (@offset(entry) is some(offset) and offset.micros().abs() > tolerance.units * 10_000)
+    == (@offset(entry) is some(offset) and offset.micros().abs() > assumed.tolerance.units * 10_000)
 
-  not @agrees_with(entry, tolerance) and @offset(entry) is not none
+  not @agrees_with(entry, assumed) and @offset(entry) is not none
 }
 
 // How many of the lane's own readings are outside the tolerance.
-pub fn Lane.stray_count(self, tolerance: Tolerance) -> Size {
-  @entries.count(entry => @disagrees_with(entry, tolerance))
+pub fn Lane.stray_count(self, assumed: Assumptions) -> Size {
+  @entries.count(entry => @disagrees_with(entry, assumed))
 }
 
 // The row that follows the widest gap between full readings, which is where a mixed lane most

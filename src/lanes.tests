@@ -10,18 +10,18 @@ fn lane_of(times: [Int]) -> Lane {
 
 test "a stray doesn't drag the agreed time" {
   lane = lane_of([200, 60_000, 0, 100, -100])
-  expect lane.agreed_time() == at(100) and lane.stray_count(1.5) == 1
+  expect lane.agreed_time() == at(100) and lane.stray_count(Assumptions {}) == 1
 }
 
 test "an even mix of two earthquakes has the time of the first" {
   lane = lane_of([9000, 0, 9100, 100])
-  expect lane.agreed_time() == at(100) and lane.stray_count(1.5) == 2
+  expect lane.agreed_time() == at(100) and lane.stray_count(Assumptions {}) == 2
 }
 
 test "the tolerance includes its ends" {
-  expect lane_of([-1500, 0, 1500]).stray_count(1.5) == 0
-  expect lane_of([-1501, 0, 1501]).stray_count(1.5) == 2
-  expect lane_of([0, 0]).stray_count(0) == 0
+  expect lane_of([-1500, 0, 1500]).stray_count(Assumptions {}) == 0
+  expect lane_of([-1501, 0, 1501]).stray_count(Assumptions {}) == 2
+  expect lane_of([0, 0]).stray_count(Assumptions { tolerance: 0 }) == 0
 }
 
 test "the widest gap is found, and the first of equals" {

@@ -64,18 +64,18 @@ fn rivals(other: Fit, best: Fit) -> Bool {
 pub fn locate(lane: Lane, assumed: Assumptions) -> Location? {
   // There's a location just when three different stations agree with the lane's time.
   claim (result is not none)
-    == has_three_stations(lane.entries, entry => lane.agrees_with(entry, assumed.tolerance))
+    == has_three_stations(lane.entries, entry => lane.agrees_with(entry, assumed))
 
   // The search is at the assumed depth, and every range in it is from a reading that agrees.
   claim before trilaterate.fits(ranges, depth) {
     identical(depth, F64(assumed.depth)) and every range in ranges {
       any entry in lane.entries {
-        lane.agrees_with(entry, assumed.tolerance) and is_range_of(range, entry, assumed)
+        lane.agrees_with(entry, assumed) and is_range_of(range, entry, assumed)
       }
     }
   }
 
-  agreeing = lane.entries.filter(entry => lane.agrees_with(entry, assumed.tolerance))
+  agreeing = lane.entries.filter(entry => lane.agrees_with(entry, assumed))
   if not spans_three_stations(agreeing) { return none }
 
   ranges = agreeing.map(entry => Range {

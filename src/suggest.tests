@@ -1,9 +1,10 @@
+import ./lanes { Tolerance }
 import ./samples { board_of }
 
 fn layout_of(rows: [(Str, Str, Int)]) -> Layout { lanes.arrange(board_of(rows), 1.75) }
 
 fn stations_suggested(layout: Layout, lane: Size, tolerance: Tolerance) -> Text {
-  readings_for(layout.lanes[lane], layout, tolerance)
+  readings_for(layout.lanes[lane], layout, Assumptions { tolerance })
     .map(entry => Text(entry.reading.station))
     .join(" ")
 }
@@ -19,7 +20,7 @@ test "leftovers are suggested up to the tolerance, nearest first" {
 test "a reading isn't suggested for a lane that has its station" {
   layout = layout_of([("A", "X", 0), ("", "X", 0)])
   expect stations_suggested(layout, 0, 1.5) == ""
-  expect lane_for(layout.leftovers[0], layout.lanes, 1.5) is none
+  expect lane_for(layout.leftovers[0], layout.lanes, Assumptions {}) is none
 }
 
 test "another lane's stray is suggested, but not a reading that agrees where it is" {
@@ -31,7 +32,7 @@ test "another lane's stray is suggested, but not a reading that agrees where it 
 test "the nearer of two lanes is suggested, and the earlier in a tie" {
   layout =
     layout_of([("A", "X", 0), ("B", "X", 1000), ("", "Y", 400), ("", "Y", 500), ("", "Y", 600)])
-  expect layout.leftovers.map(entry => lane_for(entry, layout.lanes, 1.5)) == [0, 0, 1]
+  expect layout.leftovers.map(entry => lane_for(entry, layout.lanes, Assumptions {})) == [0, 0, 1]
 }
 
 test "the same time on another day is never suggested" {

@@ -49,7 +49,7 @@ pub fn show(edit state: App) -> SaveRequest? {
 
 fn title(state: App) {
   lanes = state.layout.lanes
-  mixed = lanes.count(lane => lane.stray_count(state.assumed.tolerance) > 0)
+  mixed = lanes.count(lane => lane.stray_count(state.assumed) > 0)
   var parts: List<Text> = [
     state.layout.value.totals_text(),
     "{mixed} mixed",
@@ -116,7 +116,7 @@ fn drop_preview(state: App, id: ReadingId) {
     return ui.label("{carrying}: it can't be checked there.{clash}")
   }
 
-  fits = lane.agrees_with(entry, state.assumed.tolerance)
+  fits = lane.agrees_with(entry, state.assumed)
   verdict = "{lane.offset_text(entry)}, {if fits { "within" } else { "outside" }} the tolerance"
   ui.label("{carrying}: {verdict}.{clash}", style: if fits { good } else { bad })
 }
