@@ -2,7 +2,8 @@
 import ./assumptions { Assumptions }
 import ./board { Board, EventId, ReadingId }
 import ./cursor { Cursor }
-import ./lanes { Entry, Layout, Seconds, Tolerance }
+import ./lanes { Entry, Lane, Layout, Seconds, Tolerance }
+import ./reading { Reading }
 import ./suggest
 
 pub type Mode =
@@ -89,7 +90,7 @@ pub fn App.lane_name(self, lane: Size?) -> Str {
   if lane is some(at) { @board.event_names[@layout.lanes[at].event] } else { "the leftovers" }
 }
 
-// The lane that's suggested for a leftover, or for a stray of the lane `home`.
+// The lane that's suggested for a leftover, or for a reading that doesn't agree with its `home`.
 pub fn App.suggested_lane(self, entry: Entry, home: Size?) -> Size? {
   claim if result is some(at) {
     at < @layout.lanes.size and suggest.may_be_suggested(entry, @layout.lanes[at], @assumed)
@@ -103,7 +104,7 @@ pub fn App.suggested_lane(self, entry: Entry, home: Size?) -> Size? {
   suggest.lane_for(entry, @layout.lanes, @assumed)
 }
 
-// The leftovers and other lanes' strays that are suggested for a lane, nearest first.
+// The leftovers, strays and unchecked readings that are suggested for a lane, nearest first.
 pub fn App.suggested_readings(self, at: Size) -> List<Entry> {
   require at < @layout.lanes.size
 
@@ -119,7 +120,7 @@ pub fn App.suggested_readings(self, at: Size) -> List<Entry> {
 
   claim every home in @layout.lanes {
     every entry in home.entries {
-      if suggest.is_stray(entry, home, @assumed)
+      if suggest.is_loose(entry, home, @assumed)
           and suggest.may_be_suggested(entry, @layout.lanes[at], @assumed) {
         lanes.holds(result, entry.id)
       }
@@ -212,15 +213,26 @@ fn App.send_to(edit self, lane: Size?) {
 
 pub fn App.leave_over(edit self) { @send_to(none) }
 
+// The time that a reading implies, by itself or else from the lane's location, is within the
+// tolerance of the lane's.
+spec fn is_within_tolerance(measured: Reading, lane: Lane, assumed: Assumptions) -> Bool {
+  began = lane.agreed_time() else return false
+  limit = assumed.tolerance.units * 10_000
+  if measured.implied_time(assumed.ratio) is some(implied) {
+    lanes.micros_apart(implied, began) <= limit
+  } else {
+    lane.location(assumed) is some(found)
+      and lanes.micros_apart(found.implied_time(measured, began, assumed), began) <= limit
+  }
+}
+
 // Each reading that has moved since `earlier` went to a lane whose time was within the tolerance of
 // its own. This is worked out from the board's readings, and not from what was suggested.
 spec fn App.moved_within_tolerance(self, earlier: App) -> Bool {
   @board.homes.size == earlier.board.homes.size and every id, home in @board.homes {
     home == earlier.board.homes[id] or any lane in earlier.layout.lanes {
       home == some(lane.event)
-        and earlier.board.readings.value[id].implied_time(earlier.assumed.ratio) is some(implied)
-        and lane.agreed_time() is some(began)
-        and (implied.micros() - began.micros()).abs() <= earlier.assumed.tolerance.units * 10_000
+        and is_within_tolerance(earlier.board.readings.value[id], lane, earlier.assumed)
     }
   }
 }

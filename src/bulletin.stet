@@ -18,7 +18,7 @@ const headings: List<Text> = [
 // A P-only reading has this for its S time.
 const no_s_time = "-"
 
-fn cells(entry: Entry) -> List<Text> {
+fn cells(entry: Entry, implied: Moment?) -> List<Text> {
   var row: List<Text> = [
     entry.reading.station,
     "{entry.reading.latitude}",
@@ -27,7 +27,7 @@ fn cells(entry: Entry) -> List<Text> {
     entry.reading.s_time.map(s_time => time.format(s_time)) else no_s_time,
   ]
 
-  if entry.implied is some(implied) { row.push(time.format_ms(implied)) }
+  if implied is some(began) { row.push(time.format_ms(began)) }
   row
 }
 
@@ -36,7 +36,7 @@ fn add_table(edit text: Text, rows: [List<Text>]) {
 }
 
 fn location_text(lane: Lane, assumed: Assumptions) -> Text {
-  found = location.locate(lane, assumed) else return "none, as fewer than three stations agree"
+  found = lane.location(assumed) else return "none, as fewer than three stations agree"
   rival = if found.rival is some(place) { " or {location.place_text(place)}" } else { "" }
   "{location.place_text(found.place)}{rival}, misfit {found.misfit.to_fixed(1)} km"
 }
@@ -51,7 +51,9 @@ fn add_event(edit text: Text, name: Str, lane: Lane, assumed: Assumptions) {
   var rows: List<List<Text>> = [headings + ["offset"]]
   for entry in lane.entries {
     mark = if lane.disagrees_with(entry, assumed) { " stray" } else { "" }
-    rows.push(cells(entry) + ["{lane.offset_text(entry)}{mark}"])
+    rows.push(
+      cells(entry, lane.implied_time(entry, assumed)) + ["{lane.offset_text(entry, assumed)}{mark}"]
+    )
   }
 
   add_table(edit text, rows)
@@ -59,7 +61,7 @@ fn add_event(edit text: Text, name: Str, lane: Lane, assumed: Assumptions) {
 
 pub fn write(current: Board, assumed: Assumptions) -> Text {
   // Every time and location is worked out under the assumptions that the bulletin was given.
-  claim before location.locate(_, used) { used == assumed }
+  claim before Lane.location(_, used) { used == assumed }
   claim before lanes.arrange(arranged, ratio) {
     identical(arranged, current) and ratio == assumed.ratio
   }
@@ -75,7 +77,7 @@ pub fn write(current: Board, assumed: Assumptions) -> Text {
 
   text.add("\nLeftovers\n")
   if not layout.leftovers.is_empty() {
-    add_table(edit text, [headings] + layout.leftovers.map(cells))
+    add_table(edit text, [headings] + layout.leftovers.map(entry => cells(entry, entry.implied)))
   }
 
   text + "\n{last_line}\n"

@@ -6,7 +6,7 @@ import extra/tui { Frame, Style }
 import ./app { App }
 import ./cursor
 import ./lanes { Entry, Lane }
-import ./location
+import ./location { Location }
 import ./reading { Reading }
 
 pub const muted = Style { dim: true }
@@ -44,11 +44,10 @@ pub fn leftovers(state: App) {
 }
 
 pub fn event(state: App, at: Size) {
-  // The location is this lane's, under the assumptions that are in force.
-  claim before location.locate(located, assumed) {
+  // The location that's shown is this lane's, under the assumptions that are in force.
+  claim before whereabouts(found) {
     at < state.layout.lanes.size
-      and identical(located, state.layout.lanes[at])
-      and assumed == state.assumed
+      and identical(found, state.layout.lanes[at].location(state.assumed))
   }
 
   lane = state.layout.lanes[at]
@@ -62,7 +61,7 @@ pub fn event(state: App, at: Size) {
         heading = lane.agreed_time().map(began => "{clock(began)}  {time.date(began)}")
         ui.label(heading else "No time without S", style: Style { bold: true })
         verdict(state, lane)
-        whereabouts(state, lane)
+        whereabouts(lane.location(state.assumed))
         ui.canvas(height: :fixed(1), (edit frame) => draw_spread(edit frame, state, at))
         rows(state, at, if state.cursor.lane == at { state.cursor.row } else { 0 })
         suggestions(state, at, columns - border_columns)
@@ -73,7 +72,7 @@ pub fn event(state: App, at: Size) {
 
 fn verdict(state: App, lane: Lane) {
   strays = lane.stray_count(state.assumed)
-  counted = lane.entries.count(entry => lane.offset(entry) is not none)
+  counted = lane.entries.count(entry => lane.offset(entry, state.assumed) is not none)
   if counted == 0 {
     ui.label(" ")
   } else if counted == 1 {
@@ -89,9 +88,9 @@ fn verdict(state: App, lane: Lane) {
 }
 
 // Always three rows, so that the lanes line up.
-fn whereabouts(state: App, lane: Lane) {
+fn whereabouts(located: Location?) {
   ui.column(height: :fixed(3), () => {
-    found = location.locate(lane, state.assumed) else {
+    found = located else {
       ui.label("No location until", style: muted)
       return ui.label("3 stations agree", style: muted)
     }
@@ -107,7 +106,7 @@ fn whereabouts(state: App, lane: Lane) {
 fn draw_spread(edit frame: Frame, state: App, at: Size) {
   lane = state.layout.lanes[at]
   reach = 10ms * state.assumed.tolerance.units
-  offsets = lane.entries.filter_map(entry => lane.offset(entry))
+  offsets = lane.entries.filter_map(entry => lane.offset(entry, state.assumed))
   first = min(offsets.min() else return, reach * -2)
   span = max(max(offsets.max() else return, reach * 2) - first, 1us)
 
@@ -120,12 +119,13 @@ fn draw_spread(edit frame: Frame, state: App, at: Size) {
   }
 
   for entry in lane.entries {
-    offset = lane.offset(entry) else continue
+    offset = lane.offset(entry, state.assumed) else continue
     style = if lane.agrees_with(entry, state.assumed) { good } else { bad }
     frame.put(column_of(offset - first, span, frame.columns), 0, "●", style)
   }
 
-  if state.cursor.lane == at and lane.offset(lane.entries[state.cursor.row]) is some(selected) {
+  if state.cursor.lane == at
+      and lane.offset(lane.entries[state.cursor.row], state.assumed) is some(selected) {
     frame.put(column_of(selected - first, span, frame.columns), 0, "◆", Style { color: :cyan })
   }
 }
@@ -159,7 +159,7 @@ fn code_and_time(state: App, lane: Size?, entry: Entry) -> Text {
   (code_columns, offset_columns) = if entry.reading.is_full() { (5, 7) } else { (4, 6) }
   code = "{entry.reading.station.pad_end(code_columns)}{kind_mark(entry.reading)}"
   at = lane else return "{code} {clock(entry.time())}"
-  "{code} {state.layout.lanes[at].offset_text(entry).pad_start(offset_columns)}"
+  "{code} {state.layout.lanes[at].offset_text(entry, state.assumed).pad_start(offset_columns)}"
 }
 
 // A row that ends in `link` and an event's name. Names differ at the end, so one that doesn't fit

@@ -1,6 +1,7 @@
 // A board as the analyst sees it: lanes of readings in time order, each with its agreed time.
 import ./assumptions { Assumptions }
 import ./board { Board, EventId, ReadingId }
+import ./location { Location }
 import ./reading { Reading, SpeedRatio }
 
 pub type Seconds = Decimal(2)
@@ -37,11 +38,20 @@ spec fn is_in_time_order(entries: [Entry]) -> Bool {
   }
 }
 
+pub spec fn micros_apart(first: Moment, second: Moment) -> Int {
+  (first.micros() - second.micros()).abs()
+}
+
 pub fn is_within(first: Moment, second: Moment, tolerance: Tolerance) -> Bool {
-  claim result == ((first.micros() - second.micros()).abs() <= tolerance.units * 10_000)
+  claim result == (micros_apart(first, second) <= tolerance.units * 10_000)
 
   limit = 10ms * tolerance.units
   first - second <= limit and second - first <= limit
+}
+
+// True for a full reading whose implied time is within the tolerance of this one.
+pub fn Entry.implies_about(self, began: Moment, tolerance: Tolerance) -> Bool {
+  @implied is some(implied) and is_within(implied, began, tolerance)
 }
 
 fn Lane.new(event: EventId, take entries: List<Entry>) -> Lane {
@@ -77,25 +87,61 @@ pub fn Lane.time_from(self, entry: Entry) -> Duration {
   max(entry.time() - @time(), @time() - entry.time())
 }
 
-// How long after the agreed time a reading's implied time is, or none if it can't be checked here.
-pub fn Lane.offset(self, entry: Entry) -> Duration? { (try entry.implied) - (try @agreed_time()) }
+pub fn Lane.location(self, assumed: Assumptions) -> Location? {
+  // There's a location just when full readings from three different stations agree.
+  claim (result is not none)
+    == (@agreed_time() is some(began)
+      and location.has_three_stations(
+        @full(),
+        entry => entry.implies_about(began, assumed.tolerance),
+      ))
+
+  location.locate(@full(), try @agreed_time(), assumed)
+}
+
+// The time that a reading implies against this lane. A P-only one needs the lane's location.
+pub fn Lane.implied_time(self, entry: Entry, assumed: Assumptions) -> Moment? {
+  if entry.implied is not none { return entry.implied }
+  (try @location(assumed)).implied_time(entry.reading, try @agreed_time(), assumed)
+}
+
+// How long after the agreed time that is, or none if the reading can't be checked here.
+pub fn Lane.offset(self, entry: Entry, assumed: Assumptions) -> Duration? {
+  claim (result is not none)
+    == if entry.implied is none {
+      @location(assumed) is not none
+    } else {
+      @agreed_time() is not none
+    }
+
+  (try @implied_time(entry, assumed)) - (try @agreed_time())
+}
+
+// The size of that offset, in microseconds.
+pub fn Lane.micros_off(self, entry: Entry, assumed: Assumptions) -> Int? {
+  @offset(entry, assumed)?.micros().abs()
+}
 
 pub fn Lane.agrees_with(self, entry: Entry, assumed: Assumptions) -> Bool {
   claim result
-    == (@offset(entry) is some(offset)
-      and offset.micros().abs() <= assumed.tolerance.units * 10_000)
+    == (@implied_time(entry, assumed) is some(implied)
+      and @agreed_time() is some(began)
+      and micros_apart(implied, began) <= assumed.tolerance.units * 10_000)
 
-  entry.implied is some(implied)
-    and @agreed_time() is some(began)
-    and is_within(implied, began, assumed.tolerance)
+  began = @agreed_time() else return false
+  @implied_time(entry, assumed) is some(implied) and is_within(implied, began, assumed.tolerance)
 }
 
 // A reading that can't be checked here neither agrees nor disagrees.
 pub fn Lane.disagrees_with(self, entry: Entry, assumed: Assumptions) -> Bool {
   claim result
-    == (@offset(entry) is some(offset) and offset.micros().abs() > assumed.tolerance.units * 10_000)
+    == (@implied_time(entry, assumed) is some(implied)
+      and @agreed_time() is some(began)
+      and micros_apart(implied, began) > assumed.tolerance.units * 10_000)
 
-  not @agrees_with(entry, assumed) and @offset(entry) is not none
+  began = @agreed_time() else return false
+  @implied_time(entry, assumed) is some(implied)
+    and not is_within(implied, began, assumed.tolerance)
 }
 
 // How many of the lane's own readings are outside the tolerance.
@@ -207,8 +253,8 @@ pub fn Layout.totals_text(self) -> Text {
 
 // How far a reading is from the agreed time, such as "+0.31s". It's rounded away from zero, so a
 // stray never looks as if it were within the tolerance.
-pub fn Lane.offset_text(self, entry: Entry) -> Text {
-  micros = @offset(entry)?.micros() else return "unchecked"
+pub fn Lane.offset_text(self, entry: Entry, assumed: Assumptions) -> Text {
+  micros = @offset(entry, assumed)?.micros() else return "unchecked"
   hundredths = micros.abs().ceil_div(10_000)
   "{if micros < 0 { "-" } else { "+" }}{hundredths / 100}.{(hundredths % 100).zero_pad(2)}s"
 }

@@ -56,7 +56,8 @@ test "every reading is in the one lane that the board gives it" (rows: List<(u8,
 
 test "an offset is rounded away from zero" {
   lane = lane_of([-1501, 0, 1500])
-  expect lane.entries.map(entry => lane.offset_text(entry)) == ["-1.51s", "+0.00s", "+1.50s"]
+  expect lane.entries.map(entry => lane.offset_text(entry, Assumptions {}))
+    == ["-1.51s", "+0.00s", "+1.50s"]
 }
 
 test "P-only readings follow the full ones, and place only a lane that has no time" {

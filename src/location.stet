@@ -1,11 +1,15 @@
-// A lane's rough location, from how far the gap between the waves puts it from each station.
+// A lane's rough location, from how far the gap between the waves puts it from each station, and
+// the time that a P-only reading implies from there.
 import ./assumptions { Assumptions }
-import ./lanes { Entry, Lane, Tolerance }
+import ./lanes { Entry, micros_apart }
 import ./reading { Reading }
 import ./trilaterate { Fit, Place, Range }
 
 // Two fits that are closer than this, in km, are one rough place.
 const same_place = 20.0
+
+// The slowest P wave that can be assumed crosses the whole Earth in less than this.
+pub const max_travel = 4h
 
 // Only `locate` can make one of these, so nothing shows a location that it refuses.
 pub type Location {
@@ -17,13 +21,17 @@ pub type Location {
   pub readonly rival: Place?,
 }
 
+fn station_of(measured: Reading) -> Place {
+  Place { latitude: measured.latitude, longitude: measured.longitude }
+}
+
 // In km, if the earthquake began at that time.
 pub fn distance(measured: Reading, began: Moment, assumed: Assumptions) -> F64 {
   p_travel = measured.p_time - began
   p_travel.float_seconds() * F64(assumed.p_speed.units) / 100.0
 }
 
-spec fn has_three_stations(entries: [Entry], counts: fn(Entry) -> Bool) -> Bool {
+pub spec fn has_three_stations(entries: [Entry], counts: fn(Entry) -> Bool) -> Bool {
   any first in entries {
     any second in entries {
       any third in entries {
@@ -60,26 +68,27 @@ fn rivals(other: Fit, best: Fit) -> Bool {
   other.place.km_to(best.place) > same_place and other.misfit <= 1.5 * best.misfit + 2.0
 }
 
-// Strays are left out, since they're probably from another earthquake.
-pub fn locate(lane: Lane, assumed: Assumptions) -> Location? {
+// Where a lane is, given its full readings and its time. Strays are left out, since they're
+// probably from another earthquake.
+pub fn locate(full: [Entry], began: Moment, assumed: Assumptions) -> Location? {
   // There's a location just when three different stations agree with the lane's time.
   claim (result is not none)
-    == has_three_stations(lane.entries, entry => lane.agrees_with(entry, assumed))
+    == has_three_stations(full, entry => entry.implies_about(began, assumed.tolerance))
 
   // The search is at the assumed depth, and every range in it is from a reading that agrees.
   claim before trilaterate.fits(ranges, depth) {
     identical(depth, F64(assumed.depth)) and every range in ranges {
-      any entry in lane.entries {
-        lane.agrees_with(entry, assumed) and is_range_of(range, entry, assumed)
+      any entry in full {
+        entry.implies_about(began, assumed.tolerance) and is_range_of(range, entry, assumed)
       }
     }
   }
 
-  agreeing = lane.entries.filter(entry => lane.agrees_with(entry, assumed))
+  agreeing = full.filter(entry => entry.implies_about(began, assumed.tolerance))
   if not spans_three_stations(agreeing) { return none }
 
   ranges = agreeing.map(entry => Range {
-    station: Place { latitude: entry.reading.latitude, longitude: entry.reading.longitude },
+    station: station_of(entry.reading),
     km: distance(entry.reading, entry.time(), assumed),
   })
 
@@ -90,6 +99,38 @@ pub fn locate(lane: Lane, assumed: Assumptions) -> Location? {
     misfit: best.misfit,
     rival: fits.first_where(other => rivals(other, best))?.place,
   }
+}
+
+// When the earthquake began, if this reading's P wave came from the assumed depth below a place.
+fn implied_from(place: Place, measured: Reading, assumed: Assumptions) -> Moment {
+  claim 0 <= measured.p_time.micros() - result.micros() <= max_travel.micros()
+
+  km = place.km_from_depth(F64(assumed.depth), station_of(measured))
+  seconds = km * 100.0 / F64(assumed.p_speed.units)
+  micros = (seconds * 1e6).round().to_int(0, max_travel.micros()) else panic("both are on Earth")
+  measured.p_time - 1us * micros
+}
+
+// The time that a P-only reading implies, for a lane that's here and began then.
+pub fn Location.implied_time(
+  self,
+  measured: Reading,
+  began: Moment,
+  assumed: Assumptions,
+) -> Moment {
+  claim 0 <= measured.p_time.micros() - result.micros() <= max_travel.micros()
+
+  // It's from a place that the lane shows, and neither place would bring it nearer.
+  claim result == implied_from(@place, measured, assumed)
+    or @rival is some(other) and result == implied_from(other, measured, assumed)
+  claim micros_apart(result, began) <= micros_apart(implied_from(@place, measured, assumed), began)
+  claim if @rival is some(other) {
+    micros_apart(result, began) <= micros_apart(implied_from(other, measured, assumed), began)
+  }
+
+  first = implied_from(@place, measured, assumed)
+  second = implied_from(@rival else return first, measured, assumed)
+  if (second - began).micros().abs() < (first - began).micros().abs() { second } else { first }
 }
 
 // Such as "31.57S 71.67W".

@@ -18,7 +18,7 @@ fn recorded(station: Str, latitude: F64, longitude: F64, ms: Int = 0) -> Reading
 
 fn located(readings: [Reading]) -> Location? {
   current = Board.new(readings.map(it => Listing { reading: it, event: "A" }))
-  locate(lanes.arrange(current, 1.75).lanes[0], Assumptions {})
+  lanes.arrange(current, 1.75).lanes[0].location(Assumptions {})
 }
 
 fn two_stations() -> List<Reading> { [recorded("N", -30.7, -71.6), recorded("S", -32.6, -71.4)] }
@@ -58,8 +58,27 @@ test "a source is found at any depth and in any rock, if those are what's assume
     Listing { reading: recorded_under(assumed, "E", -31.4, -70.3), event: "A" },
   ])
 
-  found = locate(lanes.arrange(current, assumed.ratio).lanes[0], assumed) else panic("it has three")
+  found =
+    lanes.arrange(current, assumed.ratio).lanes[0].location(assumed) else panic("it has three")
   expect found.place.km_to(source) < 1.0 and found.misfit < 0.1
+}
+
+test "a P wave implies when it left the source, from anywhere on Earth and in any rock" (
+  assumed: Assumptions,
+  latitude: reading.Latitude,
+  longitude: reading.Longitude,
+) {
+  found = Location { place: source, misfit: 0.0, rival: none }
+  measured = Reading {
+    ..recorded_under(Assumptions { ..assumed, ratio: 1.2 }, "X", latitude, longitude),
+    s_time: none,
+  }
+
+  expect (found.implied_time(measured, at(9000), assumed) - at(0)).micros().abs() <= 2
+}
+
+test "a P-only reading doesn't count as a station" {
+  expect located(two_stations() + [Reading { ..recorded("E", -31.4, -70.3), s_time: none }]) is none
 }
 
 test "a stray doesn't count as a station, or move the location" {

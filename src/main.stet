@@ -15,7 +15,7 @@ import ./board { Listing }
 import ./bulletin
 import ./keys
 import ./lane_view
-import ./lanes { Tolerance }
+import ./lanes { Lane, Tolerance }
 import ./listings
 import ./location
 import ./reading { SpeedRatio }
@@ -48,8 +48,9 @@ claim before sockets.ignore_signals(these, _) {
 claim never uses suggest.readings_for except [App.suggested_readings]
 claim never uses suggest.lane_for except [App.suggested_lane]
 
-// The same goes for every location, on the screen or in a bulletin.
-claim never uses location.locate except [lane_view.event, bulletin.write]
+// The same goes for every location, on the screen or in a bulletin, and each is a lane's own.
+claim never uses location.place_text except [lane_view.event, bulletin.write]
+claim never uses location.locate except [Lane.location]
 
 // Sorts station readings into earthquakes.
 data Options {

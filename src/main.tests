@@ -672,3 +672,62 @@ test "an option isn't unsaved work if the bulletin has it too, or there's none y
     finish(start("out.txt --tolerance 0.6"), "-q")
   })
 }
+
+fn saved_words(station: Str) -> List<Text> { saved_row(station).words().map(word => Text(word)) }
+
+test "P-only readings are saved, and reopen as they were" with scenarios {
+  on_machine(() => {
+    write_file("both.csv", samples.example_with_p_only())
+    finish(start("both.csv out.txt"), "wq")
+    first = saved()
+    expect first.contains("Totals: 36 readings, 6 events, 5 leftovers\n")
+    expect first.contains("Stations: 11, of which 5 outside")
+      and first.contains("Event F\n  Began: unknown\n")
+    expect saved_words("MT05")[4..] == ["-", "2027-01-05T03:14:03.883Z", "-3.43s", "stray"]
+    sections = first.split_text("\n\n").list()
+    expect sections[3].starts_with("Event B\n")
+      and sections[3].lines().last_items(2).all(row => row.ends_with(" unchecked"))
+    expect sections[7].starts_with("Leftovers\n")
+      and sections[7].lines().any(row => row.starts_with("  VA03 ") and row.ends_with(" -"))
+
+    expect notice_at_start("out.txt") == ""
+    finish(start("out.txt"), "wq")
+    expect saved() == first
+
+    program = start("out.txt --vp 6")
+    press(program, "j".repeat(10), "CO01 P -0.89s")
+    expect screen(program).contains("│VA03 P 03:19:29.90      │")
+    finish(program, "qy")
+  })
+}
+
+test "she's told of a P-only row that's repeated, or gives way to a full one" with scenarios {
+  on_machine(() => {
+    write_file(
+      "both.csv",
+      samples.example_with_p_only()
+          .replace("s_time\n", "s_time\nA,CO06,-30.67,-71.63,2027-01-05T03:14:21.75Z,\n")
+        + ",VA03,-32.76,-70.55,2027-01-05T03:19:29.90Z,\n",
+    )
+
+    expect notice_at_start("both.csv out.txt")
+      == "Read 1 repeated row only once. Left over 1 reading whose event already had that station."
+    program = start("both.csv out.txt")
+    press(program, "", "│CO06 P 03:14:21.75      │")
+    finish(program, "wq")
+    expect saved().contains("37 readings") and saved_words("CO06")[4] == "2027-01-05T03:14:32.760Z"
+  })
+}
+
+test "an S time that isn't blank has to be a time, and its column has to be there" with scenarios {
+  on_machine(() => {
+    (text, message) = each(
+      (readings.replace("2027-01-05T03:14:27Z", "none"), "line 3: the S time must look like"),
+      (readings.replace("s_time", "note"), "line 1: there's no column called s_time"),
+    )
+
+    write_file("bad.csv", text)
+    ended = run_command("bad.csv out.txt")
+    expect ended.exit_code == 1 and ended.stderr.contains(message)
+  })
+}

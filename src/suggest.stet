@@ -3,7 +3,9 @@ import ./assumptions { Assumptions }
 import ./lanes { Entry, Lane, Layout }
 
 spec fn is_near(entry: Entry, lane: Lane, assumed: Assumptions) -> Bool {
-  lane.offset(entry) is some(offset) and offset.micros().abs() <= assumed.tolerance.units * 10_000
+  lane.implied_time(entry, assumed) is some(implied)
+    and lane.agreed_time() is some(began)
+    and lanes.micros_apart(implied, began) <= assumed.tolerance.units * 10_000
 }
 
 // The implied time is within the tolerance, and the lane has room for the reading's station.
@@ -12,14 +14,15 @@ pub spec fn may_be_suggested(entry: Entry, lane: Lane, assumed: Assumptions) -> 
     and every member in lane.entries { member.reading.station != entry.reading.station }
 }
 
-pub spec fn is_stray(entry: Entry, home: Lane, assumed: Assumptions) -> Bool {
+// It's a stray in its own lane, or is unchecked there.
+pub spec fn is_loose(entry: Entry, home: Lane, assumed: Assumptions) -> Bool {
   not is_near(entry, home, assumed)
 }
 
-// A leftover, or a stray in its own lane.
+// A leftover, a stray or an unchecked reading.
 pub spec fn is_unplaced(entry: Entry, layout: Layout, assumed: Assumptions) -> Bool {
   any leftover in layout.leftovers { identical(leftover, entry) } or any home in layout.lanes {
-    is_stray(entry, home, assumed) and any member in home.entries { identical(member, entry) }
+    is_loose(entry, home, assumed) and any member in home.entries { identical(member, entry) }
   }
 }
 
@@ -30,7 +33,12 @@ fn suits(entry: Entry, lane: Lane, assumed: Assumptions) -> Bool {
     and not lane.entries.any(member => member.reading.station == entry.reading.station)
 }
 
-// The leftovers and other lanes' strays that suit this lane, nearest first.
+// How far a reading is from a lane that it suits.
+fn micros_off(entry: Entry, lane: Lane, assumed: Assumptions) -> Int {
+  lane.micros_off(entry, assumed) else panic("it agrees, so it was checked")
+}
+
+// The leftovers, strays and unchecked readings that suit this lane, nearest first.
 pub fn readings_for(lane: Lane, layout: Layout, assumed: Assumptions) -> List<Entry> {
   claim every entry in result { may_be_suggested(entry, lane, assumed) }
   claim every entry in layout.leftovers {
@@ -39,7 +47,7 @@ pub fn readings_for(lane: Lane, layout: Layout, assumed: Assumptions) -> List<En
 
   claim every other in layout.lanes {
     every entry in other.entries {
-      if is_stray(entry, other, assumed) and may_be_suggested(entry, lane, assumed) {
+      if is_loose(entry, other, assumed) and may_be_suggested(entry, lane, assumed) {
         lanes.holds(result, entry.id)
       }
     }
@@ -52,7 +60,7 @@ pub fn readings_for(lane: Lane, layout: Layout, assumed: Assumptions) -> List<En
     invariant every kept in found { is_unplaced(kept, layout, assumed) }
     invariant every done in layout.lanes[..at] {
       every entry in done.entries {
-        if is_stray(entry, done, assumed) and may_be_suggested(entry, lane, assumed) {
+        if is_loose(entry, done, assumed) and may_be_suggested(entry, lane, assumed) {
           lanes.holds(found, entry.id)
         }
       }
@@ -66,7 +74,7 @@ pub fn readings_for(lane: Lane, layout: Layout, assumed: Assumptions) -> List<En
   }
 
   found.append(layout.leftovers.filter(entry => suits(entry, lane, assumed)))
-  found.sorted_by(entry => lane.time_from(entry))
+  found.sorted_by(entry => micros_off(entry, lane, assumed))
 }
 
 // The position in `candidates` of the lane that suits this reading best.
@@ -82,7 +90,8 @@ pub fn lane_for(entry: Entry, candidates: [Lane], assumed: Assumptions) -> Size?
   var best: Size? = none
   for at, lane in candidates {
     if not suits(entry, lane, assumed) { continue }
-    if best is some(so_far) and candidates[so_far].time_from(entry) <= lane.time_from(entry) {
+    if best is some(so_far)
+        and micros_off(entry, candidates[so_far], assumed) <= micros_off(entry, lane, assumed) {
       continue
     }
 

@@ -62,6 +62,11 @@ pub fn Place.km_to(self, other: Place) -> F64 {
   @position(0.0).plus(other.position(0.0), -1.0).length()
 }
 
+// The same, from a source at this depth below the place.
+pub fn Place.km_from_depth(self, depth: F64, station: Place) -> F64 {
+  @position(depth).plus(station.position(0.0), -1.0).length()
+}
+
 data Sphere { center: Vector, radius: F64 }
 
 fn fit_at(place: Place, depth: F64, spheres: [Sphere]) -> Fit {

@@ -88,7 +88,13 @@ fn details(state: App) {
   measured = entry.reading
   s_wave = measured.gap().map(gap => "S +{gap.float_seconds().to_fixed(2)}s") else "no S"
   arrivals = "{measured.station}  P {clock(measured.p_time)}  {s_wave}"
-  implied = entry.implied else return ui.label("{arrivals}  on {time.date(measured.p_time)}")
+  checked = if state.cursor.lane is some(at) {
+    state.layout.lanes[at].implied_time(entry, state.assumed)
+  } else {
+    entry.implied
+  }
+
+  implied = checked else return ui.label("{arrivals}  on {time.date(measured.p_time)}")
   ui.label(
     "{arrivals}  {location.distance(measured, implied, state.assumed).to_fixed(0)} km away  "
       + "implies {clock(implied)} on {time.date(implied)}"
@@ -112,12 +118,12 @@ fn drop_preview(state: App, id: ReadingId) {
   at = state.cursor.lane else return ui.label("{carrying}.")
   lane = state.layout.lanes[at]
   clash = if state.blocker(id) is none { "" } else { " Station taken: t trades." }
-  if lane.offset(entry) is none {
+  if lane.offset(entry, state.assumed) is none {
     return ui.label("{carrying}: it can't be checked there.{clash}")
   }
 
   fits = lane.agrees_with(entry, state.assumed)
-  verdict = "{lane.offset_text(entry)}, {if fits { "within" } else { "outside" }} the tolerance"
+  verdict = "{lane.offset_text(entry, state.assumed)}, {if fits { "within" } else { "outside" }} the tolerance"
   ui.label("{carrying}: {verdict}.{clash}", style: if fits { good } else { bad })
 }
 

@@ -189,10 +189,12 @@ test "a long code doesn't push the arrow off its row" {
   expect ui.highlighted_text(frame_after(edit state, "\t")).trim() == "C1.CO04.00.HHZ → A"
 }
 
-fn p_only_screen(typed: Str) -> Text {
-  var state = app_of(samples.example_with_p_only())
+fn screen_of(readings: Str, typed: Str) -> Text {
+  var state = app_of(readings)
   frame_after(edit state, typed).text()
 }
+
+fn p_only_screen(typed: Str) -> Text { screen_of(samples.example_with_p_only(), typed) }
 
 test "a lane with only P waves has no time, and can't be split at a gap" {
   screen = p_only_screen("llls")
@@ -213,4 +215,112 @@ test "nothing is compared with a lane that has no time" {
     .contains("Carrying CO05 to F: it can't be checked there. Station taken: t trades.")
   expect p_only_screen("lllmh")
     .contains("Merging F into B: no times to compare. 2 readings would be left over.")
+}
+
+test "a P-only reading that's checked has a dot, a distance and an implied time" {
+  screen = p_only_screen("j".repeat(9))
+  expect screen.contains("│◆┈┈")
+  expect screen.contains(
+    "MT05  P 03:14:41.60  no S  245 km away  implies 03:14:03.88 on 2027-01-05"
+  )
+}
+
+test "a P-only row keeps its mark when it has to lose its time" {
+  var state = app_of(samples.example_with_p_only().replace("\nD,", "\ncsn2027ablkqe,"))
+  expect ui.highlighted_text(frame_after(edit state, "\tjjj")).trim() == "VA03 P → csn2027ablkqe"
+}
+
+// The words on each row of the panel that has this title, without its blank rows or its dots.
+fn panel(screen: Str, title: Str) -> List<Text> {
+  lines = screen.lines()
+  at = lines[1].split_text("╮").list().find_where(it => it.starts_with("╭ {title} "))
+    else panic("there's no {title} in {screen}")
+  lines
+    .filter(line => line.starts_with("│"))
+    .map(line => line.split_text("││").list()[at].replace("│", "").words().list().join(" "))
+    .filter(row => not row.is_empty() and not row.contains("━"))
+}
+
+test "P-only readings are checked where there's a location, and suggested where they agree" {
+  expect p_only_screen("").contains("6 events, 5 leftovers │ 3 mixed")
+  for at, name in ["A", "C", "B", "F", "D", "E"] {
+    expect p_only_screen("{"l".repeat(at)}m").contains("Merging {name} into which lane?")
+  }
+
+  first = panel(p_only_screen("j".repeat(10)), "A")
+  expect first[..3] == ["03:14:07.31 2027-01-05", "✗ 5 of 11 disagree", "31.45S 71.96W"]
+  expect first.join("|").contains("|MT05 P -3.43s ✗|CO01 P +0.28s|↑ 3 ↓ 0 more|")
+
+  screen = p_only_screen("lll")
+  expect panel(screen, "B")[1..8] == [
+    "✓ 2 stations agree",
+    "No location until",
+    "3 stations agree",
+    "CO05 +0.00s",
+    "CO06 +0.32s",
+    "CO02 P unchecked",
+    "CO04 P unchecked → C",
+  ]
+  expect panel(screen, "F") == [
+    "No time without S", "No location until", "3 stations agree",
+    "CO06 P unchecked", "CO05 P unchecked", "GO04 P unchecked",
+  ]
+  expect panel(screen, "Leftovers")[3] == "VA03 P 03:19:29.90 → D"
+}
+
+test "a P-only reading that's carried shows its offset, or that it can't be checked" {
+  expect p_only_screen("\tjjj lh").contains("Carrying VA03 to D: +0.64s, within the tolerance.")
+  expect p_only_screen("\tjjj lhhh").contains("Carrying VA03 to B: it can't be checked there.")
+}
+
+test "both kinds are suggested together, and a P-only reading doesn't shift the lane's time" {
+  expect panel(p_only_screen("l"), "C").last_items(3)
+    == ["Suggested (2)", "CO01 +0.19s leftover", "CO04 P +0.51s in B"]
+
+  grabbed = panel(p_only_screen("lgg"), "C")
+  expect grabbed[..2] == ["03:16:41.27 2027-01-05", "✓ 5 stations agree"]
+  expect grabbed.has("CO01 +0.19s") and grabbed.last() == "CO04 P +0.52s"
+}
+
+test "a P-only reading's arrow goes with the lane's location, and comes back with it" {
+  expect panel(p_only_screen("lx"), "C").has("No location until")
+  expect panel(p_only_screen("lxll"), "B").has("CO04 P unchecked")
+  expect panel(p_only_screen("lxul"), "B").has("CO04 P unchecked → C")
+
+  narrow = p_only_screen("-".repeat(12) + "ll")
+  expect panel(narrow, "C").has("No location until") and panel(narrow, "B").has("CO04 P unchecked")
+  expect panel(narrow, "Leftovers").has("VA03 P 03:19:29.90")
+}
+
+test "a merge leaves a P-only reading over for a full one, and checks the rest" {
+  expect p_only_screen("lml").contains("1 reading would be left over.")
+
+  screen = p_only_screen("lmlm")
+  expect screen.contains("5 events, 6 leftovers")
+    and panel(screen, "Leftovers").has("CO02 P 03:16:56.30")
+  merged = panel(screen, "B")
+  expect merged[..2] == ["03:16:41.45 2027-01-05", "✓ 6 stations agree"]
+  expect merged.has("CO04 P +0.53s") and merged.count(row => row.starts_with("CO02 ")) == 1
+}
+
+const in_a_line = """
+  event,station,latitude,longitude,p_time,s_time
+  L,N,-30,-71,2027-01-05T04:00:22.86Z,2027-01-05T04:00:40.01Z
+  L,M,-31,-71,2027-01-05T04:00:15.13Z,2027-01-05T04:00:26.48Z
+  L,S,-32,-71,2027-01-05T04:00:22.80Z,2027-01-05T04:00:39.90Z
+  L,E1,-31,-70.5,2027-01-05T04:00:22.30Z,
+  L,E2,-31,-70.4,2027-01-05T04:00:07.00Z,
+  L,E3,-31,-70.3,2027-01-05T04:00:15.00Z,
+  """
+
+test "of a lane's two places, a P-only reading is checked against the one that suits it better" {
+  screen = screen_of(in_a_line, "d")
+  expect screen.contains("31.00S 72.00W") and screen.contains("31.00S 70.00W")
+  expect panel(screen, "L").last_items(3) == ["E2 P -0.02s", "E3 P +9.16s ✗", "E1 P +0.01s"]
+  expect screen.contains("1 mixed") and screen.contains("\nE3  P 04:00:15.00")
+
+  without = screen_of(in_a_line, "x")
+  expect panel(without, "Leftovers")[0].starts_with("N ") and without.contains("0 mixed")
+  expect panel(without, "L").last_items(5)[..3]
+    == ["E2 P unchecked", "E3 P unchecked", "E1 P unchecked"]
 }
