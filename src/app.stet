@@ -288,10 +288,10 @@ pub fn App.start_lane(edit self) {
   @change_to(changed, entry.id, notice)
 }
 
-// The readings from `row` down go to a new lane.
+// Cuts a lane above `row`, whose reading goes to the new lane and takes the cursor with it.
 fn App.split_at(edit self, at: Size, row: Size) {
   lane = @layout.lanes[at]
-  leaving = lane.entries[row..].map(entry => entry.id)
+  leaving = lane.leaving_at(row, @assumed).map(entry => entry.id)
   var changed = copy @board.value
   event = changed.split(lane.event, Set.of(leaving))
   notice = "Split {leaving.size.with_noun("reading")} off {@lane_name(at)}, as {changed.event_names[event]}."

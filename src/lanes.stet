@@ -163,6 +163,27 @@ pub fn Lane.row_after_widest_gap(self) -> Size? {
 
 fn Lane.gap_before(self, row: Size) -> Duration { @entries[row].time() - @entries[row - 1].time() }
 
+// The readings that go to a new lane if this one is cut above `row`, in the order of their rows. A
+// cut among the full readings sends each P-only one to the half that it agrees with better.
+pub fn Lane.leaving_at(self, row: Size, assumed: Assumptions) -> List<Entry> {
+  require 0 < row < @entries.size
+
+  if row >= @full_count { return copy @entries[row..] }
+
+  (rest, parted) = (Lane.new(@event, @full()[..row]), Lane.new(@event, @full()[row..]))
+  @full()[row..] + @entries[@full_count..].filter(entry => follows(entry, parted, rest, assumed))
+}
+
+fn follows(entry: Entry, parted: Lane, rest: Lane, assumed: Assumptions) -> Bool {
+  // It never goes to a lane that it doesn't agree with.
+  claim if result { parted.agrees_with(entry, assumed) }
+
+  parted.agrees_with(entry, assumed)
+    and not (rest.micros_off(entry, assumed) is some(staying)
+      and parted.micros_off(entry, assumed) is some(going)
+      and staying <= going)
+}
+
 // True if the entry is one of the board's readings, unaltered, which has this home.
 spec fn is_true_to(entry: Entry, current: Board, ratio: SpeedRatio, home: EventId?) -> Bool {
   entry.id < current.homes.size

@@ -324,3 +324,20 @@ test "of a lane's two places, a P-only reading is checked against the one that s
   expect panel(without, "L").last_items(5)[..3]
     == ["E2 P unchecked", "E3 P unchecked", "E1 P unchecked"]
 }
+
+test "a split sends each P-only reading to the half that it agrees with, and one u undoes it" {
+  split = each("s", "jjjjjc")
+  screen = p_only_screen(split)
+  (first, second) = (panel(screen, "A"), panel(screen, "A.2"))
+  expect first[1] == "✓ 6 stations agree" and first[9] == "CO01 P +0.35s"
+  expect second[..3] == ["03:14:15.95 2027-01-05", "✓ 5 stations agree", "32.18S 71.78W"]
+  expect second[8] == "MT05 P -0.07s" and screen.contains("Split 5 readings off A, as A.2.")
+
+  undone = p_only_screen("{split}u")
+  expect undone.contains("✗ 5 of 11 disagree") and not undone.contains("unsaved")
+}
+
+test "a cut at a P-only row takes that row and those below it" {
+  cut = panel(p_only_screen("{"j".repeat(9)}c"), "A.2")
+  expect cut[0] == "No time without S" and cut[3..] == ["MT05 P unchecked", "CO01 P unchecked → A"]
+}
