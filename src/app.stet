@@ -25,6 +25,8 @@ pub type App {
   pub readonly board: Frozen<Board>,
   pub readonly assumed: Assumptions,
   pub readonly layout: Frozen<Layout>,
+  // This is too slow to work out for every key.
+  pub readonly mixed_count: Size,
   pub cursor: Cursor,
   // What the last key did, or why it couldn't.
   pub notice: Text = "",
@@ -36,8 +38,9 @@ pub type App {
   future: List<Version> = [],
 }
   // The lanes on the screen are never out of date.
-  claim identical(@layout.value, lanes.arrange(@board.value, @assumed.ratio))
+  claim @layout.value.is_like(lanes.arrange(@board.value, @assumed.ratio))
   claim @layout.value.is_true_to(@board.value, @assumed.ratio)
+  claim @mixed_count == @layout.value.mixed_count(@assumed)
   // Every version of the board has the readings that were loaded, so undo can't lose one either.
   claim every method { identical(@board.readings, old @board.readings) }
   claim identical(@saved_board.readings, @board.readings)
@@ -54,11 +57,12 @@ pub fn App.new(take loaded: Board, assumed: Assumptions, recorded: Assumptions? 
   claim identical(result.saved_board.value, old loaded)
   claim result.saved_assumed == (recorded else assumed)
 
-  layout = lanes.arrange(loaded, assumed.ratio)
+  layout = lanes.lay_out(loaded, assumed)
   first = Frozen.of(loaded)
   App {
     board: first,
     assumed,
+    mixed_count: layout.mixed_count(assumed),
     cursor: cursor.start(layout),
     layout: Frozen.of(layout),
     saved_board: first,
@@ -137,7 +141,8 @@ fn App.event_of(self, lane: Size?) -> EventId? { lane.map(at => @layout.lanes[at
 fn App.show_version(edit self, version: Version) {
   proved require identical(version.board.readings, @board.readings)
 
-  @layout = Frozen.of(lanes.arrange(version.board.value, @assumed.ratio))
+  @layout = Frozen.of(lanes.lay_out(version.board.value, @assumed, @layout.lanes))
+  @mixed_count = @layout.value.mixed_count(@assumed)
   @board = version.board
   @cursor = cursor.find(@layout.value, version.selected)
   @mode = :browsing
@@ -367,4 +372,11 @@ pub fn App.merge(edit self, source: Size) {
 pub fn App.change_tolerance(edit self, step: Seconds) {
   @assumed.tolerance = Tolerance.of(@assumed.tolerance + step)
     else return @notice.add("The tolerance can't go any further.")
+
+  // The tolerance decides which readings a location is found from.
+  if @board.value.has_p_only() {
+    @layout = Frozen.of(lanes.lay_out(@board.value, @assumed, @layout.lanes))
+  }
+
+  @mixed_count = @layout.value.mixed_count(@assumed)
 }

@@ -15,15 +15,25 @@ pub data Entry { id: ReadingId, reading: Reading, implied: Moment? }
 // The time that a reading is listed by.
 pub fn Entry.time(self) -> Moment { @implied else @reading.p_time }
 
+// What a search for a lane's location found, under these assumptions.
+data Search { assumed: Assumptions, found: Location? }
+
 // The full readings come first, and then the P-only ones.
 pub type Lane {
   pub readonly event: EventId,
   pub readonly entries: List<Entry>,
   pub readonly full_count: Size,
+  median: Moment?,
+  // A search is too slow to repeat for each P-only reading.
+  remembered: Frozen<Search>? = none,
 }
   claim @entries.size > 0 and @full_count <= @entries.size
   claim every row, entry in @entries { (entry.implied is not none) == (row < @full_count) }
   claim is_in_time_order(@entries)
+  claim @median == middle_time(@entries[..@full_count])
+  claim if @remembered is some(search) {
+    identical(search.found, location.locate(@entries[..@full_count], search.assumed))
+  }
 
 // Events that have no readings have no lane. The others are in the order of their times.
 pub data Layout { leftovers: List<Entry>, lanes: List<Lane> }
@@ -61,7 +71,8 @@ fn Lane.new(event: EventId, take entries: List<Entry>) -> Lane {
 
   entries.sort_by(entry => (entry.implied is none, entry.time()))
   full_count = entries.find_where(entry => entry.implied is none) else entries.size
-  Lane { event, entries, full_count }
+  median = middle_time(entries[..full_count])
+  Lane { event, entries, full_count, median }
 }
 
 pub fn Lane.full(self) -> [Entry] { @entries[..@full_count] }
@@ -76,7 +87,11 @@ pub fn Lane.agreed_time(self) -> Moment? {
       and 2 * @full().count(entry => entry.time() > median) <= @full_count
   }
 
-  if @full_count == 0 { none } else { @entries[(@full_count - 1) / 2].implied }
+  @median
+}
+
+pub fn middle_time(full: [Entry]) -> Moment? {
+  if full.is_empty() { none } else { full[(full.size - 1) / 2].implied }
 }
 
 // The time that a lane is placed by. If it has none of its own, that's its earliest P time.
@@ -89,14 +104,26 @@ pub fn Lane.time_from(self, entry: Entry) -> Duration {
 
 pub fn Lane.location(self, assumed: Assumptions) -> Location? {
   // There's a location just when full readings from three different stations agree.
-  claim (result is not none)
-    == (@agreed_time() is some(began)
-      and location.has_three_stations(
-        @full(),
-        entry => entry.implies_about(began, assumed.tolerance),
-      ))
+  claim (result is not none) == location.has_three_agreeing(@full(), assumed)
 
-  location.locate(@full(), try @agreed_time(), assumed)
+  // It's what a fresh search would find, and that's given only the full readings.
+  claim identical(result, location.locate(@full(), assumed))
+
+  if @remembered is some(search) and search.assumed == assumed { return search.found }
+  location.locate(@full(), assumed)
+}
+
+// `earlier` is this lane as it was before a change, which may have left its location alone.
+fn Lane.remember_location(edit self, assumed: Assumptions, earlier: read Lane? = none) {
+  found = if earlier is some(lane)
+      and lane.remembered is some(search)
+      and location.is_located_alike(lane.full(), search.assumed, @full(), assumed) {
+    search.found
+  } else {
+    @location(assumed)
+  }
+
+  @remembered = Frozen.of(Search { assumed, found })
 }
 
 // The time that a reading implies against this lane. A P-only one needs the lane's location.
@@ -122,13 +149,19 @@ pub fn Lane.micros_off(self, entry: Entry, assumed: Assumptions) -> Int? {
   @offset(entry, assumed)?.micros().abs()
 }
 
-pub fn Lane.agrees_with(self, entry: Entry, assumed: Assumptions) -> Bool {
+pub inline fn Lane.agrees_with(self, entry: Entry, assumed: Assumptions) -> Bool {
   claim result
     == (@implied_time(entry, assumed) is some(implied)
       and @agreed_time() is some(began)
       and micros_apart(implied, began) <= assumed.tolerance.units * 10_000)
 
   began = @agreed_time() else return false
+  if entry.implied is some(implied) { return is_within(implied, began, assumed.tolerance) }
+
+  // Most lanes are too far off in time to need any geometry.
+  (travel, slack) = (entry.reading.p_time - began, 10ms * assumed.tolerance.units)
+  if travel < slack * -1 or travel > location.max_travel(assumed) + slack { return false }
+
   @implied_time(entry, assumed) is some(implied) and is_within(implied, began, assumed.tolerance)
 }
 
@@ -168,9 +201,11 @@ fn Lane.gap_before(self, row: Size) -> Duration { @entries[row].time() - @entrie
 pub fn Lane.leaving_at(self, row: Size, assumed: Assumptions) -> List<Entry> {
   require 0 < row < @entries.size
 
-  if row >= @full_count { return copy @entries[row..] }
+  if row >= @full_count or @full_count == @entries.size { return copy @entries[row..] }
 
-  (rest, parted) = (Lane.new(@event, @full()[..row]), Lane.new(@event, @full()[row..]))
+  var rest = Lane.new(@event, @full()[..row]), parted = Lane.new(@event, @full()[row..])
+  rest.remember_location(assumed)
+  parted.remember_location(assumed)
   @full()[row..] + @entries[@full_count..].filter(entry => follows(entry, parted, rest, assumed))
 }
 
@@ -265,6 +300,41 @@ pub fn arrange(current: Board, ratio: SpeedRatio) -> Layout {
   leftovers.sort_by(entry => entry.time())
   lanes.sort_by(lane => lane.time())
   Layout { leftovers, lanes }
+}
+
+// The two differ in nothing but the locations that their lanes remember.
+pub spec fn Layout.is_like(self, other: Layout) -> Bool {
+  identical(@leftovers, other.leftovers)
+    and @lanes.size == other.lanes.size
+    and every at, lane in @lanes {
+      lane.event == other.lanes[at].event and identical(lane.entries, other.lanes[at].entries)
+    }
+}
+
+// Arranges a board, ready to check P-only readings against every lane. If it has none, a lane's
+// location is only looked for when it's shown. `earlier` is the lanes before the latest change.
+pub fn lay_out(current: Board, assumed: Assumptions, earlier: [Lane] = []) -> Layout {
+  claim result.is_like(arrange(current, assumed.ratio))
+  claim result.is_true_to(current, assumed.ratio)
+
+  var layout = arrange(current, assumed.ratio)
+  if not current.has_p_only() { return layout }
+
+  var positions = Map<EventId, Size>()
+  for at, lane in earlier { positions[lane.event] = at }
+  for edit lane in layout.lanes {
+    lane.remember_location(
+      assumed,
+      if positions.get(lane.event) is some(at) { earlier.get(at) } else { none },
+    )
+  }
+
+  layout
+}
+
+// How many lanes have a stray.
+pub fn Layout.mixed_count(self, assumed: Assumptions) -> Size {
+  @lanes.count(lane => lane.entries.any(entry => lane.disagrees_with(entry, assumed)))
 }
 
 // Such as "3 events, 1 leftover".

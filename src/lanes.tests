@@ -111,3 +111,34 @@ test "in a cut, a P-only reading stays unless it agrees with the new lane, and m
   expect leaving.any(entry => entry.implied is none)
     == (us <= 2_500_000 and us >= if is_first_located { 500_001 } else { -500_000 })
 }
+
+test "a lane's location is only reused if it would be found again" {
+  // A fourth station is 2 s late, so the tolerance decides whether it counts.
+  line_up = samples.board_in_a_line().readings.value
+  fourth = Reading {
+    ..line_up[1],
+    station: "E",
+    longitude: -70.5,
+    p_time: line_up[1].p_time + 2s,
+    s_time: line_up[1].s_time.map(s_time => s_time + 2s),
+  }
+
+  var current = Board.new((line_up + [fourth, samples.p_only("P", 0)]).map(it => board.Listing {
+    reading: it,
+    event: "A",
+  }))
+
+  earlier = lay_out(current, Assumptions { tolerance: each<Tolerance>(1.5, 2.1) })
+
+  if each<Size?>(none, 0, 3, 4) is some(id) { current.move(id, none) }
+  assumed = each(
+    Assumptions {},
+    Assumptions { tolerance: 2.1 },
+    Assumptions { depth: 80 },
+    Assumptions { p_speed: 6 },
+    Assumptions { ratio: 1.8 },
+  )
+
+  fresh = arrange(current, assumed.ratio).lanes[0].location(assumed)
+  expect lay_out(current, assumed, earlier.lanes).lanes[0].location(assumed) == fresh
+}

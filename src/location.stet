@@ -1,6 +1,6 @@
 // A lane's rough location, from how far the gap between the waves puts it from each station, and
 // the time that a P-only reading implies from there.
-import ./assumptions { Assumptions }
+import ./assumptions { Assumptions, Depth }
 import ./lanes { Entry, micros_apart }
 import ./reading { Reading }
 import ./trilaterate { Fit, Place, Range }
@@ -8,8 +8,8 @@ import ./trilaterate { Fit, Place, Range }
 // Two fits that are closer than this, in km, are one rough place.
 const same_place = 20.0
 
-// The slowest P wave that can be assumed crosses the whole Earth in less than this.
-pub const max_travel = 4h
+// In km. No straight path through the Earth is this long.
+const max_path = 13_000
 
 // Only `locate` can make one of these, so nothing shows a location that it refuses.
 pub type Location {
@@ -31,7 +31,7 @@ pub fn distance(measured: Reading, began: Moment, assumed: Assumptions) -> F64 {
   p_travel.float_seconds() * F64(assumed.p_speed.units) / 100.0
 }
 
-pub spec fn has_three_stations(entries: [Entry], counts: fn(Entry) -> Bool) -> Bool {
+spec fn has_three_stations(entries: [Entry], counts: fn(Entry) -> Bool) -> Bool {
   any first in entries {
     any second in entries {
       any third in entries {
@@ -44,6 +44,11 @@ pub spec fn has_three_stations(entries: [Entry], counts: fn(Entry) -> Bool) -> B
       }
     }
   }
+}
+
+pub spec fn has_three_agreeing(full: [Entry], assumed: Assumptions) -> Bool {
+  lanes.middle_time(full) is some(began)
+    and has_three_stations(full, entry => entry.implies_about(began, assumed.tolerance))
 }
 
 fn spans_three_stations(entries: [Entry]) -> Bool {
@@ -64,35 +69,80 @@ spec fn is_range_of(range: Range, entry: Entry, assumed: Assumptions) -> Bool {
     and identical(range.km, distance(entry.reading, began, assumed))
 }
 
+spec fn is_from_one_that_agrees(range: Range, full: [Entry], assumed: Assumptions) -> Bool {
+  lanes.middle_time(full) is some(began) and any entry in full {
+    entry.implies_about(began, assumed.tolerance) and is_range_of(range, entry, assumed)
+  }
+}
+
 fn rivals(other: Fit, best: Fit) -> Bool {
   other.place.km_to(best.place) > same_place and other.misfit <= 1.5 * best.misfit + 2.0
 }
 
-// Where a lane is, given its full readings and its time. Strays are left out, since they're
-// probably from another earthquake.
-pub fn locate(full: [Entry], began: Moment, assumed: Assumptions) -> Location? {
-  // There's a location just when three different stations agree with the lane's time.
-  claim (result is not none)
-    == has_three_stations(full, entry => entry.implies_about(began, assumed.tolerance))
-
-  // The search is at the assumed depth, and every range in it is from a reading that agrees.
-  claim before trilaterate.fits(ranges, depth) {
-    identical(depth, F64(assumed.depth)) and every range in ranges {
-      any entry in full {
-        entry.implies_about(began, assumed.tolerance) and is_range_of(range, entry, assumed)
-      }
-    }
+// What a lane is located from, given its full readings. Strays are left out, since they're probably
+// from another earthquake.
+fn ranges_of(full: [Entry], assumed: Assumptions) -> List<Range>? {
+  claim (result is not none) == has_three_agreeing(full, assumed)
+  claim if result is some(ranges) {
+    not ranges.is_empty()
+      and every range in ranges { is_from_one_that_agrees(range, full, assumed) }
   }
 
+  began = try lanes.middle_time(full)
   agreeing = full.filter(entry => entry.implies_about(began, assumed.tolerance))
   if not spans_three_stations(agreeing) { return none }
 
-  ranges = agreeing.map(entry => Range {
+  agreeing.map(entry => Range {
     station: station_of(entry.reading),
     km: distance(entry.reading, entry.time(), assumed),
   })
+}
 
-  fits = trilaterate.fits(ranges, F64(assumed.depth))
+pub fn locate(full: [Entry], assumed: Assumptions) -> Location? {
+  // There's a location just when three different stations agree with the lane's time.
+  claim (result is not none) == has_three_agreeing(full, assumed)
+
+  // The search is at the assumed depth, and every range in it is from a reading that agrees.
+  claim before trilaterate.fits(ranges, depth) {
+    identical(depth, F64(assumed.depth))
+      and every range in ranges { is_from_one_that_agrees(range, full, assumed) }
+  }
+
+  best_fit(try ranges_of(full, assumed), assumed.depth)
+}
+
+// This is much quicker than locating either.
+pub fn is_located_alike(
+  first: [Entry],
+  first_assumed: Assumptions,
+  second: [Entry],
+  second_assumed: Assumptions,
+) -> Bool {
+  claim if result {
+    identical(locate(first, first_assumed), locate(second, second_assumed))
+  }
+
+  ours = ranges_of(first, first_assumed) else return false
+  theirs = ranges_of(second, second_assumed) else return false
+  if first_assumed.depth != second_assumed.depth or ours.size != theirs.size { return false }
+
+  for at, range in ours {
+    if not is_same_range(range, theirs[at]) { return false }
+  }
+
+  true
+}
+
+fn is_same_range(first: Range, second: Range) -> Bool {
+  claim if result { identical(first, second) }
+
+  first.km.bits() == second.km.bits()
+    and first.station.latitude.bits() == second.station.latitude.bits()
+    and first.station.longitude.bits() == second.station.longitude.bits()
+}
+
+fn best_fit(ranges: [Range], depth: Depth) -> Location {
+  fits = trilaterate.fits(ranges, F64(depth))
   best = fits[0]
   Location {
     place: best.place,
@@ -101,13 +151,18 @@ pub fn locate(full: [Entry], began: Moment, assumed: Assumptions) -> Location? {
   }
 }
 
+pub fn max_travel(assumed: Assumptions) -> Duration {
+  1s * (max_path * 100 / assumed.p_speed.units)
+}
+
 // When the earthquake began, if this reading's P wave came from the assumed depth below a place.
 fn implied_from(place: Place, measured: Reading, assumed: Assumptions) -> Moment {
-  claim 0 <= measured.p_time.micros() - result.micros() <= max_travel.micros()
+  claim 0 <= measured.p_time.micros() - result.micros() <= max_travel(assumed).micros()
 
   km = place.km_from_depth(F64(assumed.depth), station_of(measured))
   seconds = km * 100.0 / F64(assumed.p_speed.units)
-  micros = (seconds * 1e6).round().to_int(0, max_travel.micros()) else panic("both are on Earth")
+  micros =
+    (seconds * 1e6).round().to_int(0, max_travel(assumed).micros()) else panic("both are on Earth")
   measured.p_time - 1us * micros
 }
 
@@ -118,7 +173,7 @@ pub fn Location.implied_time(
   began: Moment,
   assumed: Assumptions,
 ) -> Moment {
-  claim 0 <= measured.p_time.micros() - result.micros() <= max_travel.micros()
+  claim 0 <= measured.p_time.micros() - result.micros() <= max_travel(assumed).micros()
 
   // It's from a place that the lane shows, and neither place would bring it nearer.
   claim result == implied_from(@place, measured, assumed)

@@ -69,7 +69,7 @@ pub fn readings_for(lane: Lane, layout: Layout, assumed: Assumptions) -> List<En
     invariant every kept in found { may_be_suggested(kept, lane, assumed) }
 
     for entry in other.entries {
-      if not other.agrees_with(entry, assumed) and suits(entry, lane, assumed) { found.push(entry) }
+      if suits(entry, lane, assumed) and not other.agrees_with(entry, assumed) { found.push(entry) }
     }
   }
 

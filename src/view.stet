@@ -49,10 +49,9 @@ pub fn show(edit state: App) -> SaveRequest? {
 
 fn title(state: App) {
   lanes = state.layout.lanes
-  mixed = lanes.count(lane => lane.stray_count(state.assumed) > 0)
   var parts: List<Text> = [
     state.layout.value.totals_text(),
-    "{mixed} mixed",
+    "{state.mixed_count} mixed",
     "tolerance {state.assumed.tolerance}s",
   ]
   if state.has_unsaved_work() { parts.push("unsaved") }
