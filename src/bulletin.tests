@@ -82,11 +82,14 @@ test "each event has the time, strays and location that the model gives" (start:
     lines = sections[at + 1].lines().map(line => line.trim())
     members = plain.members(event)
     strays = members.count(id => plain.is_stray(id))
-    expect lines[1] == "Began: {time.format_ms(samples.at(plain.agreed_ms(event)))}"
+    began = plain.agreed_ms(event).map(ms => time.format_ms(samples.at(ms))) else "unknown"
+    expect lines[1] == "Began: {began}"
     expect lines[2] == "Stations: {members.size}, of which {strays} outside the tolerance"
     expect lines[3].starts_with("Location: none") == not plain.is_located(event)
     expect lines[5..].map(line => (Text(line.cut(' ').0), line.ends_with(" stray")))
       == members.map(id => (plain.stations[id], plain.is_stray(id)))
+    expect lines[5..].map(line => (line.contains(" - "), line.ends_with(" unchecked")))
+      == members.map(id => (not model.is_full(id), plain.is_unchecked(id)))
   }
 }
 

@@ -174,7 +174,7 @@ test "a key that needs a reading does nothing where there's none" {
 }
 
 fn type_at(edit state: App, id: u8, typed: Str) {
-  state.cursor = cursor.find(state.layout.value, id % 8)
+  state.cursor = cursor.find(state.layout.value, Int(id) % state.board.homes.size)
   _ = type_into(edit state, typed)
 }
 
@@ -230,5 +230,7 @@ test "the keys do just what the model does" (start: Start, steps: List<Step>) {
     homes = state.board.homes.map(home => home.map(event => Int(event)))
     expect grouping(homes) == grouping(plain.homes)
     expect state.assumed.tolerance.units * 10 == plain.tolerance_ms
+    expect state.mixed_count
+      == plain.events().count(event => plain.members(event).any(id => plain.is_stray(id)))
   }
 }

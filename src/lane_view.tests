@@ -7,7 +7,7 @@ import ./reading { Reading }
 import ./samples { board_of, board_in_a_line }
 
 fn frame_of(state: App, lane: Size?, columns: Size = 40) -> Frame {
-  var session = ui.Session.new((columns, 24))
+  var session = ui.Session.new((columns, 30))
   session.render((edit provider) => with ui.View = edit provider {
     if lane is some(at) { event(state, at) } else { leftovers(state) }
   })
@@ -18,12 +18,12 @@ fn drawn(state: App, lane: Size?) -> List<Text> {
   frame_of(state, lane).text().lines().map(line => line.replace("│", "").words().list().join(" "))
 }
 
-// Each row that begins with a station, as that station and the marks that follow its time.
+// Each row that begins with a station, without its time.
 fn reading_rows(rows: [Text], plain: Model) -> List<Text> {
   rows.filter_map(row => {
     [station, _, ..] = row.words().list() else return none
     if not plain.stations.has(station) { return none }
-    "{station} {row.words().list()[2..].join(" ")}".trim()
+    row.words().filter(word => not word.contains(".")).join(" ")
   })
 }
 
@@ -32,16 +32,21 @@ fn event_name(state: App, plain: Model, event: Int) -> Text {
   state.board.event_names[home]
 }
 
+fn marked_code(plain: Model, id: Int) -> Text {
+  "{plain.stations[id]}{if model.is_full(id) { "" } else { " P" }}"
+}
+
 fn expected_row(state: App, plain: Model, id: Int) -> Text {
-  var row = plain.stations[id]
+  var row = marked_code(plain, id)
+  if plain.is_unchecked(id) { row.add(" unchecked") }
   if plain.is_stray(id) { row.add(" ✗") }
   if plain.suggested_event(id) is some(better) { row.add(" → {event_name(state, plain, better)}") }
   row
 }
 
 fn expected_suggestion(state: App, plain: Model, id: Int) -> Text {
-  home = plain.homes[id] else return "{plain.stations[id]} leftover"
-  "{plain.stations[id]} in {event_name(state, plain, home)}"
+  home = plain.homes[id] else return "{marked_code(plain, id)} leftover"
+  "{marked_code(plain, id)} in {event_name(state, plain, home)}"
 }
 
 test "each lane shows the time, strays, suggestions and location that the model gives" (
@@ -60,12 +65,13 @@ test "each lane shows the time, strays, suggestions and location that the model 
         + suggested.first_items(3).map(id => expected_suggestion(state, plain, id))
     expect rows.has("Suggested ({suggested.size})") == not suggested.is_empty()
 
-    ms = plain.agreed_ms(event)
-    expect rows[1] == "03:14:0{ms / 1000}.{ms % 1000 / 100}0 2027-01-05"
+    heading = plain.agreed_ms(event).map(ms => "03:14:0{ms / 1000}.{ms % 1000 / 100}0 2027-01-05")
+    expect rows[1] == (heading else "No time without S")
 
     strays = members.count(id => plain.is_stray(id))
-    expect rows[2].starts_with("✗ {strays} of {members.size} ") == (strays > 0)
-    expect (rows[2] == "✓ {members.size} stations agree") == (strays == 0 and members.size > 1)
+    counted = members.count(id => not plain.is_unchecked(id))
+    expect rows[2].starts_with("✗ {strays} of {counted} ") == (strays > 0)
+    expect (rows[2] == "✓ {counted} stations agree") == (strays == 0 and counted > 1)
 
     expect rows[3].ends_with("W") == plain.is_located(event)
     expect (rows[3] == "No location until") == not plain.is_located(event)

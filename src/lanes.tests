@@ -142,3 +142,38 @@ test "a lane's location is only reused if it would be found again" {
   fresh = arrange(current, assumed.ratio).lanes[0].location(assumed)
   expect lay_out(current, assumed, earlier.lanes).lanes[0].location(assumed) == fresh
 }
+
+// Each lane that has a time, with its event's name, that time and its location.
+fn times_and_places(
+  listed: [board.Listing],
+  assumed: Assumptions,
+) -> List<(Text, Moment, Location?)> {
+  current = Board.new(listed)
+  lay_out(current, assumed).lanes
+    .filter_map(
+      lane => (current.event_names[lane.event], try lane.agreed_time(), lane.location(assumed))
+    )
+    .sorted_by(found => found.0)
+}
+
+test "a lane's time and location are what they'd be without its P-only readings" (
+  rows: List<(u8, u8, u8, Bool)>,
+  assumed: Assumptions,
+) {
+  // Stations often clash, and times often tie.
+  listed = rows.map(((event, station, when, is_full)) => {
+    measured = samples.implying("S{station % 8}", Int(when % 8) * 400)
+    board.Listing {
+      reading: Reading {
+        ..measured,
+        latitude: -31.0 + F64(station) / 256.0,
+        longitude: -71.0 + F64(when) / 256.0,
+        s_time: if is_full { measured.s_time } else { none },
+      },
+      event: "E{event % 2}",
+    }
+  })
+
+  expect times_and_places(listed, assumed)
+    == times_and_places(listed.filter(it => it.reading.is_full()), assumed)
+}
