@@ -201,6 +201,23 @@ fn type_change(edit state: App, change: Change) {
 
 type Step = change(Change) | undo | redo | widen | narrow
 
+// Generated steps seldom leave both halves of a lane with a location.
+test "every cut of a lane that has all the readings does what the model does" {
+  start = Start {
+    rows: [(0, 0); 8],
+    p_only_rows: [some((0, 0)); 4],
+    tolerance: each(0, 5, 8, 13, 20, 35),
+    is_crowded: true,
+  }
+
+  change = Change.cut(u8(each(0..12)))
+  var state = App.new(start.board(), start.assumed()), plain = start.model()
+  type_change(edit state, change)
+  plain.apply(change)
+  expect grouping(state.board.homes.map(home => home.map(event => Int(event))))
+    == grouping(plain.homes)
+}
+
 test "the keys do just what the model does" (start: Start, steps: List<Step>) {
   var state = App.new(start.board(), start.assumed()), plain = start.model()
 
