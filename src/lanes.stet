@@ -23,6 +23,7 @@ pub type Lane {
   pub readonly event: EventId,
   pub readonly entries: List<Entry>,
   pub readonly full_count: Size,
+  // It's kept here, as every lane is asked for it many times for each key.
   median: Moment?,
   // A search is too slow to repeat for each P-only reading.
   remembered: Frozen<Search>? = none,
@@ -90,6 +91,7 @@ pub fn Lane.agreed_time(self) -> Moment? {
   @median
 }
 
+// The readings are in time order.
 pub fn middle_time(full: [Entry]) -> Moment? {
   if full.is_empty() { none } else { full[(full.size - 1) / 2].implied }
 }
@@ -154,6 +156,7 @@ pub inline fn Lane.agrees_with(self, entry: Entry, assumed: Assumptions) -> Bool
     == (@implied_time(entry, assumed) is some(implied)
       and @agreed_time() is some(began)
       and micros_apart(implied, began) <= assumed.tolerance.units * 10_000)
+  claim if result and entry.implied is none { @location(assumed) is not none }
 
   began = @agreed_time() else return false
   if entry.implied is some(implied) { return is_within(implied, began, assumed.tolerance) }
@@ -171,10 +174,19 @@ pub fn Lane.disagrees_with(self, entry: Entry, assumed: Assumptions) -> Bool {
     == (@implied_time(entry, assumed) is some(implied)
       and @agreed_time() is some(began)
       and micros_apart(implied, began) > assumed.tolerance.units * 10_000)
+  claim if result and entry.implied is none { @location(assumed) is not none }
 
   began = @agreed_time() else return false
   @implied_time(entry, assumed) is some(implied)
     and not is_within(implied, began, assumed.tolerance)
+}
+
+// Lanes with the same full readings have the same time and location, whatever else they hold.
+pub proof fn p_only_readings_shift_nothing(first: Lane, second: Lane, assumed: Assumptions) {
+  require identical(first.full(), second.full())
+
+  claim first.agreed_time() == second.agreed_time()
+  claim identical(first.location(assumed), second.location(assumed))
 }
 
 // How many of the lane's own readings are outside the tolerance.

@@ -29,6 +29,11 @@ pub spec fn is_unplaced(entry: Entry, layout: Layout, assumed: Assumptions) -> B
 fn suits(entry: Entry, lane: Lane, assumed: Assumptions) -> Bool {
   claim result == may_be_suggested(entry, lane, assumed)
 
+  // Nothing is suggested for a lane with no time, and no P-only reading for one with no location.
+  claim if result {
+    lane.full_count > 0 and (entry.implied is not none or lane.location(assumed) is not none)
+  }
+
   lane.agrees_with(entry, assumed)
     and not lane.entries.any(member => member.reading.station == entry.reading.station)
 }
