@@ -35,6 +35,20 @@ They come as CSV, with these columns in any order. Others are ignored. A reading
 
 A location is rough: it takes straight rays through uniform rock, at that one depth. Its misfit says how well the stations' distances agree with it, and isn't an error bar: if the stations are all far off in one direction, a place with a small misfit can still be tens of km out. If a separate place fits about as well, as on the other side of a line of stations, both are shown.
 
+## Readings with only a P wave
+A row whose `s_time` is blank is a *P-only* reading, and is marked "P". The others are *full*.
+
+    A,CO01,-29.98,-70.09,2027-01-05T03:14:44.90Z,
+
+With no S wave it implies no time by itself, so it's checked against a lane's location. Its implied time is its P time, less the wave's travel time at `--vp`, in a straight line from that place and `--depth` to its station. If the lane shows two places, the one that brings it nearer the lane's time is used. It then agrees or is a stray, and is suggested for other lanes, as a full reading is. In a lane with no location it's *unchecked*, which is neither.
+
+- Only full readings give a lane its time and location. A lane with none says "No time without S".
+- If loading or a merge gives a lane both kinds from one station, the full one stays and the other is left over.
+- `s`, or `c` on a full reading, splits the full readings. A P-only one goes to the new lane if it agrees with that, unless it agrees at least as closely with the old. `c` on a P-only row takes that row and those below it.
+- In the bulletin, its S time is "-".
+
+**This check can be wrong, because a location is rough.** At the default speed, a place that's 10 km out can shift the implied time by 1.5 s, which is the whole default tolerance. A wrong `--vp` or `--depth` shifts it too. So a good reading can show as a stray, and one from another earthquake can agree, all the more if the lane shows two places.
+
 ## Unsaved work, and the limits
 Ctrl-C, SIGTERM or a hangup keeps your unsaved work as a new bulletin in quakesort-unsaved/, in the working folder or, if that fails, beside the bulletin that `w` saves to. If both fail it's printed, which nobody sees after a hangup.
 
@@ -42,15 +56,23 @@ Ctrl-C, SIGTERM or a hangup keeps your unsaved work as a new bulletin in quakeso
 - Undo has no limit, so its memory grows with each change. With 100,000 readings that's about 1.3 MB a change, and 600 changes took 860 MB.
 - You're told if a bulletin has fewer readings than it was saved with, or if a readings file's last line has no line break. A readings file that has lost whole lines can't be told from a shorter one.
 
+## Which files it can change
+package.stet says `may edit anything`, since no narrower entry can name the folder beside the bulletin. So the runtime doesn't confine where it writes, and these keep it from writing elsewhere:
+- package.stet lets only src/saving.stet change files, and a build that breaks that is refused.
+- The claims in src/main.stet and src/saving.stet allow just two ways to write. A save replaces only an empty file or a bulletin that you've seen or agreed to replace. Keeping unsaved work only makes folders and new files.
+- The paths that those two are given come from src/main.stet: the bulletin that you named, and the two quakesort-unsaved/ folders. That's only tested.
+
 ## What's proved
 These hold for every input, of calls that return.
 - A reading belongs to at most one event, and an event holds at most one reading per station.
-- Once a file's rows have been read, loading them loses no reading, alters none and doubles none. Rows are one reading only if they have the same station, P time and S time. Reading the rows, and the events that they start in, are only tested.
-- No key, undo or redo alters or drops a reading. A move, a trade, a split or a merge of two events moves only the readings that it should, and a move is refused only if the station is taken. That each key makes the right change, or makes one at all, is only tested.
+- Once a file's rows have been read, loading them loses no reading, alters none and doubles none. Rows are one reading only if they have the same station, P time and S time, or both lack an S time and share the other two. Reading the rows, and the events that they start in, are only tested.
+- No key, undo or redo alters or drops a reading. A move, a trade, a split or a merge of two events moves only the readings that it should, and a move is refused only if the station is taken. In a merge, a full reading never gives way to a P-only one. Which readings a split picks, and that each key makes the right change or makes one at all, are only tested.
 - The lanes follow the latest change. Every reading is in its own event's lane, or the leftovers, just once, and nowhere else.
-- A reading's implied time is right to a microsecond, and a lane's time is the median of its readings'.
-- A lane has a location exactly when three different stations agree with its time, under the tolerance that's in force. The search uses only readings that agree, and the depth that's in force. That goes for the screen and the bulletin. The distances, and the place that's found, are only tested.
-- A reading is suggested for a lane only if its implied time is within the tolerance that's in force and the lane lacks its station. A lane's suggestions are all of the leftovers and strays that meet both, and no others. `a` and `g` never move a reading to a lane whose time is outside the tolerance. That the nearest comes first is only tested.
+- A full reading's implied time is right to a microsecond, and a lane's time is the median of its full readings'.
+- A lane's time and location come from its full readings alone. That P-only ones don't change the order of full ones whose times tie is only tested.
+- A P-only reading never agrees with, strays from or is suggested for a lane that has no location, and nothing is suggested for a lane with no time. Of two places, it's checked against the one that brings it nearer. Its travel time is only tested, though each call checks that it's no longer than a crossing of the Earth.
+- A lane has a location exactly when full readings from three different stations agree with its time, under the tolerance that's in force. The search uses only those that agree, and the depth that's in force, and a location that's remembered is the one that a fresh search would find. That goes for the screen and the bulletin. The distances, and the place that's found, are only tested.
+- A reading is suggested for a lane only if its implied time is within the tolerance that's in force and the lane lacks its station. A lane's suggestions are all of the leftovers, strays and unchecked readings that meet both, and no others. `a` and `g` never move a reading to a lane whose time is outside the tolerance. That the nearest comes first is only tested.
 - Work counts as unsaved if the events or the assumptions differ from those last loaded or saved, even by an option given when a bulletin is reopened. Only a save that succeeds changes what counts as saved.
 - A key quits only if nothing is unsaved, a save has just succeeded, or it's `y` at "Quit anyway?".
 - A save replaces only an empty file or a bulletin, and that bulletin is the one you last loaded or saved, or the very one that was there when you were asked "Replace it?" and answered `y`. How a bulletin is recognized, remembering the one that you last saw or were asked about, and which file is saved to are only tested.
@@ -58,12 +80,12 @@ These hold for every input, of calls that return.
 
 ## What's only tested
 The proofs stop where the screen is drawn and where a file's text is read or written.
-- What each lane shows, what the bulletin says of it, and what the keys and undo do are compared with a plain model, src/model.tests, on generated boards.
-- Generated readings read back once, unaltered, from CSV and from a bulletin. Words added to a bulletin are refused, except in an event's name. A known source is found under generated depths and wave speeds.
+- What each lane shows, what the bulletin says of it, and what the keys and undo do are compared with a plain model, src/model.tests, on generated boards with both kinds of reading.
+- Generated readings read back once, unaltered, from CSV and from a bulletin. Words added to a bulletin are refused, except in an event's name. A known source is found under generated depths and wave speeds, and a P wave from it implies the right time anywhere on Earth.
 - The notices for a damaged file are tested with a bulletin's rows deleted, moved, repeated and added, and with a readings file cut at each byte.
 - Titles, arrows and suggestions are tested with generated names, codes and widths.
 - Saving is tested with a failing disk, a power cut, several analysts at once, and a file that changes while you're being asked. Keeping unsaved work is tested after Ctrl-C, a signal or the end of the input, with either folder or both blocked.
-- The scripts in test/ run the built program on the example and on 100,000 readings, where they also interrupt it twice, and while it's busy.
+- The scripts in test/ run the built program on the example and on 100,000 readings, where they also interrupt it twice, and while it's busy. One times the keys on 10,000 events whose readings are half P-only.
 
 Indexes and arithmetic are checked at run time, and if a check fails during a key, that key is undone.
 
@@ -72,8 +94,8 @@ Indexes and arithmetic are checked at run time, and if a check fails during a ke
 |-|-|
 | reading, assumptions | A reading, its implied time, and the numbers behind it |
 | board | Which event each reading is in |
-| lanes, suggest | Agreed times and suggestions |
-| location, trilaterate | When there's a location, and where |
+| lanes, suggest | Agreed times, checking readings against them, and suggestions |
+| location, trilaterate | When there's a location, where, and what a P-only reading implies from it |
 | readings_file, listings, bulletin, saving | The files |
 | app, cursor, keys | What the analyst can do |
 | view, lane_view, main | The screen and the command line |

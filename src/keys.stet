@@ -14,17 +14,18 @@ pub const help = """
   space    pick up a reading, and drop it in another lane, or t to trade
   a        accept the lane that's suggested for this reading (its →)
   g        grab the reading at the top of this lane's suggestions
-  x        leave this reading over
-  n        start a new lane with this reading
-  s        split this lane at its widest gap in time
-  c        cut this lane just above the cursor
+  x n      leave this reading over, or start a new lane with it
+  s c      split this lane at its widest gap, or cut it above the cursor
   m        pick up this lane, and merge it into another or the leftovers
   u r      undo, redo
   + -      widen or narrow the tolerance
   w q      save the bulletin, quit
 
-  A lane's time is the median of the times that its readings imply. Its dots
-  are those times, on a line that's solid within the tolerance.
+  A lane's time is the median of the times that its full readings imply. Its
+  dots are implied times, on a line that's solid within the tolerance.
+  A reading marked P has no S wave, and never sets a lane's time or location.
+  It implies its P time less the travel time from that location, which is
+  rough, so this check can be wrong. With no location, it's unchecked.
   """
 
 // Two rows, for the foot of the screen.

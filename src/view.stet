@@ -31,7 +31,8 @@ pub fn show(edit state: App) -> SaveRequest? {
   })
 
   match state.mode {
-    :browsing | :reading_help => details(state)
+    :browsing => details(state)
+    :reading_help => {}  // The help needs this row too.
     :carrying(id) => drop_preview(state, id)
     :merging(source) => merge_preview(state, source)
     :confirming_quit => ui.label(" Your changes aren't saved. Quit anyway?", style: question)

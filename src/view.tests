@@ -126,6 +126,8 @@ test "the screen can be drawn after any keys" (choices: List<u8>) {
 
 test "the help fits on the screen, and the key that closes it does nothing else" {
   expect screen_after("?").contains("solid within the tolerance.")
+  expect screen_after("?").contains("can be wrong. With no location, it's unchecked.")
+  expect not screen_after("?").contains("…")
   expect screen_after("?x") == screen_after("")
 }
 
