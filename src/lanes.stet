@@ -84,8 +84,14 @@ pub fn Lane.agreed_time(self) -> Moment? {
   claim (result is not none) == @entries.any(entry => entry.implied is not none)
   claim if result is some(median) {
     any entry in @full() { entry.implied == some(median) }
-      and 2 * @full().count(entry => entry.time() < median) < @full_count
-      and 2 * @full().count(entry => entry.time() > median) <= @full_count
+  }
+
+  claim if result is some(median) {
+    2 * @full().count(entry => entry.time() < median) < @full_count
+  }
+
+  claim if result is some(median) {
+    2 * @full().count(entry => entry.time() > median) <= @full_count
   }
 
   @median
