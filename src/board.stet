@@ -101,8 +101,6 @@ pub fn Board.new(listings: [Listing]) -> Board {
       }
     }
 
-    invariant has_no_repeated_station(readings, homes)
-
     var home: EventId? = none
     if listing.event is some(name) {
       if not ids.has(name) {

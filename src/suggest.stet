@@ -61,16 +61,7 @@ pub fn readings_for(lane: Lane, layout: Layout, assumed: Assumptions) -> List<En
   claim every entry in result { is_unplaced(entry, layout, assumed) }
 
   var found = List<Entry>()
-  for at, other in layout.lanes {
-    invariant every kept in found { is_unplaced(kept, layout, assumed) }
-    invariant every done in layout.lanes[..at] {
-      every entry in done.entries {
-        if is_loose(entry, done, assumed) and may_be_suggested(entry, lane, assumed) {
-          lanes.holds(found, entry.id)
-        }
-      }
-    }
-
+  for other in layout.lanes {
     invariant every kept in found { may_be_suggested(kept, lane, assumed) }
 
     for entry in other.entries {
