@@ -5,6 +5,17 @@ import ./reading { Reading }
 
 pub const example: Str = embed "../examples/aftershocks.csv"
 
+// What's exported from the example as it's loaded.
+pub const example_catalog = """
+  event,began,latitude,longitude,misfit_km,other_latitude,other_longitude,stations,strays
+  A,2027-01-05T03:14:07.313Z,-31.45,-71.96,0.5,,,9,4
+  C,2027-01-05T03:16:41.270Z,-30.86,-71.92,0.1,,,3,0
+  B,2027-01-05T03:16:41.450Z,,,,,,2,0
+  D,2027-01-05T03:19:05.036Z,-31.68,-71.61,0.6,,,5,1
+  E,2027-01-05T03:19:10.703Z,-31.08,-72.12,0.7,,,5,1
+
+  """
+
 // The example, and then some readings that have only a P wave.
 pub fn example_with_p_only() -> Text {
   example + """
