@@ -55,3 +55,6 @@ pub fn write(current: Board, assumed: Assumptions) -> Text {
 
   text
 }
+
+// No file that can be loaded has this first line, as it has no column for the station.
+pub fn is_catalog(text: [u8]) -> Bool { text.cut('\n').0.trim() == first_line }

@@ -99,3 +99,15 @@ test "any name is as the bulletin gives it" {
   name = each("a,b", "\"", "5\" east", "Event  two", "Ñuble", "=1+1", "-3", "007")
   expect_as_in_bulletin(samples.board_of([(name, "X", 0)]), Assumptions {})
 }
+
+test "a catalog is known by its first line, with either kind of line break" {
+  text = each(write(samples.board_of([]), Assumptions {}), example_catalog)
+  expect is_catalog(text.replace("\n", each("\n", "\r\n")))
+  expect not is_catalog(text.replace("strays", "strays,notes"))
+  expect not is_catalog("notes\n{text}")
+}
+
+test "neither a readings file nor a bulletin can be taken for a catalog" {
+  expect not is_catalog(each(Text(example), bulletin.write(board_from(example), Assumptions {})))
+  expect readings_file.parse(first_line) fails listings.BadLine { line: 1, .. }
+}

@@ -1,7 +1,9 @@
-// Puts a bulletin in its file, without destroying anything else that's there.
+// Puts a bulletin or a catalog in its file, without destroying anything else that's there.
+import file_details
 import io
 import time
 import ./bulletin
+import ./catalog
 
 pub type Refusal =
   | not_a_bulletin
@@ -34,6 +36,35 @@ pub fn save(path: Path, text: Str, seen: Str, agreed_to: Frozen<List<u8>>?) {
     claim if fails Refusal(:unseen_bulletin(found)) { found.value == (existing else []) }
 
     if refusal(existing else [], seen.bytes, agreed_to) is some(reason) { fail reason }
+    copy text.bytes
+  })
+}
+
+// Unlike `io.is_same_file`, this also knows a file that isn't there yet, even behind a link.
+fn leads_to(path: Path, other: Path) -> Bool {
+  io.is_within(file_details.resolve_link(path), file_details.resolve_link(other))
+}
+
+pub type ExportRefusal = not_a_catalog | same_as_bulletin
+
+// A catalog can always be made again, so one is replaced without asking. Its name isn't one that
+// she chose, though, and may well be her readings file's.
+pub fn export(path: Path, text: Str, bulletin_path: Path) {
+  claim never uses files except [files.read, io.update]
+  claim before io.update(_, _, _, _) { last leads_to returned false }
+  claim if succeeds { io.update returned _ }
+
+  if leads_to(path, bulletin_path) { fail ExportRefusal.same_as_bulletin }
+
+  io.update(path, wait: 5s, existing => {
+    // Nothing is replaced but an empty file or a catalog.
+    claim succeeds == ((existing else []).is_empty() or catalog.is_catalog(existing else []))
+    claim if succeeds { result == text.bytes }
+
+    if existing is some(held) and not held.is_empty() and not catalog.is_catalog(held) {
+      fail ExportRefusal.not_a_catalog
+    }
+
     copy text.bytes
   })
 }
