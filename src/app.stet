@@ -14,6 +14,9 @@ pub type Mode =
   | confirming_quit
   | confirming_replace(SaveRequest)  // the one that a yes would make
 
+// What a key can ask to have written.
+pub type Request = save(SaveRequest) | export
+
 // `agreed_to` is what the file held when she was asked whether to replace it.
 pub data SaveRequest { then_quit: Bool = false, agreed_to: Frozen<List<u8>>? = none }
 
@@ -81,6 +84,11 @@ pub fn App.has_unsaved_work(self) -> Bool {
   @board.homes != @saved_board.homes
     or @board.event_names != @saved_board.event_names
     or @assumed != @saved_assumed
+}
+
+// The lanes, what counts as saved and what can be undone or redone are all as they were.
+pub spec fn App.is_same_but_for_notice(self, earlier: App) -> Bool {
+  identical(self, App { ..earlier, notice: @notice })
 }
 
 pub fn App.mark_saved(edit self) {

@@ -1,7 +1,7 @@
 // What each key does.
 import extra/term_ui as ui
 import extra/tui { Key }
-import ./app { App, Mode, SaveRequest }
+import ./app { App, Mode, Request, SaveRequest }
 import ./board { ReadingId }
 import ./cursor
 
@@ -19,7 +19,7 @@ pub const help = """
   m        pick up this lane, and merge it into another or the leftovers
   u r      undo, redo
   + -      widen or narrow the tolerance
-  w q      save the bulletin, quit
+  w q e    save the bulletin, quit, export the events as CSV for a map
 
   A lane's time is the median of the times that its full readings imply. Its
   dots are implied times, on a line that's solid within the tolerance.
@@ -41,13 +41,13 @@ pub table summary(mode: Mode) -> [Str; 2] {
   :confirming_replace(_) => ["y replace it  n leave it alone", ""]
 }
 
-// Returns a request to save, for the caller to carry out.
-pub fn handle(edit state: App) -> SaveRequest? {
+// Returns a request to save or export, for the caller to carry out.
+pub fn handle(edit state: App) -> Request? {
   claim if result is some(asked) {
     any press returned some(made) { made == asked }
   }
 
-  var request: SaveRequest? = none
+  var request: Request? = none
   ui.intercept_keys(event => {
     :key(key, :plain) = event else return false
     request = press(edit state, key)
@@ -57,7 +57,7 @@ pub fn handle(edit state: App) -> SaveRequest? {
   request
 }
 
-fn press(edit state: App, key: Key) -> SaveRequest? {
+fn press(edit state: App, key: Key) -> Request? {
   // A key quits only if there's nothing to lose, or if it's her answer to the question.
   claim before ui.quit() {
     (old state).is_as_saved() or (old state.mode) is :confirming_quit and key == :char('y')
@@ -65,25 +65,30 @@ fn press(edit state: App, key: Key) -> SaveRequest? {
 
   // Only her answer to the other question lets a save replace a bulletin that she hasn't seen, and
   // then just the one that the question was about.
-  claim if result is some(request) and request.agreed_to is not none {
+  claim if result is some(:save(request)) and request.agreed_to is not none {
     (old state.mode) == :confirming_replace(request) and key == :char('y')
   }
 
+  // Only `e` exports, just while she's browsing, and it changes nothing but the notice.
+  claim (result is some(:export)) == ((old state.mode) is :browsing and key == :char('e'))
+  claim if result is some(:export) { state.is_same_but_for_notice(old state) }
+
   state.notice.clear()
   match state.mode {
-    :browsing if key == :char('w') => return SaveRequest {}
+    :browsing if key == :char('w') => return :save(SaveRequest {})
+    :browsing if key == :char('e') => return :export
     :browsing => browse(edit state, key)
     :carrying(id) => carry(edit state, key, id)
     :merging(source) => choose_merge(edit state, key, source)
     :reading_help => state.mode = :browsing
     :confirming_quit => match key {
-      :char('w') => return SaveRequest { then_quit: true }
+      :char('w') => return :save(SaveRequest { then_quit: true })
       :char('y') => ui.quit()
       :char('n') | :escape => state.mode = :browsing
       else => {}
     }
     :confirming_replace(waiting) => match key {
-      :char('y') => return waiting
+      :char('y') => return :save(waiting)
       :char('n') | :escape => state.mode = :browsing
       else => {}
     }

@@ -13,6 +13,7 @@ import ./app { App, SaveRequest }
 import ./assumptions { Assumptions, Depth, Speed }
 import ./board { Listing }
 import ./bulletin
+import ./catalog
 import ./keys
 import ./lane_view
 import ./lanes { Lane, Tolerance }
@@ -24,17 +25,19 @@ import ./saving
 import ./suggest
 import ./view
 
-// Nothing is written to a file except by the two functions in saving.stet.
-claim never uses files except [io.read, io.read_text, saving.save, saving.rescue]
+// Nothing is written to a file except by the three functions in saving.stet.
+claim never uses files except [io.read, io.read_text, saving.save, saving.export, saving.rescue]
 
 // Only loading and saving make work count as saved, and only a save or a key can quit.
 claim never uses App.new except [load]
 claim never uses App.mark_saved except [save]
 claim never uses ui.quit except [save, keys.press]
 
-// Nothing gets around the claims on `save` and its one caller.
+// Nothing gets around the claims on `save`, `export` and their one caller.
 claim never uses saving.save except [save]
 claim never uses save except [run_on_screen]
+claim never uses saving.export except [export]
+claim never uses export except [run_on_screen]
 claim never uses run_on_screen except [work_on]
 
 // No signal that asks the program to stop can end it while it's keeping her work.
@@ -48,7 +51,7 @@ claim before sockets.ignore_signals(these, _) {
 claim never uses suggest.readings_for except [App.suggested_readings]
 claim never uses suggest.lane_for except [App.suggested_lane]
 
-// The same goes for every location, on the screen or in a bulletin, and each is a lane's own.
+// The same goes for every location, on the screen or in a file, and each is a lane's own.
 claim never uses location.place_text except [lane_view.event, bulletin.write]
 claim never uses location.locate except [Lane.location]
 
@@ -197,11 +200,39 @@ fn save(edit sitting: Sitting, file: cli.File, request: SaveRequest) {
   if request.then_quit { ui.quit() }
 }
 
+// Returns what to tell her. It only reads the state, so it can't change a lane or what counts as
+// saved.
+fn export(state: App, bulletin_file: cli.File) -> Text {
+  // What's exported is the work as it stands, which is what a save would be made from.
+  claim before catalog.write(current, assumed) {
+    identical(current, state.board.value) and assumed == state.assumed
+  }
+
+  claim before saving.export(_, text, _) { last catalog.write returned written and written == text }
+
+  file = bulletin_file.setting().with_extension("csv")
+    else return "Not exported: {bulletin_file} isn't a file's name."
+  text = catalog.write(state.board.value, state.assumed)
+  saving.export("{file}", text, bulletin_file.path()) catch e {
+    return match e {
+      saving.ExportRefusal(:not_a_catalog) =>
+        "Not exported: {file} is already there, and isn't a catalog."
+      saving.ExportRefusal(:same_as_bulletin) => "Not exported: {file} is the bulletin itself."
+      io.Error(reason) => "Not exported: {reason}."
+    }
+  }
+
+  "Exported {state.layout.lanes.size.with_noun("event")} to {file}."
+}
+
 fn run_on_screen(edit sitting: Sitting, destination: cli.File) -> ui.Ending {
   // Every save is one that a key asked for, with the answer that she gave.
   claim before save(_, _, request) {
-    any view.show returned some(asked) { asked == request }
+    any view.show returned some(asked) { asked == :save(request) }
   }
+
+  // So is every export.
+  claim before export(_, _) { last view.show returned some(:export) }
 
   (ending, received) = terminal.full_screen(time_to_stop, screen => with ScreenIo = screen.io() {
     ui.run(
@@ -211,7 +242,11 @@ fn run_on_screen(edit sitting: Sitting, destination: cli.File) -> ui.Ending {
         // After a signal, the keys that are still waiting would only hold up keeping her work.
         if tasks.is_canceled() { return }
 
-        if view.show(edit draft.app) is some(request) { save(edit draft, destination, request) }
+        match view.show(edit draft.app) {
+          some(:save(request)) => save(edit draft, destination, request)
+          some(:export) => draft.app.notice = export(draft.app, destination)
+          none => {}
+        }
       },
     )
   }) catch e {

@@ -3,7 +3,7 @@ import bytes { Bytes }
 import time
 import extra/term_ui as ui
 import extra/tui { Style }
-import ./app { App, SaveRequest }
+import ./app { App, Request }
 import ./board { ReadingId }
 import ./cursor
 import ./keys
@@ -17,8 +17,8 @@ const question = Style { color: :yellow, bold: true, reverse: true }
 type Scroll { first: Size = 0 }
 Scroll is Bytes
 
-// Returns a request to save, for the caller to carry out.
-pub fn show(edit state: App) -> SaveRequest? {
+// Returns a request to save or export, for the caller to carry out.
+pub fn show(edit state: App) -> Request? {
   claim last keys.handle returned asked and asked == result
 
   title(state)

@@ -127,6 +127,8 @@ test "the screen can be drawn after any keys" (choices: List<u8>) {
 test "the help fits on the screen, and the key that closes it does nothing else" {
   expect screen_after("?").contains("solid within the tolerance.")
   expect screen_after("?").contains("can be wrong. With no location, it's unchecked.")
+  expect screen_after("?")
+    .contains("w q e    save the bulletin, quit, export the events as CSV for a map")
   expect not screen_after("?").contains("…")
   expect screen_after("?x") == screen_after("")
 }
