@@ -4,7 +4,7 @@ import pathlib
 import time
 
 from sequence import readings_in, write_sequence
-from terminal import Sitting, type_into
+from terminal import Sitting, check_catalog, type_into
 
 expected = write_sequence("large.csv")
 for arguments in (["large.csv", "large.txt"], ["large.txt"]):
@@ -12,6 +12,19 @@ for arguments in (["large.csv", "large.txt"], ["large.txt"]):
     type_into(arguments, "sghg" + "dxjcmlm" * 3 + "\tnm\tm" + "+uuurwq")
     print(f"{arguments[0]}: {time.monotonic() - began:.1f} s")
     assert readings_in("large.txt") == expected
+
+# The catalog of a copy gives every event as the bulletin does. Beside the readings, it's refused.
+began = time.monotonic()
+type_into(["large.txt", "copy.txt"], "sewq")
+print(f"exporting and saving: {time.monotonic() - began:.1f} s")
+check_catalog("copy.csv", "copy.txt")
+
+readings = pathlib.Path("large.csv").read_bytes()
+with Sitting(["large.txt"]) as sitting:
+    sitting.wait_for("Leftovers")
+    sitting.type("e")
+    sitting.wait_for("exported:")  # The blank after "Not" is already there, so it isn't drawn.
+assert pathlib.Path("large.csv").read_bytes() == readings
 
 # One row that's missing among so many is noticed.
 bulletin = pathlib.Path("large.txt")

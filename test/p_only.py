@@ -7,7 +7,7 @@ import random
 import time
 
 from sequence import readings_in, stamp
-from terminal import Sitting, type_into
+from terminal import Sitting, check_catalog, type_into
 
 end_of_frame = "\x1b[?2026l"
 
@@ -58,3 +58,6 @@ assert readings_in("both.txt") == sorted(written)
 bulletin = pathlib.Path("both.txt").read_bytes()
 type_into(["both.txt"], "wq")
 assert pathlib.Path("both.txt").read_bytes() == bulletin
+
+type_into(["both.txt", "copy.txt"], "s-ewq")
+check_catalog("copy.csv", "copy.txt")

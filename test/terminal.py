@@ -1,7 +1,9 @@
 """Runs the built program, $PROGRAM, on a pseudo-terminal. The scripts here import this."""
+import csv
 import fcntl
 import os
 import pty
+import re
 import resource
 import select
 import signal
@@ -83,3 +85,26 @@ def read_bulletin(name):
     with open(name) as file:
         sections = [section.splitlines() for section in file.read().split("\n\n")]
     return {lines[0]: [line.split() for line in lines[1:]] for lines in sections[1:-1]}
+
+
+def signed(place):
+    """Such as "-31.45" for "31.45S"."""
+    return ("-" if place[-1] in "SW" else "") + place[:-1]
+
+
+def check_catalog(name, bulletin):
+    """Expects the catalog to give each event just as the bulletin does."""
+    expected = []
+    for heading, lines in read_bulletin(bulletin).items():
+        if heading == "Leftovers":
+            continue
+        began, counts, location = lines[:3]
+        places = [signed(word) for word in re.findall(r"[\d.]+[NSEW]", " ".join(location))]
+        places += [""] * (4 - len(places))
+        misfit = location[-2] if "misfit" in location else ""
+        expected.append(
+            [heading.removeprefix("Event "), began[1].replace("unknown", "")]
+            + [*places[:2], misfit, *places[2:], counts[1].rstrip(","), counts[4]]
+        )
+    with open(name, newline="") as file:
+        assert list(csv.reader(file))[1:] == expected
