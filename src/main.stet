@@ -232,7 +232,7 @@ fn run_on_screen(edit sitting: Sitting, destination: cli.File) -> ui.Ending {
   }
 
   // So is every export.
-  claim before export(_, _) { last view.show returned some(:export) }
+  claim before export(_, _) { view.show returned some(:export) }
 
   (ending, received) = terminal.full_screen(time_to_stop, screen => with ScreenIo = screen.io() {
     ui.run(
