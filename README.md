@@ -16,6 +16,7 @@ The example's readings are made up. Press `?` for all the keys.
 | `g` `h` `g` | grab the leftover that's suggested for each half |
 | `l` `l` `m` `l` `m` `g` | merge C into B, since they're one earthquake, and grab its leftover |
 | `d` space `l` `t` | go to the next lane that disagrees, pick up its stray, and trade it for E's reading from that station |
+| `e` | export the events to bulletin.csv, for a map |
 | `w` `q` | save the bulletin and quit |
 
 The arrows do what `h` `j` `k` `l` do, and `u` undoes any change to the lanes.
@@ -49,6 +50,19 @@ With no S wave it implies no time by itself, so it's checked against a lane's lo
 
 **This check can be wrong, because a location is rough.** At the default speed, a place that's 10 km out can shift the implied time by 1.5 s, which is the whole default tolerance. A wrong `--vp` or `--depth` shifts it too. So a good reading can show as a stray, and one from another earthquake can agree, all the more if the lane shows two places.
 
+## A catalog for a map
+While you're browsing, `e` writes the lanes as they stand, saved or not, to a CSV file beside the bulletin. It has the bulletin's name but for the last ending, so night.txt, or just night, gets night.csv.
+
+    event,began,latitude,longitude,misfit_km,other_latitude,other_longitude,stations,strays
+    A,2027-01-05T03:14:07.313Z,-31.45,-71.96,0.5,,,9,4
+    B,2027-01-05T03:16:41.450Z,,,,,,2,0
+
+Each lane has a row, in the lanes' order, and leftovers aren't listed. The values are the bulletin's, with a minus sign for south and west. The "other" pair is the second place, if one is shown, and whatever a lane lacks is blank.
+
+- Exporting isn't saving, and `u` doesn't undo it. `w` and quitting don't export.
+- Each `e` replaces the catalog without asking, so make any edits in a copy.
+- It never replaces another kind of file. If night.csv is your readings file, or the bulletin itself, it says "Not exported:" and why. Give the bulletin another name then.
+
 ## Unsaved work, and the limits
 Ctrl-C, SIGTERM or a hangup keeps your unsaved work as a new bulletin in quakesort-unsaved/, in the working folder or, if that fails, beside the bulletin that `w` saves to. If both fail it's printed, which nobody sees after a hangup.
 
@@ -59,8 +73,8 @@ Ctrl-C, SIGTERM or a hangup keeps your unsaved work as a new bulletin in quakeso
 ## Which files it can change
 package.stet says `may edit anything`, since no narrower entry can name the folder beside the bulletin. So the runtime doesn't confine where it writes, and these keep it from writing elsewhere:
 - package.stet lets only src/saving.stet change files, and a build that breaks that is refused.
-- The claims in src/main.stet and src/saving.stet allow just two ways to write. A save replaces only an empty file or a bulletin that you've seen or agreed to replace. Keeping unsaved work only makes folders and new files.
-- The paths that those two are given come from src/main.stet: the bulletin that you named, and the two quakesort-unsaved/ folders. That's only tested.
+- The claims in src/main.stet and src/saving.stet allow just three ways to write. A save replaces only an empty file or a bulletin that you've seen or agreed to replace. An export replaces only an empty file or a catalog. Keeping unsaved work only makes folders and new files.
+- The paths that those three are given come from src/main.stet: the bulletin that you named, the catalog beside it, and the two quakesort-unsaved/ folders. That's only tested.
 
 ## What's proved
 These hold for every input, of calls that return.
@@ -76,12 +90,16 @@ These hold for every input, of calls that return.
 - Work counts as unsaved if the events or the assumptions differ from those last loaded or saved, even by an option given when a bulletin is reopened. Only a save that succeeds changes what counts as saved.
 - A key quits only if nothing is unsaved, a save has just succeeded, or it's `y` at "Quit anyway?".
 - A save replaces only an empty file or a bulletin, and that bulletin is the one you last loaded or saved, or the very one that was there when you were asked "Replace it?" and answered `y`. How a bulletin is recognized, remembering the one that you last saw or were asked about, and which file is saved to are only tested.
+- `e` asks for an export just while you're browsing, and no other key does. It changes no lane, nothing that can be undone, and nothing about what counts as saved.
+- The catalog is made from the same events and assumptions as a bulletin would be at that moment, and a row has no place unless three different stations agree. That its values match the bulletin's is only tested.
+- An export replaces only an empty file or a catalog. How a catalog is recognized, which file is written, and that it's never the bulletin's are only tested.
 - Keeping unsaved work only makes folders and new files, so it changes no file that's already there. The work is printed only after two tries at keeping it have failed. Which folders are tried is only tested.
 
 ## What's only tested
 The proofs stop where the screen is drawn and where a file's text is read or written.
 - What each lane shows, what the bulletin says of it, and what the keys and undo do are compared with a plain model, src/model.tests, on generated boards with both kinds of reading.
 - Generated readings read back once, unaltered, from CSV and from a bulletin. Words added to a bulletin are refused, except in an event's name. A known source is found under generated depths and wave speeds, and a P wave from it implies the right time anywhere on Earth.
+- The catalog is compared with the bulletin, value by value, for generated boards, assumptions and stations anywhere on Earth, and on 100,000 readings. Exporting is tested with a failing disk, a power cut, several analysts at once, and links between the two files.
 - The notices for a damaged file are tested with a bulletin's rows deleted, moved, repeated and added, and with a readings file cut at each byte.
 - Titles, arrows and suggestions are tested with generated names, codes and widths.
 - Saving is tested with a failing disk, a power cut, several analysts at once, and a file that changes while you're being asked. Keeping unsaved work is tested after Ctrl-C, a signal or the end of the input, with either folder or both blocked.
@@ -96,6 +114,6 @@ Indexes and arithmetic are checked at run time, and if a check fails during a ke
 | board | Which event each reading is in |
 | lanes, suggest | Agreed times, checking readings against them, and suggestions |
 | location, trilaterate | When there's a location, where, and what a P-only reading implies from it |
-| readings_file, listings, bulletin, saving | The files |
+| readings_file, listings, bulletin, catalog, saving | The files |
 | app, cursor, keys | What the analyst can do |
 | view, lane_view, main | The screen and the command line |

@@ -1,7 +1,7 @@
 stet 55 sha384:26ddffcae810c9e652173bd82c143449b901fbec22662ef3d37be99e9c436ea6b13803723d2f2c6d0cbd96cded67af8a
 
 limits src/main.stet
-  // It edits the bulletin, and quakesort-unsaved/ in the working folder or beside the bulletin.
-  // No narrower entry can name a folder beside an argument.
+  // It edits the bulletin, the catalog beside it, and quakesort-unsaved/ in the working folder or
+  // beside the bulletin. No narrower entry can name what's beside an argument.
   may edit anything
   only src/saving may use files except files.read
