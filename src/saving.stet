@@ -40,7 +40,8 @@ pub fn save(path: Path, text: Str, seen: Str, agreed_to: Frozen<List<u8>>?) {
   })
 }
 
-// Unlike `io.is_same_file`, this also knows a file that isn't there yet, even behind a link.
+// Unlike `io.is_same_file`, this also knows a file that isn't there yet, even behind a link. Where
+// the links lead is only compared and never opened, so `resolve_link` can't choose a file to write.
 fn leads_to(path: Path, other: Path) -> Bool {
   io.is_within(file_details.resolve_link(path), file_details.resolve_link(other))
 }
