@@ -77,26 +77,41 @@ package.stet says `may edit anything`, since no narrower entry can name the fold
 - The paths that those three are given come from src/main.stet: the bulletin that you named, the catalog beside it, and the two quakesort-unsaved/ folders. That's only tested.
 
 ## What's proved
-These hold for every input, of calls that return.
-- A reading belongs to at most one event, and an event holds at most one reading per station.
-- Once a file's rows have been read, loading them loses no reading, alters none and doubles none. Rows are one reading only if they have the same station, P time and S time, or both lack an S time and share the other two. Reading the rows, and the events that they start in, are only tested.
-- No key, undo or redo alters or drops a reading. A move, a trade, a split or a merge of two events moves only the readings that it should, and a move is refused only if the station is taken. In a merge, a full reading never gives way to a P-only one. Which readings a split picks, and that each key makes the right change or makes one at all, are only tested.
-- The lanes follow the latest change. Every reading is in its own event's lane, or the leftovers, just once, and nowhere else.
-- A full reading's implied time is right to a microsecond, and a lane's time is the median of its full readings'.
-- A lane's time and location come from its full readings alone. That P-only ones don't change the order of full ones whose times tie is only tested.
-- A P-only reading never agrees with, strays from or is suggested for a lane that has no location, and nothing is suggested for a lane with no time. Of two places, it's checked against the one that brings it nearer. Its travel time is only tested, though each call checks that it's no longer than a crossing of the Earth.
-- A lane has a location exactly when full readings from three different stations agree with its time, under the tolerance that's in force. The search uses only those that agree, and the depth that's in force, and a location that's remembered is the one that a fresh search would find. That goes for the screen and the bulletin. The distances, and the place that's found, are only tested.
-- A reading is suggested for a lane only if its implied time is within the tolerance that's in force and the lane lacks its station. A lane's suggestions are all of the leftovers, strays and unchecked readings that meet both, and no others. `a` and `g` never move a reading to a lane whose time is outside the tolerance. That the nearest comes first is only tested.
-- Work counts as unsaved if the events or the assumptions differ from those last loaded or saved, even by an option given when a bulletin is reopened. Only a save that succeeds changes what counts as saved.
-- A key quits only if nothing is unsaved, a save has just succeeded, or it's `y` at "Quit anyway?".
-- A save replaces only an empty file or a bulletin, and that bulletin is the one you last loaded or saved, or the very one that was there when you were asked "Replace it?" and answered `y`. How a bulletin is recognized, remembering the one that you last saw or were asked about, and which file is saved to are only tested.
-- `e` asks for an export just while you're browsing, and no other key does. It changes no lane, nothing that can be undone, and nothing about what counts as saved.
-- The catalog is made from the same events and assumptions as a bulletin would be at that moment, and a row has no place unless three different stations agree. That its values match the bulletin's is only tested.
-- An export replaces only an empty file or a catalog. How a catalog is recognized, which file is written, and that it's never the bulletin's are only tested.
-- Keeping unsaved work only makes folders and new files, so it changes no file that's already there. The work is printed only after two tries at keeping it have failed. Which folders are tried is only tested.
+These rules are proved for every input, unless the program stops at a failed check or never finishes a step.
+
+The proofs cover what the program works out, and not the text that it reads or shows. So three things are only tested throughout: reading a file's rows, what the screen, the bulletin and the catalog say, and that each key does its job.
+
+**Readings and events**
+- A reading belongs to at most one event, and an event holds at most one reading per station. Stations are told apart by their codes alone, so three codes at one site count as three.
+- Loading loses no reading, alters none and doubles none. Two rows are one reading only if they have the same station and P time, and the same S time or none. Which event each starts in is only tested.
+- No key, undo or redo alters or drops a reading.
+- A move, a trade, a split or a merge of two events moves only the readings that it should. Which ones a split picks is only tested.
+- A move is refused only if the lane already has that station. In a merge, a full reading never gives way to a P-only one.
+- After every change, each reading is listed just once, in its own event's lane or the leftovers.
+
+**Times and locations**
+- A full reading's implied time is right to a microsecond, and a lane's time is the median of its full readings' times.
+- A lane's time and location come from its full readings alone. That P-only ones never reorder full ones with equal times is only tested.
+- A lane has a location exactly when full readings from three different stations agree with its time. It's found from agreeing readings only, at the assumed depth, and is never out of date. Picking out the readings that agree, their distances and the place that's found are only tested.
+- A P-only reading never agrees with, strays from or is suggested for a lane that has no location. The time that it implies, and which of two places it's checked against, are only tested.
+
+**Suggestions**
+- A reading is suggested for a lane only if its implied time is within the current tolerance and the lane lacks its station. Nothing is suggested for a lane with no time.
+- A lane's suggestions are all of the leftovers, strays and unchecked readings that qualify, and no others. That the nearest comes first is only tested.
+- `a` and `g` never move a reading to a lane whose time is outside the tolerance.
+
+**Saving, exporting and quitting**
+- Work counts as unsaved if the events or the four options differ from those last loaded or saved, even by an option given when a bulletin is reopened. Only a save that succeeds makes it count as saved.
+- Apart from Ctrl-C, a key quits only if nothing is unsaved, a save has just succeeded, or it's `y` at "Quit anyway?".
+- A save replaces only an empty file, the bulletin that you last loaded or saved, or the very one that you answered `y` about at "Replace it?". Remembering those two bulletins is only tested.
+- Only `e` exports, and only while you're browsing. Writing the catalog changes no lane, nothing that can be undone, and nothing about what counts as saved.
+- The catalog is made from the same events and options as a bulletin would be at that moment, and a row has a place only if its lane has a location. That every lane gets a row, with the bulletin's values, is only tested.
+- An export replaces only an empty file or a catalog. That it never takes the name of a bulletin that isn't saved yet is only tested.
+- Keeping unsaved work only makes folders and new files, so it changes no file that's already there. The work is printed only after two tries at keeping it have failed.
+
+For all three ways of writing, which file or folder is chosen is only tested. So is telling a bulletin or a catalog from another kind of file.
 
 ## What's only tested
-The proofs stop where the screen is drawn and where a file's text is read or written.
 - What each lane shows, what the bulletin says of it, and what the keys and undo do are compared with a plain model, src/model.tests, on generated boards with both kinds of reading.
 - Generated readings read back once, unaltered, from CSV and from a bulletin. Words added to a bulletin are refused, except in an event's name. A known source is found under generated depths and wave speeds, and a P wave from it implies the right time anywhere on Earth.
 - The catalog is compared with the bulletin, value by value, for generated boards, assumptions and stations anywhere on Earth, and on 100,000 readings. Exporting is tested with a failing disk, a power cut, several analysts at once, and links between the two files.
