@@ -2,6 +2,7 @@
 import extra/tui { Frame }
 import ./assumptions { Assumptions }
 import ./bulletin
+import ./catalog
 import ./listings
 import ./readings_file
 import ./samples { board_of, example }
@@ -344,4 +345,50 @@ test "a split sends each P-only reading to the half that it agrees with, and one
 test "a cut at a P-only row takes that row and those below it" {
   cut = panel(p_only_screen("{"j".repeat(9)}c"), "A.2")
   expect cut[0] == "No time without S" and cut[3..] == ["MT05 P unchecked", "CO01 P unchecked → A"]
+}
+
+fn catalog_row(readings: Str) -> Text {
+  catalog.write(app_of(readings).board.value, Assumptions {}).lines()[1]
+}
+
+fn bulletin_of(readings: Str) -> Text {
+  bulletin.write(app_of(readings).board.value, Assumptions {})
+}
+
+test "three codes at one site agree, but give no location" {
+  readings = """
+    event,station,latitude,longitude,p_time,s_time
+    A,CO01,-30,-71,2027-01-05T04:00:22.86Z,2027-01-05T04:00:40.01Z
+    A,C.CO01,-30,-71,2027-01-05T04:00:22.86Z,2027-01-05T04:00:40.01Z
+    A,CO01.HHZ,-30,-71,2027-01-05T04:00:22.86Z,2027-01-05T04:00:40.01Z
+    """
+
+  expect panel(screen_of(readings, ""), "A")[1..4]
+    == ["✓ 3 stations agree", "No location until", "3 sites agree"]
+  expect panel(screen_of(readings, "x"), "A")[2..4] == ["No location until", "3 stations agree"]
+  expect catalog_row(readings) == "A,2027-01-05T03:59:59.993Z,,,,,,3,0"
+
+  saved = bulletin_of(readings)
+  expect saved.contains("  Location: none, as fewer than three sites agree\n")
+  expect bulletin.parse(saved).0 == readings_file.parse(readings)
+}
+
+test "a third site gives a location, however the other two are written" {
+  readings = """
+    event,station,latitude,longitude,p_time,s_time
+    A,CO01,-30,-71,2027-01-05T04:00:22.86Z,2027-01-05T04:00:40.01Z
+    A,C.CO01,-30.00,-71.0,2027-01-05T04:00:22.86Z,2027-01-05T04:00:40.01Z
+    A,M,-31,-71,2027-01-05T04:00:15.13Z,2027-01-05T04:00:26.48Z
+    ,S,-32,-71,2027-01-05T04:00:22.80Z,2027-01-05T04:00:39.90Z
+    A,E1,-31,-70.5,2027-01-05T04:00:22.30Z,
+    """
+
+  two_sites = panel(screen_of(readings, each("", "gu")), "A")
+  expect two_sites[2..4] == ["No location until", "3 sites agree"]
+  expect two_sites.has("E1 P unchecked")
+
+  three_sites = panel(screen_of(readings, "g"), "A")
+  expect three_sites[1] == "✓ 5 stations agree" and three_sites[4] == "misfit 0.1 km"
+  expect [three_sites[2], three_sites[3].trim_prefix("or ")].sorted()
+    == ["31.00S 70.00W", "31.00S 72.00W"]
 }
