@@ -86,6 +86,10 @@ test "each event has the time, strays and location that the model gives" (start:
     expect lines[1] == "Began: {began}"
     expect lines[2] == "Stations: {members.size}, of which {strays} outside the tolerance"
     expect lines[3].starts_with("Location: none") == not plain.is_located(event)
+    if not plain.is_located(event) {
+      expect lines[3] == "Location: none, as fewer than three {plain.lack(event)} agree"
+    }
+
     expect lines[5..].map(line => (Text(line.cut(' ').0), line.ends_with(" stray")))
       == members.map(id => (plain.stations[id], plain.is_stray(id)))
     expect lines[5..].map(line => (line.contains(" - "), line.ends_with(" unchecked")))

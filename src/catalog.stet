@@ -21,7 +21,7 @@ fn place_cells(place: Place?) -> (Text, Text) {
 }
 
 fn cells(name: Str, lane: Lane, assumed: Assumptions) -> List<Text> {
-  // There's no place or misfit unless three different stations agree.
+  // There's no place or misfit unless three stations, at three sites, agree.
   claim result.size == 9
   claim location.has_three_agreeing(lane.full(), assumed)
     or every column in 2..7 { result[column].is_empty() }

@@ -75,6 +75,7 @@ test "each lane shows the time, strays, suggestions and location that the model 
 
     expect rows[3].ends_with("W") == plain.is_located(event)
     expect (rows[3] == "No location until") == not plain.is_located(event)
+    if not plain.is_located(event) { expect rows[4] == "3 {plain.lack(event)} agree" }
   }
 }
 

@@ -111,7 +111,7 @@ pub fn Lane.time_from(self, entry: Entry) -> Duration {
 }
 
 pub fn Lane.location(self, assumed: Assumptions) -> Location? {
-  // There's a location just when full readings from three different stations agree.
+  // There's a location just when full readings from three stations, at three sites, agree.
   claim (result is not none) == location.has_three_agreeing(@full(), assumed)
 
   // It's what a fresh search would find, and that's given only the full readings.

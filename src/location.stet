@@ -46,9 +46,30 @@ spec fn has_three_stations(entries: [Entry], counts: fn(Entry) -> Bool) -> Bool 
   }
 }
 
+spec fn is_elsewhere(first: Entry, second: Entry) -> Bool {
+  first.reading.latitude != second.reading.latitude
+    or first.reading.longitude != second.reading.longitude
+}
+
+spec fn has_three_sites(entries: [Entry], counts: fn(Entry) -> Bool) -> Bool {
+  any first in entries {
+    any second in entries {
+      any third in entries {
+        counts(first)
+          and counts(second)
+          and counts(third)
+          and is_elsewhere(first, second)
+          and is_elsewhere(first, third)
+          and is_elsewhere(second, third)
+      }
+    }
+  }
+}
+
 pub spec fn has_three_agreeing(full: [Entry], assumed: Assumptions) -> Bool {
   lanes.middle_time(full) is some(began)
     and has_three_stations(full, entry => entry.implies_about(began, assumed.tolerance))
+    and has_three_sites(full, entry => entry.implies_about(began, assumed.tolerance))
 }
 
 fn spans_three_stations(entries: [Entry]) -> Bool {
@@ -99,7 +120,7 @@ fn ranges_of(full: [Entry], assumed: Assumptions) -> List<Range>? {
 }
 
 pub fn locate(full: [Entry], assumed: Assumptions) -> Location? {
-  // There's a location just when three different stations agree with the lane's time.
+  // There's a location just when three stations, at three sites, agree with the lane's time.
   claim (result is not none) == has_three_agreeing(full, assumed)
 
   // The search is at the assumed depth, and every range in it is from a reading that agrees.

@@ -9,8 +9,8 @@ import ./samples { board_of }
 // tie for the nearest or the widest, but any pair can be exactly the tolerance apart.
 const times: [Int; 8] = [900, 0, 3200, 400, 2200, 100, 3400, 1500]
 
-// What the P-only readings imply against any location, since every station is on one spot. A search
-// is a few ms out, so none of these is ever close to a tie or to the edge of the tolerance.
+// What the P-only readings imply against any location, since the sites are only metres apart. A
+// search is a few ms out, so none of these is ever close to a tie or to the edge of the tolerance.
 const p_only_times: [Int; 4] = [730, 3030, 1830, 230]
 const p_travel_ms = 8000
 
@@ -18,16 +18,24 @@ const p_travel_ms = 8000
 const station_codes: [Str; 5] = ["VV", "WW", "XX", "YY", "ZZ"]
 const event_names: [Str; 4] = ["", "A", "B", "C"]
 
+// How many sites the readings share among them.
+const site_counts: [Int; 7] = [8, 8, 2, 8, 3, 4, 1]
+
 // Any number will do for these, as they're taken modulo the number of choices.
 pub data Start {
   rows: [(u8, u8); 8],
   p_only_rows: [(u8, u8)?; 4],
   tolerance: u8,
+  site_count: u8 = 0,
   // The readings mostly start in A, with stations of their own, so that its halves have locations.
   is_crowded: Bool,
 }
 
 fn Start.tolerance_ms(self) -> Int { Int(@tolerance % 36) * 100 }
+
+fn Start.sites(self) -> List<Int> {
+  List.filled_by(@listed().size, id => id % site_counts[@site_count % 7])
+}
 
 // Each reading's event and station. The full ones come first.
 fn Start.listed(self) -> List<(Int, Text)> {
@@ -46,7 +54,8 @@ pub fn Start.board(self) -> Board {
   listed = @listed()
   codes = List.filled_by(listed.size, id => "{listed[id].1}{if is_full(id) { "" } else { " P" }}")
   board_of(
-    List.filled_by(listed.size, id => (event_names[listed[id].0], codes[id][..], time_of(id)))
+    List.filled_by(listed.size, id => (event_names[listed[id].0], codes[id][..], time_of(id))),
+    @sites(),
   )
 }
 
@@ -56,10 +65,10 @@ pub fn Start.assumed(self) -> Assumptions {
 }
 
 // An event is a number, and a leftover has none.
-pub data Model { stations: List<Text>, homes: List<Int?>, tolerance_ms: Int }
+pub data Model { stations: List<Text>, sites: List<Int>, homes: List<Int?>, tolerance_ms: Int }
 
 pub fn Start.model(self) -> Model {
-  var model = Model { stations: [], homes: [], tolerance_ms: @tolerance_ms() }
+  var model = Model { stations: [], sites: @sites(), homes: [], tolerance_ms: @tolerance_ms() }
   for (event, code) in @listed() {
     is_placed = event != 0 and model.holder(event, code) is none
     model.homes.push(if is_placed { event } else { none })
@@ -104,9 +113,18 @@ pub fn Model.events(self) -> List<Int> {
     .sorted_by(event => @agreed_ms(event) else p_ms(@members(event)[0]))
 }
 
-pub fn Model.is_located(self, event: Int) -> Bool {
-  agreed = @agreed_ms(event) else return false
-  @full_members(event).count(id => (times[id] - agreed).abs() <= @tolerance_ms) >= 3
+fn Model.agreeing_sites(self, event: Int) -> List<Int> {
+  agreed = @agreed_ms(event) else return []
+  @full_members(event)
+    .filter(id => (times[id] - agreed).abs() <= @tolerance_ms)
+    .map(id => @sites[id])
+}
+
+pub fn Model.is_located(self, event: Int) -> Bool { Set.of(@agreeing_sites(event)).size >= 3 }
+
+// What an event with no location is said to have too few of.
+pub fn Model.lack(self, event: Int) -> Str {
+  if @agreeing_sites(event).size >= 3 { "sites" } else { "stations" }
 }
 
 // None if the reading can't be checked against the event.

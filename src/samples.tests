@@ -53,15 +53,26 @@ pub fn p_only(station: Str, ms: Int) -> Reading {
 }
 
 // Each row is an event's name, or "" for a leftover, then a station and the time that it implies.
-// A station that ends in " P" has lost its S wave.
-pub fn board_of(rows: [(Str, Str, Int)]) -> Board {
-  Board.new(rows.map(((event, station, ms)) => Listing {
-    reading: if station.strip_suffix(" P") is some(code) {
+// A station that ends in " P" has lost its S wave. Rows are at site 0 unless `sites` gives them
+// another, and the sites are about a metre apart.
+pub fn board_of(rows: [(Str, Str, Int)], sites: [Int] = []) -> Board {
+  Board.new(List.filled_by(rows.size, at => {
+    (event, station, ms) = rows[at]
+    measured = if station.strip_suffix(" P") is some(code) {
       p_only(code, ms)
     } else {
       implying(station, ms)
-    },
-    event: if event.is_empty() { none } else { Text(event) },
+    }
+
+    site = sites.get(at) else 0
+    Listing {
+      reading: Reading {
+        ..measured,
+        latitude: measured.latitude + F64(site / 2) / 100_000.0,
+        longitude: measured.longitude + F64(site % 2) / 100_000.0,
+      },
+      event: if event.is_empty() { none } else { Text(event) },
+    }
   }))
 }
 
