@@ -7,7 +7,7 @@
 ## Rules that must always hold
 1. A reading belongs to at most one event.
 2. An event holds at most one reading per station.
-3. No location is shown with fewer than three stations.
+3. No location is shown with fewer than three stations, or unless full readings from three different sites agree.
 4. A reading is suggested for a lane only if its implied time falls within the tolerance.
 5. No reading is lost or altered: the bulletin lists each once, in its event or as a leftover.
 6. My readings file is never changed, and no work is thrown away or overwritten unless I say so.
@@ -16,7 +16,7 @@
 9. Every file that loads today still loads, with the same readings in the same events.
 10. A lane's time and location are always what they'd be without its P-only readings.
 11. A P-only reading never agrees with, strays from or is suggested for a lane that has no location.
-12. With no P-only readings, the lanes, the keys and the bulletin are just as they were before there could be any.
+12. With no P-only readings, the lanes, the keys and the bulletin are just as they were before there could be any, apart from the rules here on sites, second places and the notices on loading.
 13. The catalog gives each event just as a bulletin saved at that moment would.
 14. Exporting changes no lane, and never makes unsaved work count as saved.
 
@@ -27,6 +27,7 @@
 - If a file gives one event two readings from one station, the first full one stays, or the first if none is full. The other becomes a leftover, and the analyst is told.
 - Rows with the same station, P time and S time are one reading, and so are P-only rows with the same station and P time. A P-only row is never the same reading as a full one. A repeated reading stays in the first event that lists it, with the first row's coordinates. It takes that first row's place in the file, too. If its event keeps another reading from the station, it's left over, even if another event lists it. The analyst is told.
 - A lane's time is the median of its full readings' implied times, and the earlier of the middle two. Only the full readings that agree with it count toward a location. A lane with no full reading says "No time without S", and nothing is checked against it or suggested for it.
+- Stations are one site if their latitudes and longitudes are equal as numbers. A location is found from all the full readings that agree, even several from one site. If three or more agree, but from too few sites, the lane says "No location until 3 sites agree", and the bulletin "Location: none, as fewer than three sites agree". For everything else, each code is its own station.
 - Against a lane with a location, a P-only reading implies its P time less the wave's travel time, in a straight line from that place and the assumed depth. Of two places, the one that brings it nearer the lane's time is used, or the first in a tie. In any other lane it's unchecked, and neither agrees nor strays.
 - A lane's verdict leaves out its unchecked readings, as in "✗ 1 of 2 disagrees" for a lane of four. The bulletin's "Stations:" counts them all.
 - A lane lists its full readings by implied time, and then its P-only ones by P time, marked "P". Only those that are checked have a dot.

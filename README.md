@@ -34,6 +34,8 @@ They come as CSV, with these columns in any order. Others are ignored. A reading
 | `--vp KM_PER_S` | 6.5 | The P wave's speed, and so each station's distance |
 | `--depth KM` | 25 | How deep every earthquake is taken to be |
 
+A location needs full readings that agree from three different *sites*. Stations are one site if their latitudes and longitudes are equal as numbers, as when each sensor there has its own code. **Sensors a few metres apart count as separate sites,** though they can't tell where on a circle around them the earthquake was.
+
 A location is rough: it takes straight rays through uniform rock, at that one depth. Its misfit says how well the stations' distances agree with it, and isn't an error bar: if the stations are all far off in one direction, a place with a small misfit can still be tens of km out. If a separate place fits about as well, as on the other side of a line of stations, both are shown.
 
 ## Readings with only a P wave
@@ -82,7 +84,7 @@ These rules are proved for every input, unless the program stops at a failed che
 The proofs cover what the program works out, and not the text that it reads or shows. So three things are only tested throughout: reading a file's rows, what the screen, the bulletin and the catalog say, and that each key does its job.
 
 **Readings and events**
-- A reading belongs to at most one event, and an event holds at most one reading per station. Stations are told apart by their codes alone, so three codes at one site count as three.
+- A reading belongs to at most one event, and an event holds at most one reading per station. Stations are told apart by their codes alone, so an event can hold several from one site.
 - Loading loses no reading, alters none and doubles none. Two rows are one reading only if they have the same station and P time, and the same S time or none. Which event each starts in is only tested.
 - No key, undo or redo alters or drops a reading.
 - A move, a trade, a split or a merge of two events moves only the readings that it should. Which ones a split picks is only tested.
@@ -92,7 +94,7 @@ The proofs cover what the program works out, and not the text that it reads or s
 **Times and locations**
 - A full reading's implied time is right to a microsecond, and a lane's time is the median of its full readings' times.
 - A lane's time and location come from its full readings alone. That P-only ones never reorder full ones with equal times is only tested.
-- A lane has a location exactly when full readings from three different stations agree with its time. It's found from agreeing readings only, at the assumed depth, and is never out of date. Picking out the readings that agree, their distances and the place that's found are only tested.
+- A lane has a location exactly when full readings from three different stations, and from three different sites, agree with its time. It's found from agreeing readings only, at the assumed depth, and is never out of date. Picking out the readings that agree, their distances and the place that's found are only tested.
 - A P-only reading never agrees with, strays from or is suggested for a lane that has no location. The time that it implies, and which of two places it's checked against, are only tested.
 
 **Suggestions**

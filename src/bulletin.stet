@@ -36,7 +36,8 @@ fn add_table(edit text: Text, rows: [List<Text>]) {
 }
 
 fn location_text(lane: Lane, assumed: Assumptions) -> Text {
-  found = lane.location(assumed) else return "none, as fewer than three stations agree"
+  found = lane.location(assumed)
+    else return "none, as fewer than three {location.shortage(lane.full(), assumed).name} agree"
   rival = if found.rival is some(place) { " or {location.place_text(place)}" } else { "" }
   "{location.place_text(found.place)}{rival}, misfit {found.misfit.to_fixed(1)} km"
 }
@@ -115,7 +116,7 @@ fn is_worked_out(words: [Str]) -> Bool {
       | ["Totals:", _, "event," | "events,", _, "leftover" | "leftovers"]  // in older bulletins
       | ["Began:", _]
       | ["Stations:", _, "of", "which", _, "outside", "the", "tolerance"]
-      | ["Location:", "none,", "as", "fewer", "than", "three", "stations", "agree"]
+      | ["Location:", "none,", "as", "fewer", "than", "three", "stations" | "sites", "agree"]
       | ["Location:", _, _, "misfit", _, "km"]
       | ["Location:", _, _, "or", _, _, "misfit", _, "km"] => true
     else => words.join(" ").trim_suffix(" offset") == headings.join(" ")

@@ -66,7 +66,7 @@ test "only a P-only row may end in unchecked" {
 test "an event is located just when the bulletin's own tolerance lets a third station agree" {
   (tolerance, tolerance_ms): (Tolerance, Int) = each((1.4, 1400), (1.5, 1500), (1.6, 1600))
   third_ms = each(1500, 1600)
-  current = board_of([("A", "X", 0), ("A", "Y", 0), ("A", "Z", third_ms)])
+  current = board_of([("A", "X", 0), ("A", "Y", 0), ("A", "Z", third_ms)], sites: [0, 1, 2])
   text = write(current, Assumptions { tolerance })
   is_stray = third_ms > tolerance_ms
   expect text.contains("Location: none") == is_stray and text.contains("misfit") == not is_stray

@@ -6,7 +6,7 @@ import extra/tui { Frame, Style }
 import ./app { App }
 import ./cursor
 import ./lanes { Entry, Lane }
-import ./location { Location }
+import ./location { Location, Shortage }
 import ./reading { Reading }
 
 pub const muted = Style { dim: true }
@@ -45,7 +45,7 @@ pub fn leftovers(state: App) {
 
 pub fn event(state: App, at: Size) {
   // The location that's shown is this lane's, under the assumptions that are in force.
-  claim before whereabouts(found) {
+  claim before whereabouts(found, _) {
     at < state.layout.lanes.size
       and identical(found, state.layout.lanes[at].location(state.assumed))
   }
@@ -61,7 +61,7 @@ pub fn event(state: App, at: Size) {
         heading = lane.agreed_time().map(began => "{clock(began)}  {time.date(began)}")
         ui.label(heading else "No time without S", style: Style { bold: true })
         verdict(state, lane)
-        whereabouts(lane.location(state.assumed))
+        whereabouts(lane.location(state.assumed), location.shortage(lane.full(), state.assumed))
         ui.canvas(height: :fixed(1), (edit frame) => draw_spread(edit frame, state, at))
         rows(state, at, if state.cursor.lane == at { state.cursor.row } else { 0 })
         suggestions(state, at, columns - border_columns)
@@ -88,11 +88,11 @@ fn verdict(state: App, lane: Lane) {
 }
 
 // Always three rows, so that the lanes line up.
-fn whereabouts(located: Location?) {
+fn whereabouts(located: Location?, shortage: Shortage) {
   ui.column(height: :fixed(3), () => {
     found = located else {
       ui.label("No location until", style: muted)
-      return ui.label("3 stations agree", style: muted)
+      return ui.label("3 {shortage.name} agree", style: muted)
     }
 
     ui.label(location.place_text(found.place))

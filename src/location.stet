@@ -21,6 +21,9 @@ pub type Location {
   pub readonly rival: Place?,
 }
 
+// What a lane with no location has fewer than three of that agree.
+pub type Shortage = stations | sites
+
 fn station_of(measured: Reading) -> Place {
   Place { latitude: measured.latitude, longitude: measured.longitude }
 }
@@ -83,6 +86,20 @@ fn spans_three_stations(entries: [Entry]) -> Bool {
   )
 }
 
+// Each sensor at a site can have its own code.
+fn is_same_site(first: Entry, second: Entry) -> Bool {
+  first.reading.latitude == second.reading.latitude
+    and first.reading.longitude == second.reading.longitude
+}
+
+fn spans_three_sites(entries: [Entry]) -> Bool {
+  claim result == has_three_sites(entries, _ => true)
+
+  first = entries.first() else return false
+  second = entries.first_where(it => not is_same_site(it, first)) else return false
+  entries.any(it => not is_same_site(it, first) and not is_same_site(it, second))
+}
+
 spec fn is_range_of(range: Range, entry: Entry, assumed: Assumptions) -> Bool {
   entry.implied is some(began)
     and identical(range.station.latitude, entry.reading.latitude)
@@ -111,7 +128,7 @@ fn ranges_of(full: [Entry], assumed: Assumptions) -> List<Range>? {
 
   began = try lanes.middle_time(full)
   agreeing = full.filter(entry => entry.implies_about(began, assumed.tolerance))
-  if not spans_three_stations(agreeing) { return none }
+  if not spans_three_stations(agreeing) or not spans_three_sites(agreeing) { return none }
 
   agreeing.map(entry => Range {
     station: station_of(entry.reading),
@@ -130,6 +147,13 @@ pub fn locate(full: [Entry], assumed: Assumptions) -> Location? {
   }
 
   best_fit(try ranges_of(full, assumed), assumed.depth)
+}
+
+// Why these full readings give no location.
+pub fn shortage(full: [Entry], assumed: Assumptions) -> Shortage {
+  began = lanes.middle_time(full) else return :stations
+  agreeing_count = full.count(entry => entry.implies_about(began, assumed.tolerance))
+  if agreeing_count < 3 { :stations } else { :sites }
 }
 
 // This is much quicker than locating either.

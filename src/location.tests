@@ -98,17 +98,33 @@ test "stations in a line give both sides of it" {
   expect [place_text(found.place), place_text(rival)].sorted() == ["31.50S 70.00W", "31.50S 72.00W"]
 }
 
-test "three stations on one spot don't give a single place" {
-  found =
-    located([recorded("A", -31.0, -71.0), recorded("B", -31.0, -71.0), recorded("C", -31.0, -71.0)])
-  expect found?.rival is not none
+test "stations are one site just when their coordinates are equal as numbers" {
+  (latitude, longitude, is_apart) =
+    each((0.0, 0.0, false), (-0.0, -0.0, false), (1e-9, 0.0, true), (0.0, 1e-9, true))
+  third = recorded("C", latitude, longitude)
+  found = located([recorded("A", 0.0, 0.0), recorded("B", 1.0, 1.0), third])
+  expect (found is not none) == is_apart
+}
+
+test "every reading that agrees is used, even from a site that has another" {
+  at_three_sites = two_stations() + [recorded("E", -31.4, -70.3)]
+  further = Reading { ..recorded("E2", -31.4, -70.0), longitude: -70.3 }
+  found = located(at_three_sites + [further]) else panic("it has three")
+  expect found.misfit > 5.0
+}
+
+test "a stray doesn't count as a site" {
+  expect located(two_stations() + [recorded("N2", -30.7, -71.6), recorded("E", -31.4, -70.3, 9000)])
+    is none
 }
 
 test "the misfit is the root mean square of the errors in the distances" {
-  // The stations are 25 km above the source, and their readings say 13, 19.5 and 19.5 km.
-  readings = [("A", 2000), ("B", 3000), ("C", 3000)].map(((station, ms)) => Reading {
+  // The stations are within a metre of each other and 25 km above the source. Their readings say
+  // 13, 19.5 and 19.5 km.
+  rows = [("A", -31.5, 2000), ("B", -31.500001, 3000), ("C", -31.499999, 3000)]
+  readings = rows.map(((station, latitude, ms)) => Reading {
     station,
-    latitude: -31.5,
+    latitude,
     longitude: -72.0,
     p_time: at(ms),
     s_time: at(ms * 7 / 4),

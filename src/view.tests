@@ -60,8 +60,8 @@ test "a lane of two stations shows no location" {
 test "a location is shown just when the tolerance in force lets a third station agree" {
   (typed, tolerance_ms) = each(("-", 1400), ("", 1500), ("+", 1600))
   third_ms = each(1500, 1600)
-  var state =
-    App.new(board_of([("A", "X", 0), ("A", "Y", 0), ("A", "Z", third_ms)]), Assumptions {})
+  current = board_of([("A", "X", 0), ("A", "Y", 0), ("A", "Z", third_ms)], sites: [0, 1, 2])
+  var state = App.new(current, Assumptions {})
   screen = frame_after(edit state, typed).text()
   expect screen.contains("No location") == (third_ms > tolerance_ms)
   expect screen.contains("W ") == (third_ms <= tolerance_ms)
