@@ -392,3 +392,32 @@ test "a third site gives a location, however the other two are written" {
   expect [three_sites[2], three_sites[3].trim_prefix("or ")].sorted()
     == ["31.00S 70.00W", "31.00S 72.00W"]
 }
+
+const close_together = """
+  event,station,latitude,longitude,p_time,s_time
+  A,S0,-30.94,-70.95,2027-01-05T04:00:44.78Z,2027-01-05T04:01:18.22Z
+  A,S1,-30.98,-70.88,2027-01-05T04:00:44.59Z,2027-01-05T04:01:17.95Z
+  A,S2,-30.92,-70.89,2027-01-05T04:00:45.47Z,2027-01-05T04:01:19.39Z
+  ,VA03,-32.76,-70.55,2027-01-05T04:00:14.50Z,
+  """
+
+test "a place on the way down to the best isn't shown, and nothing is suggested from it" {
+  screen = screen_of(close_together, each("", "g"))
+  expect panel(screen, "A")[1..4] == ["✓ 3 stations agree", "33.23S 72.41W", "misfit 0.2 km"]
+  expect panel(screen, "Leftovers") == ["VA03 P 04:00:14.50"] and not screen.contains("Suggested")
+  expect catalog_row(close_together) == "A,2027-01-05T04:00:00.193Z,-33.23,-72.41,0.2,,,3,0"
+
+  by_hand = panel(screen_of(close_together, "\t l "), "A")
+  expect by_hand.any(row => row.starts_with("VA03 P -13.7") and row.ends_with("✗"))
+}
+
+test "a place on a gentle slope isn't a second place" {
+  readings = """
+    event,station,latitude,longitude,p_time,s_time
+    A,CO06,-30.67,-71.63,2027-01-05T04:00:08.47Z,2027-01-05T04:00:14.90Z
+    A,CO02,-31.20,-71.00,2027-01-05T04:00:09.25Z,2027-01-05T04:00:16.35Z
+    A,CO03,-30.84,-70.69,2027-01-05T04:00:10.88Z,2027-01-05T04:00:18.94Z
+    """
+
+  expect bulletin_of(readings).contains("  Location: 30.99S 71.40W, misfit 7.6 km\n")
+}
