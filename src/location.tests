@@ -1,3 +1,4 @@
+import random
 import ./board { Board, Listing }
 import ./samples { at }
 
@@ -30,14 +31,18 @@ test "three stations give a location, and two don't" {
   expect located(two_stations()[..1]) is none
 }
 
-// A station's reading of `source`, by the haversine formula and the law of cosines.
-fn recorded_under(assumed: Assumptions, station: Str, latitude: F64, longitude: F64) -> Reading {
-  (from, to) = (latitude.to_radians(), source.latitude.to_radians())
-  across = (longitude - source.longitude).to_radians()
+// By the haversine formula and the law of cosines, which the code doesn't use.
+fn km_through_rock(quake: Place, depth: F64, station: Place) -> F64 {
+  (from, to) = (station.latitude.to_radians(), quake.latitude.to_radians())
+  across = (station.longitude - quake.longitude).to_radians()
   haversine =
     ((to - from) / 2.0).sin().powi(2) + from.cos() * to.cos() * (across / 2.0).sin().powi(2)
-  depth = F64(assumed.depth)
-  km = (depth * depth + 4.0 * 6371.0 * (6371.0 - depth) * haversine).sqrt()
+  (depth * depth + 4.0 * 6371.0 * (6371.0 - depth) * haversine).sqrt()
+}
+
+// A station's reading of `source`.
+fn recorded_under(assumed: Assumptions, station: Str, latitude: F64, longitude: F64) -> Reading {
+  km = km_through_rock(source, F64(assumed.depth), Place { latitude, longitude })
   travel = 1us * ((km / F64(assumed.p_speed.units) * 1e8).to_int() else panic("it's near"))
   Reading {
     station,
@@ -143,3 +148,78 @@ test "a rival is another place, whose misfit is at most half as large again, plu
 }
 
 expect place_text(Place { latitude: 38.3, longitude: 142.369 }) == "38.30N 142.37E"
+
+// The places that are found are judged below by a separate calculation.
+
+// Up to `degrees` off in each direction.
+fn somewhere_near(edit rng: random.Rng, center: Place, degrees: F64) -> Place {
+  Place {
+    latitude: center.latitude + degrees * (2.0 * rng.float() - 1.0),
+    longitude: center.longitude + degrees * (2.0 * rng.float() - 1.0),
+  }
+}
+
+// What these stations make of an earthquake, with errors of about `noise` km.
+fn ranges_to(
+  edit rng: random.Rng,
+  stations: [Place],
+  quake: Place,
+  depth: F64,
+  noise: F64,
+) -> List<Range> {
+  stations.map(station => Range {
+    station,
+    km: (km_through_rock(quake, depth, station) + noise * rng.normal()).abs(),
+  })
+}
+
+fn misfit_at(place: Place, ranges: [Range]) -> F64 {
+  squares = ranges.map(range => (km_through_rock(place, 25.0, range.station) - range.km).powi(2))
+  (squares.sum() / F64(ranges.size)).sqrt()
+}
+
+// The least misfit on a circle around a place. A valley can be far narrower than any spacing of
+// points on it, so this closes in on the lowest point of each arc.
+fn least_misfit_around(center: Place, km: F64, ranges: [Range]) -> F64 {
+  var least = F64.infinity()
+  for arc in 0..12 {
+    var low = F64(arc) * 30.0, high = low + 30.0
+    for _ in 0..30 {
+      (left, right) = (low * 0.51 + high * 0.49, low * 0.49 + high * 0.51)
+      on_left = misfit_at(toward(center, left, km), ranges)
+      on_right = misfit_at(toward(center, right, km), ranges)
+      if on_left < on_right { high = right } else { low = left }
+      least = min(least, min(on_left, on_right))
+    }
+  }
+
+  least
+}
+
+fn toward(from: Place, bearing: F64, km: F64) -> Place {
+  Place {
+    latitude: from.latitude + km / 111.2 * bearing.to_radians().cos(),
+    longitude: from.longitude
+      + km / 111.2 * bearing.to_radians().sin() / from.latitude.to_radians().cos(),
+  }
+}
+
+test "a second place fits better than the places around it, however the stations lie" (seed: u32) {
+  var rng = random.new(seed)
+  middle = Place { latitude: -31.0, longitude: -71.0 }
+
+  // The stations are from hundreds of km apart to a few metres.
+  for spread in [1.5, 0.5, 0.2, 0.05, 0.005, 0.0001] {
+    for noise in [0.1, 1.0, 10.0] {
+      stations = List.filled_by(rng.between(3, 6), _ => somewhere_near(edit rng, middle, spread))
+      quake = somewhere_near(edit rng, middle, 2.5)
+      depth = 5.0 + 115.0 * rng.float()
+      ranges = ranges_to(edit rng, stations, quake, depth, noise)
+      found = best_fit(ranges, 25)
+      second = found.rival else continue
+      expect misfit_at(second, ranges) < least_misfit_around(second, 0.1, ranges)
+      expect misfit_at(second, ranges) <= 1.5 * misfit_at(found.place, ranges) + 2.0
+      expect km_through_rock(second, 0.0, found.place) > 20.0
+    }
+  }
+}
