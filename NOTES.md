@@ -19,6 +19,7 @@
 12. With no P-only readings, the lanes, the keys and the bulletin are just as they were before there could be any, apart from the rules here on sites, second places and the notices on loading.
 13. The catalog gives each event just as a bulletin saved at that moment would.
 14. Exporting changes no lane, and never makes unsaved work count as saved.
+15. A second place is shown only if it fits better than the places around it.
 
 ## Other rules that a user would notice
 - A file with a bad row isn't loaded, and the line is named. The S wave must come after the P wave, and within an hour. Times are kept to the microsecond, and anything finer is dropped.
@@ -39,7 +40,7 @@
 - A lane split from A is A.2, then A.3. A lane started from one reading is "new", then "new.2".
 - An event's name that doesn't fit in a lane's title, an arrow or a suggestion loses its start, marked by "…". A row always shows its arrow. If the name would get fewer than four columns, the row loses its time, and then the end of its code, but not its "P". The same goes for a suggestion that names a lane.
 - While she's browsing, if the selected reading has an arrow and there's no notice, the notice's row gives the whole name: "Suggested for csn2027ablkqe.2."
-- A second place is shown if it fits better than the places around it, is over 20 km from the best, and has a misfit of at most 1.5 times the best's, plus 2 km.
+- A second place is shown if it fits better than the places around it, is over 20 km from the best, and has a misfit of at most 1.5 times the best's, plus 2 km. If several qualify, it's the one that fits best. Of two places that fit alike, to a millimetre, the western is first.
 - A mixed lane can be saved, and the bulletin marks its strays.
 - In a bulletin, a P-only row has "-" for its S time. In an event it ends as a full row does, or in "unchecked", and among the leftovers it ends at the "-". A lane with no time has "Began: unknown".
 - A bulletin records the four options, and they hold when it's reopened unless they're given again. Its times and locations are worked out afresh, so hand edits to those are lost.

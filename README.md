@@ -36,7 +36,7 @@ They come as CSV, with these columns in any order. Others are ignored. A reading
 
 A location needs full readings that agree from three different *sites*. Stations are one site if their latitudes and longitudes are equal as numbers, as when each sensor there has its own code. **Sensors a few metres apart count as separate sites,** though they can't tell where on a circle around them the earthquake was.
 
-A location is rough: it takes straight rays through uniform rock, at that one depth. Its misfit says how well the stations' distances agree with it, and isn't an error bar: if the stations are all far off in one direction, a place with a small misfit can still be tens of km out. If a separate place fits about as well, as on the other side of a line of stations, both are shown.
+A location is rough: it takes straight rays through uniform rock, at that one depth. Its misfit says how well the stations' distances agree with it, and isn't an error bar: if the stations are all far off in one direction, a place with a small misfit can still be tens of km out. If a separate place fits about as well, and better than the places around it, both are shown. That happens on the other side of a line of stations.
 
 ## Readings with only a P wave
 A row whose `s_time` is blank is a *P-only* reading, and is marked "P". The others are *full*.

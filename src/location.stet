@@ -114,7 +114,9 @@ spec fn is_from_one_that_agrees(range: Range, full: [Entry], assumed: Assumption
 }
 
 fn rivals(other: Fit, best: Fit) -> Bool {
-  other.place.km_to(best.place) > same_place and other.misfit <= 1.5 * best.misfit + 2.0
+  other.is_local_best
+    and other.place.km_to(best.place) > same_place
+    and other.misfit <= 1.5 * best.misfit + 2.0
 }
 
 // What a lane is located from, given its full readings. Strays are left out, since they're probably

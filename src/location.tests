@@ -140,11 +140,12 @@ test "the misfit is the root mean square of the errors in the distances" {
 }
 
 test "a rival is another place, whose misfit is at most half as large again, plus 2 km" {
-  best = Fit { place: source, misfit: 4.0 }
+  best = Fit { place: source, misfit: 4.0, is_local_best: true }
   (near, far) = (Place { ..source, latitude: -31.67 }, Place { ..source, latitude: -31.69 })
-  expect rivals(Fit { place: far, misfit: 8.0 }, best)
-  expect not rivals(Fit { place: far, misfit: 8.1 }, best)
-  expect not rivals(Fit { place: near, misfit: 4.0 }, best)
+  expect rivals(Fit { place: far, misfit: 8.0, is_local_best: true }, best)
+  expect not rivals(Fit { place: far, misfit: 8.1, is_local_best: true }, best)
+  expect not rivals(Fit { place: far, misfit: 4.0, is_local_best: false }, best)
+  expect not rivals(Fit { place: near, misfit: 4.0, is_local_best: true }, best)
 }
 
 expect place_text(Place { latitude: 38.3, longitude: 142.369 }) == "38.30N 142.37E"

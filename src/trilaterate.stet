@@ -6,9 +6,13 @@ const earth_radius = 6371.0
 // A search starts in this many directions from the nearest station.
 const start_count = 8
 
-// A search stops at a step this short, in km, or after this many steps.
-const shortest_step = 0.01
+// A search has arrived once it's this near the bottom of a hollow, in km. It gives up after this
+// many steps.
+const near_enough = 0.001
 const max_steps = 100
+
+// Misfits that are this close, in km, may differ only by rounding.
+const rounding = 1e-10
 
 // In degrees.
 pub data Place { latitude: F64, longitude: F64 }
@@ -16,14 +20,19 @@ pub data Place { latitude: F64, longitude: F64 }
 // How far the source is from a station, in a straight line through the rock.
 pub data Range { station: Place, km: F64 }
 
-// `misfit` is the root mean square of the errors in the distances, in km.
-pub data Fit { place: Place, misfit: F64 }
+// `misfit` is the root mean square of the errors in the distances, in km. `is_local_best` says
+// that the place fits better than those around it, which isn't so wherever a search gave up.
+pub data Fit { place: Place, misfit: F64, is_local_best: Bool }
 
 // In km from the Earth's center, which spares the poles and the date line any special care.
 data Vector { x: F64, y: F64, z: F64 }
 
 fn Vector.plus(self, other: Vector, scale: F64) -> Vector {
   Vector { x: @x + other.x * scale, y: @y + other.y * scale, z: @z + other.z * scale }
+}
+
+fn Vector.times(self, scale: F64) -> Vector {
+  Vector { x: @x * scale, y: @y * scale, z: @z * scale }
 }
 
 fn Vector.dot(self, other: Vector) -> F64 { @x * other.x + @y * other.y + @z * other.z }
@@ -48,13 +57,9 @@ fn Place.axes(self) -> (Vector, Vector) {
   )
 }
 
-fn Place.moved(self, east_km: F64, north_km: F64) -> Place {
-  (east, north) = @axes()
-  to = @position(0.0).plus(east, east_km).plus(north, north_km)
-  Place {
-    latitude: to.z.atan2((to.x * to.x + to.y * to.y).sqrt()).to_degrees(),
-    longitude: to.y.atan2(to.x).to_degrees(),
-  }
+// The place that's straight above or below a point.
+fn Vector.place(self) -> Place {
+  Place { latitude: @z.atan2(@x.hypot(@y)).to_degrees(), longitude: @y.atan2(@x).to_degrees() }
 }
 
 // In a straight line.
@@ -69,58 +74,139 @@ pub fn Place.km_from_depth(self, depth: F64, station: Place) -> F64 {
 
 data Sphere { center: Vector, radius: F64 }
 
-fn fit_at(place: Place, depth: F64, spheres: [Sphere]) -> Fit {
-  source = place.position(depth)
-  var total = 0.0
-  for sphere in spheres {
-    total += (source.plus(sphere.center, -1.0).length() - sphere.radius).powi(2)
-  }
-
-  Fit { place, misfit: (total / F64(spheres.size)).sqrt() }
+// A search moves outward from one station, the hub, and around it. If the stations are close
+// together, the places that fit lie in a narrow valley that circles them. Straight steps would
+// crawl along that, and these follow it.
+data Terrain {
+  spheres: List<Sphere>,
+  // How far the source is from the Earth's center.
+  radius: F64,
+  // The directions at the hub.
+  up: Vector,
+  east: Vector,
+  north: Vector,
 }
 
-// One Levenberg-Marquardt step, in km east and north. More damping makes it shorter.
-fn step_from(place: Place, depth: F64, spheres: [Sphere], damping: F64) -> (F64, F64) {
-  source = place.position(depth)
-  (east, north) = place.axes()
-  var east_east = damping, east_north = 0.0, north_north = damping
-  var east_pull = 0.0, north_pull = 0.0
-  for sphere in spheres {
+// In km, or for a slope, by the km.
+data Heading { outward: F64, around: F64 }
+
+fn Heading.length(self) -> F64 { (@outward * @outward + @around * @around).sqrt() }
+
+// A matrix of second derivatives.
+data Curvature { outward: F64, mixed: F64, around: F64 }
+
+// In the direction that curves upward least, which is the smaller eigenvalue.
+fn Curvature.least(self) -> F64 {
+  half_difference = (@outward - @around) / 2.0
+  (@outward + @around) / 2.0 - (half_difference * half_difference + @mixed * @mixed).sqrt()
+}
+
+// A point that a search has tried. The slope and the curvature are those of half the sum of the
+// squared errors.
+data Probe {
+  // In radians: how far it is from the hub, and in which direction.
+  arc: F64,
+  bearing: F64,
+  source: Vector,
+  // How far it is from the line between the hub and the Earth's center.
+  axis_km: F64,
+  misfit: F64,
+  slope: Heading,
+  curvature: Curvature,
+}
+
+fn Terrain.probe(self, arc: F64, bearing: F64) -> Probe {
+  (arc_sin, arc_cos, bearing_sin, bearing_cos) =
+    (arc.sin(), arc.cos(), bearing.sin(), bearing.cos())
+  away = @north.times(bearing_cos).plus(@east, bearing_sin)
+  above = @up.times(arc_cos).plus(away, arc_sin)
+  outward = away.times(arc_cos).plus(@up, -arc_sin)
+  around = @east.times(bearing_cos).plus(@north, -bearing_sin)
+  source = above.times(@radius)
+
+  var squares = 0.0, gradient = Vector { x: 0.0, y: 0.0, z: 0.0 }
+  var curvature = Curvature { outward: 0.0, mixed: 0.0, around: 0.0 }
+  for sphere in @spheres {
     ray = source.plus(sphere.center, -1.0)
     length = ray.length()
+    squares += (length - sphere.radius).powi(2)
     if length == 0.0 { continue }  // On a station, its distance has no slope.
 
-    (east_slope, north_slope) = (ray.dot(east) / length, ray.dot(north) / length)
-    east_east += east_slope * east_slope
-    east_north += east_slope * north_slope
-    north_north += north_slope * north_slope
-    east_pull += east_slope * (sphere.radius - length)
-    north_pull += north_slope * (sphere.radius - length)
+    direction = ray.times(1.0 / length)
+    (ray_outward, ray_around) = (direction.dot(outward), direction.dot(around))
+    share = sphere.radius / length
+    gradient = gradient.plus(direction, length - sphere.radius)
+    curvature.outward += share * ray_outward * ray_outward + 1.0 - share
+    curvature.mixed += share * ray_outward * ray_around
+    curvature.around += share * ray_around * ray_around + 1.0 - share
   }
 
-  determinant = east_east * north_north - east_north * east_north
-  (
-    (north_north * east_pull - east_north * north_pull) / determinant,
-    (east_east * north_pull - east_north * east_pull) / determinant,
-  )
+  // That's the curvature along straight lines. Steps bend with the Earth, and around the hub.
+  axis_km = @radius * arc_sin
+  curvature.outward -= gradient.dot(above) / @radius
+  curvature.mixed += gradient.dot(around) * arc_cos / axis_km
+  curvature.around -= gradient.dot(away) / axis_km
+
+  Probe {
+    arc,
+    bearing,
+    source,
+    axis_km,
+    misfit: (squares / F64(@spheres.size)).sqrt(),
+    slope: Heading { outward: gradient.dot(outward), around: gradient.dot(around) },
+    curvature,
+  }
 }
 
-fn descend(start: Place, depth: F64, spheres: [Sphere]) -> Fit {
-  var best = fit_at(start, depth, spheres), damping = 0.1
-  for _ in 0..max_steps {
-    (east_km, north_km) = step_from(best.place, depth, spheres, damping)
-    if east_km.abs() + north_km.abs() < shortest_step { break }
+fn Terrain.moved(self, from: Probe, step: Heading) -> Probe {
+  @probe(from.arc + step.outward / @radius, from.bearing + step.around / from.axis_km)
+}
 
-    tried = fit_at(best.place.moved(east_km, north_km), depth, spheres)
-    if tried.misfit < best.misfit {
+// One step of Newton's method. More damping makes it shorter.
+fn Probe.step(self, damping: F64) -> Heading {
+  (outward, around) = (@curvature.outward + damping, @curvature.around + damping)
+  determinant = outward * around - @curvature.mixed * @curvature.mixed
+  Heading {
+    outward: (@curvature.mixed * @slope.around - around * @slope.outward) / determinant,
+    around: (@curvature.mixed * @slope.outward - outward * @slope.around) / determinant,
+  }
+}
+
+// The step to the bottom of a hollow, if the misfit curves upward in every direction here and that
+// bottom is within `reach`. It's undamped, since a damped step can be short on a slope too.
+fn Probe.step_to_bottom(self, reach: F64) -> Heading? {
+  step = @step(0.0)
+  if @curvature.least() > 0.0 and step.length() < reach { step } else { none }
+}
+
+// A step downhill, of at most `reach`.
+fn Probe.step_within(self, reach: F64) -> Heading {
+  @step_to_bottom(reach) else @step(@slope.length() / reach - @curvature.least())
+}
+
+fn Probe.fit(self, is_local_best: Bool) -> Fit {
+  Fit { place: @source.place(), misfit: @misfit, is_local_best }
+}
+
+// Starts `km` from the hub.
+fn Terrain.descend(self, km: F64, bearing: F64) -> Fit {
+  var best = @probe(km / @radius, bearing), reach = km / 4.0
+  for _ in 0..max_steps {
+    if best.step_to_bottom(near_enough) is some(last) {
+      return @moved(best, last).fit(is_local_best: true)
+    }
+
+    step = best.step_within(reach)
+    tried = @moved(best, step)
+    if tried.misfit < best.misfit + rounding {
       best = tried
-      damping /= 3.0
+      reach = max(reach, step.length() * 2.0)
     } else {
-      damping *= 4.0
+      reach = step.length() / 4.0
     }
   }
 
-  best
+  best.fit(is_local_best: false)
 }
 
 // Where each search ended, best first, for a source at this depth. Several often end at one place.
@@ -129,16 +215,20 @@ pub fn fits(ranges: [Range], depth: F64) -> List<Fit> {
 
   claim result.size == start_count
 
-  spheres = ranges.map(range => Sphere { center: range.station.position(0.0), radius: range.km })
   nearest = ranges.min_by(range => range.km) else panic("there's a range")
-  found = List.filled_by(start_count, direction => {
-    angle = tau * F64(direction) / F64(start_count)
-    descend(
-      nearest.station.moved(nearest.km * angle.sin(), nearest.km * angle.cos()),
-      depth,
-      spheres,
-    )
-  })
+  (east, north) = nearest.station.axes()
+  terrain = Terrain {
+    spheres: ranges.map(range => Sphere { center: range.station.position(0.0), radius: range.km }),
+    radius: earth_radius - depth,
+    up: nearest.station.position(0.0).times(1.0 / earth_radius),
+    east,
+    north,
+  }
 
-  found.sorted_by(fit => fit.misfit)
+  // Right under the hub, no direction is around it.
+  km = max(nearest.km, 1.0)
+  found = List.filled_by(start_count, at => terrain.descend(km, tau * F64(at) / F64(start_count)))
+
+  // The two sides of a line of stations fit alike, to a millimetre, and then the western is first.
+  found.sorted_by(fit => ((fit.misfit * 1e6).round(), fit.place.longitude))
 }
