@@ -421,3 +421,22 @@ test "a place on a gentle slope isn't a second place" {
 
   expect bulletin_of(readings).contains("  Location: 30.99S 71.40W, misfit 7.6 km\n")
 }
+
+test "a second place is found where every misfit is large, and a P-only reading agrees with it" {
+  readings = """
+    event,station,latitude,longitude,p_time,s_time
+    A,CO06,-30.67,-71.63,2027-01-05T04:00:12.60Z,2027-01-05T04:00:21.95Z
+    A,CO03,-30.84,-70.69,2027-01-05T04:00:13.31Z,2027-01-05T04:00:23.12Z
+    A,GO04,-30.17,-70.80,2027-01-05T04:00:13.54Z,2027-01-05T04:00:23.87Z
+    A,CO02,-31.20,-71.00,2027-01-05T04:00:14.80Z,2027-01-05T04:00:25.91Z
+    A,CO05,-29.92,-71.24,2027-01-05T04:00:14.86Z,2027-01-05T04:00:26.11Z
+    A,CO01,-29.98,-70.09,2027-01-05T04:00:11.20Z,
+    """
+
+  screen = screen_of(readings, "")
+  rows = panel(screen, "A")
+  expect rows[1..5] == ["✓ 6 stations agree", "30.56S 71.35W", "or 30.50S 70.47W", "misfit 23.9 km"]
+  expect rows.any(row => row.starts_with("CO01 P +0.0") or row.starts_with("CO01 P -0.0"))
+  expect screen.contains("│ 0 mixed")
+  expect catalog_row(readings) == "A,2027-01-05T03:59:59.986Z,-30.56,-71.35,23.9,-30.50,-70.47,6,0"
+}
