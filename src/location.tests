@@ -224,3 +224,45 @@ test "a second place fits better than the places around it, however the stations
     }
   }
 }
+
+// The places on a grid, of about 5 km, that fit better than their neighbors and than every place
+// 5 km off. So each is within 5 km of the bottom of a hollow.
+fn hollows_near(middle: Place, ranges: [Range]) -> List<Place> {
+  side = 61
+  grid = List.filled_by(side * side, at => Place {
+    latitude: middle.latitude + F64(at / side - side / 2) * 0.05,
+    longitude: middle.longitude + F64(at % side - side / 2) * 0.05,
+  })
+
+  misfits = grid.map(place => misfit_at(place, ranges))
+  var hollows = List<Place>()
+  for at in side..grid.size - side {
+    if [at - side, at - 1, at + 1, at + side].all(next => misfits[at] < misfits[next])
+        and misfits[at] < least_misfit_around(grid[at], 5.0, ranges) {
+      hollows.push(grid[at])
+    }
+  }
+
+  hollows
+}
+
+test "no place on a grid beats the first, or has a better right to be the second" (seed: u32) {
+  var rng = random.new(seed)
+  middle = Place { latitude: -31.0, longitude: -71.0 }
+
+  // Distances that disagree, under stations on every side, leave several hollows.
+  for noise in [1.0, 5.0, 10.0, 20.0, 30.0, 40.0, 50.0, 60.0] {
+    stations = List.filled_by(rng.between(3, 7), _ => somewhere_near(edit rng, middle, 1.0))
+    quake = somewhere_near(edit rng, middle, 1.0)
+    depth = 5.0 + 115.0 * rng.float()
+    ranges = ranges_to(edit rng, stations, quake, depth, noise)
+    found = best_fit(ranges, 25)
+    for hollow in hollows_near(middle, ranges) {
+      misfit = misfit_at(hollow, ranges)
+      expect found.misfit <= misfit + 1e-6
+      if km_through_rock(hollow, 0.0, found.place) > 26.0 and misfit <= 1.5 * found.misfit + 2.0 {
+        expect found.rival is some(second) and misfit_at(second, ranges) <= misfit + 1e-6
+      }
+    }
+  }
+}
