@@ -40,7 +40,7 @@
 - A lane split from A is A.2, then A.3. A lane started from one reading is "new", then "new.2".
 - An event's name that doesn't fit in a lane's title, an arrow or a suggestion loses its start, marked by "…". A row always shows its arrow. If the name would get fewer than four columns, the row loses its time, and then the end of its code, but not its "P". The same goes for a suggestion that names a lane.
 - While she's browsing, if the selected reading has an arrow and there's no notice, the notice's row gives the whole name: "Suggested for csn2027ablkqe.2."
-- A second place is shown if it fits better than the places around it, is over 20 km from the best, and has a misfit of at most 1.5 times the best's, plus 2 km. If several qualify, it's the one that fits best. Of two places that fit alike, to a millimetre, the western is first.
+- A second place is shown if it fits better than the places around it, is over 20 km from the best, and has a misfit of at most 1.5 times the best's, plus 2 km. If several qualify, it's the one that fits best. The search can miss one, as README.md says. Of two places that fit alike, to a millimetre, the western is first.
 - A mixed lane can be saved, and the bulletin marks its strays.
 - In a bulletin, a P-only row has "-" for its S time. In an event it ends as a full row does, or in "unchecked", and among the leftovers it ends at the "-". A lane with no time has "Began: unknown".
 - A bulletin records the four options, and they hold when it's reopened unless they're given again. Its times and locations are worked out afresh, so hand edits to those are lost.

@@ -266,3 +266,18 @@ test "no place on a grid beats the first, or has a better right to be the second
     }
   }
 }
+
+test "a second place is found even three times as far out as the nearest station says" {
+  ranges = [
+    (-31.8265, -71.1278, 61.93),
+    (-30.1787, -70.802, 73.31),
+    (-30.3183, -71.7266, 195.77),
+    (-30.4094, -71.1304, 101.39),
+    (-31.1938, -70.3775, 98.07),
+    (-30.1321, -70.6351, 140.79),
+    (-31.0867, -70.1356, 167.66),
+  ].map(((latitude, longitude, km)) => Range { station: Place { latitude, longitude }, km })
+
+  second = best_fit(ranges, 25).rival else panic("there's a hollow to the northeast")
+  expect second.km_to(Place { latitude: -30.6, longitude: -70.0 }) < 5.0
+}

@@ -3,8 +3,8 @@ import math { tau }
 
 const earth_radius = 6371.0
 
-// A search starts in this many directions from the nearest station.
-const start_count = 8
+// Searches start in this many directions from the nearest station, on each of three rings.
+const direction_count = 8
 
 // A search has arrived once it's this near the bottom of a hollow, in km. It gives up after this
 // many steps.
@@ -209,11 +209,16 @@ fn Terrain.descend(self, km: F64, bearing: F64) -> Fit {
   best.fit(is_local_best: false)
 }
 
+// Searches from all around the hub. `turn` is a fraction of the angle between two starts.
+fn Terrain.descend_from_ring(self, km: F64, turn: F64) -> List<Fit> {
+  List.filled_by(direction_count, at => @descend(km, tau * (F64(at) + turn) / F64(direction_count)))
+}
+
 // Where each search ended, best first, for a source at this depth. Several often end at one place.
 pub fn fits(ranges: [Range], depth: F64) -> List<Fit> {
   require not ranges.is_empty()
 
-  claim result.size == start_count
+  claim result.size == 3 * direction_count
 
   nearest = ranges.min_by(range => range.km) else panic("there's a range")
   (east, north) = nearest.station.axes()
@@ -227,7 +232,13 @@ pub fn fits(ranges: [Range], depth: F64) -> List<Fit> {
 
   // Right under the hub, no direction is around it.
   km = max(nearest.km, 1.0)
-  found = List.filled_by(start_count, at => terrain.descend(km, tau * F64(at) / F64(start_count)))
+  inner = terrain.descend_from_ring(km, turn: 0.0)
+
+  // The worse that even the best place fits, the further outside that ring another hollow can lie.
+  best = inner.min_by(fit => fit.misfit) else panic("there's a start")
+  found = inner
+    + terrain.descend_from_ring(km + 2.0 * best.misfit, turn: 1.0 / 3.0)
+    + terrain.descend_from_ring(km + 4.0 * best.misfit, turn: 2.0 / 3.0)
 
   // The two sides of a line of stations fit alike, to a millimetre, and then the western is first.
   found.sorted_by(fit => ((fit.misfit * 1e6).round(), fit.place.longitude))
