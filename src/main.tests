@@ -882,3 +882,34 @@ test "whatever the disk does, a catalog is whole, and is new if the screen says 
       or exported() == example_catalog and not screen(program).contains("Exported")
   })
 }
+
+// The example with a last column, which has `note` on these lines and is otherwise blank.
+fn example_with_notes(note: Str, noted_lines: [Int]) -> Text {
+  lines = example.lines()
+  var text = "{lines[0]},note\n"
+  for at in 1..lines.size {
+    text.add("{lines[at]},{if noted_lines.has(at + 1) { note } else { "" }}\n")
+  }
+
+  text
+}
+
+fn joined(first: Int, last: Int) -> Text {
+  "Lines {first} to {last} were read as one row, so readings may be missing."
+}
+
+test "she's told when ditto marks have made one row of several lines" with scenarios {
+  on_machine(() => {
+    (text, count, notice) = each(
+      (example_with_notes("\"", [3, 4]), 27, joined(3, 4)),
+      (example_with_notes("\"", [3, 10]), 21, joined(3, 10)),
+      (example_with_notes("\"", [3, 4, 13, 15]), 25, joined(3, 4)),
+      (example_with_notes("\"late, weak\"", [3]), 28, Text("")),
+    )
+
+    write_file("noted.csv", text.replace("\n", each("\n", "\r\n")))
+    expect notice_at_start("noted.csv out.txt") == notice
+    finish(start("noted.csv out.txt"), "wq")
+    expect saved().contains("Totals: {count} readings, ") and notice_at_start("out.txt") == ""
+  })
+}
