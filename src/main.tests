@@ -913,3 +913,39 @@ test "she's told when ditto marks have made one row of several lines" with scena
     expect saved().contains("Totals: {count} readings, ") and notice_at_start("out.txt") == ""
   })
 }
+
+// What a line has in a column that's ignored.
+table Note     | cell: Str | opens_or_closes: Bool {
+  blank        | ""        | false
+  ditto        | "\""      | true
+  empty_quotes | "\"\""    | false
+  three_quotes | "\"\"\""  | true
+}
+
+test "any lines that become one row are named, wherever they are" (
+  notes: [(Note, Bool); 6],
+  is_column_first: Bool,
+  has_crlf: Bool,
+) with scenarios {
+  on_machine(() => {
+    // The heading can have a note too, and any line can have an empty one after it.
+    var lines = List<Text>(), marked = List<Int>()
+    for at, (note, has_gap) in notes {
+      row = example.lines()[at]
+      lines.push(if is_column_first { "{note.cell},{row}" } else { "{row},{note.cell}" })
+      if note.opens_or_closes { marked.push(lines.size) }
+      if has_gap { lines.push("") }
+    }
+
+    line_break = if has_crlf { "\r\n" } else { "\n" }
+    write_file("noted.csv", lines.join(line_break) + line_break)
+
+    // A note that's never closed is refused, and so is one that swallows the columns' names.
+    if marked.size % 2 == 1 or is_column_first and marked.has(1) {
+      expect run_command("noted.csv out.txt").stderr.contains("noted.csv, line ")
+    } else {
+      expect notice_at_start("noted.csv out.txt")
+        == if marked.is_empty() { "" } else { joined(marked[0], marked[1]) }
+    }
+  })
+}
