@@ -20,6 +20,7 @@
 13. The catalog gives each event just as a bulletin saved at that moment would.
 14. Exporting changes no lane, and never makes unsaved work count as saved.
 15. A second place is shown only if it fits better than the places around it.
+16. Lines of my readings file are never joined into one row without my being told.
 
 ## Other rules that a user would notice
 - A file with a bad row isn't loaded, and the line is named. The S wave must come after the P wave, and within an hour. Times are kept to the microsecond, and anything finer is dropped.
@@ -46,6 +47,7 @@
 - A bulletin records the four options, and they hold when it's reopened unless they're given again. Its times and locations are worked out afresh, so hand edits to those are lost.
 - Rows can be moved, added or deleted by hand, and events renamed. A bulletin with any other added words, such as a note or two rows on one line, isn't loaded, and the line is named.
 - A bulletin's totals count its readings, as in "Totals: 28 readings, 5 events, 4 leftovers". One with fewer different readings than that loads, with "Missing 1 of the 28 readings that this bulletin was saved with." Only the number is compared, so an added row hides a deleted one. An older bulletin has no count, and brings no notice. If the count isn't a number, the bulletin isn't loaded, and if there are several, the first holds.
+- Any row of a readings file that spans lines brings the notice that README.md gives, even the heading. In a quoted cell, a carriage return alone counts as a line break too.
 - A readings file whose last line has no line break loads, with "The last line has no line break, so it may be cut short." This notice and the one above follow any others from loading, and neither makes the work unsaved.
 - Changing the tolerance counts as unsaved work, and isn't undone by `u`. So does reopening a bulletin with an option that differs from its own.
 - `y` at "Replace it?" covers only the bulletin that was there when the question came up. If another that she hasn't seen has taken its place, nothing is written, and it says "It has changed again." and asks again. A save on the way to quitting still quits once it succeeds. Two bulletins are the same one if their bytes are.

@@ -27,6 +27,8 @@ They come as CSV, with these columns in any order. Others are ignored. A reading
     event,station,latitude,longitude,p_time,s_time
     A,CO02,-31.20,-71.00,2027-01-05T03:14:22.17Z,2027-01-05T03:14:33.55Z
 
+**A quoted cell can span lines,** as is usual in CSV. So ditto marks (`"`) in a column of notes make one long note of everything between them, and those readings aren't loaded. The program can't tell that from a real note, so whenever a row spans lines it says, for example, "Lines 3 to 4 were read as one row, so readings may be missing." If several rows do, it names the first.
+
 | Option | Default | What it sets |
 |-|-|-|
 | `--tolerance SECONDS` | 1.5 | How far a reading's implied time may be from its lane's. `+` and `-` change it as you work |

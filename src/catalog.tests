@@ -6,7 +6,7 @@ import ./reading { Latitude, Longitude, Reading }
 import ./readings_file
 import ./samples { example, example_catalog }
 
-fn board_from(readings: Str) -> Board { listings.to_board(readings_file.parse(readings)).0 }
+fn board_from(readings: Str) -> Board { listings.to_board(readings_file.parse(readings).0).0 }
 
 test "each lane has a row, in the lanes' order, and the leftovers have none" {
   expect write(board_from(example), Assumptions {}) == example_catalog

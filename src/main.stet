@@ -20,7 +20,7 @@ import ./lanes { Lane, Tolerance }
 import ./listings
 import ./location
 import ./reading { SpeedRatio }
-import ./readings_file
+import ./readings_file { JoinedLines }
 import ./saving
 import ./suggest
 import ./view
@@ -86,12 +86,21 @@ type Failure { message: LogLine }
 // `seen` is the text that was last loaded or saved.
 type Sitting { app: App, seen: Frozen<Text> }
 
-// Only a bulletin records its assumptions, and how many readings it was saved with.
-fn parse(text: Str) -> (List<Listing>, Assumptions?, Int?) {
-  if not bulletin.is_bulletin(text) { return (readings_file.parse(text), none, none) }
+// Only a bulletin records its assumptions, and how many readings it was saved with. Only a readings
+// file can have a row that spans lines.
+fn parse(text: Str) -> (List<Listing>, Assumptions?, Int?, JoinedLines?) {
+  if not bulletin.is_bulletin(text) {
+    (listed, joined) = readings_file.parse(text)
+    return (listed, none, none, joined)
+  }
 
   (listed, recorded, saved_count) = bulletin.parse(text)
-  (listed, recorded, saved_count)
+  (listed, recorded, saved_count, none)
+}
+
+fn joined_notice(joined: JoinedLines?) -> Text {
+  lines = joined else return ""
+  "Lines {lines.first} to {lines.last} were read as one row, so readings may be missing."
 }
 
 // What to tell her if a file that has loaded may have lost something, or else nothing.
@@ -128,14 +137,14 @@ fn load(options: Options) -> Sitting {
   }
 
   text = io.read_text(options.file.path()) catch e { fail Failure { message: "{e}" } }
-  (listed, recorded, saved_count) = parse(text) catch bad {
+  (listed, recorded, saved_count, joined) = parse(text) catch bad {
     fail Failure { message: "{options.file}, line {bad.line}: {system.unquoted_line(bad.reason)}" }
   }
 
   (loaded, notice) = listings.to_board(listed)
   damage = damage_notice(text, saved_count, loaded.readings.value.size)
   var state = App.new(loaded, options.applied_to(recorded else Assumptions {}), recorded)
-  state.notice = "{notice} {damage}".trim()
+  state.notice = [joined_notice(joined), notice, damage].filter(it => not it.is_empty()).join(" ")
   Sitting { app: state, seen: Frozen.of(text) }
 }
 

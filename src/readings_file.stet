@@ -4,6 +4,16 @@ import ./board { Listing }
 import ./listings { BadLine }
 import ./reading
 
+// The first and last lines of a row that has several.
+pub data JoinedLines { first: Int, last: Int }
+
+// A quoted cell can have line breaks in it. That may be one long note, or two ditto marks and the
+// readings between them. Some editors end a line with a carriage return alone.
+fn joined_lines(rows: csv.Reader) -> JoinedLines? {
+  breaks = rows.row.sum(cell => cell.count("\n") + cell.count("\r") - cell.count("\r\n"))
+  if breaks == 0 { none } else { JoinedLines { first: rows.line, last: rows.line + breaks } }
+}
+
 fn find_column(names: [Text], name: Str) -> Size? {
   if names.count(it => it == name) > 1 {
     fail BadLine { line: 1, reason: "there's more than one column called {name}" }
@@ -16,7 +26,7 @@ fn column(names: [Text], name: Str) -> Size {
   find_column(names, name) else fail BadLine { line: 1, reason: "there's no column called {name}" }
 }
 
-fn read_rows(text: Str) -> List<Listing> {
+fn read_rows(text: Str) -> (List<Listing>, JoinedLines?) {
   // A named reader would refuse two columns with one name, even if they're ignored.
   var rows = csv.reader(text, ',')
   names: List<Text> = if rows.next() { rows.row.map(name => name.trim().lower_ascii()) } else { [] }
@@ -25,8 +35,9 @@ fn read_rows(text: Str) -> List<Listing> {
   (p_time, s_time) = (column(names, "p_time"), column(names, "s_time"))
   event_column = find_column(names, "event")
 
-  var found = List<Listing>()
+  var found = List<Listing>(), joined = joined_lines(rows)
   while rows.next() {
+    joined = joined else joined_lines(rows)
     cells = rows.row
     if cells.size != names.size {
       fail csv.ParseError { line: rows.line, kind: :wrong_cell_count }
@@ -47,10 +58,11 @@ fn read_rows(text: Str) -> List<Listing> {
     found.push(Listing { reading: parsed, event })
   }
 
-  found
+  (found, joined)
 }
 
-pub fn parse(text: Str) -> List<Listing> {
+// Also returns the first row that spans lines, if any does.
+pub fn parse(text: Str) -> (List<Listing>, JoinedLines?) {
   read_rows(text) catch csv.ParseError(e) {
     fail BadLine { line: e.line, reason: "{e.kind.message()}" }
   }

@@ -8,7 +8,7 @@ import ./readings_file
 import ./samples { board_of, example }
 
 fn app_of(readings: Str) -> App {
-  App.new(listings.to_board(readings_file.parse(readings)).0, Assumptions {})
+  App.new(listings.to_board(readings_file.parse(readings).0).0, Assumptions {})
 }
 
 fn example_app() -> App { app_of(example) }
@@ -370,7 +370,7 @@ test "three codes at one site agree, but give no location" {
 
   saved = bulletin_of(readings)
   expect saved.contains("  Location: none, as fewer than three sites agree\n")
-  expect bulletin.parse(saved).0 == readings_file.parse(readings)
+  expect bulletin.parse(saved).0 == readings_file.parse(readings).0
 }
 
 test "a third site gives a location, however the other two are written" {
