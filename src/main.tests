@@ -949,3 +949,50 @@ test "any lines that become one row are named, wherever they are" (
     }
   })
 }
+
+// Gives lines of the example other latitudes.
+fn with_latitudes(text: Str, latitudes: [(Int, Str)]) -> Text {
+  var rows = text.lines().map(line => line.split(',').list())
+  for (line, latitude) in latitudes { rows[line - 1][2] = latitude }
+  rows.map(cells => "{cells.join(",")}\n").join("")
+}
+
+fn differs(station: Str) -> Text { "{station} has different coordinates in different rows." }
+
+test "she's told of a lost minus sign, which is kept, and is told again on reopening"
+    with scenarios {
+  on_machine(() => {
+    write_file("typo.csv", with_latitudes(example, [(3, "31.20")]))
+    expect notice_at_start("typo.csv out.txt") == differs("CO02")
+    finish(start("typo.csv out.txt"), "wq")
+    expect saved_words("CO02")[1] == "31.2" and notice_at_start("out.txt") == differs("CO02")
+  })
+}
+
+test "the station that's furthest out is named, if that's over 1 km" with scenarios {
+  on_machine(() => {
+    (text, notice) = each(
+      (with_latitudes(example, [(3, "-31.205")]), Text("")),
+      (with_latitudes(example, [(2, "-30.76")]), differs("CO06")),
+      (with_latitudes(example, [(2, "-30.76"), (3, "31.20")]), differs("CO02")),
+    )
+
+    write_file("typo.csv", text)
+    expect notice_at_start("typo.csv out.txt") == notice
+  })
+}
+
+test "joined lines and then coordinates come before the other notices, and all are on the screen"
+    with scenarios {
+  on_machine(() => {
+    text = with_latitudes(example_with_notes("\"", [3, 4]), [(3, "31.20")])
+    write_file("all.csv", text.trim_end())
+    expect notice_at_start("all.csv out.txt") == "{joined(3, 4)} {differs("CO02")} {cut_short}"
+
+    row = text.lines()[1]
+    write_file("all.csv", "{text}{row}\n{row.replace("32.76Z", "32.77Z")}")
+    expect notice_at_start("all.csv out.txt")
+      == "{joined(3, 4)} {differs("CO02")} Read 1 repeated row only once. "
+        + "Left over 1 reading whose event already had that station. {cut_short}"
+  })
+}
