@@ -52,3 +52,45 @@ test "P-only rows with one station and P time are one reading" {
   (built, notice) = to_board([first, later, first].map(it => Listing { reading: it, event: none }))
   expect built.readings.value == [first, later] and notice == "Read 1 repeated row only once."
 }
+
+// A row whose station is this many steps from its usual place. A step is 0.004 degrees of a great
+// circle, or 445 m, so three are over 1 km. Z is on the equator, and steps across the date line.
+data Sighting { station: u8, steps: u8, is_later: Bool, is_full: Bool, is_placed: Bool }
+
+fn Sighting.code(self) -> Str { ["X", "Y", "Z"][@station % 3] }
+
+fn Sighting.offset(self) -> Int { Int(@steps % 9) - 4 }
+
+fn Sighting.listing(self) -> Listing {
+  degrees = 0.004 * F64(@offset())
+  (latitude, longitude) = match @code() {
+    "X" => (-30.67 + degrees, -71.63)
+    "Y" => (-33.02 + degrees, -71.64)
+    else => (0.0, if degrees > 0.0 { degrees - 180.0 } else { degrees + 180.0 })
+  }
+
+  // There are so few times that rows are often repeats, or clash in their event.
+  ms = if @is_later { 1 } else { 0 }
+  measured = if @is_full { implying(@code(), ms) } else { samples.p_only(@code(), ms) }
+  Listing {
+    reading: Reading { ..measured, latitude, longitude },
+    event: if @is_placed { "A" } else { none },
+  }
+}
+
+test "of rows over 1 km from their station's first, the furthest is named, or the earliest" (
+  rows: List<Sighting>,
+) {
+  steps_out = rows.map(row => {
+    first = rows.first_where(it => it.code() == row.code()) else panic("it may be this one")
+    (row.offset() - first.offset()).abs()
+  })
+
+  notice = to_board(rows.map(row => row.listing())).1
+  if steps_out.max() is some(most) and most >= 3 and steps_out.find(most) is some(at) {
+    expect notice.starts_with("{rows[at].code()} has different coordinates in different rows.")
+    expect notice.count("coordinates") == 1
+  } else {
+    expect not notice.contains("coordinates")
+  }
+}
