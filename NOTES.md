@@ -26,6 +26,8 @@
 - A file with a bad row isn't loaded, and the line is named. The S wave must come after the P wave, and within an hour. Times are kept to the microsecond, and anything finer is dropped.
 - A row whose S time is blank is a P-only reading, and the others are full. The s_time column has to be there, and "none" or "-" in it is a bad row.
 - A station's code is ASCII with no spaces, and is put in capitals. Each row has its own coordinates.
+- In the check of a station's coordinates, every row counts, even a repeated one that's dropped. Rows that are equally far out to the millimetre are a tie, and the earliest is named.
+- The notices on loading come in this order: joined lines, different coordinates, repeated rows, readings left over, and then missing readings or a last line with no break. None makes the work unsaved.
 - If a file gives one event two readings from one station, the first full one stays, or the first if none is full. The other becomes a leftover, and the analyst is told.
 - Rows with the same station, P time and S time are one reading, and so are P-only rows with the same station and P time. A P-only row is never the same reading as a full one. A repeated reading stays in the first event that lists it, with the first row's coordinates. It takes that first row's place in the file, too. If its event keeps another reading from the station, it's left over, even if another event lists it. The analyst is told.
 - A lane's time is the median of its full readings' implied times, and the earlier of the middle two. Only the full readings that agree with it count toward a location. A lane with no full reading says "No time without S", and nothing is checked against it or suggested for it.
@@ -48,7 +50,7 @@
 - Rows can be moved, added or deleted by hand, and events renamed. A bulletin with any other added words, such as a note or two rows on one line, isn't loaded, and the line is named.
 - A bulletin's totals count its readings, as in "Totals: 28 readings, 5 events, 4 leftovers". One with fewer different readings than that loads, with "Missing 1 of the 28 readings that this bulletin was saved with." Only the number is compared, so an added row hides a deleted one. An older bulletin has no count, and brings no notice. If the count isn't a number, the bulletin isn't loaded, and if there are several, the first holds.
 - Any row of a readings file that spans lines brings the notice that README.md gives, even the heading. In a quoted cell, a carriage return alone counts as a line break too.
-- A readings file whose last line has no line break loads, with "The last line has no line break, so it may be cut short." This notice and the one above follow any others from loading, and neither makes the work unsaved.
+- A readings file whose last line has no line break loads, with "The last line has no line break, so it may be cut short."
 - Changing the tolerance counts as unsaved work, and isn't undone by `u`. So does reopening a bulletin with an option that differs from its own.
 - `y` at "Replace it?" covers only the bulletin that was there when the question came up. If another that she hasn't seen has taken its place, nothing is written, and it says "It has changed again." and asks again. A save on the way to quitting still quits once it succeeds. Two bulletins are the same one if their bytes are.
 - `q` asks first if there's unsaved work. Ctrl-C, SIGTERM or a hangup keeps it as a new bulletin in quakesort-unsaved/, in the working folder. If that fails, it goes in a quakesort-unsaved/ beside the bulletin that `w` saves to, whose folder is made if it's missing. The message names the file. The work is printed only if both fail. A further Ctrl-C or signal is ignored meanwhile. A signal drops any keys that were still waiting, and ends the program after 10 minutes if it's stuck.

@@ -29,6 +29,8 @@ They come as CSV, with these columns in any order. Others are ignored. A reading
 
 **A quoted cell can span lines,** as is usual in CSV. So ditto marks (`"`) in a column of notes make one long note of everything between them, and those readings aren't loaded. The program can't tell that from a real note, so whenever a row spans lines it says, for example, "Lines 3 to 4 were read as one row, so readings may be missing." If several rows do, it names the first.
 
+Each row keeps its own coordinates. But if any row of a readings file or a bulletin is over 1 km from its station's first row, loading says, for example, "CO02 has different coordinates in different rows." If several stations qualify, it names the one whose row is furthest out. A mistake in a station's only row, or in all its rows, can't be noticed.
+
 | Option | Default | What it sets |
 |-|-|-|
 | `--tolerance SECONDS` | 1.5 | How far a reading's implied time may be from its lane's. `+` and `-` change it as you work |

@@ -1,6 +1,11 @@
 // What's done with a file's readings on their way to the board, whatever its format.
 import ./board { Board, Listing }
-import ./reading { Reading }
+import ./location
+import ./reading { Reading, Station }
+import ./trilaterate { Place }
+
+// A row that's over 1 km from its station's first row may be mistyped.
+const max_mm_out = 1_000_000.0
 
 pub data BadLine { line: Int, reason: Text }
 
@@ -54,7 +59,27 @@ fn without_repeats(listings: [Listing]) -> List<Listing> {
   kept.values()
 }
 
-// Also returns what the analyst should be told about rows that couldn't stay as they were listed.
+// The station of the row that's furthest from its station's first row, if that's too far. In a tie
+// it's the earliest row's.
+fn misplaced_station(listings: [Listing]) -> Station? {
+  var first_places = Map<Text, Place>(), worst: Station? = none, worst_mm = max_mm_out
+  for listing in listings {
+    place = location.station_of(listing.reading)
+    first = first_places.get_or_insert(listing.reading.station, place)
+
+    // Unrounded, two rows that are equally far out would seldom tie.
+    mm = (place.km_to(first) * 1e6).round()
+    if mm > worst_mm {
+      worst = listing.reading.station
+      worst_mm = mm
+    }
+  }
+
+  worst
+}
+
+// Also returns what the analyst should be told about rows that look mistyped, or couldn't stay as
+// they were listed.
 pub fn to_board(listings: [Listing]) -> (Board, Text) {
   // No reading is lost, none is altered or made up, and none is on the board twice.
   spec loaded = result.0.readings.value
@@ -76,6 +101,10 @@ pub fn to_board(listings: [Listing]) -> (Board, Text) {
   clashes = distinct.count(it => it.event is not none) - built.homes.count(home => home is not none)
 
   var notes = List<Text>()
+  if misplaced_station(listings) is some(station) {
+    notes.push("{station} has different coordinates in different rows.")
+  }
+
   if repeats > 0 {
     notes.push("Read {repeats.with_noun("repeated row", "repeated rows")} only once.")
   }

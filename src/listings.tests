@@ -33,7 +33,7 @@ test "a repeated row doesn't change the first one's coordinates or event" {
   again = Listing { reading: Reading { ..first, latitude: -32.0 }, event: each<Text?>(none, "B") }
   (built, notice) = to_board([Listing { reading: first, event: "A" }, again])
   expect built.readings.value == [first] and home_names(built) == "A"
-  expect notice == "Read 1 repeated row only once."
+  expect notice == "X has different coordinates in different rows. Read 1 repeated row only once."
 }
 
 test "the analyst is told of a station's second reading in an event" {
@@ -93,4 +93,18 @@ test "of rows over 1 km from their station's first, the furthest is named, or th
   } else {
     expect not notice.contains("coordinates")
   }
+}
+
+test "of two rows that are a tenth of a degree out, the earlier is named" {
+  stations = [("X", -30.67, -30.77), ("Y", -31.2, -31.3)]
+  at = each(0, 1)
+  earlier = stations[at]
+  later = stations[1 - at]
+  rows = [(later.0, later.1), (earlier.0, earlier.1), (earlier.0, earlier.2), (later.0, later.2)]
+  notice = to_board(rows.map(((station, latitude)) => Listing {
+    reading: Reading { ..implying(station, 0), latitude },
+    event: none,
+  })).1
+
+  expect notice.starts_with("{earlier.0} has different")
 }

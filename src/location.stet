@@ -24,7 +24,7 @@ pub type Location {
 // What a lane with no location has fewer than three of that agree.
 pub type Shortage = stations | sites
 
-fn station_of(measured: Reading) -> Place {
+pub fn station_of(measured: Reading) -> Place {
   Place { latitude: measured.latitude, longitude: measured.longitude }
 }
 
