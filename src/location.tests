@@ -281,3 +281,20 @@ test "a second place is found even three times as far out as the nearest station
   second = best_fit(ranges, 25).rival else panic("there's a hollow to the northeast")
   expect second.km_to(Place { latitude: -30.6, longitude: -70.0 }) < 5.0
 }
+
+test "where a whole circle fits alike, no place on it is a second place" (drawn: [u8; 3]) {
+  // These are three sites as numbers, but one spot on the ground.
+  stations = each(
+    [(-90.0, 0.0), (-90.0, 120.0), (-90.0, -100.0)],
+    [(0.0, 180.0), (0.0, -180.0), (1e-15, 180.0)],
+  )
+
+  // Rounding once made a hollow of the second of these.
+  distances: [u8; 3] = each(drawn, [97, 97, 96])
+  ranges = List.filled_by(3, at => Range {
+    station: Place { latitude: stations[at].0, longitude: stations[at].1 },
+    km: F64(distances[at]),
+  })
+
+  expect best_fit(ranges, 25).rival is none
+}

@@ -14,6 +14,9 @@ const max_steps = 100
 // Misfits that are this close, in km, may differ only by rounding.
 const rounding = 1e-10
 
+// A curvature this small may be only rounding too, on ground that's really level.
+const level = 1e-12
+
 // In degrees.
 pub data Place { latitude: F64, longitude: F64 }
 
@@ -176,7 +179,7 @@ fn Probe.step(self, damping: F64) -> Heading {
 // bottom is within `reach`. It's undamped, since a damped step can be short on a slope too.
 fn Probe.step_to_bottom(self, reach: F64) -> Heading? {
   step = @step(0.0)
-  if @curvature.least() > 0.0 and step.length() < reach { step } else { none }
+  if @curvature.least() > level and step.length() < reach { step } else { none }
 }
 
 // A step downhill, of at most `reach`.
