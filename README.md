@@ -42,7 +42,7 @@ A location needs full readings that agree from three different *sites*. Stations
 
 A location is rough: it takes straight rays through uniform rock, at that one depth. Its misfit says how well the stations' distances agree with it, and isn't an error bar: if the stations are all far off in one direction, a place with a small misfit can still be tens of km out. If a separate place fits about as well, and better than the places around it, both are shown. That happens on the other side of a line of stations.
 
-**A second place can still be missed,** since places are found by searching downhill from 24 starting points. That's rare, and likeliest when the misfit is large. A P-only reading from that place may then show as a stray. If more than two places fit, only the best two are shown.
+**A second place can still be missed,** since places are found by searching downhill from up to 24 starting points. That's rare, and likeliest when the misfit is large. A P-only reading from that place may then show as a stray. If more than two places fit, only the best two are shown.
 
 ## Readings with only a P wave
 A row whose `s_time` is blank is a *P-only* reading, and is marked "P". The others are *full*.

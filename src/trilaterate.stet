@@ -3,7 +3,7 @@ import math { tau }
 
 const earth_radius = 6371.0
 
-// Searches start in this many directions from the nearest station, on each of three rings.
+// Searches start in this many directions from the nearest station, on each ring around it.
 const direction_count = 8
 
 // A search has arrived once it's this near the bottom of a hollow, in km. It gives up after this
@@ -221,7 +221,7 @@ fn Terrain.descend_from_ring(self, km: F64, turn: F64) -> List<Fit> {
 pub fn fits(ranges: [Range], depth: F64) -> List<Fit> {
   require not ranges.is_empty()
 
-  claim result.size == 3 * direction_count
+  claim result.size >= direction_count
 
   nearest = ranges.min_by(range => range.km) else panic("there's a range")
   (east, north) = nearest.station.axes()
@@ -235,13 +235,15 @@ pub fn fits(ranges: [Range], depth: F64) -> List<Fit> {
 
   // Right under the hub, no direction is around it.
   km = max(nearest.km, 1.0)
-  inner = terrain.descend_from_ring(km, turn: 0.0)
+  var found = terrain.descend_from_ring(km, turn: 0.0)
 
   // The worse that even the best place fits, the further outside that ring another hollow can lie.
-  best = inner.min_by(fit => fit.misfit) else panic("there's a start")
-  found = inner
-    + terrain.descend_from_ring(km + 2.0 * best.misfit, turn: 1.0 / 3.0)
-    + terrain.descend_from_ring(km + 4.0 * best.misfit, turn: 2.0 / 3.0)
+  // If it fits well, wider rings would be much the same, and only slow the keys down.
+  misfit = found.min_by(fit => fit.misfit)?.misfit else panic("there's a start")
+  if misfit > km / 20.0 {
+    found.append(terrain.descend_from_ring(km + 2.0 * misfit, turn: 1.0 / 3.0))
+    found.append(terrain.descend_from_ring(km + 4.0 * misfit, turn: 2.0 / 3.0))
+  }
 
   // The two sides of a line of stations fit alike, to a millimetre, and then the western is first.
   found.sorted_by(fit => ((fit.misfit * 1e6).round(), fit.place.longitude))
