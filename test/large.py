@@ -33,3 +33,15 @@ del lines[-3]  # This is the last leftover.
 bulletin.write_text("".join(lines))
 with Sitting(["large.txt"]) as sitting:
     sitting.wait_for("Missing 1 of the 100,000 readings")
+
+# So are two ditto marks and a lost minus sign, near the end of the readings.
+lines = [line + "," for line in readings.decode().splitlines()]
+lines[-3] += '"'
+lines[-2] += '"'
+lines[-1] = lines[-1].replace(",-", ",", 1)
+pathlib.Path("noted.csv").write_text("\n".join(lines) + "\n")
+with Sitting(["noted.csv", "noted.txt"]) as sitting:
+    sitting.wait_for(
+        "Lines 99999 to 100000 were read as one row, so readings may be missing. "
+        f"{lines[-1].split(',')[1]} has different coordinates in different rows."
+    )
