@@ -1,8 +1,7 @@
 # Notes
 
 ## Open questions
-- What should `e` do if the catalog's name is taken by a file that isn't a catalog? The ticket says that each `e` updates it without asking, but `quakesort night.csv night.txt` gives the catalog the name of the readings file, and rule 6 protects that. For now it says "Not exported:", and the file stays as it is.
-- Should a catalog's hand edits be protected? For now they're lost at the next `e`, unless they changed its first line.
+None.
 
 ## Rules that must always hold
 1. A reading belongs to at most one event.
@@ -54,6 +53,6 @@
 - Changing the tolerance counts as unsaved work, and isn't undone by `u`. So does reopening a bulletin with an option that differs from its own.
 - `y` at "Replace it?" covers only the bulletin that was there when the question came up. If another that she hasn't seen has taken its place, nothing is written, and it says "It has changed again." and asks again. A save on the way to quitting still quits once it succeeds. Two bulletins are the same one if their bytes are.
 - `q` asks first if there's unsaved work. Ctrl-C, SIGTERM or a hangup keeps it as a new bulletin in quakesort-unsaved/, in the working folder. If that fails, it goes in a quakesort-unsaved/ beside the bulletin that `w` saves to, whose folder is made if it's missing. The message names the file. The work is printed only if both fail. A further Ctrl-C or signal is ignored meanwhile. A signal drops any keys that were still waiting, and ends the program after 10 minutes if it's stuck.
-- `e` replaces only an empty file or a catalog, whichever sitting wrote it. A file is a catalog if its first line is a catalog's, with either kind of line break.
+- `e` replaces only an empty file or a catalog, whichever sitting wrote it. If the name is taken by anything else, it refuses and tries no other. A catalog's hand edits aren't protected. A file is a catalog if its first line is a catalog's, with either kind of line break.
 - `e` never writes the bulletin, even one that isn't saved yet. So a bulletin named night.csv can't be exported. `e` makes no folder, and does nothing unless she's browsing.
 - In the catalog, a place that the bulletin gives as 0.00S or 0.00W is -0.00. A name is written as it is, even if a spreadsheet would take it for a formula.

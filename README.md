@@ -100,7 +100,7 @@ The proofs cover what the program works out, and not the text that it reads or s
 **Times and locations**
 - A full reading's implied time is right to a microsecond, and a lane's time is the median of its full readings' times.
 - A lane's time and location come from its full readings alone. That P-only ones never reorder full ones with equal times is only tested.
-- A lane has a location exactly when full readings from three different stations, and from three different sites, agree with its time. It's found from agreeing readings only, at the assumed depth, and is never out of date. Picking out the readings that agree, their distances and the place that's found are only tested.
+- A lane has a location exactly when full readings from three different stations, and from three different sites, agree with its time. It's found from agreeing readings only, at the assumed depth, and is never out of date. Picking out the readings that agree, their distances, the places that are found, and whether a lane is said to lack stations or sites are only tested.
 - A P-only reading never agrees with, strays from or is suggested for a lane that has no location. The time that it implies, and which of two places it's checked against, are only tested.
 
 **Suggestions**
@@ -120,10 +120,11 @@ The proofs cover what the program works out, and not the text that it reads or s
 For all three ways of writing, which file or folder is chosen is only tested. So is telling a bulletin or a catalog from another kind of file.
 
 ## What's only tested
-- What each lane shows, what the bulletin says of it, and what the keys and undo do are compared with a plain model, src/model.tests, on generated boards with both kinds of reading.
+- What each lane shows, what the bulletin says of it, and what the keys and undo do are compared with a plain model, src/model.tests, on generated boards with both kinds of reading, and with stations that share sites.
 - Generated readings read back once, unaltered, from CSV and from a bulletin. Words added to a bulletin are refused, except in an event's name. A known source is found under generated depths and wave speeds, and a P wave from it implies the right time anywhere on Earth.
+- Each second place is checked as it's found, by the misfit's slope and curvature there. For generated earthquakes, a separate calculation tests that it fits better than the places around it, and that no place on a 5 km grid should have been shown instead.
 - The catalog is compared with the bulletin, value by value, for generated boards, assumptions and stations anywhere on Earth, and on 100,000 readings. Exporting is tested with a failing disk, a power cut, several analysts at once, and links between the two files.
-- The notices for a damaged file are tested with a bulletin's rows deleted, moved, repeated and added, and with a readings file cut at each byte.
+- The notices for a damaged file are tested with a bulletin's rows deleted, moved, repeated and added, and with a readings file cut at each byte. Those for joined lines and different coordinates are tested with generated quotation marks and coordinates.
 - Titles, arrows and suggestions are tested with generated names, codes and widths.
 - Saving is tested with a failing disk, a power cut, several analysts at once, and a file that changes while you're being asked. Keeping unsaved work is tested after Ctrl-C, a signal or the end of the input, with either folder or both blocked.
 - The scripts in test/ run the built program on the example and on 100,000 readings, where they also interrupt it twice, and while it's busy. One times the keys on 10,000 events whose readings are half P-only.
