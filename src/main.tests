@@ -80,6 +80,19 @@ test "options set the assumptions, within their ranges" with scenarios {
   })
 }
 
+test "= widens the tolerance as + does, and neither goes past an hour" with scenarios {
+  on_machine(() => {
+    key = each("=", "+")
+    program = start("example.csv out.txt")
+    press(program, key, "tolerance 1.60s")
+    finish(program, "qy")
+
+    widest = start("example.csv out.txt --tolerance 3600")
+    press(widest, key, "The tolerance can't go any further.")
+    finish(widest, "q")
+  })
+}
+
 fn finish(program: HostProcess, keys: Str) {
   program.type_text(keys)
   expect program.wait_for_exit(5s) == 0
@@ -994,5 +1007,49 @@ test "joined lines and then coordinates come before the other notices, and all a
     expect notice_at_start("all.csv out.txt")
       == "{joined(3, 4)} {differs("CO02")} Read 1 repeated row only once. "
         + "Left over 1 reading whose event already had that station. {cut_short}"
+  })
+}
+
+test "a repeated reading that its first event can't keep is left over, though another lists it"
+    with scenarios {
+  on_machine(() => {
+    write_file(
+      "twice.csv",
+      """
+        event,station,latitude,longitude,p_time,s_time
+        A,X,-31,-71,2027-01-05T04:00:08Z,2027-01-05T04:00:14Z
+        A,X,-31,-71,2027-01-05T04:00:17Z,2027-01-05T04:00:23Z
+        B,X,-31,-71,2027-01-05T04:00:17Z,2027-01-05T04:00:23Z
+
+        """,
+    )
+    expect notice_at_start("twice.csv out.txt")
+      == "Read 1 repeated row only once. Left over 1 reading whose event already had that station."
+
+    program = start_command("twice.csv out.txt", has_terminal: true)
+    press(program, "", "1 event, 1 leftover")
+    shown = screen(program)
+    expect shown.contains("╭ A ")
+      and shown.contains("X  P 04:00:08.00")
+      and not shown.contains("╭ B ")
+    finish(program, "q")
+  })
+}
+
+test "a bulletin's missing readings are told of last, and no notice is unsaved work"
+    with scenarios {
+  on_machine(() => {
+    finish(start("example.csv out.txt"), "wq")
+    leftovers = saved().cut_text("\nLeftovers\n").1.map(it => Text(it)) else panic("it has some")
+    row = leftovers.lines().first_where(it => it.starts_with("  MT02 ")) else panic("it's one")
+    mistyped = saved_row("CO02").replace(" -31.2 ", " 31.2 ")
+    write_file("out.txt", saved().replace("{row}\n", mistyped))
+    expect notice_at_start("out.txt")
+      == "{differs("CO02")} Read 1 repeated row only once. "
+        + "Missing 1 of the 28 readings that this bulletin was saved with."
+
+    program = start("out.txt")
+    press(program, "", "5 events, 3 leftovers")
+    finish(program, "q")
   })
 }

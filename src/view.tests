@@ -42,6 +42,21 @@ test "a suggestion is shown on the reading and under the lane" {
   expect screen_after("").contains("CO04   -0.09s leftover")
 }
 
+test "a lane counts all its suggestions, and shows the nearest three" {
+  readings = """
+    event,station,latitude,longitude,p_time,s_time
+    A,X,-31,-71,2027-01-05T04:00:08.00Z,2027-01-05T04:00:14.00Z
+    ,L1,-31,-71,2027-01-05T04:00:08.50Z,2027-01-05T04:00:14.50Z
+    ,L2,-31,-71,2027-01-05T04:00:07.60Z,2027-01-05T04:00:13.60Z
+    ,L3,-31,-71,2027-01-05T04:00:08.30Z,2027-01-05T04:00:14.30Z
+    ,L4,-31,-71,2027-01-05T04:00:07.80Z,2027-01-05T04:00:13.80Z
+    """
+
+  expect panel(screen_of(readings, ""), "A").last_items(4)
+    == ["Suggested (4)", "L4 -0.20s leftover", "L3 +0.30s leftover", "L2 -0.40s leftover"]
+  expect screen_of(readings, "gggg\t").contains("There are no leftovers.")
+}
+
 test "the suggestions on the screen follow the tolerance" {
   current = board_of([("A", "X", 0), ("", "NEAR", 1500), ("", "FAR", 1600)])
   for (typed, expected) in [("-", 0), ("", 1), ("+", 2)] {
@@ -117,6 +132,46 @@ test "a carried reading shows how it would fit" {
 test "a merge shows what it would do" {
   expect screen_after("lml").contains("Merging C into B: 0.18s apart.")
   expect screen_after("ml").contains("3 readings would be left over.")
+}
+
+test "a merge into the leftovers says that it ends the event" {
+  expect screen_after("m\t").contains("Merging A into the leftovers, which ends the event.")
+
+  merged = screen_after("m\tm")
+  expect merged.contains("Merged A into the leftovers.")
+  expect merged.contains("4 events, 13 leftovers │ 2 mixed")
+}
+
+test "a key that does nothing says why, and leaves nothing unsaved" {
+  (typed, why) = each(
+    ("  ", "CO02 is already in A."),
+    ("\tx", "CO04 is already in the leftovers."),
+    ("\tg", "Go to an event's lane first."),
+    ("\ts", "Go to an event's lane first."),
+    ("\tc", "Go to an event's lane first."),
+    ("\tm", "Go to an event's lane first."),
+    ("c", "The cut goes above the cursor, so move down first."),
+    ("mm", "Choose another lane to merge into."),
+  )
+
+  var state = example_app()
+  frame = frame_after(edit state, typed)
+  expect notice_row(frame) == why and not frame.text().contains("unsaved")
+  expect (frame.text().lines()[frame.rows - 4].trim() == "Merging A into which lane?")
+    == (typed == "mm")
+}
+
+test "a reading starts a lane just once, and that's undone and redone" {
+  for (typed, notice, events) in [
+    ("n", "Started new with CO02.", 6),
+    ("nn", "This reading already has a lane to itself.", 6),
+    ("nnu", "Undone.", 5),
+    ("nnur", "Redone.", 6),
+  ] {
+    screen = screen_after(typed)
+    expect screen.contains(notice) and screen.starts_with(" {events} events, ")
+    expect screen.contains("unsaved") == (events == 6)
+  }
 }
 
 test "the screen can be drawn after any keys" (choices: List<u8>) {
@@ -439,4 +494,17 @@ test "a second place is found where every misfit is large, and a P-only reading 
   expect rows.any(row => row.starts_with("CO01 P +0.0") or row.starts_with("CO01 P -0.0"))
   expect screen.contains("│ 0 mixed")
   expect catalog_row(readings) == "A,2027-01-05T03:59:59.986Z,-30.56,-71.35,23.9,-30.50,-70.47,6,0"
+}
+
+test "of two mirrored places that are only 15 km apart, just the western is given" {
+  readings = """
+    event,station,latitude,longitude,p_time,s_time
+    A,N,-30.5,-71.0,2027-01-05T04:00:11.00Z,2027-01-05T04:00:19.26Z
+    A,M,-31.0,-71.0,2027-01-05T04:00:04.37Z,2027-01-05T04:00:07.64Z
+    A,S,-31.5,-71.0,2027-01-05T04:00:07.92Z,2027-01-05T04:00:13.87Z
+    """
+
+  expect bulletin_of(readings).contains("  Location: 31.10S 71.08W, misfit 0.1 km\n")
+  expect catalog_row(readings) == "A,2027-01-05T03:59:59.986Z,-31.10,-71.08,0.1,,,3,0"
+  expect panel(screen_of(readings, ""), "A")[2..4] == ["31.10S 71.08W", "misfit 0.1 km"]
 }
