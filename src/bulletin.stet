@@ -18,6 +18,13 @@ const headings: List<Text> = [
 // A P-only reading has this for its S time.
 const no_s_time = "-"
 
+pub data Contents {
+  listings: List<Listing>,
+  assumed: Assumptions,
+  // How many readings it was saved with. An older bulletin doesn't say.
+  saved_count: Int?,
+}
+
 fn cells(entry: Entry, implied: Moment?) -> List<Text> {
   var row: List<Text> = [
     entry.reading.station,
@@ -137,8 +144,7 @@ fn is_worked_out_ending(words: [Str], measured: Reading) -> Bool {
 
 // Anything that the next save would drop is refused, unless it was only worked out. A station's
 // code has no small letters, so it can't be mistaken for a word that begins another kind of line.
-// Also returns how many readings the bulletin was saved with, if it says.
-pub fn parse(text: Str) -> (List<Listing>, Assumptions, Int?) {
+pub fn parse(text: Str) -> Contents {
   lines = text.trim_end().lines()
   if lines.size < 3 or lines[lines.size - 1] != last_line {
     fail BadLine { line: lines.size, reason: "the bulletin is cut short" }
@@ -190,5 +196,5 @@ pub fn parse(text: Str) -> (List<Listing>, Assumptions, Int?) {
     }
   }
 
-  (found, assumed, saved_count)
+  Contents { listings: found, assumed, saved_count }
 }

@@ -149,9 +149,9 @@ test "every reading reads back once, unaltered, in its own event" (
   })
 
   text = write(current, assumed)
-  (found, found_assumed, saved_count) = parse(text)
-  expect is_bulletin(text) and found_assumed == assumed and saved_count == rows.size
-  expect found.map(described).sorted() == expected.map(described).sorted()
+  found = parse(text)
+  expect is_bulletin(text) and found.assumed == assumed and found.saved_count == rows.size
+  expect found.listings.map(described).sorted() == expected.map(described).sorted()
 }
 
 test "the earliest and latest times that can be loaded read back, even from one lane" {
@@ -163,7 +163,7 @@ test "the earliest and latest times that can be loaded read back, even from one 
     event: "A",
   })
 
-  expect parse(write(Board.new(listed), Assumptions { ratio: 1.2 })).0 == listed
+  expect parse(write(Board.new(listed), Assumptions { ratio: 1.2 })).listings == listed
 }
 
 test "a bulletin that's cut short anywhere is refused" {
@@ -185,17 +185,17 @@ test "a count of readings in the thousands reads back" {
   }))
 
   text = write(current, Assumptions {})
-  expect text.contains("Totals: 1,001 readings, ") and parse(text).2 == 1001
+  expect text.contains("Totals: 1,001 readings, ") and parse(text).saved_count == 1001
 }
 
 test "an older bulletin has no count of readings, and loads the same" {
-  (found, assumed, _) = parse(small_bulletin())
-  expect parse(small_bulletin().replace("3 readings, ", "")) == (found, assumed, none)
+  expect parse(small_bulletin().replace("3 readings, ", ""))
+    == Contents { ..parse(small_bulletin()), saved_count: none }
 }
 
 test "the totals that were pasted in from another bulletin don't replace its own" {
   pasted = each("Totals: 1 reading, 1 event, 0 leftovers", "Totals: 1 event, 0 leftovers")
-  expect parse(small_bulletin().replace("\nLeftovers", "{pasted}\nLeftovers")).2 == 3
+  expect parse(small_bulletin().replace("\nLeftovers", "{pasted}\nLeftovers")).saved_count == 3
 }
 
 test "a count of readings that isn't a number is reported" {
@@ -258,7 +258,7 @@ test "rows can be added by hand, and what was worked out can be changed" {
     .replace("\nLeftovers", "{added}\nLeftovers")
     .replace("Began: 2027-01-05T03:14:00.000Z", "Began: 03:14")
     .replace("none, as fewer than three stations agree", "31.5S 72W, misfit 0 km")
-  expect parse(edited).0.map(it => "{it.reading.station} {it.event else "-"}")
+  expect parse(edited).listings.map(it => "{it.reading.station} {it.event else "-"}")
     == ["X A", "Y A", "W A", "Z -"]
 }
 
@@ -270,5 +270,5 @@ test "only its first line makes a file a bulletin, and so one that a save may re
 
 test "CR LF line endings are read" {
   text = small_bulletin().replace("\n", "\r\n")
-  expect is_bulletin(text) and parse(text).0.size == 3
+  expect is_bulletin(text) and parse(text).listings.size == 3
 }

@@ -4,9 +4,7 @@ import ./listings
 import ./model { Start }
 import ./reading { Latitude, Longitude, Reading }
 import ./readings_file
-import ./samples { example, example_catalog }
-
-fn board_from(readings: Str) -> Board { listings.to_board(readings_file.parse(readings).0).0 }
+import ./samples { board_from, example, example_catalog }
 
 test "each lane has a row, in the lanes' order, and the leftovers have none" {
   expect write(board_from(example), Assumptions {}) == example_catalog

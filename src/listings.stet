@@ -61,7 +61,7 @@ fn without_repeats(listings: [Listing]) -> List<Listing> {
 
 // The station of the row that's furthest from its station's first row, if that's too far. In a tie
 // it's the earliest row's.
-fn misplaced_station(listings: [Listing]) -> Station? {
+pub fn misplaced_station(listings: [Listing]) -> Station? {
   var first_places = Map<Text, Place>(), worst: Station? = none, worst_mm = max_mm_out
   for listing in listings {
     place = location.station_of(listing.reading)
@@ -78,11 +78,17 @@ fn misplaced_station(listings: [Listing]) -> Station? {
   worst
 }
 
-// Also returns what the analyst should be told about rows that look mistyped, or couldn't stay as
-// they were listed.
-pub fn to_board(listings: [Listing]) -> (Board, Text) {
+pub data Placed {
+  board: Board,
+  // How many rows were dropped, because an earlier row has the same reading.
+  repeat_count: Size,
+  // How many readings were left over, because their event keeps another from the station.
+  clash_count: Size,
+}
+
+pub fn to_board(listings: [Listing]) -> Placed {
   // No reading is lost, none is altered or made up, and none is on the board twice.
-  spec loaded = result.0.readings.value
+  spec loaded = result.board.readings.value
   claim every listing in listings {
     any one in loaded { is_same_reading(one, listing.reading) }
   }
@@ -97,23 +103,10 @@ pub fn to_board(listings: [Listing]) -> (Board, Text) {
 
   distinct = without_repeats(listings)
   built = Board.new(distinct)
-  repeats = listings.size - distinct.size
-  clashes = distinct.count(it => it.event is not none) - built.homes.count(home => home is not none)
-
-  var notes = List<Text>()
-  if misplaced_station(listings) is some(station) {
-    notes.push("{station} has different coordinates in different rows.")
+  listed_in_events = distinct.count(listing => listing.event is not none)
+  Placed {
+    repeat_count: listings.size - distinct.size,
+    clash_count: listed_in_events - built.homes.count(home => home is not none),
+    board: built,
   }
-
-  if repeats > 0 {
-    notes.push("Read {repeats.with_noun("repeated row", "repeated rows")} only once.")
-  }
-
-  if clashes > 0 {
-    notes.push(
-      "Left over {clashes.with_noun("reading", "readings")} whose event already had that station."
-    )
-  }
-
-  (built, notes.join(" "))
 }

@@ -4,14 +4,21 @@ fn listed(event: Text?, station: Str, ms: Int) -> Listing {
   Listing { reading: implying(station, ms), event }
 }
 
-test "a clean file needs no notice" {
-  (built, notice) = to_board([listed("A", "X", 0), listed("B", "X", 1), listed(none, "Y", 0)])
-  expect home_names(built) == "A B -" and notice == ""
+// True if no row was dropped or left over.
+fn Placed.is_as_listed(self) -> Bool { @repeat_count == 0 and @clash_count == 0 }
+
+test "a clean file has nothing to tell of" {
+  rows = [listed("A", "X", 0), listed("B", "X", 1), listed(none, "Y", 0)]
+  placed = to_board(rows)
+  expect home_names(placed.board) == "A B -" and placed.is_as_listed()
+  expect misplaced_station(rows) is none
 }
 
 test "a reading that's listed in two events stays in the first" {
-  (built, notice) = to_board([listed(none, "X", 0), listed("A", "X", 0), listed("B", "X", 0)])
-  expect home_names(built) == "A" and notice == "Read 2 repeated rows only once."
+  rows = [listed(none, "X", 0), listed("A", "X", 0), listed("B", "X", 0)]
+  placed = to_board(rows)
+  expect home_names(placed.board) == "A" and misplaced_station(rows) is none
+  expect placed.repeat_count == 2 and placed.clash_count == 0
 }
 
 test "rows that differ in the station or in either time, however little, are two readings" {
@@ -23,23 +30,26 @@ test "rows that differ in the station or in either time, however little, are two
     Reading { ..first, s_time: none },
   )
 
-  (built, notice) =
-    to_board([Listing { reading: first, event: "A" }, Listing { reading: second, event: "B" }])
-  expect built.readings.value == [first, second] and home_names(built) == "A B" and notice == ""
+  rows = [Listing { reading: first, event: "A" }, Listing { reading: second, event: "B" }]
+  placed = to_board(rows)
+  expect placed.board.readings.value == [first, second] and home_names(placed.board) == "A B"
+  expect placed.is_as_listed() and misplaced_station(rows) is none
 }
 
 test "a repeated row doesn't change the first one's coordinates or event" {
   first = implying("X", 0)
   again = Listing { reading: Reading { ..first, latitude: -32.0 }, event: each<Text?>(none, "B") }
-  (built, notice) = to_board([Listing { reading: first, event: "A" }, again])
-  expect built.readings.value == [first] and home_names(built) == "A"
-  expect notice == "X has different coordinates in different rows. Read 1 repeated row only once."
+  rows = [Listing { reading: first, event: "A" }, again]
+  placed = to_board(rows)
+  expect placed.board.readings.value == [first] and home_names(placed.board) == "A"
+  expect placed.repeat_count == 1 and placed.clash_count == 0 and misplaced_station(rows) == "X"
 }
 
-test "the analyst is told of a station's second reading in an event" {
-  (built, notice) = to_board([listed("A", "X", 0), listed("A", "X", 9000)])
-  expect home_names(built) == "A -"
-  expect notice == "Left over 1 reading whose event already had that station."
+test "a station's second reading in an event is counted as a clash" {
+  rows = [listed("A", "X", 0), listed("A", "X", 9000)]
+  placed = to_board(rows)
+  expect home_names(placed.board) == "A -" and misplaced_station(rows) is none
+  expect placed.repeat_count == 0 and placed.clash_count == 1
 }
 
 test "a name is trimmed, and has to fit on a line" {
@@ -49,8 +59,10 @@ test "a name is trimmed, and has to fit on a line" {
 
 test "P-only rows with one station and P time are one reading" {
   (first, later) = (samples.p_only("X", 0), samples.p_only("X", 1))
-  (built, notice) = to_board([first, later, first].map(it => Listing { reading: it, event: none }))
-  expect built.readings.value == [first, later] and notice == "Read 1 repeated row only once."
+  rows = [first, later, first].map(it => Listing { reading: it, event: none })
+  placed = to_board(rows)
+  expect placed.board.readings.value == [first, later] and misplaced_station(rows) is none
+  expect placed.repeat_count == 1 and placed.clash_count == 0
 }
 
 // A row whose station is this many steps from its usual place. A step is 0.004 degrees of a great
@@ -86,12 +98,11 @@ test "of rows over 1 km from their station's first, the furthest is named, or th
     (row.offset() - first.offset()).abs()
   })
 
-  notice = to_board(rows.map(row => row.listing())).1
+  named = misplaced_station(rows.map(row => row.listing()))
   if steps_out.max() is some(most) and most >= 3 and steps_out.find(most) is some(at) {
-    expect notice.starts_with("{rows[at].code()} has different coordinates in different rows.")
-    expect notice.count("coordinates") == 1
+    expect named is some(station) and station == rows[at].code()
   } else {
-    expect not notice.contains("coordinates")
+    expect named is none
   }
 }
 
@@ -101,10 +112,10 @@ test "of two rows that are a tenth of a degree out, the earlier is named" {
   earlier = stations[at]
   later = stations[1 - at]
   rows = [(later.0, later.1), (earlier.0, earlier.1), (earlier.0, earlier.2), (later.0, later.2)]
-  notice = to_board(rows.map(((station, latitude)) => Listing {
+  named = misplaced_station(rows.map(((station, latitude)) => Listing {
     reading: Reading { ..implying(station, 0), latitude },
     event: none,
-  })).1
+  }))
 
-  expect notice.starts_with("{earlier.0} has different")
+  expect named is some(station) and station == earlier.0
 }

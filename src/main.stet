@@ -11,16 +11,14 @@ import terminal
 import extra/term_ui as ui
 import ./app { App, SaveRequest }
 import ./assumptions { Assumptions, Depth, Speed }
-import ./board { Listing }
 import ./bulletin
 import ./catalog
 import ./keys
 import ./lane_view
 import ./lanes { Lane, Tolerance }
-import ./listings
+import ./loading
 import ./location
 import ./reading { SpeedRatio }
-import ./readings_file { JoinedLines }
 import ./saving
 import ./suggest
 import ./view
@@ -86,35 +84,6 @@ type Failure { message: LogLine }
 // `seen` is the text that was last loaded or saved.
 type Sitting { app: App, seen: Frozen<Text> }
 
-// Only a bulletin records its assumptions, and how many readings it was saved with. Only a readings
-// file can have a row that spans lines.
-fn parse(text: Str) -> (List<Listing>, Assumptions?, Int?, JoinedLines?) {
-  if not bulletin.is_bulletin(text) {
-    (listed, joined) = readings_file.parse(text)
-    return (listed, none, none, joined)
-  }
-
-  (listed, recorded, saved_count) = bulletin.parse(text)
-  (listed, recorded, saved_count, none)
-}
-
-fn joined_notice(joined: JoinedLines?) -> Text {
-  lines = joined else return ""
-  "Lines {lines.first} to {lines.last} were read as one row, so readings may be missing."
-}
-
-// What to tell her if a file that has loaded may have lost something, or else nothing.
-fn damage_notice(text: Str, saved_count: Int?, loaded_count: Size) -> Text {
-  if saved_count is some(count) and loaded_count < count {
-    missing = (count - loaded_count).with_commas()
-    "Missing {missing} of the {count.with_noun("reading")} that this bulletin was saved with."
-  } else if not bulletin.is_bulletin(text) and not text.ends_with("\n") {
-    "The last line has no line break, so it may be cut short."
-  } else {
-    ""
-  }
-}
-
 fn Options.applied_to(self, assumed: Assumptions) -> Assumptions {
   Assumptions {
     tolerance: @tolerance else assumed.tolerance,
@@ -125,26 +94,22 @@ fn Options.applied_to(self, assumed: Assumptions) -> Assumptions {
 }
 
 fn load(options: Options) -> Sitting {
-  // Every row that's read goes to the board.
-  claim before listings.to_board(rows) { last parse returned parsed and identical(parsed.0, rows) }
+  // She starts on the board that was loaded. The assumptions that count as saved are the ones that
+  // the bulletin has, whatever the options.
   claim if succeeds {
-    last listings.to_board returned built and identical(result.app.board.value, built.0)
-  }
-
-  // The assumptions that count as saved are the ones that the bulletin has, whatever the options.
-  claim if succeeds {
-    every bulletin.parse returned parsed { result.app.saved_assumed == parsed.1 }
+    last loading.load returned loaded
+      and identical(result.app.board.value, loaded.board)
+      and (loaded.recorded is none or loaded.recorded == some(result.app.saved_assumed))
   }
 
   text = io.read_text(options.file.path()) catch e { fail Failure { message: "{e}" } }
-  (listed, recorded, saved_count, joined) = parse(text) catch bad {
+  loaded = loading.load(text) catch bad {
     fail Failure { message: "{options.file}, line {bad.line}: {system.unquoted_line(bad.reason)}" }
   }
 
-  (loaded, notice) = listings.to_board(listed)
-  damage = damage_notice(text, saved_count, loaded.readings.value.size)
-  var state = App.new(loaded, options.applied_to(recorded else Assumptions {}), recorded)
-  state.notice = [joined_notice(joined), notice, damage].filter(it => not it.is_empty()).join(" ")
+  assumed = options.applied_to(loaded.recorded else Assumptions {})
+  var state = App.new(loaded.board, assumed, loaded.recorded)
+  state.notice = loaded.notice
   Sitting { app: state, seen: Frozen.of(text) }
 }
 

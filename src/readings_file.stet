@@ -7,6 +7,13 @@ import ./reading
 // The first and last lines of a row that has several.
 pub data JoinedLines { first: Int, last: Int }
 
+pub data Contents {
+  listings: List<Listing>,
+  // The first row that spans lines, if any does.
+  joined: JoinedLines?,
+  ends_in_line_break: Bool,
+}
+
 // A quoted cell can have line breaks in it. That may be one long note, or two ditto marks and the
 // readings between them. Some editors end a line with a carriage return alone.
 fn joined_lines(rows: csv.Reader) -> JoinedLines? {
@@ -26,7 +33,7 @@ fn column(names: [Text], name: Str) -> Size {
   find_column(names, name) else fail BadLine { line: 1, reason: "there's no column called {name}" }
 }
 
-fn read_rows(text: Str) -> (List<Listing>, JoinedLines?) {
+fn read_rows(text: Str) -> Contents {
   // A named reader would refuse two columns with one name, even if they're ignored.
   var rows = csv.reader(text, ',')
   names: List<Text> = if rows.next() { rows.row.map(name => name.trim().lower_ascii()) } else { [] }
@@ -58,11 +65,10 @@ fn read_rows(text: Str) -> (List<Listing>, JoinedLines?) {
     found.push(Listing { reading: parsed, event })
   }
 
-  (found, joined)
+  Contents { listings: found, joined, ends_in_line_break: text.ends_with("\n") }
 }
 
-// Also returns the first row that spans lines, if any does.
-pub fn parse(text: Str) -> (List<Listing>, JoinedLines?) {
+pub fn parse(text: Str) -> Contents {
   read_rows(text) catch csv.ParseError(e) {
     fail BadLine { line: e.line, reason: "{e.kind.message()}" }
   }

@@ -8,13 +8,13 @@ const times = "2027-01-05T03:14:17Z,2027-01-05T03:14:20Z"
 test "columns are found by name, and others are ignored" {
   readings = parse(
     "\u{feff}P_time, S_time,Note,Station,Longitude,Latitude\r\n{times},weak, CO03 ,-70.7,-30.8\r\n"
-  ).0
+  ).listings
   expect readings.map(it => (it.reading.station, it.reading.latitude, it.reading.longitude))
     == [("CO03", -30.8, -70.7)]
 }
 
 test "columns that are ignored may share a name" {
-  expect parse("{header},weight,weight\nX,0,0,{times},1,2").0.size == 1
+  expect parse("{header},weight,weight\nX,0,0,{times},1,2").listings.size == 1
 }
 
 const other_names: [Str] = ["weight", "Weight ", "", "events", "p_time_error"]
@@ -37,9 +37,9 @@ test "a column that's read can't be there twice, since either might be meant" {
 }
 
 test "a reading with no event is a leftover" {
-  expect parse("event,{header}\nA,X,0,0,{times}\n,Y,0,0,{times}").0.map(it => it.event)
+  expect parse("event,{header}\nA,X,0,0,{times}\n,Y,0,0,{times}").listings.map(it => it.event)
     == ["A", none]
-  expect parse("{header}\nX,0,0,{times}").0[0].event is none
+  expect parse("{header}\nX,0,0,{times}").listings[0].event is none
 }
 
 type GapMicros = Int where 1 <= it <= 3_600_000_000
@@ -72,16 +72,16 @@ test "every row is read, in order and unaltered" (rows: List<Row>) {
     })
   }
 
-  expect parse(text).0 == expected
+  expect parse(text).listings == expected
 }
 
 test "only a blank S time makes a reading P-only" {
   start = "{header}\nX,0,0,2027-01-05T03:14:17Z"
-  expect parse("{start},{each("", " ", "\"\"")}").0[0].reading.s_time is none
+  expect parse("{start},{each("", " ", "\"\"")}").listings[0].reading.s_time is none
   expect parse("{start}{each(",none", ",-", "")}") fails BadLine { line: 2, .. }
 }
 
-test "a header alone is no readings" { expect parse(header).0.is_empty() }
+test "a header alone is no readings" { expect parse(header).listings.is_empty() }
 
 test "a mistake is reported with its line" {
   expect parse("") fails BadLine { line: 1, .. }
@@ -112,6 +112,6 @@ test "a row spans lines wherever its line break is, and of whatever kind" {
     "\"{cells[at]}{if at == broken { line_break } else { "" }}\""
   })
 
-  (found, joined) = parse("event,{header},note\n\n{row.join(",")}\n")
-  expect found.size == 1 and joined == JoinedLines { first: 3, last: 4 }
+  found = parse("event,{header},note\n\n{row.join(",")}\n")
+  expect found.listings.size == 1 and found.joined == JoinedLines { first: 3, last: 4 }
 }

@@ -1,6 +1,7 @@
 // Readings and boards for the other tests to share.
 import time
 import ./board { Board, Listing }
+import ./loading
 import ./reading { Reading }
 
 pub const example: Str = embed "../examples/aftershocks.csv"
@@ -75,6 +76,9 @@ pub fn board_of(rows: [(Str, Str, Int)], sites: [Int] = []) -> Board {
     }
   }))
 }
+
+// The board that a file with this text loads as.
+pub fn board_from(text: Str) -> Board { loading.load(text).board }
 
 // The name of each reading's event, or "-" for a leftover.
 pub fn home_names(current: Board) -> Text {

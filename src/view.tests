@@ -3,13 +3,10 @@ import extra/tui { Frame }
 import ./assumptions { Assumptions }
 import ./bulletin
 import ./catalog
-import ./listings
 import ./readings_file
-import ./samples { board_of, example }
+import ./samples { board_from, board_of, example }
 
-fn app_of(readings: Str) -> App {
-  App.new(listings.to_board(readings_file.parse(readings).0).0, Assumptions {})
-}
+fn app_of(readings: Str) -> App { App.new(board_from(readings), Assumptions {}) }
 
 fn example_app() -> App { app_of(example) }
 
@@ -403,12 +400,10 @@ test "a cut at a P-only row takes that row and those below it" {
 }
 
 fn catalog_row(readings: Str) -> Text {
-  catalog.write(app_of(readings).board.value, Assumptions {}).lines()[1]
+  catalog.write(board_from(readings), Assumptions {}).lines()[1]
 }
 
-fn bulletin_of(readings: Str) -> Text {
-  bulletin.write(app_of(readings).board.value, Assumptions {})
-}
+fn bulletin_of(readings: Str) -> Text { bulletin.write(board_from(readings), Assumptions {}) }
 
 test "three codes at one site agree, but give no location" {
   readings = """
@@ -425,7 +420,7 @@ test "three codes at one site agree, but give no location" {
 
   saved = bulletin_of(readings)
   expect saved.contains("  Location: none, as fewer than three sites agree\n")
-  expect bulletin.parse(saved).0 == readings_file.parse(readings).0
+  expect bulletin.parse(saved).listings == readings_file.parse(readings).listings
 }
 
 test "a third site gives a location, however the other two are written" {
