@@ -114,7 +114,8 @@ fn run(options: Options) -> ui.Ending {
   sockets.ignore_signals([:int, :quit, :term, :hup], () => work_on(edit started, destination))
 }
 
-fn main() -> u8 {
+// This is public so that machine.tests can run it.
+pub fn main() -> u8 {
   options = cli.read<Options>("quakesort") catch e { return cli.report(e) }
   ending = run(options) catch failure { return io.report(1, "quakesort: {failure.message}") }
   match ending {

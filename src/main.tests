@@ -1,61 +1,19 @@
 // These tests run the real main on a simulated machine.
 import sim
-import extra/tui
 import server/scenarios {
   HostProcess, becomes_true, main_host, read_file, run_command, start_command, wait, write_file,
 }
+import ./machine {
+  Interruption, all_files, deep_line, deep_options, deep_readings, files_added_to, finish,
+  interrupt, notice_at_start, on_machine, press, readings, saved, saved_words, screen, start,
+}
 import ./samples { example, example_catalog }
-
-const readings = """
-  event,station,latitude,longitude,p_time,s_time
-  A,CO03,-30.8,-70.7,2027-01-05T03:14:17Z,2027-01-05T03:14:20Z
-  A,VA01,-33.0,-71.6,2027-01-05T03:14:21Z,2027-01-05T03:14:27Z
-  """
-
-fn on_machine(story: fn()) {
-  scenarios.run(
-    main,
-    autostart: false,
-    files: [("readings.csv", readings), ("example.csv", example)],
-    story,
-  )
-}
-
-fn screen(program: HostProcess) -> Text {
-  var pane = tui.Pane.new(80, 24, 0)
-  _ = pane.push(program.terminal_output().bytes)
-  pane.frame(0).text()
-}
-
-// Types the keys, and waits for the screen to show the text.
-fn press(program: HostProcess, keys: Str, expected: Str) {
-  program.type_text(keys)
-  expect becomes_true(5s, () => screen(program).contains(expected))
-}
-
-fn start(arguments: Str) -> HostProcess {
-  program = start_command(arguments, has_terminal: true)
-  press(program, "", "CO03")
-  program
-}
 
 test "the readings are shown until q is pressed" with scenarios {
   on_machine(() => {
     program = start("readings.csv out.txt")
     program.type_text("q")
     expect program.wait_for_exit(5s) == 0
-  })
-}
-
-test "a file that can't be used is reported" with scenarios {
-  on_machine(() => {
-    write_file("bad.csv", readings.replace("14:27", "14:20"))
-    bad = run_command("bad.csv")
-    expect bad.exit_code == 1
-    expect bad.stderr.contains("line 3: the S wave must arrive after the P wave")
-
-    missing = run_command("missing.csv")
-    expect missing.exit_code == 1 and missing.stderr.contains("no such file")
   })
 }
 
@@ -92,13 +50,6 @@ test "= widens the tolerance as + does, and neither goes past an hour" with scen
     finish(widest, "q")
   })
 }
-
-fn finish(program: HostProcess, keys: Str) {
-  program.type_text(keys)
-  expect program.wait_for_exit(5s) == 0
-}
-
-fn saved() -> Text { read_file("out.txt") else "" }
 
 test "a bulletin is saved, and carried on with under its own assumptions" with scenarios {
   on_machine(() => {
@@ -142,158 +93,6 @@ test "undoing or redoing past a save is unsaved work, and coming back to it isn'
     program = start("readings.csv out.txt")
     press(program, "{away}q", "Quit anyway?")
     finish(program, "n{back}q")
-  })
-}
-
-test "she's told of rows that couldn't stay as listed, and each is saved once" with scenarios {
-  on_machine(() => {
-    write_file(
-      "repeats.csv",
-      """
-        {readings}
-        B,VA01,-33.0,-71.6,2027-01-05T03:14:21Z,2027-01-05T03:14:27Z
-        A,va01,-33.0,-71.6,2027-01-05T03:14:21Z,2027-01-05T03:14:28Z
-        """,
-    )
-    program = start("repeats.csv out.txt")
-    press(program, "", "Read 1 repeated row only once. Left over 1 reading")
-    finish(program, "wq")
-    expect notice_at_start("repeats.csv out.txt").ends_with("had that station. {cut_short}")
-    expect saved().contains("1 event, 1 leftover") and saved().count("VA01") == 2
-  })
-}
-
-test "a damaged bulletin isn't loaded, so it can't be saved without its readings" with scenarios {
-  on_machine(() => {
-    finish(start("readings.csv out.txt"), "wq")
-    damaged = saved().replace(each("End of bulletin", "03:14:27", "Event"), "?")
-    write_file("out.txt", damaged)
-    ended = run_command("out.txt")
-    expect ended.exit_code == 1 and ended.stderr.contains(", line ") and saved() == damaged
-  })
-}
-
-// Opens the files and quits, which is only a q away if nothing is unsaved. Returns the notice.
-fn notice_at_start(arguments: Str) -> Text {
-  program = start_command(arguments, has_terminal: true)
-  press(program, "", "q quit")
-  rows = screen(program).lines().map(row => Text(row.trim()))
-  finish(program, "q")
-
-  // It's between the selected reading's row, which is under the lanes, and the two rows of keys.
-  lanes_end = rows.find_where(row => row.starts_with("╰")) else panic("there are no lanes")
-  rows[lanes_end + 2..rows.size - 2].join(" ")
-}
-
-// The first row in out.txt that's from this station.
-fn saved_row(station: Str) -> Text {
-  row = saved().lines().first_where(line => line.starts_with("  {station} "))
-    else panic("no such row")
-  "{row}\n"
-}
-
-test "a bulletin that has lost readings says so, until it's saved again" with scenarios {
-  on_machine(() => {
-    finish(start("example.csv out.txt"), "wq")
-    whole = saved()
-    event_b =
-      whole.split_text("\n\n").first_where(it => it.starts_with("Event B")) else panic("no B")
-    (deleted, missing) = each((saved_row("CO06"), 1), (Text(event_b), 2))
-    write_file("out.txt", whole.replace(deleted, ""))
-    expect notice_at_start("out.txt")
-      == "Missing {missing} of the 28 readings that this bulletin was saved with."
-    expect whole.lines()[2] == "Totals: 28 readings, 5 events, 4 leftovers"
-
-    finish(start("out.txt"), "wq")
-    expect saved().contains("Totals: {28 - missing} readings, ")
-      and notice_at_start("out.txt") == ""
-  })
-}
-
-test "a moved row brings no notice, and nor does a bulletin without the count" with scenarios {
-  on_machine(() => {
-    finish(start("example.csv out.txt"), "wq")
-    row = saved_row("CO06")
-    short = saved().replace(row, "")
-    (edited, totals) = each(
-      (short.replace("\nLeftovers\n", "\nLeftovers\n{row}"), "5 events, 5 leftovers"),
-      (short.replace("Totals: 28 readings, ", "Totals: "), "5 events, 4 leftovers"),
-    )
-
-    write_file("out.txt", edited)
-    expect notice_at_start("out.txt") == ""
-    finish(start("out.txt"), "wq")
-    expect saved().contains(totals)
-  })
-}
-
-const cut_short = "The last line has no line break, so it may be cut short."
-
-test "a readings file that's cut off in its last time loads, with a notice" with scenarios {
-  on_machine(() => {
-    write_file("cut.csv", example.first_bytes(example.size - 5))
-    expect notice_at_start("cut.csv out.txt") == cut_short
-    expect notice_at_start("example.csv out.txt") == ""
-    finish(start("cut.csv out.txt"), "wq")
-    expect saved().contains("5 events, 4 leftovers") and saved().contains("03:21:12.000Z")
-  })
-}
-
-type RowEdit = keep | delete | move | repeat
-
-test "however a bulletin's rows are edited, she's told just when it has fewer readings"
-    with scenarios {
-  on_machine(() => {
-    write_file("three.csv", deep_readings.lines()[..4].join("\n"))
-    finish(start("three.csv out.txt"), "wq")
-
-    var edited = saved(), leftovers = "", count = 3, repeats = 0
-    for station in ["CO03", "VA01", "CO06"] {
-      (row, change) = (saved_row(station), each(RowEdit.all))
-      if change is :delete | :move { edited = edited.replace(row, "") }
-      if change is :move | :repeat { leftovers.add(row) }
-      if change is :delete { count -= 1 }
-      if change is :repeat { repeats += 1 }
-    }
-
-    if each(false, true) {
-      leftovers.add("NEW -31 -71 2027-01-05T03:14:08Z 2027-01-05T03:14:14Z\n")
-      count += 1
-    }
-
-    var expected = List<Text>()
-    if repeats > 0 {
-      expected.push("Read {repeats.with_noun("repeated row")} only once.")
-    }
-
-    if count < 3 {
-      expected.push("Missing {3 - count} of the 3 readings that this bulletin was saved with.")
-    }
-
-    // A bulletin has its own last line to show that it's whole, so it needs no line break.
-    write_file("out.txt", edited.replace("\nLeftovers\n", "\nLeftovers\n{leftovers}").trim_end())
-    expect notice_at_start("out.txt") == expected.join(" ")
-  })
-}
-
-test "a readings file that's cut off anywhere inside a line is refused, or brings a notice"
-    with scenarios {
-  on_machine(() => {
-    // With the event last, even a name that's cut short or missing makes a row that loads.
-    line_break = each("\n", "\r\n")
-    whole = [
-      "station,latitude,longitude,p_time,s_time,event",
-      "CO03,-30.8,-70.7,2027-01-05T03:14:17Z,2027-01-05T03:14:20Z,A.2",
-    ]
-      .map(line => "{line}{line_break}")
-      .join("")
-
-    cut = whole.first_bytes(each(0..=whole.size))
-    write_file("cut.csv", cut)
-    if not run_command("cut.csv out.txt").stderr.contains("cut.csv, line ") {
-      expect notice_at_start("cut.csv out.txt")
-        == if cut.ends_with(line_break) { "" } else { cut_short }
-    }
   })
 }
 
@@ -465,17 +264,12 @@ test "whatever the disk does, a bulletin is whole, and is saved if the screen sa
   })
 }
 
-type Interruption = ctrl_c | sigterm | hangup | end_of_input
-
-fn interrupt(program: HostProcess, way: Interruption) {
-  match way {
-    :ctrl_c => program.type_text("\x03")
-    :sigterm => program.signal(:term)
-    :hangup => program.signal(:hup)
-    :end_of_input => program.close_input()
-  }
-
-  expect program.wait_for_exit(10s) == [130, 143, 129, 130][Int(way)]
+// What's in the file that the program said it kept her work in.
+fn kept_work(program: HostProcess) -> Text {
+  output = program.stderr()
+  (_, some(name)) =
+    output.cut_text("your unsaved work is in ") else panic("it didn't say: {output}")
+  read_file(name.trim()) else panic("there's no such file: {output}")
 }
 
 test "unsaved work outlives Ctrl-C or a signal" with scenarios {
@@ -483,9 +277,7 @@ test "unsaved work outlives Ctrl-C or a signal" with scenarios {
     program = start("readings.csv out.txt")
     press(program, "x", "unsaved")
     interrupt(program, each(Interruption.all))
-    output = program.stderr()
-    name = output.cut_text("your unsaved work is in ").1 else panic("it didn't say: {output}")
-    expect (read_file(name.trim()) else "").contains("1 event, 1 leftover")
+    expect kept_work(program).contains("1 event, 1 leftover")
     expect read_file("out.txt") is none
   })
 }
@@ -497,8 +289,7 @@ test "the work that's kept is the bulletin that w would have saved" with scenari
     program = start("readings.csv other.txt {deep_options}")
     program.type_text("{keys}{each("", "q", " l", "?")}\x03")
     expect program.wait_for_exit(10s) == 130
-    name = program.stderr().cut_text("your unsaved work is in ").1 else panic("it didn't say")
-    expect read_file(name.trim()) == saved()
+    expect kept_work(program) == saved()
   })
 }
 
@@ -519,19 +310,6 @@ test "unsaved work is printed if it can't be kept" with scenarios {
     expect program.wait_for_exit(10s) == 130
     expect program.terminal_output().contains("Totals: 2 readings, 1 event, 1 leftover")
   })
-}
-
-// Each file's text, by its path from the working folder, which is /here, or else from the root.
-fn all_files() -> Map<Text, Text> {
-  main_host()
-    .edit_disk(disk => Map.of_pairs(disk.files.map((path, held) => { (path, held.utf8_lossy()) })))
-}
-
-// Expects that all of the `earlier` files are as they were, and returns the others.
-fn files_added_to(earlier: Map<Text, Text>) -> List<(Text, Text)> {
-  now = all_files()
-  for path, text in earlier { expect now.get(path) == text }
-  now.map((path, text) => (path, text)).filter(((path, _)) => not earlier.has(path))
 }
 
 test "after a hangup, work that the working folder can't take is beside the bulletin"
@@ -609,8 +387,7 @@ test "work is kept in the first place that can take it, or else printed, and no 
     expect is_printed == usable.is_empty()
     if usable.first() is some(folder) {
       expect added.size == 1 and added[0].0.starts_with("{folder}/") and added[0].1 == saved()
-      name = program.stderr().cut_text("your unsaved work is in ").1 else panic("it didn't say")
-      expect read_file(name.trim()) == saved()
+      expect kept_work(program) == saved()
     } else {
       expect added.is_empty()
     }
@@ -625,18 +402,6 @@ test "a save that fails says how to keep the work" with scenarios {
     finish(program, "qy")
   })
 }
-
-// An earthquake at 03:14:00, 80 km below 31.50S 72.00W, where P goes at 7.8 km/s and Vp/Vs is 1.8.
-const deep_readings = """
-  event,station,latitude,longitude,p_time,s_time
-  A,CO03,-30.8,-70.7,2027-01-05T03:14:21.258Z,2027-01-05T03:14:38.264Z
-  A,VA01,-33.0,-71.6,2027-01-05T03:14:24.076Z,2027-01-05T03:14:43.337Z
-  A,CO06,-30.7,-71.6,2027-01-05T03:14:16.036Z,2027-01-05T03:14:28.865Z
-  A,CO02,-31.2,-71.0,2027-01-05T03:14:16.420Z,2027-01-05T03:14:29.555Z
-  """
-
-const deep_options = "--tolerance 0.5 --vp 7.8 --vp-vs 1.8 --depth 80"
-const deep_line = "Assumed: tolerance 0.50 s, P speed 7.80 km/s, Vp/Vs 1.800, depth 80 km"
 
 test "the options decide the location, on the screen and in the bulletin" with scenarios {
   on_machine(() => {
@@ -686,8 +451,6 @@ test "an option isn't unsaved work if the bulletin has it too, or there's none y
   })
 }
 
-fn saved_words(station: Str) -> List<Text> { saved_row(station).words().map(word => Text(word)) }
-
 test "P-only readings are saved, and reopen as they were" with scenarios {
   on_machine(() => {
     write_file("both.csv", samples.example_with_p_only())
@@ -711,37 +474,6 @@ test "P-only readings are saved, and reopen as they were" with scenarios {
     press(program, "j".repeat(10), "CO01 P -0.89s")
     expect screen(program).contains("│VA03 P 03:19:29.90      │")
     finish(program, "qy")
-  })
-}
-
-test "she's told of a P-only row that's repeated, or gives way to a full one" with scenarios {
-  on_machine(() => {
-    write_file(
-      "both.csv",
-      samples.example_with_p_only()
-          .replace("s_time\n", "s_time\nA,CO06,-30.67,-71.63,2027-01-05T03:14:21.75Z,\n")
-        + ",VA03,-32.76,-70.55,2027-01-05T03:19:29.90Z,\n",
-    )
-
-    expect notice_at_start("both.csv out.txt")
-      == "Read 1 repeated row only once. Left over 1 reading whose event already had that station."
-    program = start("both.csv out.txt")
-    press(program, "", "│CO06 P 03:14:21.75      │")
-    finish(program, "wq")
-    expect saved().contains("37 readings") and saved_words("CO06")[4] == "2027-01-05T03:14:32.760Z"
-  })
-}
-
-test "an S time that isn't blank has to be a time, and its column has to be there" with scenarios {
-  on_machine(() => {
-    (text, message) = each(
-      (readings.replace("2027-01-05T03:14:27Z", "none"), "line 3: the S time must look like"),
-      (readings.replace("s_time", "note"), "line 1: there's no column called s_time"),
-    )
-
-    write_file("bad.csv", text)
-    ended = run_command("bad.csv out.txt")
-    expect ended.exit_code == 1 and ended.stderr.contains(message)
   })
 }
 
@@ -893,163 +625,5 @@ test "whatever the disk does, a catalog is whole, and is new if the screen says 
 
     expect exported() == split_catalog()
       or exported() == example_catalog and not screen(program).contains("Exported")
-  })
-}
-
-// The example with a last column, which has `note` on these lines and is otherwise blank.
-fn example_with_notes(note: Str, noted_lines: [Int]) -> Text {
-  lines = example.lines()
-  var text = "{lines[0]},note\n"
-  for at in 1..lines.size {
-    text.add("{lines[at]},{if noted_lines.has(at + 1) { note } else { "" }}\n")
-  }
-
-  text
-}
-
-fn joined(first: Int, last: Int) -> Text {
-  "Lines {first} to {last} were read as one row, so readings may be missing."
-}
-
-test "she's told when ditto marks have made one row of several lines" with scenarios {
-  on_machine(() => {
-    (text, count, notice) = each(
-      (example_with_notes("\"", [3, 4]), 27, joined(3, 4)),
-      (example_with_notes("\"", [3, 10]), 21, joined(3, 10)),
-      (example_with_notes("\"", [3, 4, 13, 15]), 25, joined(3, 4)),
-      (example_with_notes("\"late, weak\"", [3]), 28, Text("")),
-    )
-
-    write_file("noted.csv", text.replace("\n", each("\n", "\r\n")))
-    expect notice_at_start("noted.csv out.txt") == notice
-    finish(start("noted.csv out.txt"), "wq")
-    expect saved().contains("Totals: {count} readings, ") and notice_at_start("out.txt") == ""
-  })
-}
-
-// What a line has in a column that's ignored.
-table Note     | cell: Str | opens_or_closes: Bool {
-  blank        | ""        | false
-  ditto        | "\""      | true
-  empty_quotes | "\"\""    | false
-  three_quotes | "\"\"\""  | true
-}
-
-test "any lines that become one row are named, wherever they are" (
-  notes: [(Note, Bool); 6],
-  is_column_first: Bool,
-  has_crlf: Bool,
-) with scenarios {
-  on_machine(() => {
-    // The heading can have a note too, and any line can have an empty one after it.
-    var lines = List<Text>(), marked = List<Int>()
-    for at, (note, has_gap) in notes {
-      row = example.lines()[at]
-      lines.push(if is_column_first { "{note.cell},{row}" } else { "{row},{note.cell}" })
-      if note.opens_or_closes { marked.push(lines.size) }
-      if has_gap { lines.push("") }
-    }
-
-    line_break = if has_crlf { "\r\n" } else { "\n" }
-    write_file("noted.csv", lines.join(line_break) + line_break)
-
-    // A note that's never closed is refused, and so is one that swallows the columns' names.
-    if marked.size % 2 == 1 or is_column_first and marked.has(1) {
-      expect run_command("noted.csv out.txt").stderr.contains("noted.csv, line ")
-    } else {
-      expect notice_at_start("noted.csv out.txt")
-        == if marked.is_empty() { "" } else { joined(marked[0], marked[1]) }
-    }
-  })
-}
-
-// Gives lines of the example other latitudes.
-fn with_latitudes(text: Str, latitudes: [(Int, Str)]) -> Text {
-  var rows = text.lines().map(line => line.split(',').list())
-  for (line, latitude) in latitudes { rows[line - 1][2] = latitude }
-  rows.map(cells => "{cells.join(",")}\n").join("")
-}
-
-fn differs(station: Str) -> Text { "{station} has different coordinates in different rows." }
-
-test "she's told of a lost minus sign, which is kept, and is told again on reopening"
-    with scenarios {
-  on_machine(() => {
-    write_file("typo.csv", with_latitudes(example, [(3, "31.20")]))
-    expect notice_at_start("typo.csv out.txt") == differs("CO02")
-    finish(start("typo.csv out.txt"), "wq")
-    expect saved_words("CO02")[1] == "31.2" and notice_at_start("out.txt") == differs("CO02")
-  })
-}
-
-test "the station that's furthest out is named, if that's over 1 km" with scenarios {
-  on_machine(() => {
-    (text, notice) = each(
-      (with_latitudes(example, [(3, "-31.205")]), Text("")),
-      (with_latitudes(example, [(2, "-30.76")]), differs("CO06")),
-      (with_latitudes(example, [(2, "-30.76"), (3, "31.20")]), differs("CO02")),
-    )
-
-    write_file("typo.csv", text)
-    expect notice_at_start("typo.csv out.txt") == notice
-  })
-}
-
-test "joined lines and then coordinates come before the other notices, and all are on the screen"
-    with scenarios {
-  on_machine(() => {
-    text = with_latitudes(example_with_notes("\"", [3, 4]), [(3, "31.20")])
-    write_file("all.csv", text.trim_end())
-    expect notice_at_start("all.csv out.txt") == "{joined(3, 4)} {differs("CO02")} {cut_short}"
-
-    row = text.lines()[1]
-    write_file("all.csv", "{text}{row}\n{row.replace("32.76Z", "32.77Z")}")
-    expect notice_at_start("all.csv out.txt")
-      == "{joined(3, 4)} {differs("CO02")} Read 1 repeated row only once. "
-        + "Left over 1 reading whose event already had that station. {cut_short}"
-  })
-}
-
-test "a repeated reading that its first event can't keep is left over, though another lists it"
-    with scenarios {
-  on_machine(() => {
-    write_file(
-      "twice.csv",
-      """
-        event,station,latitude,longitude,p_time,s_time
-        A,X,-31,-71,2027-01-05T04:00:08Z,2027-01-05T04:00:14Z
-        A,X,-31,-71,2027-01-05T04:00:17Z,2027-01-05T04:00:23Z
-        B,X,-31,-71,2027-01-05T04:00:17Z,2027-01-05T04:00:23Z
-
-        """,
-    )
-    expect notice_at_start("twice.csv out.txt")
-      == "Read 1 repeated row only once. Left over 1 reading whose event already had that station."
-
-    program = start_command("twice.csv out.txt", has_terminal: true)
-    press(program, "", "1 event, 1 leftover")
-    shown = screen(program)
-    expect shown.contains("╭ A ")
-      and shown.contains("X  P 04:00:08.00")
-      and not shown.contains("╭ B ")
-    finish(program, "q")
-  })
-}
-
-test "a bulletin's missing readings are told of last, and no notice is unsaved work"
-    with scenarios {
-  on_machine(() => {
-    finish(start("example.csv out.txt"), "wq")
-    leftovers = saved().cut_text("\nLeftovers\n").1.map(it => Text(it)) else panic("it has some")
-    row = leftovers.lines().first_where(it => it.starts_with("  MT02 ")) else panic("it's one")
-    mistyped = saved_row("CO02").replace(" -31.2 ", " 31.2 ")
-    write_file("out.txt", saved().replace("{row}\n", mistyped))
-    expect notice_at_start("out.txt")
-      == "{differs("CO02")} Read 1 repeated row only once. "
-        + "Missing 1 of the 28 readings that this bulletin was saved with."
-
-    program = start("out.txt")
-    press(program, "", "5 events, 3 leftovers")
-    finish(program, "q")
   })
 }
