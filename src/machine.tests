@@ -20,7 +20,6 @@ pub const deep_readings = """
   """
 
 pub const deep_options = "--tolerance 0.5 --vp 7.8 --vp-vs 1.8 --depth 80"
-pub const deep_line = "Assumed: tolerance 0.50 s, P speed 7.80 km/s, Vp/Vs 1.800, depth 80 km"
 
 pub fn on_machine(story: fn()) {
   scenarios.run(

@@ -26,7 +26,7 @@ import ./view
 claim never uses files except [io.read, io.read_text, saving.save, saving.export, saving.rescue]
 
 // Only loading and saving make work count as saved, and only a save or a key can quit.
-claim never uses App.new except [sitting.start]
+claim never uses App.new except [sitting.open]
 claim never uses App.mark_saved except [save]
 claim never uses ui.quit except [save, keys.press]
 
@@ -106,12 +106,12 @@ fn work_on(edit sitting: Sitting, destination: cli.File) -> ui.Ending {
 }
 
 fn run(options: Options) -> ui.Ending {
-  var started = sitting.start(options)
+  var opened = sitting.open(options)
   destination = options.bulletin else options.file
   sitting.check_destination(destination)
 
   // The screen catches these itself while it's open. This covers them from the instant it closes.
-  sockets.ignore_signals([:int, :quit, :term, :hup], () => work_on(edit started, destination))
+  sockets.ignore_signals([:int, :quit, :term, :hup], () => work_on(edit opened, destination))
 }
 
 // This is public so that machine.tests can run it.

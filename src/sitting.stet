@@ -16,7 +16,7 @@ pub data Failure { message: LogLine }
 // `seen` is the text that was last loaded or saved.
 pub data Sitting { app: App, seen: Frozen<Text> }
 
-pub fn start(options: Options) -> Sitting {
+pub fn open(options: Options) -> Sitting {
   // She starts on the board that was loaded. The assumptions that count as saved are the ones that
   // the bulletin has, whatever the options.
   claim if succeeds {
