@@ -11,11 +11,7 @@ test "each lane has a row, in the lanes' order, and the leftovers have none" {
 }
 
 test "a second place is given, what's lacking is blank, and an odd name is quoted" {
-  readings = """
-    event,station,latitude,longitude,p_time,s_time
-    L,N,-30,-71,2027-01-05T04:00:22.86Z,2027-01-05T04:00:40.01Z
-    L,M,-31,-71,2027-01-05T04:00:15.13Z,2027-01-05T04:00:26.48Z
-    L,S,-32,-71,2027-01-05T04:00:22.80Z,2027-01-05T04:00:39.90Z
+  readings = samples.on_one_meridian + """
     L,E3,-31,-70.3,2027-01-05T04:00:15.00Z,
     "Illapel, ""late""\",N,-30,-71,2027-01-05T04:05:00.00Z,
     ,M,-31,-71,2027-01-05T04:09:00.00Z,
@@ -69,7 +65,7 @@ test "on any board, each event is as the bulletin gives it" (start: Start) {
 }
 
 test "under any assumptions, each event is as the bulletin gives it" (assumed: Assumptions) {
-  expect_as_in_bulletin(board_from(samples.example_with_p_only()), assumed)
+  expect_as_in_bulletin(board_from(samples.example_with_p_only), assumed)
 }
 
 test "anywhere on Earth, each event is as the bulletin gives it" (

@@ -173,9 +173,10 @@ test "she's told of a P-only row that's repeated, or gives way to a full one" wi
   on_machine(() => {
     write_file(
       "both.csv",
-      samples.example_with_p_only()
-          .replace("s_time\n", "s_time\nA,CO06,-30.67,-71.63,2027-01-05T03:14:21.75Z,\n")
-        + ",VA03,-32.76,-70.55,2027-01-05T03:19:29.90Z,\n",
+      samples.example_with_p_only.replace(
+        "s_time\n",
+        "s_time\nA,CO06,-30.67,-71.63,2027-01-05T03:14:21.75Z,\n",
+      ) + ",VA03,-32.76,-70.55,2027-01-05T03:19:29.90Z,\n",
     )
 
     expect notice_at_start("both.csv out.txt")

@@ -1,6 +1,10 @@
 import random
 import ./board { Board, Listing }
-import ./samples { at }
+import ./bulletin
+import ./catalog
+import ./readings_file
+import ./samples { at, board_from }
+import ./screens { panel, screen_after }
 
 const source = Place { latitude: -31.5, longitude: -72.0 }
 
@@ -23,6 +27,12 @@ fn located(readings: [Reading]) -> Location? {
 }
 
 fn two_stations() -> List<Reading> { [recorded("N", -30.7, -71.6), recorded("S", -32.6, -71.4)] }
+
+fn catalog_row(readings: Str) -> Text {
+  catalog.write(board_from(readings), Assumptions {}).lines()[1]
+}
+
+fn bulletin_of(readings: Str) -> Text { bulletin.write(board_from(readings), Assumptions {}) }
 
 test "three stations give a location, and two don't" {
   found = located(two_stations() + [recorded("E", -31.4, -70.3)]) else panic("it has three")
@@ -149,6 +159,107 @@ test "a rival is another place, whose misfit is at most half as large again, plu
 }
 
 expect place_text(Place { latitude: 38.3, longitude: 142.369 }) == "38.30N 142.37E"
+
+// What the screen, the bulletin and the catalog say of a location
+
+test "three codes at one site agree, but give no location" {
+  readings = """
+    event,station,latitude,longitude,p_time,s_time
+    A,CO01,-30,-71,2027-01-05T04:00:22.86Z,2027-01-05T04:00:40.01Z
+    A,C.CO01,-30,-71,2027-01-05T04:00:22.86Z,2027-01-05T04:00:40.01Z
+    A,CO01.HHZ,-30,-71,2027-01-05T04:00:22.86Z,2027-01-05T04:00:40.01Z
+    """
+
+  expect panel(screen_after("", readings), "A")[1..4]
+    == ["✓ 3 stations agree", "No location until", "3 sites agree"]
+  expect panel(screen_after("x", readings), "A")[2..4] == ["No location until", "3 stations agree"]
+  expect catalog_row(readings) == "A,2027-01-05T03:59:59.993Z,,,,,,3,0"
+
+  saved = bulletin_of(readings)
+  expect saved.contains("  Location: none, as fewer than three sites agree\n")
+  expect bulletin.parse(saved).listings == readings_file.parse(readings).listings
+}
+
+test "a third site gives a location, however the other two are written" {
+  readings = """
+    event,station,latitude,longitude,p_time,s_time
+    A,CO01,-30,-71,2027-01-05T04:00:22.86Z,2027-01-05T04:00:40.01Z
+    A,C.CO01,-30.00,-71.0,2027-01-05T04:00:22.86Z,2027-01-05T04:00:40.01Z
+    A,M,-31,-71,2027-01-05T04:00:15.13Z,2027-01-05T04:00:26.48Z
+    ,S,-32,-71,2027-01-05T04:00:22.80Z,2027-01-05T04:00:39.90Z
+    A,E1,-31,-70.5,2027-01-05T04:00:22.30Z,
+    """
+
+  two_sites = panel(screen_after(each("", "gu"), readings), "A")
+  expect two_sites[2..4] == ["No location until", "3 sites agree"]
+  expect two_sites.has("E1 P unchecked")
+
+  three_sites = panel(screen_after("g", readings), "A")
+  expect three_sites[1] == "✓ 5 stations agree" and three_sites[4] == "misfit 0.1 km"
+  expect [three_sites[2], three_sites[3].trim_prefix("or ")].sorted()
+    == ["31.00S 70.00W", "31.00S 72.00W"]
+}
+
+test "a place on the way down to the best isn't shown, and nothing is suggested from it" {
+  readings = """
+    event,station,latitude,longitude,p_time,s_time
+    A,S0,-30.94,-70.95,2027-01-05T04:00:44.78Z,2027-01-05T04:01:18.22Z
+    A,S1,-30.98,-70.88,2027-01-05T04:00:44.59Z,2027-01-05T04:01:17.95Z
+    A,S2,-30.92,-70.89,2027-01-05T04:00:45.47Z,2027-01-05T04:01:19.39Z
+    ,VA03,-32.76,-70.55,2027-01-05T04:00:14.50Z,
+    """
+
+  screen = screen_after(each("", "g"), readings)
+  expect panel(screen, "A")[1..4] == ["✓ 3 stations agree", "33.23S 72.41W", "misfit 0.2 km"]
+  expect panel(screen, "Leftovers") == ["VA03 P 04:00:14.50"] and not screen.contains("Suggested")
+  expect catalog_row(readings) == "A,2027-01-05T04:00:00.193Z,-33.23,-72.41,0.2,,,3,0"
+
+  by_hand = panel(screen_after("\t l ", readings), "A")
+  expect by_hand.any(row => row.starts_with("VA03 P -13.7") and row.ends_with("✗"))
+}
+
+test "a place on a gentle slope isn't a second place" {
+  readings = """
+    event,station,latitude,longitude,p_time,s_time
+    A,CO06,-30.67,-71.63,2027-01-05T04:00:08.47Z,2027-01-05T04:00:14.90Z
+    A,CO02,-31.20,-71.00,2027-01-05T04:00:09.25Z,2027-01-05T04:00:16.35Z
+    A,CO03,-30.84,-70.69,2027-01-05T04:00:10.88Z,2027-01-05T04:00:18.94Z
+    """
+
+  expect bulletin_of(readings).contains("  Location: 30.99S 71.40W, misfit 7.6 km\n")
+}
+
+test "a second place is found where every misfit is large, and a P-only reading agrees with it" {
+  readings = """
+    event,station,latitude,longitude,p_time,s_time
+    A,CO06,-30.67,-71.63,2027-01-05T04:00:12.60Z,2027-01-05T04:00:21.95Z
+    A,CO03,-30.84,-70.69,2027-01-05T04:00:13.31Z,2027-01-05T04:00:23.12Z
+    A,GO04,-30.17,-70.80,2027-01-05T04:00:13.54Z,2027-01-05T04:00:23.87Z
+    A,CO02,-31.20,-71.00,2027-01-05T04:00:14.80Z,2027-01-05T04:00:25.91Z
+    A,CO05,-29.92,-71.24,2027-01-05T04:00:14.86Z,2027-01-05T04:00:26.11Z
+    A,CO01,-29.98,-70.09,2027-01-05T04:00:11.20Z,
+    """
+
+  screen = screen_after("", readings)
+  rows = panel(screen, "A")
+  expect rows[1..5] == ["✓ 6 stations agree", "30.56S 71.35W", "or 30.50S 70.47W", "misfit 23.9 km"]
+  expect rows.any(row => row.starts_with("CO01 P +0.0") or row.starts_with("CO01 P -0.0"))
+  expect screen.contains("│ 0 mixed")
+  expect catalog_row(readings) == "A,2027-01-05T03:59:59.986Z,-30.56,-71.35,23.9,-30.50,-70.47,6,0"
+}
+
+test "of two mirrored places that are only 15 km apart, just the western is given" {
+  readings = """
+    event,station,latitude,longitude,p_time,s_time
+    A,N,-30.5,-71.0,2027-01-05T04:00:11.00Z,2027-01-05T04:00:19.26Z
+    A,M,-31.0,-71.0,2027-01-05T04:00:04.37Z,2027-01-05T04:00:07.64Z
+    A,S,-31.5,-71.0,2027-01-05T04:00:07.92Z,2027-01-05T04:00:13.87Z
+    """
+
+  expect bulletin_of(readings).contains("  Location: 31.10S 71.08W, misfit 0.1 km\n")
+  expect catalog_row(readings) == "A,2027-01-05T03:59:59.986Z,-31.10,-71.08,0.1,,,3,0"
+  expect panel(screen_after("", readings), "A")[2..4] == ["31.10S 71.08W", "misfit 0.1 km"]
+}
 
 // The places that are found are judged below by a separate calculation.
 

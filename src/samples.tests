@@ -18,19 +18,26 @@ pub const example_catalog = """
   """
 
 // The example, and then some readings that have only a P wave.
-pub fn example_with_p_only() -> Text {
-  example + """
-    A,CO01,-29.98,-70.09,2027-01-05T03:14:44.90Z,
-    A,MT05,-33.39,-70.74,2027-01-05T03:14:41.60Z,
-    B,CO02,-31.20,-71.00,2027-01-05T03:16:56.30Z,
-    B,CO04,-32.04,-70.97,2027-01-05T03:17:06.50Z,
-    ,VA03,-32.76,-70.55,2027-01-05T03:19:29.90Z,
-    F,CO05,-29.92,-71.24,2027-01-05T03:18:02.00Z,
-    F,CO06,-30.67,-71.63,2027-01-05T03:18:00.00Z,
-    F,GO04,-30.17,-70.80,2027-01-05T03:18:05.00Z,
+pub const example_with_p_only: Text = example + """
+  A,CO01,-29.98,-70.09,2027-01-05T03:14:44.90Z,
+  A,MT05,-33.39,-70.74,2027-01-05T03:14:41.60Z,
+  B,CO02,-31.20,-71.00,2027-01-05T03:16:56.30Z,
+  B,CO04,-32.04,-70.97,2027-01-05T03:17:06.50Z,
+  ,VA03,-32.76,-70.55,2027-01-05T03:19:29.90Z,
+  F,CO05,-29.92,-71.24,2027-01-05T03:18:02.00Z,
+  F,CO06,-30.67,-71.63,2027-01-05T03:18:00.00Z,
+  F,GO04,-30.17,-70.80,2027-01-05T03:18:05.00Z,
 
-    """
-}
+  """
+
+// The start of a readings file. Its one event fits 31.00S 72.00W and 31.00S 70.00W alike.
+pub const on_one_meridian = """
+  event,station,latitude,longitude,p_time,s_time
+  L,N,-30,-71,2027-01-05T04:00:22.86Z,2027-01-05T04:00:40.01Z
+  L,M,-31,-71,2027-01-05T04:00:15.13Z,2027-01-05T04:00:26.48Z
+  L,S,-32,-71,2027-01-05T04:00:22.80Z,2027-01-05T04:00:39.90Z
+
+  """
 
 // Tests count their times in milliseconds from 03:14:00.
 pub fn at(ms: Int) -> Moment {

@@ -22,7 +22,7 @@ test "a bulletin is saved, and carried on with under its own assumptions" with s
 
 test "P-only readings are saved, and reopen as they were" with scenarios {
   on_machine(() => {
-    write_file("both.csv", samples.example_with_p_only())
+    write_file("both.csv", samples.example_with_p_only)
     finish(start("both.csv out.txt"), "wq")
     first = saved()
     expect first.contains("Totals: 36 readings, 6 events, 5 leftovers\n")

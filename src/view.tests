@@ -1,66 +1,24 @@
-// A Session runs the view with no terminal.
 import extra/tui { Frame }
 import ./assumptions { Assumptions }
 import ./bulletin
-import ./catalog
-import ./readings_file
-import ./samples { board_from, board_of, example }
-
-fn app_of(readings: Str) -> App { App.new(board_from(readings), Assumptions {}) }
-
-fn example_app() -> App { app_of(example) }
-
-fn frame_after(edit state: App, typed: Str, size: (Int, Int) = (80, 24)) -> Frame {
-  var session = ui.Session.new(size)
-  _ = session.render((edit provider) => with ui.View = edit provider { _ = show(edit state) })
-  session.send_keys(typed, uses_alt: false)
-  session.render((edit provider) => with ui.View = edit provider { _ = show(edit state) })
-}
-
-fn screen_after(typed: Str) -> Text {
-  var state = example_app()
-  frame_after(edit state, typed).text()
-}
+import ./samples { board_of, example, example_with_p_only }
+import ./screens { app_of, frame_after, panel, screen_after }
 
 fn selection_after(typed: Str) -> Text {
-  var state = example_app()
+  var state = app_of(example)
   ui.highlighted_text(frame_after(edit state, typed)).trim()
 }
+
+// It's above the two rows of keys, unless it has wrapped.
+fn notice_row(frame: Frame) -> Text { frame.text().lines()[frame.rows - 3].trim() }
+
+// Lanes
 
 test "a mixed lane shows its time, its strays, and where the rest agree on" {
   screen = screen_after("")
   expect screen.contains("5 events, 4 leftovers │ 3 mixed")
   expect screen.contains("03:14:07.31  2027-01-05") and screen.contains("✗ 4 of 9 disagree")
   expect screen.contains("VA01   +8.14s ✗") and screen.contains("31.45S 71.96W")
-}
-
-test "a suggestion is shown on the reading and under the lane" {
-  expect screen_after("").contains("CO04  03:14:07.22 → A")
-  expect screen_after("").contains("CO04   -0.09s leftover")
-}
-
-test "a lane counts all its suggestions, and shows the nearest three" {
-  readings = """
-    event,station,latitude,longitude,p_time,s_time
-    A,X,-31,-71,2027-01-05T04:00:08.00Z,2027-01-05T04:00:14.00Z
-    ,L1,-31,-71,2027-01-05T04:00:08.50Z,2027-01-05T04:00:14.50Z
-    ,L2,-31,-71,2027-01-05T04:00:07.60Z,2027-01-05T04:00:13.60Z
-    ,L3,-31,-71,2027-01-05T04:00:08.30Z,2027-01-05T04:00:14.30Z
-    ,L4,-31,-71,2027-01-05T04:00:07.80Z,2027-01-05T04:00:13.80Z
-    """
-
-  expect panel(screen_of(readings, ""), "A").last_items(4)
-    == ["Suggested (4)", "L4 -0.20s leftover", "L3 +0.30s leftover", "L2 -0.40s leftover"]
-  expect screen_of(readings, "gggg\t").contains("There are no leftovers.")
-}
-
-test "the suggestions on the screen follow the tolerance" {
-  current = board_of([("A", "X", 0), ("", "NEAR", 1500), ("", "FAR", 1600)])
-  for (typed, expected) in [("-", 0), ("", 1), ("+", 2)] {
-    var state = App.new(current, Assumptions {})
-    screen = frame_after(edit state, typed).text()
-    expect screen.count("→ A") == expected and screen.count("s leftover") == expected
-  }
 }
 
 test "a lane of two stations shows no location" {
@@ -91,8 +49,16 @@ test "the title, the search for strays and a drop's preview follow the tolerance
   expect preview.contains(if is_within { "within the tolerance" } else { "outside the tolerance" })
 }
 
+// Moving about, and the help
+
+test "the keys move the selection" {
+  expect selection_after("j\x1b[B") == "CO03   -0.08s"
+  expect selection_after("\t") == "CO04  03:14:07.22 → A"
+  expect selection_after("d").contains("CO04") and selection_after("d").contains("✗")
+}
+
 test "a wider screen shows more lanes" {
-  var state = example_app()
+  var state = app_of(example)
   expect frame_after(edit state, "", (104, 24)).text().count("╭") == 4
   expect frame_after(edit state, "", (160, 24)).text().count("╭") == 6
 }
@@ -103,12 +69,6 @@ test "the lanes scroll to keep the cursor in view" {
   expect screen_after("\x1b[F").contains("lane 5/5")
 }
 
-test "the keys move the selection" {
-  expect selection_after("j\x1b[B") == "CO03   -0.08s"
-  expect selection_after("\t") == "CO04  03:14:07.22 → A"
-  expect selection_after("d").contains("CO04") and selection_after("d").contains("✗")
-}
-
 test "a long lane scrolls, and says how much is out of sight" {
   stations = List.filled_by(50, i => "S{i}")
   var state = App.new(board_of(List.filled_by(50, i => ("A", stations[i][..], i))), Assumptions {})
@@ -116,10 +76,58 @@ test "a long lane scrolls, and says how much is out of sight" {
   expect ui.highlighted_text(frame).contains("S49") and frame.text().contains("↓ 0 more")
 }
 
+test "the help fits on the screen, and the key that closes it does nothing else" {
+  expect screen_after("?").contains("solid within the tolerance.")
+  expect screen_after("?").contains("can be wrong. With no location, it's unchecked.")
+  expect screen_after("?")
+    .contains("w q e    save the bulletin, quit, export the events as CSV for a map")
+  expect not screen_after("?").contains("…")
+  expect screen_after("?x") == screen_after("")
+}
+
 test "a screen of any size can be drawn, even with no readings" (columns: u8, rows: u8) {
-  var state = each(example_app(), App.new(board_of([]), Assumptions {}))
+  var state = each(app_of(example), App.new(board_of([]), Assumptions {}))
   expect frame_after(edit state, "lljj", (Int(columns), Int(rows))).rows == rows
 }
+
+test "the screen can be drawn after any keys" (choices: List<u8>) {
+  useful = "hjkl\t  agxnscmmtdur".char_list()
+  typed = choices.first_items(40).map(choice => "{useful[choice % useful.size]}").join("")
+  expect screen_after(typed).contains("Leftovers")
+}
+
+// Suggestions
+
+test "a suggestion is shown on the reading and under the lane" {
+  expect screen_after("").contains("CO04  03:14:07.22 → A")
+  expect screen_after("").contains("CO04   -0.09s leftover")
+}
+
+test "a lane counts all its suggestions, and shows the nearest three" {
+  readings = """
+    event,station,latitude,longitude,p_time,s_time
+    A,X,-31,-71,2027-01-05T04:00:08.00Z,2027-01-05T04:00:14.00Z
+    ,L1,-31,-71,2027-01-05T04:00:08.50Z,2027-01-05T04:00:14.50Z
+    ,L2,-31,-71,2027-01-05T04:00:07.60Z,2027-01-05T04:00:13.60Z
+    ,L3,-31,-71,2027-01-05T04:00:08.30Z,2027-01-05T04:00:14.30Z
+    ,L4,-31,-71,2027-01-05T04:00:07.80Z,2027-01-05T04:00:13.80Z
+    """
+
+  expect panel(screen_after("", readings), "A").last_items(4)
+    == ["Suggested (4)", "L4 -0.20s leftover", "L3 +0.30s leftover", "L2 -0.40s leftover"]
+  expect screen_after("gggg\t", readings).contains("There are no leftovers.")
+}
+
+test "the suggestions on the screen follow the tolerance" {
+  current = board_of([("A", "X", 0), ("", "NEAR", 1500), ("", "FAR", 1600)])
+  for (typed, expected) in [("-", 0), ("", 1), ("+", 2)] {
+    var state = App.new(current, Assumptions {})
+    screen = frame_after(edit state, typed).text()
+    expect screen.count("→ A") == expected and screen.count("s leftover") == expected
+  }
+}
+
+// Changes
 
 test "a carried reading shows how it would fit" {
   expect screen_after("\t l").contains("Carrying CO04 to A: -0.09s, within the tolerance.")
@@ -139,25 +147,6 @@ test "a merge into the leftovers says that it ends the event" {
   expect merged.contains("4 events, 13 leftovers │ 2 mixed")
 }
 
-test "a key that does nothing says why, and leaves nothing unsaved" {
-  (typed, why) = each(
-    ("  ", "CO02 is already in A."),
-    ("\tx", "CO04 is already in the leftovers."),
-    ("\tg", "Go to an event's lane first."),
-    ("\ts", "Go to an event's lane first."),
-    ("\tc", "Go to an event's lane first."),
-    ("\tm", "Go to an event's lane first."),
-    ("c", "The cut goes above the cursor, so move down first."),
-    ("mm", "Choose another lane to merge into."),
-  )
-
-  var state = example_app()
-  frame = frame_after(edit state, typed)
-  expect notice_row(frame) == why and not frame.text().contains("unsaved")
-  expect (frame.text().lines()[frame.rows - 4].trim() == "Merging A into which lane?")
-    == (typed == "mm")
-}
-
 test "a reading starts a lane just once, and that's undone and redone" {
   for (typed, notice, events) in [
     ("n", "Started new with CO02.", 6),
@@ -171,23 +160,26 @@ test "a reading starts a lane just once, and that's undone and redone" {
   }
 }
 
-test "the screen can be drawn after any keys" (choices: List<u8>) {
-  useful = "hjkl\t  agxnscmmtdur".char_list()
-  typed = choices.first_items(40).map(choice => "{useful[choice % useful.size]}").join("")
-  expect screen_after(typed).contains("Leftovers")
+test "a key that does nothing says why, and leaves nothing unsaved" {
+  (typed, why) = each(
+    ("  ", "CO02 is already in A."),
+    ("\tx", "CO04 is already in the leftovers."),
+    ("\tg", "Go to an event's lane first."),
+    ("\ts", "Go to an event's lane first."),
+    ("\tc", "Go to an event's lane first."),
+    ("\tm", "Go to an event's lane first."),
+    ("c", "The cut goes above the cursor, so move down first."),
+    ("mm", "Choose another lane to merge into."),
+  )
+
+  var state = app_of(example)
+  frame = frame_after(edit state, typed)
+  expect notice_row(frame) == why and not frame.text().contains("unsaved")
+  expect (frame.text().lines()[frame.rows - 4].trim() == "Merging A into which lane?")
+    == (typed == "mm")
 }
 
-test "the help fits on the screen, and the key that closes it does nothing else" {
-  expect screen_after("?").contains("solid within the tolerance.")
-  expect screen_after("?").contains("can be wrong. With no location, it's unchecked.")
-  expect screen_after("?")
-    .contains("w q e    save the bulletin, quit, export the events as CSV for a map")
-  expect not screen_after("?").contains("…")
-  expect screen_after("?x") == screen_after("")
-}
-
-// It's above the two rows of keys, unless it has wrapped.
-fn notice_row(frame: Frame) -> Text { frame.text().lines()[frame.rows - 3].trim() }
+// Long names and codes
 
 test "the arrows to two halves of a lane differ, and the notice's row has the whole name" {
   var state = app_of(example.replace("\nA,", "\ncsn2027ablkqe,"))
@@ -204,7 +196,7 @@ test "the notice's row names the selected reading's arrow, while she browses wit
   choices: List<u8>,
 ) {
   useful = "hhjjkl\t\t sxmdu?q".char_list()
-  var state = example_app()
+  var state = app_of(example)
   for choice in choices.first_items(20) {
     frame = frame_after(edit state, "{useful[choice % useful.size]}")
     if not state.notice.is_empty() {
@@ -224,7 +216,7 @@ test "the notice's row names the selected reading's arrow, while she browses wit
 }
 
 test "the notice's row has the whole name of a lane that has been split twice" {
-  var state = example_app()
+  var state = app_of(example)
   frame = frame_after(edit state, "ss\t")
   expect ui.highlighted_text(frame).trim().ends_with("→ …2.2")
   expect notice_row(frame) == "Suggested for A.2.2."
@@ -246,15 +238,10 @@ test "a long code doesn't push the arrow off its row" {
   expect ui.highlighted_text(frame_after(edit state, "\t")).trim() == "C1.CO04.00.HHZ → A"
 }
 
-fn screen_of(readings: Str, typed: Str) -> Text {
-  var state = app_of(readings)
-  frame_after(edit state, typed).text()
-}
-
-fn p_only_screen(typed: Str) -> Text { screen_of(samples.example_with_p_only(), typed) }
+// P-only readings
 
 test "a lane with only P waves has no time, and can't be split at a gap" {
-  screen = p_only_screen("llls")
+  screen = screen_after("llls", example_with_p_only)
   expect screen.contains("No time without S") and screen.contains("CO06 P unchecked")
   expect screen.contains("It takes two readings with an S time") and not screen.contains("unsaved")
   expect screen.contains("CO06  P 03:18:00.00  no S  on 2027-01-05")
@@ -268,14 +255,14 @@ test "unchecked readings are left out of a lane's verdict" {
 }
 
 test "nothing is compared with a lane that has no time" {
-  expect p_only_screen("ll l")
+  expect screen_after("ll l", example_with_p_only)
     .contains("Carrying CO05 to F: it can't be checked there. Station taken: t trades.")
-  expect p_only_screen("lllmh")
+  expect screen_after("lllmh", example_with_p_only)
     .contains("Merging F into B: no times to compare. 2 readings would be left over.")
 }
 
 test "a P-only reading that's checked has a dot, a distance and an implied time" {
-  screen = p_only_screen("j".repeat(9))
+  screen = screen_after("j".repeat(9), example_with_p_only)
   expect screen.contains("│◆┈┈")
   expect screen.contains(
     "MT05  P 03:14:41.60  no S  245 km away  implies 03:14:03.88 on 2027-01-05"
@@ -283,32 +270,22 @@ test "a P-only reading that's checked has a dot, a distance and an implied time"
 }
 
 test "a P-only row keeps its mark when it has to lose its time" {
-  var state = app_of(samples.example_with_p_only().replace("\nD,", "\ncsn2027ablkqe,"))
+  var state = app_of(example_with_p_only.replace("\nD,", "\ncsn2027ablkqe,"))
   expect ui.highlighted_text(frame_after(edit state, "\tjjj")).trim() == "VA03 P → csn2027ablkqe"
 }
 
-// The words on each row of the panel that has this title, without its blank rows or its dots.
-fn panel(screen: Str, title: Str) -> List<Text> {
-  lines = screen.lines()
-  at = lines[1].split_text("╮").list().find_where(it => it.starts_with("╭ {title} "))
-    else panic("there's no {title} in {screen}")
-  lines
-    .filter(line => line.starts_with("│"))
-    .map(line => line.split_text("││").list()[at].replace("│", "").words().list().join(" "))
-    .filter(row => not row.is_empty() and not row.contains("━"))
-}
-
 test "P-only readings are checked where there's a location, and suggested where they agree" {
-  expect p_only_screen("").contains("6 events, 5 leftovers │ 3 mixed")
+  expect screen_after("", example_with_p_only).contains("6 events, 5 leftovers │ 3 mixed")
   for at, name in ["A", "C", "B", "F", "D", "E"] {
-    expect p_only_screen("{"l".repeat(at)}m").contains("Merging {name} into which lane?")
+    expect screen_after("{"l".repeat(at)}m", example_with_p_only)
+      .contains("Merging {name} into which lane?")
   }
 
-  first = panel(p_only_screen("j".repeat(10)), "A")
+  first = panel(screen_after("j".repeat(10), example_with_p_only), "A")
   expect first[..3] == ["03:14:07.31 2027-01-05", "✗ 5 of 11 disagree", "31.45S 71.96W"]
   expect first.join("|").contains("|MT05 P -3.43s ✗|CO01 P +0.28s|↑ 3 ↓ 0 more|")
 
-  screen = p_only_screen("lll")
+  screen = screen_after("lll", example_with_p_only)
   expect panel(screen, "B")[1..8] == [
     "✓ 2 stations agree",
     "No location until",
@@ -326,33 +303,35 @@ test "P-only readings are checked where there's a location, and suggested where 
 }
 
 test "a P-only reading that's carried shows its offset, or that it can't be checked" {
-  expect p_only_screen("\tjjj lh").contains("Carrying VA03 to D: +0.64s, within the tolerance.")
-  expect p_only_screen("\tjjj lhhh").contains("Carrying VA03 to B: it can't be checked there.")
+  expect screen_after("\tjjj lh", example_with_p_only)
+    .contains("Carrying VA03 to D: +0.64s, within the tolerance.")
+  expect screen_after("\tjjj lhhh", example_with_p_only)
+    .contains("Carrying VA03 to B: it can't be checked there.")
 }
 
 test "both kinds are suggested together, and a P-only reading doesn't shift the lane's time" {
-  expect panel(p_only_screen("l"), "C").last_items(3)
+  expect panel(screen_after("l", example_with_p_only), "C").last_items(3)
     == ["Suggested (2)", "CO01 +0.19s leftover", "CO04 P +0.51s in B"]
 
-  grabbed = panel(p_only_screen("lgg"), "C")
+  grabbed = panel(screen_after("lgg", example_with_p_only), "C")
   expect grabbed[..2] == ["03:16:41.27 2027-01-05", "✓ 5 stations agree"]
   expect grabbed.has("CO01 +0.19s") and grabbed.last() == "CO04 P +0.52s"
 }
 
 test "a P-only reading's arrow goes with the lane's location, and comes back with it" {
-  expect panel(p_only_screen("lx"), "C").has("No location until")
-  expect panel(p_only_screen("lxll"), "B").has("CO04 P unchecked")
-  expect panel(p_only_screen("lxul"), "B").has("CO04 P unchecked → C")
+  expect panel(screen_after("lx", example_with_p_only), "C").has("No location until")
+  expect panel(screen_after("lxll", example_with_p_only), "B").has("CO04 P unchecked")
+  expect panel(screen_after("lxul", example_with_p_only), "B").has("CO04 P unchecked → C")
 
-  narrow = p_only_screen("-".repeat(12) + "ll")
+  narrow = screen_after("-".repeat(12) + "ll", example_with_p_only)
   expect panel(narrow, "C").has("No location until") and panel(narrow, "B").has("CO04 P unchecked")
   expect panel(narrow, "Leftovers").has("VA03 P 03:19:29.90")
 }
 
 test "a merge leaves a P-only reading over for a full one, and checks the rest" {
-  expect p_only_screen("lml").contains("1 reading would be left over.")
+  expect screen_after("lml", example_with_p_only).contains("1 reading would be left over.")
 
-  screen = p_only_screen("lmlm")
+  screen = screen_after("lmlm", example_with_p_only)
   expect screen.contains("5 events, 6 leftovers")
     and panel(screen, "Leftovers").has("CO02 P 03:16:56.30")
   merged = panel(screen, "B")
@@ -360,23 +339,19 @@ test "a merge leaves a P-only reading over for a full one, and checks the rest" 
   expect merged.has("CO04 P +0.53s") and merged.count(row => row.starts_with("CO02 ")) == 1
 }
 
-const in_a_line = """
-  event,station,latitude,longitude,p_time,s_time
-  L,N,-30,-71,2027-01-05T04:00:22.86Z,2027-01-05T04:00:40.01Z
-  L,M,-31,-71,2027-01-05T04:00:15.13Z,2027-01-05T04:00:26.48Z
-  L,S,-32,-71,2027-01-05T04:00:22.80Z,2027-01-05T04:00:39.90Z
-  L,E1,-31,-70.5,2027-01-05T04:00:22.30Z,
-  L,E2,-31,-70.4,2027-01-05T04:00:07.00Z,
-  L,E3,-31,-70.3,2027-01-05T04:00:15.00Z,
-  """
-
 test "of a lane's two places, a P-only reading is checked against the one that suits it better" {
-  screen = screen_of(in_a_line, "d")
+  readings = samples.on_one_meridian + """
+    L,E1,-31,-70.5,2027-01-05T04:00:22.30Z,
+    L,E2,-31,-70.4,2027-01-05T04:00:07.00Z,
+    L,E3,-31,-70.3,2027-01-05T04:00:15.00Z,
+    """
+
+  screen = screen_after("d", readings)
   expect screen.contains("31.00S 72.00W") and screen.contains("31.00S 70.00W")
   expect panel(screen, "L").last_items(3) == ["E2 P -0.02s", "E3 P +9.16s ✗", "E1 P +0.01s"]
   expect screen.contains("1 mixed") and screen.contains("\nE3  P 04:00:15.00")
 
-  without = screen_of(in_a_line, "x")
+  without = screen_after("x", readings)
   expect panel(without, "Leftovers")[0].starts_with("N ") and without.contains("0 mixed")
   expect panel(without, "L").last_items(5)[..3]
     == ["E2 P unchecked", "E3 P unchecked", "E1 P unchecked"]
@@ -384,122 +359,17 @@ test "of a lane's two places, a P-only reading is checked against the one that s
 
 test "a split sends each P-only reading to the half that it agrees with, and one u undoes it" {
   split = each("s", "jjjjjc")
-  screen = p_only_screen(split)
+  screen = screen_after(split, example_with_p_only)
   (first, second) = (panel(screen, "A"), panel(screen, "A.2"))
   expect first[1] == "✓ 6 stations agree" and first[9] == "CO01 P +0.35s"
   expect second[..3] == ["03:14:15.95 2027-01-05", "✓ 5 stations agree", "32.18S 71.78W"]
   expect second[8] == "MT05 P -0.07s" and screen.contains("Split 5 readings off A, as A.2.")
 
-  undone = p_only_screen("{split}u")
+  undone = screen_after("{split}u", example_with_p_only)
   expect undone.contains("✗ 5 of 11 disagree") and not undone.contains("unsaved")
 }
 
 test "a cut at a P-only row takes that row and those below it" {
-  cut = panel(p_only_screen("{"j".repeat(9)}c"), "A.2")
+  cut = panel(screen_after("{"j".repeat(9)}c", example_with_p_only), "A.2")
   expect cut[0] == "No time without S" and cut[3..] == ["MT05 P unchecked", "CO01 P unchecked → A"]
-}
-
-fn catalog_row(readings: Str) -> Text {
-  catalog.write(board_from(readings), Assumptions {}).lines()[1]
-}
-
-fn bulletin_of(readings: Str) -> Text { bulletin.write(board_from(readings), Assumptions {}) }
-
-test "three codes at one site agree, but give no location" {
-  readings = """
-    event,station,latitude,longitude,p_time,s_time
-    A,CO01,-30,-71,2027-01-05T04:00:22.86Z,2027-01-05T04:00:40.01Z
-    A,C.CO01,-30,-71,2027-01-05T04:00:22.86Z,2027-01-05T04:00:40.01Z
-    A,CO01.HHZ,-30,-71,2027-01-05T04:00:22.86Z,2027-01-05T04:00:40.01Z
-    """
-
-  expect panel(screen_of(readings, ""), "A")[1..4]
-    == ["✓ 3 stations agree", "No location until", "3 sites agree"]
-  expect panel(screen_of(readings, "x"), "A")[2..4] == ["No location until", "3 stations agree"]
-  expect catalog_row(readings) == "A,2027-01-05T03:59:59.993Z,,,,,,3,0"
-
-  saved = bulletin_of(readings)
-  expect saved.contains("  Location: none, as fewer than three sites agree\n")
-  expect bulletin.parse(saved).listings == readings_file.parse(readings).listings
-}
-
-test "a third site gives a location, however the other two are written" {
-  readings = """
-    event,station,latitude,longitude,p_time,s_time
-    A,CO01,-30,-71,2027-01-05T04:00:22.86Z,2027-01-05T04:00:40.01Z
-    A,C.CO01,-30.00,-71.0,2027-01-05T04:00:22.86Z,2027-01-05T04:00:40.01Z
-    A,M,-31,-71,2027-01-05T04:00:15.13Z,2027-01-05T04:00:26.48Z
-    ,S,-32,-71,2027-01-05T04:00:22.80Z,2027-01-05T04:00:39.90Z
-    A,E1,-31,-70.5,2027-01-05T04:00:22.30Z,
-    """
-
-  two_sites = panel(screen_of(readings, each("", "gu")), "A")
-  expect two_sites[2..4] == ["No location until", "3 sites agree"]
-  expect two_sites.has("E1 P unchecked")
-
-  three_sites = panel(screen_of(readings, "g"), "A")
-  expect three_sites[1] == "✓ 5 stations agree" and three_sites[4] == "misfit 0.1 km"
-  expect [three_sites[2], three_sites[3].trim_prefix("or ")].sorted()
-    == ["31.00S 70.00W", "31.00S 72.00W"]
-}
-
-const close_together = """
-  event,station,latitude,longitude,p_time,s_time
-  A,S0,-30.94,-70.95,2027-01-05T04:00:44.78Z,2027-01-05T04:01:18.22Z
-  A,S1,-30.98,-70.88,2027-01-05T04:00:44.59Z,2027-01-05T04:01:17.95Z
-  A,S2,-30.92,-70.89,2027-01-05T04:00:45.47Z,2027-01-05T04:01:19.39Z
-  ,VA03,-32.76,-70.55,2027-01-05T04:00:14.50Z,
-  """
-
-test "a place on the way down to the best isn't shown, and nothing is suggested from it" {
-  screen = screen_of(close_together, each("", "g"))
-  expect panel(screen, "A")[1..4] == ["✓ 3 stations agree", "33.23S 72.41W", "misfit 0.2 km"]
-  expect panel(screen, "Leftovers") == ["VA03 P 04:00:14.50"] and not screen.contains("Suggested")
-  expect catalog_row(close_together) == "A,2027-01-05T04:00:00.193Z,-33.23,-72.41,0.2,,,3,0"
-
-  by_hand = panel(screen_of(close_together, "\t l "), "A")
-  expect by_hand.any(row => row.starts_with("VA03 P -13.7") and row.ends_with("✗"))
-}
-
-test "a place on a gentle slope isn't a second place" {
-  readings = """
-    event,station,latitude,longitude,p_time,s_time
-    A,CO06,-30.67,-71.63,2027-01-05T04:00:08.47Z,2027-01-05T04:00:14.90Z
-    A,CO02,-31.20,-71.00,2027-01-05T04:00:09.25Z,2027-01-05T04:00:16.35Z
-    A,CO03,-30.84,-70.69,2027-01-05T04:00:10.88Z,2027-01-05T04:00:18.94Z
-    """
-
-  expect bulletin_of(readings).contains("  Location: 30.99S 71.40W, misfit 7.6 km\n")
-}
-
-test "a second place is found where every misfit is large, and a P-only reading agrees with it" {
-  readings = """
-    event,station,latitude,longitude,p_time,s_time
-    A,CO06,-30.67,-71.63,2027-01-05T04:00:12.60Z,2027-01-05T04:00:21.95Z
-    A,CO03,-30.84,-70.69,2027-01-05T04:00:13.31Z,2027-01-05T04:00:23.12Z
-    A,GO04,-30.17,-70.80,2027-01-05T04:00:13.54Z,2027-01-05T04:00:23.87Z
-    A,CO02,-31.20,-71.00,2027-01-05T04:00:14.80Z,2027-01-05T04:00:25.91Z
-    A,CO05,-29.92,-71.24,2027-01-05T04:00:14.86Z,2027-01-05T04:00:26.11Z
-    A,CO01,-29.98,-70.09,2027-01-05T04:00:11.20Z,
-    """
-
-  screen = screen_of(readings, "")
-  rows = panel(screen, "A")
-  expect rows[1..5] == ["✓ 6 stations agree", "30.56S 71.35W", "or 30.50S 70.47W", "misfit 23.9 km"]
-  expect rows.any(row => row.starts_with("CO01 P +0.0") or row.starts_with("CO01 P -0.0"))
-  expect screen.contains("│ 0 mixed")
-  expect catalog_row(readings) == "A,2027-01-05T03:59:59.986Z,-30.56,-71.35,23.9,-30.50,-70.47,6,0"
-}
-
-test "of two mirrored places that are only 15 km apart, just the western is given" {
-  readings = """
-    event,station,latitude,longitude,p_time,s_time
-    A,N,-30.5,-71.0,2027-01-05T04:00:11.00Z,2027-01-05T04:00:19.26Z
-    A,M,-31.0,-71.0,2027-01-05T04:00:04.37Z,2027-01-05T04:00:07.64Z
-    A,S,-31.5,-71.0,2027-01-05T04:00:07.92Z,2027-01-05T04:00:13.87Z
-    """
-
-  expect bulletin_of(readings).contains("  Location: 31.10S 71.08W, misfit 0.1 km\n")
-  expect catalog_row(readings) == "A,2027-01-05T03:59:59.986Z,-31.10,-71.08,0.1,,,3,0"
-  expect panel(screen_of(readings, ""), "A")[2..4] == ["31.10S 71.08W", "misfit 0.1 km"]
 }
