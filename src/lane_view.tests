@@ -1,10 +1,8 @@
 import extra/tui
 import ./assumptions { Assumptions }
-import ./board { Board, Listing }
 import ./bulletin
 import ./model { Model, Start }
-import ./reading { Reading }
-import ./samples { board_of, board_in_a_line }
+import ./samples { board_in_a_line, board_of, board_of_three }
 
 fn frame_of(state: App, lane: Size?, columns: Size = 40) -> Frame {
   var session = ui.Session.new((columns, 30))
@@ -84,28 +82,14 @@ test "both places are shown when the stations are in a line" {
   expect [rows[3], rows[4].trim_prefix("or ")].sorted() == ["31.50S 70.00W", "31.50S 72.00W"]
 }
 
-// Three stations at these longitudes agree on a time, and P took this many ms to reach each.
-fn board_with(stations: [(F64, Int)]) -> Board {
-  Board.new(List.filled_by(3, i => Listing {
-    reading: Reading {
-      station: ["N", "M", "S"][i],
-      latitude: [-30.5, -31.5, -33.0][i],
-      longitude: stations[i].0,
-      p_time: samples.at(stations[i].1),
-      s_time: samples.at(stations[i].1 * 7 / 4),
-    },
-    event: "A",
-  }))
-}
-
 test "a bad misfit is shown, even when there are two places" {
-  current = board_with([(-71.0, 40_000), (-71.0, 12_000), (-71.0, 48_000)])
+  current = board_of_three([(-71.0, 40_000), (-71.0, 12_000), (-71.0, 48_000)])
   rows = drawn(App.new(current, Assumptions {}), 0)
   expect rows[4].starts_with("or ") and rows.has("misfit 74.7 km")
 }
 
 test "a lane shows all that the bulletin says of its location" (stations: [(u8, u8); 3]) {
-  current = board_with(stations.map(((east, travel)) => {
+  current = board_of_three(stations.map(((east, travel)) => {
     (-71.0 + F64(east % 4) / 4.0, 4000 + 200 * Int(travel))
   }))
 

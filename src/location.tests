@@ -3,21 +3,27 @@ import ./board { Board, Listing }
 import ./bulletin
 import ./catalog
 import ./readings_file
-import ./samples { at, board_from }
+import ./samples { at, board_from, km_through_rock }
 import ./screens { panel, screen_after }
 
 const source = Place { latitude: -31.5, longitude: -72.0 }
 
-// What a station records of an earthquake 25 km below `source`, which began at `ms`.
-fn recorded(station: Str, latitude: F64, longitude: F64, ms: Int = 0) -> Reading {
-  across = source.km_to(Place { latitude, longitude })
-  travel_ms = ((across * across + 625.0).sqrt() / 6.5 * 1000.0).to_int() else panic("it's near")
+// What a station records of an earthquake below `source` that began at `ms`, if all is as assumed.
+fn recorded(
+  station: Str,
+  latitude: F64,
+  longitude: F64,
+  ms: Int = 0,
+  assumed: Assumptions = Assumptions {},
+) -> Reading {
+  km = km_through_rock(source, F64(assumed.depth), Place { latitude, longitude })
+  travel = 1us * ((km / F64(assumed.p_speed.units) * 1e8).to_int() else panic("it's near"))
   Reading {
     station,
     latitude,
     longitude,
-    p_time: at(ms + travel_ms),
-    s_time: at(ms + travel_ms * 7 / 4),
+    p_time: at(ms) + travel,
+    s_time: at(ms) + travel * assumed.ratio.units / 1000,
   }
 }
 
@@ -41,36 +47,14 @@ test "three stations give a location, and two don't" {
   expect located(two_stations()[..1]) is none
 }
 
-// By the haversine formula and the law of cosines, which the code doesn't use.
-fn km_through_rock(quake: Place, depth: F64, station: Place) -> F64 {
-  (from, to) = (station.latitude.to_radians(), quake.latitude.to_radians())
-  across = (station.longitude - quake.longitude).to_radians()
-  haversine =
-    ((to - from) / 2.0).sin().powi(2) + from.cos() * to.cos() * (across / 2.0).sin().powi(2)
-  (depth * depth + 4.0 * 6371.0 * (6371.0 - depth) * haversine).sqrt()
-}
-
-// A station's reading of `source`.
-fn recorded_under(assumed: Assumptions, station: Str, latitude: F64, longitude: F64) -> Reading {
-  km = km_through_rock(source, F64(assumed.depth), Place { latitude, longitude })
-  travel = 1us * ((km / F64(assumed.p_speed.units) * 1e8).to_int() else panic("it's near"))
-  Reading {
-    station,
-    latitude,
-    longitude,
-    p_time: at(0) + travel,
-    s_time: at(0) + travel * assumed.ratio.units / 1000,
-  }
-}
-
 test "a source is found at any depth and in any rock, if those are what's assumed" (
   given: Assumptions,
 ) {
   assumed = Assumptions { ..given, tolerance: 0.01 }
   current = Board.new([
-    Listing { reading: recorded_under(assumed, "N", -30.7, -71.6), event: "A" },
-    Listing { reading: recorded_under(assumed, "S", -32.6, -71.4), event: "A" },
-    Listing { reading: recorded_under(assumed, "E", -31.4, -70.3), event: "A" },
+    Listing { reading: recorded("N", -30.7, -71.6, assumed: assumed), event: "A" },
+    Listing { reading: recorded("S", -32.6, -71.4, assumed: assumed), event: "A" },
+    Listing { reading: recorded("E", -31.4, -70.3, assumed: assumed), event: "A" },
   ])
 
   found =
@@ -85,7 +69,7 @@ test "a P wave implies when it left the source, from anywhere on Earth and in an
 ) {
   found = Location { place: source, misfit: 0.0, rival: none }
   measured = Reading {
-    ..recorded_under(Assumptions { ..assumed, ratio: 1.2 }, "X", latitude, longitude),
+    ..recorded("X", latitude, longitude, assumed: Assumptions { ..assumed, ratio: 1.2 }),
     s_time: none,
   }
 

@@ -3,6 +3,7 @@ import time
 import ./board { Board, Listing }
 import ./loading
 import ./reading { Reading }
+import ./trilaterate { Place }
 
 pub const example: Str = embed "../examples/aftershocks.csv"
 
@@ -94,20 +95,31 @@ pub fn home_names(current: Board) -> Text {
     .join(" ")
 }
 
+// One event, whose three stations agree on a time. Each has a longitude, and P took so many ms to
+// reach it.
+pub fn board_of_three(stations: [(F64, Int)]) -> Board {
+  Board.new(List.filled_by(3, i => Listing {
+    reading: Reading {
+      station: ["N", "M", "S"][i],
+      latitude: [-30.5, -31.5, -33.0][i],
+      longitude: stations[i].0,
+      p_time: at(stations[i].1),
+      s_time: at(stations[i].1 * 7 / 4),
+    },
+    event: "A",
+  }))
+}
+
 // One event, at 31.50S 72.00W under the default assumptions. Its stations are all at 71.00W.
 pub fn board_in_a_line() -> Board {
-  Board.new(
-    [("N", -30.5, 22813), ("M", -31.5, 15057), ("S", -33.0, 29649)].map(
-      ((station, latitude, ms)) => Listing {
-        reading: Reading {
-          station,
-          latitude,
-          longitude: -71.0,
-          p_time: at(ms),
-          s_time: at(ms * 7 / 4),
-        },
-        event: "A",
-      }
-    )
-  )
+  board_of_three([(-71.0, 22_813), (-71.0, 15_057), (-71.0, 29_649)])
+}
+
+// By the haversine formula and the law of cosines, which the code doesn't use.
+pub fn km_through_rock(quake: Place, depth: F64, station: Place) -> F64 {
+  (from, to) = (station.latitude.to_radians(), quake.latitude.to_radians())
+  across = (station.longitude - quake.longitude).to_radians()
+  haversine =
+    ((to - from) / 2.0).sin().powi(2) + from.cos() * to.cos() * (across / 2.0).sin().powi(2)
+  (depth * depth + 4.0 * 6371.0 * (6371.0 - depth) * haversine).sqrt()
 }

@@ -1,18 +1,13 @@
-// Works out a distance by the haversine formula and the law of cosines, as the code doesn't.
-fn range_to(station: Place, source: Place, depth: F64) -> Range {
-  (from, to) = (station.latitude.to_radians(), source.latitude.to_radians())
-  across = (station.longitude - source.longitude).to_radians()
-  haversine =
-    ((to - from) / 2.0).sin().powi(2) + from.cos() * to.cos() * (across / 2.0).sin().powi(2)
-  Range { station, km: (depth * depth + 4.0 * 6371.0 * (6371.0 - depth) * haversine).sqrt() }
-}
+import ./samples { km_through_rock }
 
 fn km_missed_by(stations: [(F64, F64)], latitude: F64, longitude: F64, depth: F64) -> F64 {
   source = Place { latitude, longitude }
-  ranges = stations.map(
-    ((north, east)) => range_to(Place { latitude: north, longitude: east }, source, depth)
-  )
-  range_to(fits(ranges, depth)[0].place, source, 0.0).km
+  ranges = stations.map(((north, east)) => {
+    station = Place { latitude: north, longitude: east }
+    Range { station, km: km_through_rock(source, depth, station) }
+  })
+
+  km_through_rock(source, 0.0, fits(ranges, depth)[0].place)
 }
 
 const chile: [(F64, F64)] = [(-30.84, -70.69), (-33.02, -71.64), (-30.67, -71.63)]
