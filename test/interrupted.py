@@ -5,10 +5,10 @@ import signal
 import tempfile
 import time
 
-from sequence import write_sequence
+from sequence import write_year
 from terminal import Sitting, type_into
 
-write_sequence("large.csv")
+write_year("large.csv")
 type_into(["large.csv", "saved.txt"], "nwq")
 saved = pathlib.Path("saved.txt").read_bytes()
 

@@ -3,10 +3,10 @@
 import pathlib
 import time
 
-from sequence import readings_in, write_sequence
+from sequence import readings_in, write_year
 from terminal import Sitting, check_catalog, type_into
 
-expected = write_sequence("large.csv")
+expected = write_year("large.csv")
 for arguments in (["large.csv", "large.txt"], ["large.txt"]):
     began = time.monotonic()
     type_into(arguments, "sghg" + "dxjcmlm" * 3 + "\tnm\tm" + "+uuurwq")

@@ -6,7 +6,7 @@ import pathlib
 import random
 import time
 
-from sequence import readings_in, stamp
+from sequence import readings_in, write_sequence
 from terminal import Sitting, check_catalog, type_into
 
 end_of_frame = "\x1b[?2026l"
@@ -18,20 +18,14 @@ def position(north, east, depth):
     return across * math.cos(east), across * math.sin(east), radius * math.sin(north)
 
 
-random.seed(1)
-stations = [(f"S{n}", random.uniform(-34, -29), random.uniform(-71.6, -70)) for n in range(40)]
-written = []
-with open("both.csv", "w") as file:
-    file.write("event,station,latitude,longitude,p_time,s_time\n")
-    for event in range(10_000):
-        source = position(random.uniform(-33, -30), random.uniform(-72.5, -71.5), 25)
-        for number, (code, north, east) in enumerate(random.sample(stations, 10)):
-            travel = math.dist(source, position(north, east, 0)) / 6.5
-            p_time = stamp(event * 30 + travel + random.gauss(0, 0.1))
-            s_time = stamp(event * 30 + travel * 1.75) if number < 5 else ""
-            label = f"E{event}" if random.random() < 0.9 else ""
-            file.write(f"{label},{code},{north:.4f},{east:.4f},{p_time},{s_time}\n")
-            written.append((code, p_time, s_time or "-"))
+def arrivals(event, stations):
+    source = position(random.uniform(-33, -30), random.uniform(-72.5, -71.5), 25)
+    for number, station in enumerate(random.sample(stations, 10)):
+        _, north, east = station
+        travel = math.dist(source, position(north, east, 0)) / 6.5
+        p_seconds = event * 30 + travel + random.gauss(0, 0.1)
+        s_seconds = event * 30 + travel * 1.75 if number < 5 else None
+        yield station, p_seconds, s_seconds
 
 
 def seconds_to_answer(sitting, key):
@@ -40,6 +34,8 @@ def seconds_to_answer(sitting, key):
     sitting.wait_for(end_of_frame)
     return time.monotonic() - began
 
+
+written = write_sequence("both.csv", station_count=40, event_count=10_000, arrivals=arrivals)
 
 # In this order each key changes the screen, without which there'd be no frame to wait for. The
 # quickest of ten tries is judged, since other scripts are using the machine too.
@@ -53,7 +49,7 @@ with Sitting(["both.csv", "both.txt"]) as sitting:
         assert quickest < limit, f"{key!r} took {quickest:.3f} s"
 
 type_into(["both.csv", "both.txt"], "sghg" + "dxjcmlm" * 3 + "+uwq")
-assert readings_in("both.txt") == sorted(written)
+assert readings_in("both.txt") == written
 
 bulletin = pathlib.Path("both.txt").read_bytes()
 type_into(["both.txt"], "wq")
