@@ -1,8 +1,8 @@
 // The state of a sitting, and what the analyst can do to it. There are no ports here.
-import ./assumptions { Assumptions }
+import ./assumptions { Assumptions, Seconds, Tolerance }
 import ./board { Board, EventId, ReadingId }
 import ./cursor { Cursor }
-import ./lanes { Entry, Lane, Layout, Seconds, Tolerance }
+import ./lanes { Entry, Lane, Layout }
 import ./reading { Reading }
 import ./suggest
 

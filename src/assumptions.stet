@@ -1,6 +1,10 @@
 // What the analyst assumes about the rock, and how closely readings have to agree.
-import ./lanes { Tolerance }
 import ./reading { SpeedRatio }
+
+pub type Seconds = Decimal(2)
+
+// An hour is far beyond any use, since it's the longest gap that a reading can have.
+pub type Tolerance = Seconds where 0 <= it <= 3600
 
 pub type KmPerSecond = Decimal(2)
 
@@ -17,3 +21,5 @@ pub data Assumptions {
   ratio: SpeedRatio = 1.75,
   depth: Depth = 25,
 }
+
+pub fn Tolerance.duration(self) -> Duration { 10ms * @units }

@@ -1,9 +1,9 @@
 // The revised bulletin: plain text for people, which can also be read back to carry on with.
 import time
 import unicode
-import ./assumptions { Assumptions, Depth, Speed }
+import ./assumptions { Assumptions, Depth, Speed, Tolerance }
 import ./board { Board, Listing }
-import ./lanes { Entry, Lane, Tolerance }
+import ./lanes { Entry, Lane }
 import ./listings { BadLine }
 import ./location
 import ./reading { Reading, SpeedRatio }
@@ -109,7 +109,7 @@ fn parse_assumptions(line: Str) -> Assumptions? {
   ] = line.words().list() else return none
 
   Assumptions {
-    tolerance: try Tolerance.of(try lanes.Seconds.read(tolerance)),
+    tolerance: try Tolerance.of(try assumptions.Seconds.read(tolerance)),
     p_speed: try Speed.of(try assumptions.KmPerSecond.read(p_speed)),
     ratio: try SpeedRatio.of(try reading.Ratio.read(ratio.trim_suffix(","))),
     depth: try Depth.of(try depth.to_int()),

@@ -105,7 +105,7 @@ fn whereabouts(located: Location?, shortage: Shortage) {
 // lane show as two clusters.
 fn draw_spread(edit frame: Frame, state: App, at: Size) {
   lane = state.layout.lanes[at]
-  reach = 10ms * state.assumed.tolerance.units
+  reach = state.assumed.tolerance.duration()
   offsets = lane.entries.filter_map(entry => lane.offset(entry, state.assumed))
   first = min(offsets.min() else return, reach * -2)
   span = max(max(offsets.max() else return, reach * 2) - first, 1us)

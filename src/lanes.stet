@@ -1,13 +1,8 @@
 // A board as the analyst sees it: lanes of readings in time order, each with its agreed time.
-import ./assumptions { Assumptions }
+import ./assumptions { Assumptions, Tolerance }
 import ./board { Board, EventId, ReadingId }
 import ./location { Location }
 import ./reading { Reading, SpeedRatio }
-
-pub type Seconds = Decimal(2)
-
-// An hour is far beyond any use, since it's the longest gap that a reading can have.
-pub type Tolerance = Seconds where 0 <= it <= 3600
 
 // `implied` is the time that the reading implies by itself, which a P-only one doesn't.
 pub data Entry { id: ReadingId, reading: Reading, implied: Moment? }
@@ -56,7 +51,7 @@ pub spec fn micros_apart(first: Moment, second: Moment) -> Int {
 pub fn is_within(first: Moment, second: Moment, tolerance: Tolerance) -> Bool {
   claim result == (micros_apart(first, second) <= tolerance.units * 10_000)
 
-  limit = 10ms * tolerance.units
+  limit = tolerance.duration()
   first - second <= limit and second - first <= limit
 }
 
@@ -168,7 +163,7 @@ pub inline fn Lane.agrees_with(self, entry: Entry, assumed: Assumptions) -> Bool
   if entry.implied is some(implied) { return is_within(implied, began, assumed.tolerance) }
 
   // Most lanes are too far off in time to need any geometry.
-  (travel, slack) = (entry.reading.p_time - began, 10ms * assumed.tolerance.units)
+  (travel, slack) = (entry.reading.p_time - began, assumed.tolerance.duration())
   if travel < slack * -1 or travel > location.max_travel(assumed) + slack { return false }
 
   @implied_time(entry, assumed) is some(implied) and is_within(implied, began, assumed.tolerance)

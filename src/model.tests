@@ -1,8 +1,7 @@
 // A slow, plain version of the rules in SPEC.md and NOTES.md, for other tests to compare against.
 // It calls none of the program's code, except to build the real board that it starts out as.
-import ./assumptions { Assumptions }
+import ./assumptions { Assumptions, Seconds, Tolerance }
 import ./board { Board }
-import ./lanes { Seconds, Tolerance }
 import ./samples { board_of }
 
 // What each reading implies, in ms. No two pairs are the same distance apart, so there's never a

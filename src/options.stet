@@ -1,7 +1,6 @@
 // The command line.
 import cli
-import ./assumptions { Assumptions, Depth, Speed }
-import ./lanes { Tolerance }
+import ./assumptions { Assumptions, Depth, Speed, Tolerance }
 import ./reading { SpeedRatio }
 
 // Sorts station readings into earthquakes.

@@ -1,4 +1,4 @@
-import ./lanes { Tolerance }
+import ./assumptions { Tolerance }
 import ./samples { board_of }
 
 fn layout_of(rows: [(Str, Str, Int)]) -> Layout { lanes.arrange(board_of(rows), 1.75) }
