@@ -6,6 +6,7 @@ import ./reading { Reading, SpeedRatio }
 
 // `implied` is the time that the reading implies by itself, which a P-only one doesn't.
 pub data Entry { id: ReadingId, reading: Reading, implied: Moment? }
+  where (implied is not none) == reading.is_full()
 
 // The time that a reading is listed by.
 pub fn Entry.time(self) -> Moment { @implied else @reading.p_time }
@@ -24,7 +25,7 @@ pub type Lane {
   remembered: Frozen<Search>? = none,
 }
   claim @entries.size > 0 and @full_count <= @entries.size
-  claim every row, entry in @entries { (entry.implied is not none) == (row < @full_count) }
+  claim every row, entry in @entries { entry.reading.is_full() == (row < @full_count) }
   claim is_in_time_order(@entries)
   claim @median == middle_time(@entries[..@full_count])
   claim if @remembered is some(search) {
@@ -37,7 +38,7 @@ pub data Layout { leftovers: List<Entry>, lanes: List<Lane> }
 spec fn is_in_time_order(entries: [Entry]) -> Bool {
   every i in 0..entries.size {
     every j in i..entries.size {
-      if (entries[i].implied is none) == (entries[j].implied is none) {
+      if entries[i].reading.is_full() == entries[j].reading.is_full() {
         entries[i].time() <= entries[j].time()
       }
     }
@@ -65,8 +66,8 @@ fn Lane.new(event: EventId, take entries: List<Entry>) -> Lane {
 
   claim result.event == event and is_permutation(result.entries, old entries)
 
-  entries.sort_by(entry => (entry.implied is none, entry.time()))
-  full_count = entries.find_where(entry => entry.implied is none) else entries.size
+  entries.sort_by(entry => (not entry.reading.is_full(), entry.time()))
+  full_count = entries.find_where(entry => not entry.reading.is_full()) else entries.size
   median = middle_time(entries[..full_count])
   Lane { event, entries, full_count, median }
 }
@@ -76,7 +77,7 @@ pub fn Lane.full(self) -> [Entry] { @entries[..@full_count] }
 // The median of the full readings' implied times, which a few strays can't drag away. Of two middle
 // times it's the earlier, because halfway between two earthquakes is the time of neither.
 pub fn Lane.agreed_time(self) -> Moment? {
-  claim (result is not none) == @entries.any(entry => entry.implied is not none)
+  claim (result is not none) == @entries.any(entry => entry.reading.is_full())
   claim if result is some(median) {
     any entry in @full() { entry.implied == some(median) }
   }
@@ -131,17 +132,17 @@ fn Lane.remember_location(edit self, assumed: Assumptions, earlier: read Lane? =
 
 // The time that a reading implies against this lane. A P-only one needs the lane's location.
 pub fn Lane.implied_time(self, entry: Entry, assumed: Assumptions) -> Moment? {
-  if entry.implied is not none { return entry.implied }
+  if entry.reading.is_full() { return entry.implied }
   (try @location(assumed)).implied_time(entry.reading, try @agreed_time(), assumed)
 }
 
 // How long after the agreed time that is, or none if the reading can't be checked here.
 pub fn Lane.offset(self, entry: Entry, assumed: Assumptions) -> Duration? {
   claim (result is not none)
-    == if entry.implied is none {
-      @location(assumed) is not none
-    } else {
+    == if entry.reading.is_full() {
       @agreed_time() is not none
+    } else {
+      @location(assumed) is not none
     }
 
   (try @implied_time(entry, assumed)) - (try @agreed_time())
@@ -157,7 +158,7 @@ pub inline fn Lane.agrees_with(self, entry: Entry, assumed: Assumptions) -> Bool
     == (@implied_time(entry, assumed) is some(implied)
       and @agreed_time() is some(began)
       and micros_apart(implied, began) <= assumed.tolerance.units * 10_000)
-  claim if result and entry.implied is none { @location(assumed) is not none }
+  claim if result and not entry.reading.is_full() { @location(assumed) is not none }
 
   began = @agreed_time() else return false
   if entry.implied is some(implied) { return is_within(implied, began, assumed.tolerance) }
@@ -175,7 +176,7 @@ pub fn Lane.disagrees_with(self, entry: Entry, assumed: Assumptions) -> Bool {
     == (@implied_time(entry, assumed) is some(implied)
       and @agreed_time() is some(began)
       and micros_apart(implied, began) > assumed.tolerance.units * 10_000)
-  claim if result and entry.implied is none { @location(assumed) is not none }
+  claim if result and not entry.reading.is_full() { @location(assumed) is not none }
 
   began = @agreed_time() else return false
   @implied_time(entry, assumed) is some(implied)

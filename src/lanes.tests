@@ -107,8 +107,8 @@ test "in a cut, a P-only reading stays unless it agrees with the new lane, and m
     arrange(Board.new(readings.map(it => board.Listing { reading: it, event: "A" })), 1.75).lanes[0]
 
   leaving = lane.leaving_at(first.size, Assumptions {})
-  expect leaving.count(entry => entry.implied is not none) == 3
-  expect leaving.any(entry => entry.implied is none)
+  expect leaving.count(entry => entry.reading.is_full()) == 3
+  expect leaving.any(entry => not entry.reading.is_full())
     == (us <= 2_500_000 and us >= if is_first_located { 500_001 } else { -500_000 })
 }
 

@@ -31,7 +31,7 @@ fn suits(entry: Entry, lane: Lane, assumed: Assumptions) -> Bool {
 
   // Nothing is suggested for a lane with no time, and no P-only reading for one with no location.
   claim if result {
-    lane.full_count > 0 and (entry.implied is not none or lane.location(assumed) is not none)
+    lane.full_count > 0 and (entry.reading.is_full() or lane.location(assumed) is not none)
   }
 
   lane.agrees_with(entry, assumed)
