@@ -2,8 +2,10 @@
 import ./assumptions { Assumptions, Seconds, Tolerance }
 import ./board { Board, EventId, ReadingId }
 import ./cursor { Cursor }
-import ./lanes { Entry, Lane, Layout }
+import ./lanes { Entry, Lane }
+import ./layouts { Layout }
 import ./reading { Reading }
+import ./splitting
 import ./suggest
 
 pub type Mode =
@@ -41,7 +43,7 @@ pub type App {
   future: List<Version> = [],
 }
   // The lanes on the screen are never out of date.
-  claim @layout.value.is_like(lanes.arrange(@board.value, @assumed.ratio))
+  claim @layout.value.is_like(layouts.arrange(@board.value, @assumed.ratio))
   claim @layout.value.is_true_to(@board.value, @assumed.ratio)
   claim @mixed_count == @layout.value.mixed_count(@assumed)
   // Every version of the board has the readings that were loaded, so undo can't lose one either.
@@ -60,7 +62,7 @@ pub fn App.new(take loaded: Board, assumed: Assumptions, recorded: Assumptions? 
   claim identical(result.saved_board.value, old loaded)
   claim result.saved_assumed == (recorded else assumed)
 
-  layout = lanes.lay_out(loaded, assumed)
+  layout = layouts.lay_out(loaded, assumed)
   first = Frozen.of(loaded)
   App {
     board: first,
@@ -149,7 +151,7 @@ fn App.event_of(self, lane: Size?) -> EventId? { lane.map(at => @layout.lanes[at
 fn App.show_version(edit self, version: Version) {
   proved require identical(version.board.readings, @board.readings)
 
-  @layout = Frozen.of(lanes.lay_out(version.board.value, @assumed, @layout.lanes))
+  @layout = Frozen.of(layouts.lay_out(version.board.value, @assumed, @layout.lanes))
   @mixed_count = @layout.value.mixed_count(@assumed)
   @board = version.board
   @cursor = cursor.find(@layout.value, version.selected)
@@ -304,7 +306,7 @@ pub fn App.start_lane(edit self) {
 // Cuts a lane above `row`, whose reading goes to the new lane and takes the cursor with it.
 fn App.split_at(edit self, at: Size, row: Size) {
   lane = @layout.lanes[at]
-  leaving = lane.leaving_at(row, @assumed).map(entry => entry.id)
+  leaving = splitting.leaving_at(lane, row, @assumed).map(entry => entry.id)
   var changed = copy @board.value
   event = changed.split(lane.event, Set.of(leaving))
   notice = "Split {leaving.size.with_noun("reading")} off {@lane_name(at)}, as {changed.event_names[event]}."
@@ -315,7 +317,7 @@ pub fn App.split_at_widest_gap(edit self) {
   at = @cursor.lane else return @notice.add("Go to an event's lane first.")
   if @layout.lanes[at].entries.size == 1 { return @notice.add("One reading can't be split.") }
 
-  row = @layout.lanes[at].row_after_widest_gap()
+  row = splitting.row_after_widest_gap(@layout.lanes[at])
     else return @notice.add("It takes two readings with an S time to find a gap.")
   @split_at(at, row)
 }
@@ -383,7 +385,7 @@ pub fn App.change_tolerance(edit self, step: Seconds) {
 
   // The tolerance decides which readings a location is found from.
   if @board.value.has_p_only() {
-    @layout = Frozen.of(lanes.lay_out(@board.value, @assumed, @layout.lanes))
+    @layout = Frozen.of(layouts.lay_out(@board.value, @assumed, @layout.lanes))
   }
 
   @mixed_count = @layout.value.mixed_count(@assumed)

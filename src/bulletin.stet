@@ -7,6 +7,8 @@ import ./lanes { Entry, Lane }
 import ./listings { BadLine }
 import ./location
 import ./reading { Reading, SpeedRatio }
+import ./wording
+import ./layouts
 
 const first_line = "Revised bulletin"
 const last_line = "End of bulletin"
@@ -60,7 +62,8 @@ fn add_event(edit text: Text, name: Str, lane: Lane, assumed: Assumptions) {
   for entry in lane.entries {
     mark = if lane.disagrees_with(entry, assumed) { " stray" } else { "" }
     rows.push(
-      cells(entry, lane.implied_time(entry, assumed)) + ["{lane.offset_text(entry, assumed)}{mark}"]
+      cells(entry, lane.implied_time(entry, assumed))
+        + ["{wording.offset(lane, entry, assumed)}{mark}"]
     )
   }
 
@@ -70,13 +73,13 @@ fn add_event(edit text: Text, name: Str, lane: Lane, assumed: Assumptions) {
 pub fn write(current: Board, assumed: Assumptions) -> Text {
   // Every time and location is worked out under the assumptions that the bulletin was given.
   claim before Lane.location(_, used) { used == assumed }
-  claim before lanes.lay_out(arranged, used) { identical(arranged, current) and used == assumed }
+  claim before layouts.lay_out(arranged, used) { identical(arranged, current) and used == assumed }
 
-  layout = lanes.lay_out(current, assumed)
+  layout = layouts.lay_out(current, assumed)
   var text = "{first_line}\n"
   text.add("Assumed: tolerance {assumed.tolerance} s, P speed {assumed.p_speed} km/s, ")
   text.add("Vp/Vs {assumed.ratio}, depth {assumed.depth} km\n")
-  text.add("Totals: {current.homes.size.with_noun("reading")}, {layout.totals_text()}\n")
+  text.add("Totals: {current.homes.size.with_noun("reading")}, {wording.totals(layout)}\n")
   for lane in layout.lanes {
     add_event(edit text, current.event_names[lane.event], lane, assumed)
   }

@@ -6,6 +6,7 @@ import ./board { Board }
 import ./lanes { Lane }
 import ./location
 import ./trilaterate { Place }
+import ./layouts
 
 const first_line =
   "event,began,latitude,longitude,misfit_km,other_latitude,other_longitude,stations,strays"
@@ -45,10 +46,10 @@ fn cells(name: Str, lane: Lane, assumed: Assumptions) -> List<Text> {
 pub fn write(current: Board, assumed: Assumptions) -> Text {
   // As in a bulletin, everything is worked out from this board, under these assumptions.
   claim before Lane.location(_, used) { used == assumed }
-  claim before lanes.lay_out(arranged, used) { identical(arranged, current) and used == assumed }
+  claim before layouts.lay_out(arranged, used) { identical(arranged, current) and used == assumed }
 
   var text = "{first_line}\n"
-  for lane in lanes.lay_out(current, assumed).lanes {
+  for lane in layouts.lay_out(current, assumed).lanes {
     row = cells(current.event_names[lane.event], lane, assumed)
     csv.add_exact_row(edit text, row, ',', line_ending: :lf)
   }

@@ -1,7 +1,8 @@
 // The analyst's place among the lanes.
 import ./assumptions { Assumptions }
 import ./board { ReadingId }
-import ./lanes { Entry, Layout }
+import ./lanes { Entry }
+import ./layouts { Layout }
 
 // `lane` is a position in `Layout.lanes`, or none for the leftovers.
 pub data Cursor { lane: Size?, row: Size }

@@ -8,6 +8,7 @@ import ./cursor
 import ./lanes { Entry, Lane }
 import ./location { Location, Shortage }
 import ./reading { Reading }
+import ./wording
 
 pub const muted = Style { dim: true }
 pub const good = Style { color: :green }
@@ -159,7 +160,7 @@ fn code_and_time(state: App, lane: Size?, entry: Entry) -> Text {
   (code_columns, offset_columns) = if entry.reading.is_full() { (5, 7) } else { (4, 6) }
   code = "{entry.reading.station.pad_end(code_columns)}{kind_mark(entry.reading)}"
   at = lane else return "{code} {clock(entry.time())}"
-  "{code} {state.layout.lanes[at].offset_text(entry, state.assumed).pad_start(offset_columns)}"
+  "{code} {wording.offset(state.layout.lanes[at], entry, state.assumed).pad_start(offset_columns)}"
 }
 
 // A row that ends in `link` and an event's name. Names differ at the end, so one that doesn't fit

@@ -5,6 +5,7 @@ import ./catalog
 import ./readings_file
 import ./samples { at, board_from, km_through_rock }
 import ./screens { panel, screen_after }
+import ./layouts
 
 const source = Place { latitude: -31.5, longitude: -72.0 }
 
@@ -29,7 +30,7 @@ fn recorded(
 
 fn located(readings: [Reading]) -> Location? {
   current = Board.new(readings.map(it => Listing { reading: it, event: "A" }))
-  lanes.arrange(current, 1.75).lanes[0].location(Assumptions {})
+  layouts.arrange(current, 1.75).lanes[0].location(Assumptions {})
 }
 
 fn two_stations() -> List<Reading> { [recorded("N", -30.7, -71.6), recorded("S", -32.6, -71.4)] }
@@ -58,7 +59,7 @@ test "a source is found at any depth and in any rock, if those are what's assume
   ])
 
   found =
-    lanes.arrange(current, assumed.ratio).lanes[0].location(assumed) else panic("it has three")
+    layouts.arrange(current, assumed.ratio).lanes[0].location(assumed) else panic("it has three")
   expect found.place.km_to(source) < 1.0 and found.misfit < 0.1
 }
 

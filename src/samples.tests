@@ -1,6 +1,8 @@
 // Readings and boards for the other tests to share.
 import time
 import ./board { Board, Listing }
+import ./lanes { Lane }
+import ./layouts
 import ./loading
 import ./reading { Reading }
 import ./trilaterate { Place }
@@ -122,4 +124,13 @@ pub fn km_through_rock(quake: Place, depth: F64, station: Place) -> F64 {
   haversine =
     ((to - from) / 2.0).sin().powi(2) + from.cos() * to.cos() * (across / 2.0).sin().powi(2)
   (depth * depth + 4.0 * 6371.0 * (6371.0 - depth) * haversine).sqrt()
+}
+
+// A lane whose readings imply these times.
+pub fn lane_of(times: [Int]) -> Lane {
+  stations = List.filled_by(times.size, i => "S{i}")
+  layouts.arrange(
+    board_of(List.filled_by(times.size, i => ("A", stations[i][..], times[i]))),
+    1.75,
+  ).lanes[0]
 }

@@ -9,6 +9,7 @@ import ./bulletin
 import ./loading
 import ./options { Options }
 import ./saving
+import ./wording
 
 // Why a sitting can't start, or can't go on.
 pub data Failure { message: LogLine }
@@ -92,7 +93,7 @@ pub fn save(edit sitting: Sitting, file: cli.File, request: SaveRequest) {
   }
 
   state.mark_saved()
-  state.notice = "Saved {state.layout.value.totals_text()} in {file}."
+  state.notice = "Saved {wording.totals(state.layout.value)} in {file}."
   sitting.seen = Frozen.of(text)
   if request.then_quit { ui.quit() }
 }

@@ -1,6 +1,7 @@
 // Which readings might belong in which lanes.
 import ./assumptions { Assumptions }
-import ./lanes { Entry, Lane, Layout }
+import ./lanes { Entry, Lane }
+import ./layouts { Layout }
 
 spec fn is_near(entry: Entry, lane: Lane, assumed: Assumptions) -> Bool {
   lane.implied_time(entry, assumed) is some(implied)

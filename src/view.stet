@@ -9,6 +9,7 @@ import ./cursor
 import ./keys
 import ./lane_view { bad, clock, good, hint, muted }
 import ./location
+import ./wording
 
 const min_lane_width = 26
 const question = Style { color: :yellow, bold: true, reverse: true }
@@ -51,7 +52,7 @@ pub fn show(edit state: App) -> Request? {
 fn title(state: App) {
   lanes = state.layout.lanes
   var parts: List<Text> = [
-    state.layout.value.totals_text(),
+    wording.totals(state.layout.value),
     "{state.mixed_count} mixed",
     "tolerance {state.assumed.tolerance}s",
   ]
@@ -123,7 +124,7 @@ fn drop_preview(state: App, id: ReadingId) {
   }
 
   fits = lane.agrees_with(entry, state.assumed)
-  verdict = "{lane.offset_text(entry, state.assumed)}, {if fits { "within" } else { "outside" }} the tolerance"
+  verdict = "{wording.offset(lane, entry, state.assumed)}, {if fits { "within" } else { "outside" }} the tolerance"
   ui.label("{carrying}: {verdict}.{clash}", style: if fits { good } else { bad })
 }
 
