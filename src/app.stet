@@ -43,7 +43,7 @@ pub type App {
   future: List<Version> = [],
 }
   // The lanes on the screen are never out of date.
-  claim @layout.value.is_like(layouts.arrange(@board.value, @assumed.ratio))
+  claim @layout.value.is_like(layouts.group_by_event(@board.value, @assumed.ratio))
   claim @layout.value.is_true_to(@board.value, @assumed.ratio)
   claim @mixed_count == @layout.value.mixed_count(@assumed)
   // Every version of the board has the readings that were loaded, so undo can't lose one either.
@@ -56,20 +56,35 @@ pub type App {
     identical(@saved_board, old @saved_board) and @saved_assumed == old @saved_assumed
   }
 
+// The layout to show under these assumptions, and how many of its lanes are mixed. `earlier` is the
+// lanes that were shown before.
+fn checked(
+  take grouped: Frozen<Layout>,
+  assumed: Assumptions,
+  earlier: [Lane] = [],
+) -> (Frozen<Layout>, Size) {
+  claim result.0.value.is_like((old grouped).value)
+  claim result.1 == result.0.value.mixed_count(assumed)
+
+  layout = layouts.with_locations(grouped, assumed, earlier)
+  mixed_count = layout.value.mixed_count(assumed)
+  (layout, mixed_count)
+}
+
 // `recorded` is what the loaded file says was assumed, if it says.
 pub fn App.new(take loaded: Board, assumed: Assumptions, recorded: Assumptions? = none) -> App {
   claim identical(result.board.value, old loaded) and result.assumed == assumed
   claim identical(result.saved_board.value, old loaded)
   claim result.saved_assumed == (recorded else assumed)
 
-  layout = layouts.lay_out(loaded, assumed)
+  (layout, mixed_count) = checked(Frozen.of(layouts.group_by_event(loaded, assumed.ratio)), assumed)
   first = Frozen.of(loaded)
   App {
     board: first,
     assumed,
-    mixed_count: layout.mixed_count(assumed),
-    cursor: cursor.start(layout),
-    layout: Frozen.of(layout),
+    cursor: cursor.start(layout.value),
+    layout,
+    mixed_count,
     saved_board: first,
     saved_assumed: recorded else assumed,
   }
@@ -151,8 +166,8 @@ fn App.event_of(self, lane: Size?) -> EventId? { lane.map(at => @layout.lanes[at
 fn App.show_version(edit self, version: Version) {
   proved require identical(version.board.readings, @board.readings)
 
-  @layout = Frozen.of(layouts.lay_out(version.board.value, @assumed, @layout.lanes))
-  @mixed_count = @layout.value.mixed_count(@assumed)
+  grouped = Frozen.of(layouts.group_by_event(version.board.value, @assumed.ratio))
+  (@layout, @mixed_count) = checked(grouped, @assumed, @layout.lanes)
   @board = version.board
   @cursor = cursor.find(@layout.value, version.selected)
   @mode = :browsing
@@ -382,11 +397,5 @@ pub fn App.merge(edit self, source: Size) {
 pub fn App.change_tolerance(edit self, step: Seconds) {
   @assumed.tolerance = Tolerance.of(@assumed.tolerance + step)
     else return @notice.add("The tolerance can't go any further.")
-
-  // The tolerance decides which readings a location is found from.
-  if @board.value.has_p_only() {
-    @layout = Frozen.of(layouts.lay_out(@board.value, @assumed, @layout.lanes))
-  }
-
-  @mixed_count = @layout.value.mixed_count(@assumed)
+  (@layout, @mixed_count) = checked(copy @layout, @assumed, @layout.lanes)
 }

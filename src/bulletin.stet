@@ -73,9 +73,11 @@ fn add_event(edit text: Text, name: Str, lane: Lane, assumed: Assumptions) {
 pub fn write(current: Board, assumed: Assumptions) -> Text {
   // Every time and location is worked out under the assumptions that the bulletin was given.
   claim before Lane.location(_, used) { used == assumed }
-  claim before layouts.lay_out(arranged, used) { identical(arranged, current) and used == assumed }
+  claim before layouts.group_and_locate(grouped, used) {
+    identical(grouped, current) and used == assumed
+  }
 
-  layout = layouts.lay_out(current, assumed)
+  layout = layouts.group_and_locate(current, assumed)
   var text = "{first_line}\n"
   text.add("Assumed: tolerance {assumed.tolerance} s, P speed {assumed.p_speed} km/s, ")
   text.add("Vp/Vs {assumed.ratio}, depth {assumed.depth} km\n")

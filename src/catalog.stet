@@ -46,10 +46,12 @@ fn cells(name: Str, lane: Lane, assumed: Assumptions) -> List<Text> {
 pub fn write(current: Board, assumed: Assumptions) -> Text {
   // As in a bulletin, everything is worked out from this board, under these assumptions.
   claim before Lane.location(_, used) { used == assumed }
-  claim before layouts.lay_out(arranged, used) { identical(arranged, current) and used == assumed }
+  claim before layouts.group_and_locate(grouped, used) {
+    identical(grouped, current) and used == assumed
+  }
 
   var text = "{first_line}\n"
-  for lane in layouts.lay_out(current, assumed).lanes {
+  for lane in layouts.group_and_locate(current, assumed).lanes {
     row = cells(current.event_names[lane.event], lane, assumed)
     csv.add_exact_row(edit text, row, ',', line_ending: :lf)
   }

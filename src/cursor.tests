@@ -10,7 +10,7 @@ fn three_lanes() -> Layout {
     ("", "Z", 1000),
     ("", "Z", 119_000),
   ])
-  layouts.arrange(current, 1.75)
+  layouts.group_by_event(current, 1.75)
 }
 
 test "the cursor stops at the edges" {
@@ -44,7 +44,7 @@ test "the search for strays skips lanes that agree, and goes round" {
 }
 
 test "with no readings, the cursor stays where it is" {
-  layout = layouts.arrange(board_of([]), 1.75)
+  layout = layouts.group_by_event(board_of([]), 1.75)
   var place = start(layout)
   place.go_right(layout)
   place.go_down(layout, 1)

@@ -2,7 +2,7 @@
 part remembered
 
 import ./assumptions { Assumptions, Tolerance }
-import ./board { Board, EventId, ReadingId }
+import ./board { EventId, ReadingId }
 import ./location { Location }
 import ./reading { Reading }
 

@@ -1,5 +1,5 @@
 import ./board { Board, Listing }
-import ./layouts { lay_out }
+import ./layouts { group_and_locate }
 import ./samples { at, lane_of }
 
 test "a stray doesn't drag the agreed time" {
@@ -21,7 +21,7 @@ test "the tolerance includes its ends" {
 // Each lane that has a time, with its event's name, that time and its location.
 fn times_and_places(listed: [Listing], assumed: Assumptions) -> List<(Text, Moment, Location?)> {
   current = Board.new(listed)
-  lay_out(current, assumed).lanes
+  group_and_locate(current, assumed).lanes
     .filter_map(
       lane => (current.event_names[lane.event], try lane.agreed_time(), lane.location(assumed))
     )

@@ -21,7 +21,7 @@ pub spec fn Layout.is_true_to(self, current: Board, ratio: SpeedRatio) -> Bool {
   }
 }
 
-pub fn arrange(current: Board, ratio: SpeedRatio) -> Layout {
+pub fn group_by_event(current: Board, ratio: SpeedRatio) -> Layout {
   // No reading is left out, and none is anywhere but in its own lane.
   claim every id, home in current.homes {
     if home is none {
@@ -95,16 +95,24 @@ pub spec fn Layout.is_like(self, other: Layout) -> Bool {
     }
 }
 
-// Arranges a board, ready to check P-only readings against every lane. If it has none, a lane's
-// location is only looked for when it's shown. `earlier` is the lanes before the latest change.
-pub fn lay_out(current: Board, assumed: Assumptions, earlier: [Lane] = []) -> Layout {
-  claim result.is_like(arrange(current, assumed.ratio))
-  claim result.is_true_to(current, assumed.ratio)
+fn Layout.has_p_only(self) -> Bool {
+  @lanes.any(lane => lane.full_count < lane.entries.size)
+    or @leftovers.any(entry => not entry.reading.is_full())
+}
 
-  var layout = arrange(current, assumed.ratio)
-  if not current.has_p_only() { return layout }
+// The same layout, with each lane remembering its location, since a P-only reading is checked
+// against every lane. If there's no such reading, a location is only looked for when it's shown,
+// and the layout isn't even copied. `earlier` is the lanes before the latest change.
+pub fn with_locations(
+  take grouped: Frozen<Layout>,
+  assumed: Assumptions,
+  earlier: [Lane] = [],
+) -> Frozen<Layout> {
+  claim result.value.is_like((old grouped).value)
 
-  var positions = Map<EventId, Size>()
+  if not grouped.value.has_p_only() { return grouped }
+
+  var layout = grouped.into_owned(), positions = Map<EventId, Size>()
   for at, lane in earlier { positions[lane.event] = at }
   for edit lane in layout.lanes {
     lane.remember_location(
@@ -113,7 +121,15 @@ pub fn lay_out(current: Board, assumed: Assumptions, earlier: [Lane] = []) -> La
     )
   }
 
-  layout
+  Frozen.of(layout)
+}
+
+// Both steps, for a board that has no earlier lanes to go by.
+pub fn group_and_locate(current: Board, assumed: Assumptions) -> Layout {
+  claim result.is_like(group_by_event(current, assumed.ratio))
+  claim result.is_true_to(current, assumed.ratio)
+
+  with_locations(Frozen.of(group_by_event(current, assumed.ratio)), assumed).into_owned()
 }
 
 // How many lanes have a stray.

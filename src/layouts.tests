@@ -7,7 +7,7 @@ import ./splitting
 test "lanes and leftovers are in time order, and an emptied event has no lane" {
   var current = board_of([("A", "X", 9), ("B", "X", 5), ("C", "X", 7), ("", "X", 8)])
   current.move(2, none)
-  layout = arrange(current, 1.75)
+  layout = group_by_event(current, 1.75)
   expect layout.lanes.map(lane => lane.event) == [1, 0]
   expect layout.leftovers.map(entry => entry.id) == [2, 3]
 }
@@ -16,7 +16,7 @@ test "every reading is in the one lane that the board gives it" (rows: List<(u8,
   events: [Str] = ["", "A", "B", "C"]
   stations: [Str] = ["W", "X", "Y", "Z"]
   current = board_of(rows.map(row => (events[row.0 % 4], stations[row.1 % 4], Int(row.2))))
-  layout = arrange(current, 1.75)
+  layout = group_by_event(current, 1.75)
 
   var seen = List<(Int, EventId?, Moment?)>()
   for entry in layout.leftovers { seen.push((entry.id, none, entry.implied)) }
@@ -29,7 +29,7 @@ test "every reading is in the one lane that the board gives it" (rows: List<(u8,
 }
 
 test "P-only readings follow the full ones, and place only a lane that has no time" {
-  layout = arrange(
+  layout = group_by_event(
     board_of([
       ("A", "W P", 2),
       ("A", "X", 9000),
@@ -68,7 +68,7 @@ test "a lane's location is only reused if it would be found again" {
     event: "A",
   }))
 
-  earlier = lay_out(current, Assumptions { tolerance: each<Tolerance>(1.5, 2.1) })
+  earlier = group_and_locate(current, Assumptions { tolerance: each<Tolerance>(1.5, 2.1) })
 
   if each<Size?>(none, 0, 3, 4) is some(id) { current.move(id, none) }
   assumed = each(
@@ -79,6 +79,7 @@ test "a lane's location is only reused if it would be found again" {
     Assumptions { ratio: 1.8 },
   )
 
-  fresh = arrange(current, assumed.ratio).lanes[0].location(assumed)
-  expect lay_out(current, assumed, earlier.lanes).lanes[0].location(assumed) == fresh
+  grouped = Frozen.of(group_by_event(current, assumed.ratio))
+  fresh = grouped.lanes[0].location(assumed)
+  expect with_locations(grouped, assumed, earlier.lanes).lanes[0].location(assumed) == fresh
 }

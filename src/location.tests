@@ -30,7 +30,7 @@ fn recorded(
 
 fn located(readings: [Reading]) -> Location? {
   current = Board.new(readings.map(it => Listing { reading: it, event: "A" }))
-  layouts.arrange(current, 1.75).lanes[0].location(Assumptions {})
+  layouts.group_by_event(current, 1.75).lanes[0].location(Assumptions {})
 }
 
 fn two_stations() -> List<Reading> { [recorded("N", -30.7, -71.6), recorded("S", -32.6, -71.4)] }
@@ -58,8 +58,8 @@ test "a source is found at any depth and in any rock, if those are what's assume
     Listing { reading: recorded("E", -31.4, -70.3, assumed: assumed), event: "A" },
   ])
 
-  found =
-    layouts.arrange(current, assumed.ratio).lanes[0].location(assumed) else panic("it has three")
+  found = layouts.group_by_event(current, assumed.ratio).lanes[0].location(assumed)
+    else panic("it has three")
   expect found.place.km_to(source) < 1.0 and found.misfit < 0.1
 }
 

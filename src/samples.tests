@@ -129,7 +129,7 @@ pub fn km_through_rock(quake: Place, depth: F64, station: Place) -> F64 {
 // A lane whose readings imply these times.
 pub fn lane_of(times: [Int]) -> Lane {
   stations = List.filled_by(times.size, i => "S{i}")
-  layouts.arrange(
+  layouts.group_by_event(
     board_of(List.filled_by(times.size, i => ("A", stations[i][..], times[i]))),
     1.75,
   ).lanes[0]

@@ -1,5 +1,5 @@
 import ./board { Board, Listing }
-import ./layouts { arrange }
+import ./layouts { group_by_event }
 import ./reading { Reading }
 import ./samples { lane_of }
 
@@ -22,12 +22,15 @@ test "in a cut, a P-only reading stays unless it agrees with the new lane, and m
   })
 
   probe = Reading { ..line_up[1], station: "P", s_time: none }
-  alone = arrange(samples.board_in_a_line(), 1.75).lanes[0]
+  alone = group_by_event(samples.board_in_a_line(), 1.75).lanes[0]
   error = alone.offset(Entry { id: 0, reading: probe, implied: none }, Assumptions {})
     else panic("it's located")
   us = each(-500_001, -500_000, 500_000, 500_001, 2_500_000, 2_500_001)
   readings = first + second + [Reading { ..probe, p_time: probe.p_time - error + 1us * us }]
-  lane = arrange(Board.new(readings.map(it => Listing { reading: it, event: "A" })), 1.75).lanes[0]
+  lane = group_by_event(
+    Board.new(readings.map(it => Listing { reading: it, event: "A" })),
+    1.75,
+  ).lanes[0]
 
   leaving = leaving_at(lane, first.size, Assumptions {})
   expect leaving.count(entry => entry.reading.is_full()) == 3

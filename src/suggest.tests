@@ -1,7 +1,7 @@
 import ./assumptions { Tolerance }
 import ./samples { board_of }
 
-fn layout_of(rows: [(Str, Str, Int)]) -> Layout { layouts.arrange(board_of(rows), 1.75) }
+fn layout_of(rows: [(Str, Str, Int)]) -> Layout { layouts.group_by_event(board_of(rows), 1.75) }
 
 fn stations_suggested(layout: Layout, lane: Size, tolerance: Tolerance) -> Text {
   readings_for(layout.lanes[lane], layout, Assumptions { tolerance })
