@@ -5,7 +5,7 @@ import ./assumptions { Assumptions, Depth, Speed, Tolerance }
 import ./board { Board, Listing }
 import ./lanes { Entry, Lane }
 import ./listings { BadLine }
-import ./location
+import ./location { Outcome }
 import ./reading { Reading, SpeedRatio }
 import ./wording
 import ./layouts
@@ -44,11 +44,14 @@ fn add_table(edit text: Text, rows: [List<Text>]) {
   for line in unicode.format_table(rows, []).lines() { text.add("  {line}\n") }
 }
 
-fn location_text(lane: Lane, assumed: Assumptions) -> Text {
-  found = lane.location(assumed)
-    else return "none, as fewer than three {location.shortage(lane.full(), assumed).name} agree"
-  rival = if found.rival is some(place) { " or {location.place_text(place)}" } else { "" }
-  "{location.place_text(found.place)}{rival}, misfit {found.misfit.to_fixed(1)} km"
+fn location_text(outcome: Outcome) -> Text {
+  match outcome {
+    :located(found) => {
+      second = found.rival.map(place => " or {location.place_text(place)}") else ""
+      "{location.place_text(found.place)}{second}, misfit {found.misfit.to_fixed(1)} km"
+    }
+    :too_few(shortage) => "none, as fewer than three {shortage.name} agree"
+  }
 }
 
 fn add_event(edit text: Text, name: Str, lane: Lane, assumed: Assumptions) {
@@ -56,7 +59,7 @@ fn add_event(edit text: Text, name: Str, lane: Lane, assumed: Assumptions) {
   text.add("\nEvent {name}\n")
   text.add("  Began: {lane.agreed_time().map(began => time.format_ms(began)) else "unknown"}\n")
   text.add("  Stations: {lane.entries.size}, of which {strays} outside the tolerance\n")
-  text.add("  Location: {location_text(lane, assumed)}\n")
+  text.add("  Location: {location_text(lane.locate(assumed))}\n")
 
   var rows: List<List<Text>> = [headings + ["offset"]]
   for entry in lane.entries {
@@ -72,7 +75,7 @@ fn add_event(edit text: Text, name: Str, lane: Lane, assumed: Assumptions) {
 
 pub fn write(current: Board, assumed: Assumptions) -> Text {
   // Every time and location is worked out under the assumptions that the bulletin was given.
-  claim before Lane.location(_, used) { used == assumed }
+  claim before Lane.locate(_, used) { used == assumed }
   claim before layouts.group_and_locate(grouped, used) {
     identical(grouped, current) and used == assumed
   }

@@ -45,7 +45,7 @@ fn cells(name: Str, lane: Lane, assumed: Assumptions) -> List<Text> {
 
 pub fn write(current: Board, assumed: Assumptions) -> Text {
   // As in a bulletin, everything is worked out from this board, under these assumptions.
-  claim before Lane.location(_, used) { used == assumed }
+  claim before Lane.locate(_, used) { used == assumed }
   claim before layouts.group_and_locate(grouped, used) {
     identical(grouped, current) and used == assumed
   }

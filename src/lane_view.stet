@@ -6,7 +6,7 @@ import extra/tui { Frame, Style }
 import ./app { App }
 import ./cursor
 import ./lanes { Entry, Lane }
-import ./location { Location, Shortage }
+import ./location { Outcome }
 import ./reading { Reading }
 import ./wording
 
@@ -46,9 +46,8 @@ pub fn leftovers(state: App) {
 
 pub fn event(state: App, at: Size) {
   // The location that's shown is this lane's, under the assumptions that are in force.
-  claim before whereabouts(found, _) {
-    at < state.layout.lanes.size
-      and identical(found, state.layout.lanes[at].location(state.assumed))
+  claim before whereabouts(found) {
+    at < state.layout.lanes.size and identical(found, state.layout.lanes[at].locate(state.assumed))
   }
 
   lane = state.layout.lanes[at]
@@ -62,7 +61,7 @@ pub fn event(state: App, at: Size) {
         heading = lane.agreed_time().map(began => "{clock(began)}  {time.date(began)}")
         ui.label(heading else "No time without S", style: Style { bold: true })
         verdict(state, lane)
-        whereabouts(lane.location(state.assumed), location.shortage(lane.full(), state.assumed))
+        whereabouts(lane.locate(state.assumed))
         ui.canvas(height: :fixed(1), (edit frame) => draw_spread(edit frame, state, at))
         rows(state, at, if state.cursor.lane == at { state.cursor.row } else { 0 })
         suggestions(state, at, columns - border_columns)
@@ -89,16 +88,17 @@ fn verdict(state: App, lane: Lane) {
 }
 
 // Always three rows, so that the lanes line up.
-fn whereabouts(located: Location?, shortage: Shortage) {
-  ui.column(height: :fixed(3), () => {
-    found = located else {
-      ui.label("No location until", style: muted)
-      return ui.label("3 {shortage.name} agree", style: muted)
+fn whereabouts(outcome: Outcome) {
+  ui.column(height: :fixed(3), () => match outcome {
+    :located(found) => {
+      ui.label(location.place_text(found.place))
+      if found.rival is some(place) { ui.label("or {location.place_text(place)}", style: hint) }
+      ui.label("misfit {found.misfit.to_fixed(1)} km", style: muted)
     }
-
-    ui.label(location.place_text(found.place))
-    if found.rival is some(place) { ui.label("or {location.place_text(place)}", style: hint) }
-    ui.label("misfit {found.misfit.to_fixed(1)} km", style: muted)
+    :too_few(shortage) => {
+      ui.label("No location until", style: muted)
+      ui.label("3 {shortage.name} agree", style: muted)
+    }
   })
 }
 

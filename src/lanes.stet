@@ -3,7 +3,7 @@ part remembered
 
 import ./assumptions { Assumptions, Tolerance }
 import ./board { EventId, ReadingId }
-import ./location { Location }
+import ./location { Location, Outcome }
 import ./reading { Reading }
 
 // `implied` is the time that the reading implies by itself, which a P-only one doesn't.

@@ -24,6 +24,15 @@ pub type Location {
 // What a lane with no location has fewer than three of that agree.
 pub type Shortage = stations | sites
 
+pub type Outcome = located(Location) | too_few(Shortage)
+
+// What a lane is located from, or else why it can't be.
+type Basis = ranges(List<Range>) | too_few(Shortage)
+
+pub fn Outcome.location(self) -> Location? {
+  if self is :located(found) { found } else { none }
+}
+
 pub fn station_of(measured: Reading) -> Place {
   Place { latitude: measured.latitude, longitude: measured.longitude }
 }
@@ -75,15 +84,8 @@ pub spec fn has_three_agreeing(full: [Entry], assumed: Assumptions) -> Bool {
     and has_three_sites(full, entry => entry.implies_about(began, assumed.tolerance))
 }
 
-fn spans_three_stations(entries: [Entry]) -> Bool {
-  claim result == has_three_stations(entries, _ => true)
-
-  first = entries.first() else return false
-  second = entries.first_where(it => it.reading.station != first.reading.station) else return false
-  entries.any(
-    it => it.reading.station != first.reading.station
-      and it.reading.station != second.reading.station
-  )
+fn is_same_station(first: Entry, second: Entry) -> Bool {
+  first.reading.station == second.reading.station
 }
 
 // Each sensor at a site can have its own code.
@@ -92,12 +94,11 @@ fn is_same_site(first: Entry, second: Entry) -> Bool {
     and first.reading.longitude == second.reading.longitude
 }
 
-fn spans_three_sites(entries: [Entry]) -> Bool {
-  claim result == has_three_sites(entries, _ => true)
-
+// True if there are three entries of which no two are the same.
+fn spans_three(entries: [Entry], is_same: fn(Entry, Entry) -> Bool) -> Bool {
   first = entries.first() else return false
-  second = entries.first_where(it => not is_same_site(it, first)) else return false
-  entries.any(it => not is_same_site(it, first) and not is_same_site(it, second))
+  second = entries.first_where(it => not is_same(it, first)) else return false
+  entries.any(it => not is_same(it, first) and not is_same(it, second))
 }
 
 spec fn is_range_of(range: Range, entry: Entry, assumed: Assumptions) -> Bool {
@@ -119,28 +120,34 @@ fn rivals(other: Fit, best: Fit) -> Bool {
     and other.misfit <= 1.5 * best.misfit + 2.0
 }
 
-// What a lane is located from, given its full readings. Strays are left out, since they're probably
-// from another earthquake.
-fn ranges_of(full: [Entry], assumed: Assumptions) -> List<Range>? {
-  claim (result is not none) == has_three_agreeing(full, assumed)
-  claim if result is some(ranges) {
+// `full` is a lane's full readings. Strays are left out, since they're probably from another
+// earthquake.
+fn basis(full: [Entry], assumed: Assumptions) -> Basis {
+  claim (result is :ranges(_)) == has_three_agreeing(full, assumed)
+  claim if result is :ranges(ranges) {
     not ranges.is_empty()
       and every range in ranges { is_from_one_that_agrees(range, full, assumed) }
   }
 
-  began = try lanes.middle_time(full)
-  agreeing = full.filter(entry => entry.implies_about(began, assumed.tolerance))
-  if not spans_three_stations(agreeing) or not spans_three_sites(agreeing) { return none }
+  // It's short of stations just when fewer than three agree. Otherwise it can only lack sites.
+  claim (result is not :too_few(:stations))
+    == (lanes.middle_time(full) is some(began)
+      and has_three_stations(full, entry => entry.implies_about(began, assumed.tolerance)))
 
-  agreeing.map(entry => Range {
+  began = lanes.middle_time(full) else return :too_few(:stations)
+  agreeing = full.filter(entry => entry.implies_about(began, assumed.tolerance))
+  if not spans_three(agreeing, is_same_station) { return :too_few(:stations) }
+  if not spans_three(agreeing, is_same_site) { return :too_few(:sites) }
+
+  :ranges(agreeing.map(entry => Range {
     station: station_of(entry.reading),
     km: distance(entry.reading, entry.time(), assumed),
-  })
+  }))
 }
 
-pub fn locate(full: [Entry], assumed: Assumptions) -> Location? {
+pub fn locate(full: [Entry], assumed: Assumptions) -> Outcome {
   // There's a location just when three stations, at three sites, agree with the lane's time.
-  claim (result is not none) == has_three_agreeing(full, assumed)
+  claim (result is :located(_)) == has_three_agreeing(full, assumed)
 
   // The search is at the assumed depth, and every range in it is from a reading that agrees.
   claim before trilaterate.fits(ranges, depth) {
@@ -148,14 +155,10 @@ pub fn locate(full: [Entry], assumed: Assumptions) -> Location? {
       and every range in ranges { is_from_one_that_agrees(range, full, assumed) }
   }
 
-  best_fit(try ranges_of(full, assumed), assumed.depth)
-}
-
-// Why these full readings give no location.
-pub fn shortage(full: [Entry], assumed: Assumptions) -> Shortage {
-  began = lanes.middle_time(full) else return :stations
-  agreeing_count = full.count(entry => entry.implies_about(began, assumed.tolerance))
-  if agreeing_count < 3 { :stations } else { :sites }
+  match basis(full, assumed) {
+    :ranges(ranges) => :located(best_fit(ranges, assumed.depth))
+    :too_few(shortage) => :too_few(shortage)
+  }
 }
 
 // This is much quicker than locating either.
@@ -169,8 +172,8 @@ pub fn is_located_alike(
     identical(locate(first, first_assumed), locate(second, second_assumed))
   }
 
-  ours = ranges_of(first, first_assumed) else return false
-  theirs = ranges_of(second, second_assumed) else return false
+  :ranges(ours) = basis(first, first_assumed) else return false
+  :ranges(theirs) = basis(second, second_assumed) else return false
   if first_assumed.depth != second_assumed.depth or ours.size != theirs.size { return false }
 
   for at, range in ours {

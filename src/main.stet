@@ -50,7 +50,7 @@ claim never uses suggest.lane_for except [App.suggested_lane]
 
 // The same goes for every location, on the screen or in a file, and each is a lane's own.
 claim never uses location.place_text except [lane_view.event, bulletin.write]
-claim never uses location.locate except [Lane.location]
+claim never uses location.locate except [Lane.locate]
 
 // This long after a signal such as SIGTERM, the program is killed even if her work isn't kept yet.
 // So it's only for a program that's stuck.
