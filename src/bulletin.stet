@@ -47,7 +47,7 @@ fn add_table(edit text: Text, rows: [List<Text>]) {
 fn location_text(outcome: Outcome) -> Text {
   match outcome {
     :located(found) => {
-      second = found.rival.map(place => " or {location.place_text(place)}") else ""
+      second = found.second_place.map(place => " or {location.place_text(place)}") else ""
       "{location.place_text(found.place)}{second}, misfit {found.misfit.to_fixed(1)} km"
     }
     :too_few(shortage) => "none, as fewer than three {shortage.name} agree"

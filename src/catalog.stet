@@ -8,6 +8,7 @@ import ./location
 import ./trilaterate { Place }
 import ./layouts
 
+// The columns that begin with "other" have the second place.
 const first_line =
   "event,began,latitude,longitude,misfit_km,other_latitude,other_longitude,stations,strays"
 
@@ -29,15 +30,15 @@ fn cells(name: Str, lane: Lane, assumed: Assumptions) -> List<Text> {
 
   found = lane.location(assumed)
   (latitude, longitude) = place_cells(found?.place)
-  (other_latitude, other_longitude) = place_cells(found?.rival)
+  (second_latitude, second_longitude) = place_cells(found?.second_place)
   [
     Text(name),
     lane.agreed_time().map(began => time.format_ms(began)) else "",
     latitude,
     longitude,
     found?.misfit.to_fixed(1) else "",
-    other_latitude,
-    other_longitude,
+    second_latitude,
+    second_longitude,
     "{lane.entries.size}",
     "{lane.stray_count(assumed)}",
   ]

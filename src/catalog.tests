@@ -37,12 +37,12 @@ fn copied_from(lines: [Str]) -> List<Text> {
   place: List<Text> = match lines[3].words().list() {
     ["Location:", "none,", ..] => ["", "", "", "", ""]
     ["Location:", north, east, "misfit", km, "km"] => [signed(north), signed(east), km, "", ""]
-    ["Location:", north, east, "or", other_north, other_east, "misfit", km, "km"] => [
+    ["Location:", north, east, "or", second_north, second_east, "misfit", km, "km"] => [
       signed(north),
       signed(east),
       km,
-      signed(other_north),
-      signed(other_east),
+      signed(second_north),
+      signed(second_east),
     ]
     else => panic("no location")
   }

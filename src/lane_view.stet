@@ -92,7 +92,10 @@ fn whereabouts(outcome: Outcome) {
   ui.column(height: :fixed(3), () => match outcome {
     :located(found) => {
       ui.label(location.place_text(found.place))
-      if found.rival is some(place) { ui.label("or {location.place_text(place)}", style: hint) }
+      if found.second_place is some(place) {
+        ui.label("or {location.place_text(place)}", style: hint)
+      }
+
       ui.label("misfit {found.misfit.to_fixed(1)} km", style: muted)
     }
     :too_few(shortage) => {

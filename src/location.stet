@@ -5,8 +5,13 @@ import ./lanes { Entry, micros_apart }
 import ./reading { Reading }
 import ./trilaterate { Fit, Place, Range }
 
-// Two fits that are closer than this, in km, are one rough place.
-const same_place = 20.0
+// Two fits that are no further apart than this are one rough place.
+const same_place_km = 20.0
+
+// A second place fits about as well as the best: its misfit is at most this many times the best's,
+// plus a margin.
+const second_misfit_ratio = 1.5
+const second_misfit_margin_km = 2.0
 
 // In km. No straight path through the Earth is this long.
 const max_path = 13_000
@@ -18,7 +23,7 @@ pub type Location {
   pub readonly misfit: F64,
   // Another place that fits about as well. Stations that are nearly in a line, as Chile's are,
   // can't tell one side of that line from the other.
-  pub readonly rival: Place?,
+  pub readonly second_place: Place?,
 }
 
 // What a lane with no location has fewer than three of that agree.
@@ -114,10 +119,10 @@ spec fn is_from_one_that_agrees(range: Range, full: [Entry], assumed: Assumption
   }
 }
 
-fn rivals(other: Fit, best: Fit) -> Bool {
-  other.is_local_best
-    and other.place.km_to(best.place) > same_place
-    and other.misfit <= 1.5 * best.misfit + 2.0
+fn can_be_second_place(fit: Fit, best: Fit) -> Bool {
+  fit.is_local_best
+    and fit.place.km_to(best.place) > same_place_km
+    and fit.misfit <= second_misfit_ratio * best.misfit + second_misfit_margin_km
 }
 
 // `full` is a lane's full readings. Strays are left out, since they're probably from another
@@ -197,7 +202,7 @@ fn best_fit(ranges: [Range], depth: Depth) -> Location {
   Location {
     place: best.place,
     misfit: best.misfit,
-    rival: fits.first_where(other => rivals(other, best))?.place,
+    second_place: fits.first_where(fit => can_be_second_place(fit, best))?.place,
   }
 }
 
@@ -227,14 +232,14 @@ pub fn Location.implied_time(
 
   // It's from a place that the lane shows, and neither place would bring it nearer.
   claim result == implied_from(@place, measured, assumed)
-    or @rival is some(other) and result == implied_from(other, measured, assumed)
+    or @second_place is some(second) and result == implied_from(second, measured, assumed)
   claim micros_apart(result, began) <= micros_apart(implied_from(@place, measured, assumed), began)
-  claim if @rival is some(other) {
-    micros_apart(result, began) <= micros_apart(implied_from(other, measured, assumed), began)
+  claim if @second_place is some(second) {
+    micros_apart(result, began) <= micros_apart(implied_from(second, measured, assumed), began)
   }
 
   first = implied_from(@place, measured, assumed)
-  second = implied_from(@rival else return first, measured, assumed)
+  second = implied_from(@second_place else return first, measured, assumed)
   if (second - began).micros().abs() < (first - began).micros().abs() { second } else { first }
 }
 

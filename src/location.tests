@@ -43,7 +43,9 @@ fn bulletin_of(readings: Str) -> Text { bulletin.write(board_from(readings), Ass
 
 test "three stations give a location, and two don't" {
   found = located(two_stations() + [recorded("E", -31.4, -70.3)]) else panic("it has three")
-  expect place_text(found.place) == "31.50S 72.00W" and found.misfit < 0.5 and found.rival is none
+  expect place_text(found.place) == "31.50S 72.00W"
+    and found.misfit < 0.5
+    and found.second_place is none
   expect located(two_stations()) is none
   expect located(two_stations()[..1]) is none
 }
@@ -68,7 +70,7 @@ test "a P wave implies when it left the source, from anywhere on Earth and in an
   latitude: reading.Latitude,
   longitude: reading.Longitude,
 ) {
-  found = Location { place: source, misfit: 0.0, rival: none }
+  found = Location { place: source, misfit: 0.0, second_place: none }
   measured = Reading {
     ..recorded("X", latitude, longitude, assumed: Assumptions { ..assumed, ratio: 1.2 }),
     s_time: none,
@@ -94,8 +96,9 @@ test "stations in a line give both sides of it" {
     recorded("B", -31.5, -71.0),
     recorded("C", -33.0, -71.0),
   ]) else panic("it has three")
-  rival = found.rival else panic("either side fits")
-  expect [place_text(found.place), place_text(rival)].sorted() == ["31.50S 70.00W", "31.50S 72.00W"]
+  second_place = found.second_place else panic("either side fits")
+  expect [place_text(found.place), place_text(second_place)].sorted()
+    == ["31.50S 70.00W", "31.50S 72.00W"]
 }
 
 test "stations are one site just when their coordinates are equal as numbers" {
@@ -134,13 +137,13 @@ test "the misfit is the root mean square of the errors in the distances" {
   expect (found.misfit - ((12.0 * 12.0 + 2.0 * 5.5 * 5.5) / 3.0).sqrt()).abs() < 0.01
 }
 
-test "a rival is another place, whose misfit is at most half as large again, plus 2 km" {
+test "a second place is a separate place, whose misfit is at most half as large again, plus 2 km" {
   best = Fit { place: source, misfit: 4.0, is_local_best: true }
   (near, far) = (Place { ..source, latitude: -31.67 }, Place { ..source, latitude: -31.69 })
-  expect rivals(Fit { place: far, misfit: 8.0, is_local_best: true }, best)
-  expect not rivals(Fit { place: far, misfit: 8.1, is_local_best: true }, best)
-  expect not rivals(Fit { place: far, misfit: 4.0, is_local_best: false }, best)
-  expect not rivals(Fit { place: near, misfit: 4.0, is_local_best: true }, best)
+  expect can_be_second_place(Fit { place: far, misfit: 8.0, is_local_best: true }, best)
+  expect not can_be_second_place(Fit { place: far, misfit: 8.1, is_local_best: true }, best)
+  expect not can_be_second_place(Fit { place: far, misfit: 4.0, is_local_best: false }, best)
+  expect not can_be_second_place(Fit { place: near, misfit: 4.0, is_local_best: true }, best)
 }
 
 expect place_text(Place { latitude: 38.3, longitude: 142.369 }) == "38.30N 142.37E"
@@ -313,7 +316,7 @@ test "a second place fits better than the places around it, however the stations
       depth = 5.0 + 115.0 * rng.float()
       ranges = ranges_to(edit rng, stations, quake, depth, noise)
       found = best_fit(ranges, 25)
-      second = found.rival else continue
+      second = found.second_place else continue
       expect misfit_at(second, ranges) < least_misfit_around(second, 0.1, ranges)
       expect misfit_at(second, ranges) <= 1.5 * misfit_at(found.place, ranges) + 2.0
       expect km_through_rock(second, 0.0, found.place) > 20.0
@@ -357,7 +360,7 @@ test "no place on a grid beats the first, or has a better right to be the second
       misfit = misfit_at(hollow, ranges)
       expect found.misfit <= misfit + 1e-6
       if km_through_rock(hollow, 0.0, found.place) > 26.0 and misfit <= 1.5 * found.misfit + 2.0 {
-        expect found.rival is some(second) and misfit_at(second, ranges) <= misfit + 1e-6
+        expect found.second_place is some(second) and misfit_at(second, ranges) <= misfit + 1e-6
       }
     }
   }
@@ -374,7 +377,7 @@ test "a second place is found even three times as far out as the nearest station
     (-31.0867, -70.1356, 167.66),
   ].map(((latitude, longitude, km)) => Range { station: Place { latitude, longitude }, km })
 
-  second = best_fit(ranges, 25).rival else panic("there's a hollow to the northeast")
+  second = best_fit(ranges, 25).second_place else panic("there's a hollow to the northeast")
   expect second.km_to(Place { latitude: -30.6, longitude: -70.0 }) < 5.0
 }
 
@@ -392,5 +395,5 @@ test "where a whole circle fits alike, no place on it is a second place" (drawn:
     km: F64(distances[at]),
   })
 
-  expect best_fit(ranges, 25).rival is none
+  expect best_fit(ranges, 25).second_place is none
 }

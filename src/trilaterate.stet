@@ -6,6 +6,21 @@ const earth_radius = 6371.0
 // Searches start in this many directions from the nearest station, on each ring around it.
 const direction_count = 8
 
+// The first ring is at least this far out, since right under a station no direction is around it.
+const min_ring_km = 1.0
+
+// The worse that even the best place fits, the further outside the first ring another hollow can
+// lie. So wider rings are searched unless that ring's radius is at least this many times the best
+// misfit. Then they'd find much the same, and only slow the keys down.
+const radius_per_good_misfit = 20.0
+
+// Each lies this many of those misfits outside the first ring. They're turned so that no two rings
+// have a start in the same direction.
+table WiderRing | misfits_out: F64 | turn: F64 {
+  middle        | 2.0              | 1.0 / 3.0
+  outer         | 4.0              | 2.0 / 3.0
+}
+
 // A search has arrived once it's this near the bottom of a hollow, in km. It gives up after this
 // many steps.
 const near_enough = 0.001
@@ -233,16 +248,13 @@ pub fn fits(ranges: [Range], depth: F64) -> List<Fit> {
     north,
   }
 
-  // Right under the hub, no direction is around it.
-  km = max(nearest.km, 1.0)
+  km = max(nearest.km, min_ring_km)
   var found = terrain.descend_from_ring(km, turn: 0.0)
-
-  // The worse that even the best place fits, the further outside that ring another hollow can lie.
-  // If it fits well, wider rings would be much the same, and only slow the keys down.
   misfit = found.min_by(fit => fit.misfit)?.misfit else panic("there's a start")
-  if misfit > km / 20.0 {
-    found.append(terrain.descend_from_ring(km + 2.0 * misfit, turn: 1.0 / 3.0))
-    found.append(terrain.descend_from_ring(km + 4.0 * misfit, turn: 2.0 / 3.0))
+  if misfit > km / radius_per_good_misfit {
+    for ring in WiderRing.all {
+      found.append(terrain.descend_from_ring(km + ring.misfits_out * misfit, ring.turn))
+    }
   }
 
   // The two sides of a line of stations fit alike, to a millimetre, and then the western is first.
