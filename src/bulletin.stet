@@ -124,21 +124,37 @@ fn parse_assumptions(line: Str) -> Assumptions? {
   }
 }
 
-// True if the line has only what `write` works out afresh, so that skipping it loses nothing.
-fn is_worked_out(words: [Str]) -> Bool {
-  match words {
-    []
-      | ["Totals:", _, "event," | "events,", _, "leftover" | "leftovers"]  // in older bulletins
-      | ["Began:", _]
-      | ["Stations:", _, "of", "which", _, "outside", "the", "tolerance"]
-      | ["Location:", "none,", "as", "fewer", "than", "three", "stations" | "sites", "agree"]
-      | ["Location:", _, _, "misfit", _, "km"]
-      | ["Location:", _, _, "or", _, _, "misfit", _, "km"] => true
-    else => words.join(" ").trim_suffix(" offset") == headings.join(" ")
+// For a line that `write` works out afresh. Skipping it loses nothing if it has just its own words.
+fn check_wording(is_usual: Bool, line: Int) {
+  if not is_usual {
+    fail BadLine { line, reason: "words have been added to this line, or taken from it" }
   }
 }
 
-// The same, for what follows a reading in its row.
+// Takes the words after "Totals:", and returns the count of readings that comes first in them. An
+// older bulletin has only the rest.
+fn parse_totals(words: [Str], line: Int) -> Int? {
+  has_count = words is [_, "reading," | "readings,", ..]
+  rest = if has_count { words[2..] } else { words }
+  check_wording(rest is [_, "event," | "events,", _, "leftover" | "leftovers"], line)
+  if not has_count { return none }
+
+  words[0].replace(",", "").parse_digits(10)
+    else fail BadLine { line, reason: "the count of readings isn't a number" }
+}
+
+// True for the words of a `location_text`.
+fn is_location(words: [Str]) -> Bool {
+  words is ["none,", "as", "fewer", "than", "three", "stations" | "sites", "agree"]
+    | [_, _, "misfit", _, "km"]
+    | [_, _, "or", _, _, "misfit", _, "km"]
+}
+
+fn is_heading_row(words: [Str]) -> Bool {
+  words.join(" ").trim_suffix(" offset") == headings.join(" ")
+}
+
+// True if all that follows a reading in its row is what `write` works out afresh.
 fn is_worked_out_ending(words: [Str], measured: Reading) -> Bool {
   match words {
     [] => true
@@ -165,29 +181,20 @@ pub fn parse(text: Str) -> Contents {
   for index in 2..lines.size - 1 {
     line = index + 1
     words = lines[index].words().list()
-    if is_worked_out(words) { continue }
-
     match words {
+      [] => {}
+      ["Totals:", ..] => {
+        count = parse_totals(words[1..], line)
+        saved_count = saved_count else count
+      }
       ["Event", _, ..] =>
         event = listings.event_name(lines[index].trim().trim_prefix("Event"), line)
       ["Leftovers"] => event = none
-      [
-        "Totals:",
-        digits,
-        "reading," | "readings,",
-        _,
-        "event," | "events,",
-        _,
-        "leftover" | "leftovers",
-      ] => {
-        count = digits.replace(",", "").parse_digits(10)
-          else fail BadLine { line, reason: "the count of readings isn't a number" }
-        saved_count = saved_count else count
-      }
-      ["Totals:" | "Began:" | "Stations:" | "Location:" | "station", ..] => fail BadLine {
-        line,
-        reason: "words have been added to this line, or taken from it",
-      }
+      ["Began:", ..] => check_wording(words.size == 2, line)
+      ["Stations:", ..] =>
+        check_wording(words[1..] is [_, "of", "which", _, "outside", "the", "tolerance"], line)
+      ["Location:", ..] => check_wording(is_location(words[1..]), line)
+      ["station", ..] => check_wording(is_heading_row(words), line)
       [station, latitude, longitude, p_time, s_time, ..] => {
         given: Str? = if s_time == no_s_time { none } else { s_time }
         parsed = reading.parse(station, latitude, longitude, p_time, given) catch flaw {
