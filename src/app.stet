@@ -163,6 +163,14 @@ pub fn App.selected(self) -> read Entry? { @cursor.entry(@layout.value) }
 
 fn App.event_of(self, lane: Size?) -> EventId? { lane.map(at => @layout.lanes[at].event) }
 
+// The cursor's lane. In the leftovers there's none, and she's told to go to one.
+fn App.lane_to_act_on(edit self) -> Size? {
+  claim @is_same_but_for_notice(old self)
+
+  if @cursor.lane is none { @notice.add("Go to an event's lane first.") }
+  @cursor.lane
+}
+
 fn App.show_version(edit self, version: Version) {
   proved require identical(version.board.readings, @board.readings)
 
@@ -280,7 +288,7 @@ pub fn App.accept_suggestion(edit self) {
 pub fn App.grab_suggestion(edit self) {
   claim @moved_within_tolerance(old self)
 
-  at = @cursor.lane else return @notice.add("Go to an event's lane first.")
+  at = @lane_to_act_on() else return
   found = @suggested_readings(at)
   best = found.first() else return @notice.add("No reading is suggested for this lane.")
   @move(best.id, at, best.id)
@@ -329,7 +337,7 @@ fn App.split_at(edit self, at: Size, row: Size) {
 }
 
 pub fn App.split_at_widest_gap(edit self) {
-  at = @cursor.lane else return @notice.add("Go to an event's lane first.")
+  at = @lane_to_act_on() else return
   if @layout.lanes[at].entries.size == 1 { return @notice.add("One reading can't be split.") }
 
   row = splitting.row_after_widest_gap(@layout.lanes[at])
@@ -338,7 +346,7 @@ pub fn App.split_at_widest_gap(edit self) {
 }
 
 pub fn App.split_at_cursor(edit self) {
-  at = @cursor.lane else return @notice.add("Go to an event's lane first.")
+  at = @lane_to_act_on() else return
   if @cursor.row == 0 {
     return @notice.add("The cut goes above the cursor, so move down first.")
   }
@@ -347,7 +355,7 @@ pub fn App.split_at_cursor(edit self) {
 }
 
 pub fn App.pick_up_lane(edit self) {
-  at = @cursor.lane else return @notice.add("Go to an event's lane first.")
+  at = @lane_to_act_on() else return
   @mode = :merging(at)
 }
 
@@ -358,14 +366,12 @@ pub fn App.merged(self, source: Size) -> (Board, Size) {
 
   claim identical(result.0.readings, @board.readings)
 
-  lane = @layout.lanes[source]
+  event = @layout.lanes[source].event
   var changed = copy @board.value
   if @event_of(@cursor.lane) is some(target) {
-    changed.merge(lane.event, target)
+    changed.merge(event, target)
   } else {
-    for entry in lane.entries {
-      changed.move(entry.id, none) catch _ { panic("leftovers take anything") }
-    }
+    changed.merge_into_leftovers(event)
   }
 
   // Some may be the other lane's, whose P-only readings give way to full ones.

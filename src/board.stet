@@ -254,6 +254,19 @@ pub fn Board.merge(edit self, source: EventId, target: EventId) {
   })
 }
 
+// Every reading of the event becomes a leftover.
+pub fn Board.merge_into_leftovers(edit self, event: EventId) {
+  claim identical(@readings, old @readings)
+  claim every id in 0..@homes.size {
+    was = (old @homes)[id]
+    @homes[id] == if was == some(event) { none } else { was }
+  }
+
+  for id in 0..@homes.size {
+    if @homes[id] == some(event) { @homes[id] = none }
+  }
+}
+
 spec fn Board.has_station(self, event: EventId, station: Text, is_full: Bool) -> Bool {
   any id in 0..@homes.size {
     @homes[id] == some(event)

@@ -42,6 +42,12 @@ test "in a merge, the target keeps its own reading from a shared station" {
   expect home_names(board) == "A A - A -"
 }
 
+test "a merge into the leftovers takes all of one event, and nothing else" {
+  var board = two_events()
+  board.merge_into_leftovers(0)
+  expect home_names(board) == "- - B B -"
+}
+
 test "a station's first full reading stays in its event, wherever the P-only ones are listed" {
   (stations, homes): (List<Text>, Str) = each(
     (["X P", "X"], "- A"),
