@@ -3,7 +3,7 @@ import ./assumptions { Assumptions, Seconds, Tolerance }
 import ./board { Board, EventId, ReadingId }
 import ./cursor { Cursor }
 import ./lanes { Entry, Lane }
-import ./layouts { Layout }
+import ./layouts { Earlier, Layout }
 import ./reading { Reading }
 import ./splitting
 import ./suggest
@@ -56,19 +56,20 @@ pub type App {
     identical(@saved_board, old @saved_board) and @saved_assumed == old @saved_assumed
   }
 
-// The layout to show under these assumptions, and how many of its lanes are mixed. `earlier` is the
-// lanes that were shown before.
-fn checked(
-  take grouped: Frozen<Layout>,
+// The layout to show for a board, and how many of its lanes are mixed.
+fn checked_layout(
+  current: Board,
   assumed: Assumptions,
-  earlier: [Lane] = [],
+  earlier: Earlier,
 ) -> (Frozen<Layout>, Size) {
-  claim result.0.value.is_like((old grouped).value)
+  proved require earlier.is_right_about(current, assumed.ratio)
+
+  claim result.0.value.is_like(layouts.group_by_event(current, assumed.ratio))
+  claim result.0.value.is_true_to(current, assumed.ratio)
   claim result.1 == result.0.value.mixed_count(assumed)
 
-  layout = layouts.with_locations(grouped, assumed, earlier)
-  mixed_count = layout.value.mixed_count(assumed)
-  (layout, mixed_count)
+  layout = layouts.group_and_locate(current, assumed, earlier)
+  (layout, layout.value.mixed_count(assumed))
 }
 
 // `recorded` is what the loaded file says was assumed, if it says.
@@ -77,7 +78,7 @@ pub fn App.new(take loaded: Board, assumed: Assumptions, recorded: Assumptions? 
   claim identical(result.saved_board.value, old loaded)
   claim result.saved_assumed == (recorded else assumed)
 
-  (layout, mixed_count) = checked(Frozen.of(layouts.group_by_event(loaded, assumed.ratio)), assumed)
+  (layout, mixed_count) = checked_layout(loaded, assumed, :nothing)
   first = Frozen.of(loaded)
   App {
     board: first,
@@ -174,8 +175,7 @@ fn App.lane_to_act_on(edit self) -> Size? {
 fn App.show_version(edit self, version: Version) {
   proved require identical(version.board.readings, @board.readings)
 
-  grouped = Frozen.of(layouts.group_by_event(version.board.value, @assumed.ratio))
-  (@layout, @mixed_count) = checked(grouped, @assumed, @layout.lanes)
+  (@layout, @mixed_count) = checked_layout(version.board.value, @assumed, :other_grouping(@layout))
   @board = version.board
   @cursor = cursor.find(@layout.value, version.selected)
   @mode = :browsing
@@ -403,5 +403,5 @@ pub fn App.merge(edit self, source: Size) {
 pub fn App.change_tolerance(edit self, step: Seconds) {
   @assumed.tolerance = Tolerance.of(@assumed.tolerance + step)
     else return @notice.add("The tolerance can't go any further.")
-  (@layout, @mixed_count) = checked(copy @layout, @assumed, @layout.lanes)
+  (@layout, @mixed_count) = checked_layout(@board.value, @assumed, :same_grouping(@layout))
 }

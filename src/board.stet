@@ -127,6 +127,8 @@ pub fn Board.new(listings: [Listing]) -> Board {
 
 pub fn Board.station(self, id: ReadingId) -> Str { @readings.value[id].station }
 
+pub fn Board.has_p_only(self) -> Bool { @readings.value.any(measured => not measured.is_full()) }
+
 // The reading that the event has from this station.
 pub fn Board.holder(self, event: EventId, station: Str) -> ReadingId? {
   claim if result is some(id) {

@@ -125,6 +125,8 @@ pub fn Lane.micros_off(self, entry: Entry, assumed: Assumptions) -> Int? {
   @offset(entry, assumed)?.micros().abs()
 }
 
+// Each loose reading on the screen asks this of every lane. Without `inline`, moving the cursor
+// among 10,000 lanes takes up to half as long again.
 pub inline fn Lane.agrees_with(self, entry: Entry, assumed: Assumptions) -> Bool {
   claim result
     == (@implied_time(entry, assumed) is some(implied)

@@ -95,41 +95,53 @@ pub spec fn Layout.is_like(self, other: Layout) -> Bool {
     }
 }
 
-fn Layout.has_p_only(self) -> Bool {
-  @lanes.any(lane => lane.full_count < lane.entries.size)
-    or @leftovers.any(entry => not entry.reading.is_full())
+// The layout from before the latest change, parts of which may still hold.
+pub type Earlier =
+  | nothing
+  | other_grouping(Frozen<Layout>)  // readings have moved since
+  | same_grouping(Frozen<Layout>)   // only the tolerance has changed
+
+// If it says that the grouping is the same, it is.
+pub spec fn Earlier.is_right_about(self, current: Board, ratio: SpeedRatio) -> Bool {
+  :same_grouping(layout) = self else return true
+  layout.value.is_like(group_by_event(current, ratio)) and layout.value.is_true_to(current, ratio)
 }
 
-// The same layout, with each lane remembering its location, since a P-only reading is checked
-// against every lane. If there's no such reading, a location is only looked for when it's shown,
-// and the layout isn't even copied. `earlier` is the lanes before the latest change.
-pub fn with_locations(
-  take grouped: Frozen<Layout>,
+fn Earlier.lanes(self) -> [Lane] {
+  match self {
+    :nothing => []
+    :other_grouping(layout) | :same_grouping(layout) => layout.lanes
+  }
+}
+
+// Also has each lane remember its location, since a P-only reading is checked against every lane.
+pub fn group_and_locate(
+  current: Board,
   assumed: Assumptions,
-  earlier: [Lane] = [],
+  earlier: Earlier = :nothing,
 ) -> Frozen<Layout> {
-  claim result.value.is_like((old grouped).value)
+  proved require earlier.is_right_about(current, assumed.ratio)
 
-  if not grouped.value.has_p_only() { return grouped }
+  claim result.value.is_like(group_by_event(current, assumed.ratio))
+  claim result.value.is_true_to(current, assumed.ratio)
 
-  var layout = grouped.into_owned(), positions = Map<EventId, Size>()
-  for at, lane in earlier { positions[lane.event] = at }
+  // With no such reading, a location is only looked for when it's shown.
+  if not current.has_p_only() {
+    if earlier is :same_grouping(layout) { return layout }
+    return Frozen.of(group_by_event(current, assumed.ratio))
+  }
+
+  earlier_lanes = earlier.lanes()
+  var layout = group_by_event(current, assumed.ratio), positions = Map<EventId, Size>()
+  for at, lane in earlier_lanes { positions[lane.event] = at }
   for edit lane in layout.lanes {
     lane.remember_location(
       assumed,
-      if positions.get(lane.event) is some(at) { earlier.get(at) } else { none },
+      if positions.get(lane.event) is some(at) { earlier_lanes.get(at) } else { none },
     )
   }
 
   Frozen.of(layout)
-}
-
-// Both steps, for a board that has no earlier lanes to go by.
-pub fn group_and_locate(current: Board, assumed: Assumptions) -> Layout {
-  claim result.is_like(group_by_event(current, assumed.ratio))
-  claim result.is_true_to(current, assumed.ratio)
-
-  with_locations(Frozen.of(group_by_event(current, assumed.ratio)), assumed).into_owned()
 }
 
 // How many lanes have a stray.

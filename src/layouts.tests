@@ -79,7 +79,7 @@ test "a lane's location is only reused if it would be found again" {
     Assumptions { ratio: 1.8 },
   )
 
-  grouped = Frozen.of(group_by_event(current, assumed.ratio))
-  fresh = grouped.lanes[0].location(assumed)
-  expect with_locations(grouped, assumed, earlier.lanes).lanes[0].location(assumed) == fresh
+  fresh = group_by_event(current, assumed.ratio)
+  reusing = group_and_locate(current, assumed, :other_grouping(earlier))
+  expect reusing.lanes[0].location(assumed) == fresh.lanes[0].location(assumed)
 }
