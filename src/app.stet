@@ -3,7 +3,7 @@ import ./assumptions { Assumptions, Seconds, Tolerance }
 import ./board { Board, EventId, ReadingId }
 import ./cursor { Cursor }
 import ./lanes { Entry, Lane }
-import ./layouts { Earlier, Layout }
+import ./layouts { Layout }
 import ./reading { Reading }
 import ./splitting
 import ./suggest
@@ -56,19 +56,34 @@ pub type App {
     identical(@saved_board, old @saved_board) and @saved_assumed == old @saved_assumed
   }
 
+// The layout from before the latest change, parts of which may still hold.
+type Earlier =
+  | nothing
+  | other_grouping(Frozen<Layout>)  // readings have moved since
+  | same_grouping(Frozen<Layout>)   // only the tolerance has changed
+
 // The layout to show for a board, and how many of its lanes are mixed.
 fn checked_layout(
   current: Board,
   assumed: Assumptions,
   earlier: Earlier,
 ) -> (Frozen<Layout>, Size) {
-  proved require earlier.is_right_about(current, assumed.ratio)
+  proved require if earlier is :same_grouping(shown) {
+    shown.value.is_like(layouts.group_by_event(current, assumed.ratio))
+      and shown.value.is_true_to(current, assumed.ratio)
+  }
 
   claim result.0.value.is_like(layouts.group_by_event(current, assumed.ratio))
   claim result.0.value.is_true_to(current, assumed.ratio)
   claim result.1 == result.0.value.mixed_count(assumed)
 
-  layout = layouts.group_and_locate(current, assumed, earlier)
+  layout = match earlier {
+    :same_grouping(shown) if not shown.value.remembers_locations() => shown
+    :same_grouping(shown) | :other_grouping(shown) =>
+      Frozen.of(layouts.group_and_locate(current, assumed, shown.lanes))
+    :nothing => Frozen.of(layouts.group_and_locate(current, assumed))
+  }
+
   (layout, layout.value.mixed_count(assumed))
 }
 

@@ -95,54 +95,31 @@ pub spec fn Layout.is_like(self, other: Layout) -> Bool {
     }
 }
 
-// The layout from before the latest change, parts of which may still hold.
-pub type Earlier =
-  | nothing
-  | other_grouping(Frozen<Layout>)  // readings have moved since
-  | same_grouping(Frozen<Layout>)   // only the tolerance has changed
-
-// If it says that the grouping is the same, it is.
-pub spec fn Earlier.is_right_about(self, current: Board, ratio: SpeedRatio) -> Bool {
-  :same_grouping(layout) = self else return true
-  layout.value.is_like(group_by_event(current, ratio)) and layout.value.is_true_to(current, ratio)
-}
-
-fn Earlier.lanes(self) -> [Lane] {
-  match self {
-    :nothing => []
-    :other_grouping(layout) | :same_grouping(layout) => layout.lanes
-  }
-}
-
 // Also has each lane remember its location, since a P-only reading is checked against every lane.
-pub fn group_and_locate(
-  current: Board,
-  assumed: Assumptions,
-  earlier: Earlier = :nothing,
-) -> Frozen<Layout> {
-  proved require earlier.is_right_about(current, assumed.ratio)
+// `earlier` is the lanes before the latest change, whose locations may still hold.
+pub fn group_and_locate(current: Board, assumed: Assumptions, earlier: [Lane] = []) -> Layout {
+  claim result.is_like(group_by_event(current, assumed.ratio))
+  claim result.is_true_to(current, assumed.ratio)
 
-  claim result.value.is_like(group_by_event(current, assumed.ratio))
-  claim result.value.is_true_to(current, assumed.ratio)
+  var layout = group_by_event(current, assumed.ratio)
 
   // With no such reading, a location is only looked for when it's shown.
-  if not current.has_p_only() {
-    if earlier is :same_grouping(layout) { return layout }
-    return Frozen.of(group_by_event(current, assumed.ratio))
-  }
+  if not current.has_p_only() { return layout }
 
-  earlier_lanes = earlier.lanes()
-  var layout = group_by_event(current, assumed.ratio), positions = Map<EventId, Size>()
-  for at, lane in earlier_lanes { positions[lane.event] = at }
+  var positions = Map<EventId, Size>()
+  for at, lane in earlier { positions[lane.event] = at }
   for edit lane in layout.lanes {
     lane.remember_location(
       assumed,
-      if positions.get(lane.event) is some(at) { earlier_lanes.get(at) } else { none },
+      if positions.get(lane.event) is some(at) { earlier.get(at) } else { none },
     )
   }
 
-  Frozen.of(layout)
+  layout
 }
+
+// Nothing else in a layout depends on the tolerance.
+pub fn Layout.remembers_locations(self) -> Bool { @lanes.any(lane => lane.remembers_location()) }
 
 // How many lanes have a stray.
 pub fn Layout.mixed_count(self, assumed: Assumptions) -> Size {

@@ -80,6 +80,6 @@ test "a lane's location is only reused if it would be found again" {
   )
 
   fresh = group_by_event(current, assumed.ratio)
-  reusing = group_and_locate(current, assumed, :other_grouping(earlier))
+  reusing = group_and_locate(current, assumed, earlier.lanes)
   expect reusing.lanes[0].location(assumed) == fresh.lanes[0].location(assumed)
 }

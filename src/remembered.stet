@@ -33,3 +33,5 @@ pub fn Lane.remember_location(edit self, assumed: Assumptions, earlier: read Lan
 
   @remembered = Frozen.of(Search { assumed, found })
 }
+
+pub fn Lane.remembers_location(self) -> Bool { @remembered is not none }
