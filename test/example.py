@@ -3,10 +3,11 @@
 that the example's readings were made from."""
 import os
 
-from terminal import read_bulletin, type_into
+from terminal import check_catalog, read_bulletin, type_into
 
 example = os.path.join(os.path.dirname(os.path.abspath(__file__)), "../examples/aftershocks.csv")
-type_into([example, "bulletin.txt"], "sghg" + "llmlmg" + "d lt" + "wq")
+type_into([example, "bulletin.txt"], "sghg" + "llmlmg" + "d lt" + "e" + "wq")
+check_catalog("bulletin.csv", "bulletin.txt")
 bulletin = read_bulletin("bulletin.txt")
 
 # Seconds after 03:14, degrees south, degrees west and the number of stations.
