@@ -4,6 +4,7 @@ import ./machine {
   saved_words, screen, start,
 }
 import ./samples { example }
+import ./screens { panel }
 
 fn joined(first: Int, last: Int) -> Text {
   "Lines {first} to {last} were read as one row, so readings may be missing."
@@ -40,6 +41,28 @@ table Note     | cell: Str | opens_or_closes: Bool {
 }
 
 type RowEdit = keep | delete | move | repeat
+
+const heading = "event,station,latitude,longitude,p_time,s_time"
+
+// Rows that are all from one station. The loose one is the second reading, with no event.
+table RowOfX | line: Str {
+  first      | "A,X,-31,-71,2027-01-05T04:00:08Z,2027-01-05T04:00:14Z"
+  second     | "A,X,-31,-71,2027-01-05T04:00:17Z,2027-01-05T04:00:23Z"
+  third      | "A,X,-31,-71,2027-01-05T04:00:26Z,2027-01-05T04:00:32Z"
+  p_only     | "A,X,-31,-71,2027-01-05T04:00:05Z,"
+  loose      | ",X,-31,-71,2027-01-05T04:00:17Z,2027-01-05T04:00:23Z"
+}
+
+fn file_of_x(rows: [RowOfX]) -> Text { "{heading}\n{rows.map(row => row.line).join("\n")}\n" }
+
+// Opens the files, expects one event, and quits. Returns the rows of the leftovers.
+fn leftovers_beside_one_event(arguments: Str, count: Int) -> List<Text> {
+  program = start_command(arguments, has_terminal: true)
+  press(program, "", " 1 event, {count.with_noun("leftover")} │")
+  rows = panel(screen(program), "Leftovers ({count})")
+  finish(program, "q")
+  rows
+}
 
 // Files that are refused
 
@@ -150,6 +173,50 @@ test "the station that's furthest out is named, if that's over 1 km" with scenar
 }
 
 // Repeated rows, and readings that are left over
+
+test "she's told how many readings were left over, with or without repeated rows" with scenarios {
+  on_machine(() => {
+    one = "Left over 1 reading whose event already had that station."
+    two = "Left over 2 readings whose event already had that station."
+    (rows, count, notice) = each<(List<RowOfX>, Int, Text)>(
+      ([:first, :second], 1, one),
+      ([:first, :second, :third], 2, two),
+      ([:first, :first, :first, :second], 1, "Read 2 repeated rows only once. {one}"),
+      ([:first, :first, :second, :third], 2, "Read 1 repeated row only once. {two}"),
+      ([:first, :loose], 1, ""),
+    )
+
+    write_file("x.csv", file_of_x(rows))
+    expect notice_at_start("x.csv out.txt") == notice
+    expect leftovers_beside_one_event("x.csv out.txt", count).size == count
+  })
+}
+
+test "she's told of a P-only reading that's left over for a later full one" with scenarios {
+  on_machine(() => {
+    write_file("x.csv", file_of_x([:p_only, :first]))
+    expect notice_at_start("x.csv out.txt")
+      == "Left over 1 reading whose event already had that station."
+    expect leftovers_beside_one_event("x.csv out.txt", 1) == ["X P 04:00:05.00"]
+  })
+}
+
+test "she's told when a bulletin's row was moved to an event that has its station" with scenarios {
+  on_machine(() => {
+    write_file("x.csv", file_of_x([:first, :loose]))
+    finish(start_command("x.csv out.txt", has_terminal: true), "wq")
+    [in_event, leftover] = saved()
+        .lines()
+        .filter(line => line.starts_with("  X "))
+        .map(it => "{it}\n")
+      else panic("it has two readings")
+    write_file("out.txt", saved().replace(leftover, "").replace(in_event, in_event + leftover))
+    expect notice_at_start("out.txt") == "Left over 1 reading whose event already had that station."
+
+    // A full reading is listed by its implied time.
+    expect leftovers_beside_one_event("out.txt", 1) == ["X 04:00:09.00"]
+  })
+}
 
 test "she's told of rows that couldn't stay as listed, and each is saved once" with scenarios {
   on_machine(() => {
