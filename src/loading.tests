@@ -420,3 +420,119 @@ test "a bulletin's missing readings are told of last, and no notice is unsaved w
     finish(program, "q")
   })
 }
+
+// Any mix of rows
+
+// With so few events, stations and times, rows often repeat, and often clash in their event. The
+// times all agree, and two stations give no location, so no suggestion takes the notice's row.
+type Choice = Int where 0 <= it <= 2
+data Row { event: Choice, is_from_x: Bool, tenths: Choice, is_full: Bool, is_mistyped: Bool }
+
+fn Row.event_name(self) -> Str { ["A", "B", ""][@event] }
+
+fn Row.station(self) -> Str {
+  if @is_from_x { "X" } else { "Y" }
+}
+
+fn Row.cells(self, no_s_time: Str) -> List<Text> {
+  [
+    @station(),
+    if @is_mistyped { "-32" } else { "-31" },
+    "-71",
+    "2027-01-05T04:00:08.{@tenths}Z",
+    if @is_full { "2027-01-05T04:00:14Z" } else { no_s_time },
+  ]
+}
+
+// Rows are one reading if they have the same key.
+fn Row.key(self) -> (Bool, Int, Bool) { (@is_from_x, @tenths, @is_full) }
+
+fn reading_count(rows: [Row]) -> Int { Set.of(rows.map(row => row.key())).size }
+
+// A reading goes to the first event that lists it, and an event keeps one from each station.
+fn left_over_count(rows: [Row]) -> Int {
+  var listed = List<Row>()
+  for row in rows {
+    if row.event_name() != "" and not listed.any(it => it.key() == row.key()) { listed.push(row) }
+  }
+
+  listed.size - Set.of(listed.map(row => (row.event, row.is_from_x))).size
+}
+
+// What she should be told of these rows, in either kind of file.
+fn notices_of(rows: [Row]) -> List<Text> {
+  var expected = List<Text>()
+
+  // Every row that's out is one degree out, so the earliest is named.
+  out = rows.first_where(row => {
+    rows.first_where(it => it.is_from_x == row.is_from_x)?.is_mistyped != row.is_mistyped
+  })
+
+  if out is some(row) { expected.push(differs(row.station())) }
+
+  match rows.size - reading_count(rows) {
+    0 => {}
+    1 => expected.push("Read 1 repeated row only once.")
+    count => expected.push("Read {count} repeated rows only once.")
+  }
+
+  match left_over_count(rows) {
+    0 => {}
+    1 => expected.push("Left over 1 reading whose event already had that station.")
+    count => expected.push("Left over {count} readings whose event already had that station.")
+  }
+
+  expected
+}
+
+test "she's told just what became of a readings file's rows, whatever else is in it" (
+  rows: List<Row>,
+) with scenarios {
+  on_machine(() => {
+    (has_joined_lines, is_cut_short) = (each(false, true), each(false, true))
+    var lines = rows.map(row => "{row.event_name()},{row.cells("").join(",")},")
+    lines.insert(0, if has_joined_lines { "{heading},\"a\nnote\"" } else { "{heading},note" })
+    write_file("mixed.csv", lines.join("\n") + if is_cut_short { "" } else { "\n" })
+
+    var expected = notices_of(rows)
+    if has_joined_lines { expected.insert(0, joined(1, 2)) }
+    if is_cut_short { expected.push(cut_short) }
+    expect notice_at_start("mixed.csv out.txt") == expected.join(" ")
+  })
+}
+
+type SavedWith = no_count | as_many | two_more
+
+test "she's told just what became of a bulletin's rows, whatever else is in it" (rows: List<Row>)
+    with scenarios {
+  on_machine(() => {
+    (saved_with, count) = (each(SavedWith.all), reading_count(rows))
+    total = match saved_with {
+      :no_count => ""
+      :as_many => "{count} readings, "
+      :two_more => "{count + 2} readings, "
+    }
+
+    var text = """
+      Revised bulletin
+      Assumed: tolerance 1.50 s, P speed 6.50 km/s, Vp/Vs 1.750, depth 25 km
+      Totals: {total}2 events, 0 leftovers
+
+      """
+
+    // An event can have several headings, as it does when she gives one another's name.
+    for row in rows {
+      text.add(if row.event_name() == "" { "Leftovers\n" } else { "Event {row.event_name()}\n" })
+      text.add("  {row.cells("-").join(" ")}\n")
+    }
+
+    write_file("out.txt", text + "End of bulletin\n")
+
+    var expected = notices_of(rows)
+    if saved_with is :two_more {
+      expected.push("Missing 2 of the {count + 2} readings that this bulletin was saved with.")
+    }
+
+    expect notice_at_start("out.txt") == expected.join(" ")
+  })
+}
