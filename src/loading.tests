@@ -192,6 +192,17 @@ test "she's told how many readings were left over, with or without repeated rows
   })
 }
 
+test "repeated rows that leave nothing over are told of as just that" {
+  (first, p_only) = (RowOfX.first.line, RowOfX.p_only.line.trim_prefix("A"))
+  (rows, notice) = each<(List<Text>, Text)>(
+    ([first.trim_prefix("A"), first, first.replace("A,", "B,")], "Read 2 repeated rows only once."),
+    ([p_only, p_only.replace(":05Z", ":06Z"), p_only], "Read 1 repeated row only once."),
+    ([first, first.replace("-31", "-32")], "{differs("X")} Read 1 repeated row only once."),
+  )
+
+  expect load("{heading}\n{rows.join("\n")}\n").notice == notice
+}
+
 test "she's told of a P-only reading that's left over for a later full one" with scenarios {
   on_machine(() => {
     write_file("x.csv", file_of_x([:p_only, :first]))
