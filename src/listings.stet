@@ -25,6 +25,12 @@ spec fn is_same_reading(first: Reading, second: Reading) -> Bool {
     and first.s_time == second.s_time
 }
 
+spec fn is_listed_in_an_event(listings: [Listing], measured: Reading) -> Bool {
+  any listing in listings {
+    is_same_reading(listing.reading, measured) and listing.event is not none
+  }
+}
+
 fn key_of(measured: Reading) -> (Text, Int, Int?) {
   (measured.station, measured.p_time.micros(), measured.s_time?.micros())
 }
@@ -44,12 +50,20 @@ fn without_repeats(listings: [Listing]) -> List<Listing> {
     every j in 0..i { not is_same_reading(result[i].reading, result[j].reading) }
   }
 
+  claim every one in result {
+    (one.event is not none) == is_listed_in_an_event(listings, one.reading)
+  }
+
   var kept = Map<(Text, Int, Int?), Listing>()
   for at, listing in listings {
     invariant every key, one in kept { key == key_of(one.reading) }
     invariant every i in 0..at { kept.has(key_of(listings[i].reading)) }
     invariant every _, one in kept {
       any i in 0..at { identical(one.reading, listings[i].reading) }
+    }
+
+    invariant every _, one in kept {
+      (one.event is not none) == is_listed_in_an_event(listings[..at], one.reading)
     }
 
     edit first = kept.get_or_insert(key_of(listing.reading), listing)
@@ -100,6 +114,10 @@ pub fn to_board(listings: [Listing]) -> Placed {
   claim every i in 0..loaded.size {
     every j in 0..i { not is_same_reading(loaded[i], loaded[j]) }
   }
+
+  // The clashes are just the leftovers that the file put in an event.
+  claim result.clash_count == range_list(0, loaded.size)
+    .count(id => result.board.homes[id] is none and is_listed_in_an_event(listings, loaded[id]))
 
   distinct = without_repeats(listings)
   built = Board.new(distinct)

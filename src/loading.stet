@@ -32,6 +32,9 @@ fn File.listings(self) -> [Listing] {
 
 // Every notice on loading, in the order that she's given them.
 fn notices(file: File, placed: Placed) -> List<Text> {
+  // Nothing says that readings were left over unless they were, and then it's said just once.
+  claim result.count(notice => notice.starts_with("Left over ")) == min(placed.clash_count, 1)
+
   var told = List<Text>()
   if file is :readings(contents) and contents.joined is some(lines) {
     told.push(
@@ -78,6 +81,15 @@ pub fn load(text: Str) -> Loaded {
 
   claim if succeeds {
     every bulletin.parse returned contents { result.recorded == some(contents.assumed) }
+  }
+
+  // She's told how many readings were left over, whatever else she's told.
+  claim if succeeds {
+    last listings.to_board returned placed
+      and (placed.clash_count == 0
+        or result.notice.contains(
+          "Left over {placed.clash_count.with_noun("reading")} whose event already had that station."
+        ))
   }
 
   file = parse(text)

@@ -18,11 +18,12 @@ pub data Failure { message: LogLine }
 pub data Sitting { app: App, seen: Frozen<Text> }
 
 pub fn open(options: Options) -> Sitting {
-  // She starts on the board that was loaded. The assumptions that count as saved are the ones that
-  // the bulletin has, whatever the options.
+  // She starts on the board that was loaded, with its notice. The assumptions that count as saved
+  // are the ones that the bulletin has, whatever the options.
   claim if succeeds {
     last loading.load returned loaded
       and identical(result.app.board.value, loaded.board)
+      and result.app.notice == loaded.notice
       and (loaded.recorded is none or loaded.recorded == some(result.app.saved_assumed))
   }
 
