@@ -1,6 +1,7 @@
 #!/usr/bin/env python3
 """Works on a year-long sequence of 100,000 readings, and checks that none is lost or doubled."""
 import pathlib
+import re
 import time
 
 from sequence import readings_in, write_year
@@ -45,3 +46,10 @@ with Sitting(["noted.csv", "noted.txt"]) as sitting:
         "Lines 99999 to 100000 were read as one row, so readings may be missing. "
         f"{lines[-1].split(',')[1]} has different coordinates in different rows."
     )
+
+# If all the events have one name, that event keeps a reading from each station, and no more.
+stations = re.findall(r"^E\d+,(\w+),", readings.decode(), re.M)
+left_over = len(stations) - len(set(stations))
+pathlib.Path("one.csv").write_text(re.sub(r"^E\d+,", "A,", readings.decode(), flags=re.M))
+with Sitting(["one.csv", "one.txt"]) as sitting:
+    sitting.wait_for(f"Left over {left_over:,} readings whose event already had that station.")
