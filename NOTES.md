@@ -15,6 +15,7 @@ None.
 9. No work is thrown away or overwritten unless she says so. So no bulletin is replaced unless she loaded it, saved it, or said `y` about that very one, and keeping her unsaved work never changes a file that's already there.
 10. The catalog gives each event just as a bulletin saved at that moment would. Exporting it changes no lane, and never makes unsaved work count as saved.
 11. Bulletins that older versions saved still load, with the same readings in the same events.
+12. The analyst is told whenever loading leaves over a reading because its event already had that station, and told how many, whatever else is in the file.
 
 ## Other rules that a user would notice
 These add to what SPEC.md and README.md say.

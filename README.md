@@ -97,11 +97,12 @@ Ctrl-C, SIGTERM or a hangup keeps your unsaved work as a new bulletin in quakeso
 The program writes the bulletin that you named, the catalog beside it, and new files in the two quakesort-unsaved/ folders. package.stet says `may edit anything`, since no narrower entry can name the folder beside the bulletin, so the runtime doesn't confine where it writes. But a build is refused if any module other than src/saving.stet changes files. What that module may replace is proved, and the paths that it's given are only tested.
 
 ## What's proved
-These rules are proved for every input, unless the program stops at a failed check or never finishes a step. The proofs cover what the program works out, and not the text that it reads or shows. The next section names the jobs that they leave to tests.
+These rules are proved for every input, unless the program stops at a failed check or never finishes a step. The proofs cover what the program works out, and not the text that it reads or shows, except for the words of one notice. The next section names the jobs that they leave to tests.
 
 **Readings and events**
 - A reading belongs to at most one event, and an event holds at most one reading per station. Stations are told apart by their codes alone, so an event can hold several from one site.
 - Once a file's rows are read, loading loses no reading, alters none and doubles none. Two rows are one reading only if they have the same station and P time, and the same S time or none.
+- If loading leaves over any readings that those rows put in an event, the notice that you start with says how many, whatever else it says.
 - No key, undo or redo alters or drops a reading.
 - A move, a trade, a split or a merge moves only the readings that it should, which for a split are those that were picked.
 - A move is refused only if the lane already has that station. In a merge, a full reading never gives way to a P-only one.
@@ -133,7 +134,7 @@ These jobs have tests, but no proof. A mistake in one could spoil a rule above t
 
 **Readings and events**
 - Reading a file's rows, and which event each starts in, are only tested. Generated readings read back once, unaltered, from CSV and from a bulletin. Words added to a bulletin are refused, except in an event's name.
-- The notices on loading are tested with a bulletin's rows deleted, moved, repeated and added, with a readings file cut at each byte, and with generated quotation marks and coordinates.
+- The other notices on loading are only tested, and so is that any notice reaches the screen, and only when it should. For generated rows in both kinds of file, the words on the screen are compared with a plain count. They're also tested with a bulletin's rows deleted, moved, repeated and added, with a readings file cut at each byte, and with generated quotation marks and coordinates.
 - That each key does its job is only tested, and so is which readings a split picks. The keys and undo are compared with a plain model, src/model.tests, on generated boards with both kinds of reading, and with stations that share sites.
 
 **Times and locations**
